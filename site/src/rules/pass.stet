@@ -1,0 +1,51 @@
+// One layer of the test frame, and what other sample counts would do to its time and its grain.
+import ./layers { Grain, Layer, Reach }
+
+pub const max_samples = 100_000
+pub const hour_ms = 3_600_000
+pub const max_test_ms = 1000 * hour_ms
+
+// Grain of half a percent, which is about one step of an 8-bit screen, can't be seen.
+pub const invisible_percent = 0.5
+
+pub type Samples = Int where 1 <= it <= max_samples
+pub type TestMs = Int where 1 <= it <= max_test_ms
+
+pub data Pass { layer: Layer, grain: Grain, reach: Reach, test_samples: Samples, test_ms: TestMs }
+
+// Time grows in step with samples. It's rounded up, so an estimate never flatters a plan.
+pub fn Pass.ms_at(self, samples: Samples) -> Int {
+  claim (result - 1) * @test_samples < @test_ms * samples <= result * @test_samples
+  claim 1 <= result <= max_test_ms * max_samples
+
+  (@test_ms * samples).ceil_div(@test_samples)
+}
+
+// The count at which the grain can no longer be seen, so that more samples wouldn't help.
+pub fn Pass.enough_samples(self) -> Samples {
+  claim result >= @test_samples
+  claim if @grain == :clean { result == @test_samples }
+
+  if @grain == :clean { return @test_samples }
+
+  // The grain has to shrink by this factor to reach half a percent, which takes its square.
+  factor = 2 * @grain.percent
+  min(@test_samples * factor * factor, max_samples)
+}
+
+// The square of the grain. Four times the samples leave a quarter of it, and so half the grain.
+fn Pass.variance_at(self, samples: Samples) -> F64 {
+  scale = F64(@test_samples) / F64(samples)
+  if @grain != :clean { return F64(@grain.percent * @grain.percent) * scale }
+
+  // A clean layer may have been only just clean, so taking samples from it is assumed to show.
+  invisible_percent * invisible_percent * max(scale - 1.0, 0.0)
+}
+
+// The grain where this layer is lit, in percent.
+pub fn Pass.grain_at(self, samples: Samples) -> F64 { @variance_at(samples).sqrt() }
+
+// What this layer adds to the square of the whole frame's grain.
+pub fn Pass.noise_at(self, samples: Samples) -> F64 {
+  @variance_at(samples) * F64(@reach.percent) / 100.0
+}
