@@ -1,0 +1,90 @@
+// Turns a test frame and a farm into sample settings. The brief's rules are the claims on Plan, so
+// the page can't get hold of a plan that breaks one.
+import ./allocation { Setting, has_room }
+import ./farm { Farm, fits }
+import ./pass { Pass, max_test_ms }
+
+// The part of a frame's time that samples don't change, such as loading the scene.
+pub type SetupMs = Int where 0 <= it <= max_test_ms
+
+pub data Shot { passes: List<Pass>, setup_ms: SetupMs, farm: Farm } where passes.size >= 1
+
+pub fn Shot.test_ms(self) -> Int { @setup_ms + @passes.sum(pass => pass.test_ms) }
+
+// A frame's time with one sample in each layer.
+pub fn Shot.least_ms(self) -> Int { @setup_ms + @passes.sum(pass => pass.ms_at(1)) }
+
+pub fn Shot.needs_cuts(self) -> Bool { @test_ms() > @farm.allowance_ms() }
+
+pub type Plan { pub readonly shot: Shot, pub readonly settings: List<Setting> }
+  // There's a setting for each layer of the shot.
+  claim @settings.size == @shot.passes.size
+  claim every i, setting in @settings { setting.pass == @shot.passes[i] }
+  // All the frames fit the budget and the deadline.
+  claim fits(@shot.farm, @shot.setup_ms + @settings.sum(it => it.ms()))
+  // A layer that was reported as clean never gets more samples.
+  claim every setting in @settings {
+    if setting.pass.grain == :clean { setting.samples <= setting.pass.test_samples }
+  }
+
+// Returns none if not even one sample in each layer would fit.
+pub fn Plan.of(shot: Shot) -> Plan? {
+  claim (result is not none) == fits(shot.farm, shot.least_ms())
+  claim if result is some(plan) { plan.shot == shot }
+
+  // If the test's settings fit then no layer loses samples, and otherwise none gains any.
+  claim if result is some(plan) {
+    every setting in plan.settings {
+      if fits(shot.farm, shot.test_ms()) {
+        setting.pass.test_samples <= setting.samples
+          and setting.most == setting.pass.enough_samples()
+      } else {
+        setting.most == setting.pass.test_samples
+      }
+    }
+  }
+
+  // No time is left over that could buy a useful sample.
+  claim if result is some(plan) {
+    every setting in plan.settings {
+      not has_room(setting, shot.farm.allowance_ms() - plan.frame_ms())
+    }
+  }
+
+  allowance_ms = shot.farm.allowance_ms()
+  if shot.least_ms() > allowance_ms { return none }
+  var settings = if shot.needs_cuts() { shot.passes.map(cut) } else { shot.passes.map(as_tested) }
+  allocation.spend(edit settings, allowance_ms - shot.setup_ms - settings.sum(it => it.ms()))
+  Plan { shot, settings }
+}
+
+fn as_tested(pass: Pass) -> Setting {
+  Setting { pass, samples: pass.test_samples, most: pass.enough_samples() }
+}
+
+fn cut(pass: Pass) -> Setting { Setting { pass, samples: 1, most: pass.test_samples } }
+
+pub fn Plan.frame_ms(self) -> Int { @shot.setup_ms + @settings.sum(it => it.ms()) }
+
+// The time of all the frames added together.
+pub fn Plan.farm_ms(self) -> Int {
+  claim result <= @shot.farm.budget_ms
+
+  @shot.farm.frames * @frame_ms()
+}
+
+pub fn Plan.finish(self) -> Moment {
+  claim @shot.farm.start < result <= @shot.farm.deadline
+
+  @shot.farm.start + Duration.from_ms(@shot.farm.rounds() * @frame_ms())
+}
+
+// Whether every layer has all the samples that it can use.
+pub fn Plan.is_saturated(self) -> Bool {
+  @settings.all(it => it.samples == it.pass.enough_samples())
+}
+
+// The layers' noise is independent, so it's the squares of their grain that add up.
+pub fn Plan.grain(self) -> F64 { @settings.sum(it => it.noise()).sqrt() }
+
+pub fn Shot.grain(self) -> F64 { @passes.sum(pass => pass.noise_at(pass.test_samples)).sqrt() }

@@ -1,0 +1,126 @@
+import ./layers { Grain, Layer }
+import ./pass { hour_ms, max_samples }
+
+const midnight = Moment.from_seconds(1_800_057_600)
+
+fn tested(layer: Layer, grain: Grain, test_samples: Int, seconds: Int) -> Pass {
+  Pass { layer, grain, reach: :all_over, test_samples, test_ms: seconds * 1000 }
+}
+
+// The test frame takes 50 s. With 100 frames, each farm hour gives a frame 36 s.
+fn shot_with(hours: Int, machines: Int = 10, window: Duration = 1000h, reserve: Int = 0) -> Shot {
+  Shot {
+    passes: [
+      tested(:direct, :clean, 10, 20), tested(:bounce, :plain, 10, 10),
+      tested(:fog, :heavy, 10, 10),
+    ],
+    setup_ms: 10_000,
+    farm: Farm {
+      frames: 100,
+      machines,
+      budget_ms: hours * hour_ms,
+      reserve,
+      start: midnight,
+      deadline: midnight + window,
+    },
+  }
+}
+
+fn planned(shot: Shot) -> Plan { Plan.of(shot) else panic("the shot has a plan") }
+
+fn counts(shot: Shot) -> List<Int> { planned(shot).settings.map(it => it.samples) }
+
+test "the hours go to the grainy layers, and not to the clean one" {
+  plan = planned(shot_with(5))
+  expect counts(plan.shot) == [10, 50, 100]
+  expect plan.farm_ms() == 5 * hour_ms
+  expect plan.finish() == midnight + 30m
+  expect plan.shot.grain().is_near(8.944, 0.001) and plan.grain().is_near(3.098, 0.001)
+  expect plan.shot.farm.limit() == :hours
+}
+
+test "the reserve is left unspent" {
+  expect counts(shot_with(10, reserve: 50)) == [10, 50, 100]
+  expect counts(shot_with(999, window: 1h, reserve: 50)) == [10, 50, 100]
+}
+
+test "a deadline limits the plan, however many hours there are" {
+  shot = shot_with(999, window: 30m)
+  expect counts(shot) == [10, 50, 100]
+  expect shot.farm.limit() == :deadline
+}
+
+test "a last round that leaves machines idle takes as long as any other" {
+  expect planned(shot_with(5, machines: 99)).finish() == midnight + 6m
+  expect planned(shot_with(5, machines: 5000)).finish() == midnight + 3m
+}
+
+test "hours aren't spent on grain that can't be seen" {
+  plan = planned(shot_with(5000))
+  expect counts(plan.shot) == [10, 640, 2560]
+  expect plan.is_saturated() and plan.farm_ms() < 90 * hour_ms
+}
+
+test "if the test's settings don't fit, the clean layer is cut first" {
+  expect counts(shot_with(1)) == [3, 10, 10]
+}
+
+test "there's no plan if one sample each is too slow, or the deadline has passed" {
+  expect Plan.of(shot_with(5, window: 140s)) is not none
+  expect Plan.of(shot_with(5, window: 139s)) is none
+  expect Plan.of(shot_with(5, window: 0s)) is none
+  expect Plan.of(shot_with(5, window: -1h)) is none
+}
+
+test "what a farm says that it needs is just enough" (given: Farm, frame_ms: u16) {
+  if frame_ms == 0 { return }
+  budget_ms = given.budget_needed_ms(frame_ms)
+  window = Duration.from_ms(given.window_needed_ms(frame_ms))
+  enough = Farm { ..given, budget_ms, start: midnight, deadline: midnight + window }
+  expect enough.allowance_ms() == frame_ms
+  expect Farm { ..enough, deadline: enough.deadline - 1ms }.allowance_ms() < frame_ms
+  if budget_ms > 1 {
+    expect Farm { ..enough, budget_ms: budget_ms - 1 }.allowance_ms() < frame_ms
+  }
+}
+
+test "the largest shot is planned without overflow" {
+  slowest = Pass {
+    layer: :fog,
+    grain: :severe,
+    reach: :all_over,
+    test_samples: 1,
+    test_ms: max_test_ms,
+  }
+
+  var shot = shot_with(farm.max_farm_hours, window: 60_000_000h)
+  shot.farm.frames = 1
+  shot.passes = Layer.all.map(layer => Pass { ..slowest, layer, test_samples: max_samples / 100 })
+  expect counts(shot) == List.filled(6, max_samples)
+  shot.farm.frames = farm.max_frames
+  shot.passes = Layer.all.map(layer => Pass { ..slowest, layer })
+  expect Plan.of(shot) is none
+  expect shot.farm.budget_needed_ms(shot.least_ms()) > shot.farm.budget_ms
+}
+
+test "dealing the frames out to the machines finishes when the plan says" (
+  frames: u8,
+  machines: u8,
+) {
+  if frames == 0 or machines == 0 { return }
+  var shot = shot_with(20, machines: machines)
+  shot.farm.frames = frames
+  plan = planned(shot)
+  var busy_until = List.filled(machines, midnight)
+  for frame in 0..Int(frames) {
+    busy_until[frame % machines] += Duration.from_ms(plan.frame_ms())
+  }
+
+  expect busy_until.max() == plan.finish()
+}
+
+test "part of a millisecond isn't counted as time to render in" {
+  var shot = shot_with(5, window: 140s)
+  shot.farm.start += 1us
+  expect Plan.of(shot) is none
+}
