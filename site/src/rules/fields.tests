@@ -1,0 +1,41 @@
+const fog_time = Field.time(:fog)
+
+test "a time is read as render logs write it" {
+  for text in ["90.5", " 90.500 ", "1:30.5", "01:30.50", "0:01:30.5", "1m30.5s", "1m 30.5s"] {
+    expect fog_time.read(text) == 90_500
+  }
+}
+
+test "hours can be part of a time" {
+  expect fog_time.read("2:03:04") == 7_384_000
+  expect fog_time.read("2h 3m 4s") == 7_384_000
+  expect fog_time.read("75:00") == 4_500_000
+}
+
+test "a time that's unclear is refused" {
+  for text in ["", "0", "-5", "1:75", "1:60:00", "1:-0", "1:", "1m 30", "2m -1s", "1,5", "1001h"] {
+    expect fog_time.read(text) is none
+  }
+}
+
+test "only loading may take no time" {
+  expect Field.setup.read("0") == 0
+  expect Field.setup.read("") is none
+}
+
+test "samples are whole numbers" {
+  expect Field.samples(:fog).read("100000") == 100_000
+  for text in ["0", "2.5", "-4", "100001", "1e3", "99999999999999999999"] {
+    expect Field.samples(:fog).read(text) is none
+  }
+}
+
+test "farm hours may have a fraction, but no comma, which could mean two things" {
+  expect Field.hours.read("7.5") == 27_000_000
+  expect Field.hours.read("1,200") is none
+  expect Field.hours.read("0") is none
+}
+
+test "no text makes a field panic" (field: Field, text: Text, a: u64, b: u64) {
+  for typed in [text, "{a}", "{a}:{b}", "{a}:{b}:{a}", "{a}h {b}h"] { _ = field.read(typed) }
+}

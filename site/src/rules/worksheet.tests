@@ -1,0 +1,54 @@
+import ./example
+
+const now = Moment.from_seconds(1_800_000_000)
+
+fn full() -> Worksheet { example.sheet(now + 24h) }
+
+test "a full worksheet is read into a shot" {
+  shot = full().shot(now) else panic("the example has no gaps")
+  expect shot.passes.last()
+    == Pass { layer: :fog, grain: :heavy, reach: :all_over, test_samples: 4, test_ms: 12_000 }
+  expect shot.test_ms() == 330_000
+  expect shot.farm == Farm {
+    frames: 240,
+    machines: 20,
+    budget_ms: 720_000_000,
+    reserve: 10,
+    start: now,
+    deadline: now + 24h,
+  }
+}
+
+test "a render can start later, but not in the past" {
+  expect Worksheet { ..full(), start: now + 1h }.farm(now)?.start == now + 1h
+  expect Worksheet { ..full(), start: now - 1h }.farm(now)?.start == now
+}
+
+test "a layer that's left out has no gaps, no blame, no specks and no time" {
+  var sheet = full()
+  sheet.typed[:time(:glass)] = "soon"
+  expect sheet.gaps() == [:entry(:time(:glass))] and sheet.diagnoses() == [(:glass, :firefly_swarm)]
+  sheet.set_has(:glass, false)
+  expect sheet.gaps().is_empty() and sheet.diagnoses().is_empty() and sheet.matches().size == 5
+  expect sheet.shot(now)?.test_ms() == 274_000
+}
+
+type Slip = leave_out(Layer) | unmatch(Layer) | retype(Field, Text) | lose_deadline
+
+test "there's a shot exactly when there are no gaps, and a worksheet can be saved" (
+  slips: List<Slip>,
+) {
+  var sheet = full()
+  for slip in slips {
+    match slip {
+      :leave_out(layer) => sheet.set_has(layer, false)
+      :unmatch(layer) => _ = sheet.grains.swap_remove(layer)
+      :retype(field, text) => sheet.typed[field] = text
+      :lose_deadline => sheet.deadline = none
+    }
+
+    expect sheet.gaps().is_empty() == (sheet.shot(now) is not none)
+  }
+
+  expect json.try_decode<Worksheet>(json.encode(sheet)) == sheet
+}
