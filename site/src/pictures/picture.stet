@@ -1,0 +1,31 @@
+// A picture as a canvas holds it, with four bytes for each pixel: red, green, blue and opacity.
+
+pub data Color { red: u8, green: u8, blue: u8 }
+
+pub fn Color.nearest(red: F64, green: F64, blue: F64) -> Color {
+  Color { red: level(red), green: level(green), blue: level(blue) }
+}
+
+fn level(x: F64) -> u8 { u8((x + 0.5).to_int_clamped(0, 255)) }
+
+// How bright it looks, from 0 to 255.
+pub fn Color.luma(self) -> F64 { 0.299 * F64(@red) + 0.587 * F64(@green) + 0.114 * F64(@blue) }
+
+pub data Picture { width: Size, height: Size, bytes: List<u8> }
+
+pub fn Picture.black(width: Size, height: Size) -> Picture {
+  bytes = List.filled_by(4 * width * height, i => if i % 4 == 3 { u8(255) } else { 0 })
+  Picture { width, height, bytes }
+}
+
+pub fn Picture.at(self, x: Int, y: Int) -> Color {
+  i = 4 * (y * @width + x)
+  Color { red: @bytes[i], green: @bytes[i + 1], blue: @bytes[i + 2] }
+}
+
+pub fn Picture.set(edit self, x: Int, y: Int, color: Color) {
+  i = 4 * (y * @width + x)
+  @bytes[i] = color.red
+  @bytes[i + 1] = color.green
+  @bytes[i + 2] = color.blue
+}
