@@ -29,3 +29,28 @@ pub fn Picture.set(edit self, x: Int, y: Int, color: Color) {
   @bytes[i + 1] = color.green
   @bytes[i + 2] = color.blue
 }
+
+// A pixel's place in a picture.
+pub data Spot { x: Int, y: Int }
+
+// The top left corner of a patch around `center`, moved if need be to lie within the picture.
+pub fn Picture.corner_for(self, center: Spot, width: Size, height: Size) -> Spot {
+  require width <= @width, height <= @height
+  claim 0 <= result.x <= @width - width and 0 <= result.y <= @height - height
+
+  Spot {
+    x: (center.x - width / 2).clamp(0, @width - width),
+    y: (center.y - height / 2).clamp(0, @height - height),
+  }
+}
+
+pub fn Picture.patch(self, center: Spot, width: Size, height: Size) -> Picture {
+  corner = @corner_for(center, width, height)
+  var bytes = List<u8>()
+  for y in corner.y..corner.y + height {
+    start = 4 * (y * @width + corner.x)
+    bytes.extend(@bytes[start..start + 4 * width])
+  }
+
+  Picture { width, height, bytes }
+}
