@@ -1,12 +1,13 @@
 // The kinds of light in a frame, and what an artist can say about the grain in each.
 
-pub table Layer | label: Str     | pass_name: Str       | hint: Str {
-  direct        | "Direct light" | "direct diffuse"     | "Look along the soft edges of shadows."
-  bounce        | "Bounce light" | "indirect diffuse"   | "Look at walls and corners that no lamp reaches."
-  reflections   | "Reflections"  | "specular or glossy" | "Look at blurred reflections, such as those in a floor."
-  glass         | "Glass"        | "transmission"       | "Look through the thickest part of the glass."
-  skin          | "Skin and wax" | "subsurface"         | "Look where light glows through an edge."
-  fog           | "Fog"          | "volume"             | "Look inside the shafts of light."
+// `pass_name` is what renderers tend to call the layer.
+pub table Layer | label: Str     | noun: Text         | pass_name: Str {
+  direct        | "Direct light" | "the direct light" | "direct diffuse"
+  bounce        | "Bounce light" | "the bounce light" | "indirect diffuse"
+  reflections   | "Reflections"  | "the reflections"  | "specular or glossy"
+  glass         | "Glass"        | "the glass"        | "transmission"
+  skin          | "Skin and wax" | "the skin and wax" | "subsurface"
+  fog           | "Fog"          | "the fog"          | "volume"
 }
 
 // The swatches. A percent is the grain's standard deviation, as a share of white on the screen.

@@ -1,0 +1,49 @@
+import json
+import test_tabs { BrowserTab, css, open_blank_tab }
+import ./rules/layers { Grain, Layer }
+import ./rules/worksheet { Worksheet }
+
+// A shot that can be worked by hand. The test frame takes 50 s, of which 10 s is loading. Five farm
+// hours give each of the 100 frames 180 s, and the clean layer keeps its 20 s. That leaves 150 s
+// for samples of a second each, and the fog has twice the bounce light's grain, so they get 100
+// and 50.
+//
+// A test's clock starts at 9:00 on March 1, 2027, and the render starts at 10:00.
+pub fn small_shot() -> Worksheet {
+  start = Moment.from_seconds(1_803_895_200)
+  var sheet = Worksheet { left_out: [:reflections, :glass, :skin], start, deadline: start + 2h }
+  for (layer, grain, time) in [
+    (Layer.direct, Grain.clean, "20"),
+    (:bounce, :plain, "10"),
+    (:fog, :heavy, "10"),
+  ] {
+    sheet.grains[layer] = grain
+    sheet.typed[:samples(layer)] = "10"
+    sheet.typed[:time(layer)] = time
+  }
+
+  sheet.typed[:setup] = "10"
+  sheet.typed[:frames] = "100"
+  sheet.typed[:machines] = "10"
+  sheet.typed[:hours] = "5"
+  sheet.typed[:reserve] = "0"
+  sheet
+}
+
+pub fn open_with(sheet: Worksheet, zone: Str = "UTC") -> BrowserTab {
+  tab = open_blank_tab()
+  tab.set_time_zone(zone)
+  tab.store(:local, "worksheet", json.encode(sheet))
+  tab.visit("/")
+  tab
+}
+
+pub fn figures(tab: BrowserTab) -> List<Text> { tab.texts(css(".figures dd")) }
+pub fn shares(tab: BrowserTab) -> List<Text> { tab.texts(css(".shares .amount")) }
+
+// The standard deviation of the green in a row of pixels, in percent of white. It goes by the steps
+// between neighbors, so that a gradient doesn't count.
+pub fn grain_in(tab: BrowserTab, target: Str, x: F64, y: F64) -> F64 {
+  greens = List.filled_by(60, i => F64(tab.color_at(target, x + F64(i), y).g))
+  (List.filled_by(59, i => (greens[i + 1] - greens[i]).powi(2)).sum() / 118.0).sqrt() / 2.55
+}

@@ -1,0 +1,37 @@
+import ./rules/layers { Grain, Layer }
+
+test "hours are rounded up" {
+  expect hours(180 * hour_ms) == "180"
+  expect hours(1200 * hour_ms + 1) == "1,200.1"
+  expect hours(hour_ms / 20) == "0.05"
+  expect hours(hour_ms + hour_ms / 2) == "1.5"
+}
+
+test "a span carries into the next unit" {
+  expect [span(0), span(999), span(59_499), span(59_500)] == ["0 ms", "999 ms", "59 s", "1 min"]
+  expect [span(95_000), span(3_599_600), span(7_170_000)] == ["1 min 35 s", "1 h", "2 h"]
+  expect span(50 * hour_ms + 120_000) == "50 h 2 min"
+}
+
+test "a share at either end isn't rounded off" {
+  expect [share(0.0), share(0.2), share(75.6), share(99.8), share(100.0)]
+    == ["0%", "<1%", "76%", ">99%", "100%"]
+}
+
+fn verdict_on(grains: [Grain], layer_count: Size = 3) -> Text {
+  matches =
+    List.filled_by(grains.size, i => Match { layer: Layer.all[i], grain: grains[i], reach: :half })
+  verdict(matches, layer_count)
+}
+
+test "the verdict says no more than the shares do" {
+  expect verdict_on([:clean, :clean, :clean]) == "Every layer is clean"
+  expect verdict_on([:clean, :trace, :clean]) == "All of the grain comes from the bounce light"
+  expect verdict_on([:faint, :faint, :light]) == "Most of the grain comes from the reflections"
+  expect verdict_on([:plain, :light, :light])
+    == "The largest share of the grain comes from the direct light"
+  expect verdict_on([:plain, :plain, :light])
+    == "The worst grain is shared by the direct light and the bounce light"
+  expect verdict_on([:clean, :trace]) == "So far, the worst grain is in the bounce light"
+  expect verdict_on([:clean]) == "No grain so far"
+}
