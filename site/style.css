@@ -24,6 +24,10 @@ h1, h2 { font-family: var(--font-heading); font-weight: 500; letter-spacing: -0.
 
 .overview { display: grid; grid-template-columns: minmax(0, 800px) minmax(21rem, 1fr); gap: 2rem }
 
+.step { display: grid; grid-template-columns: minmax(0, 1fr); gap: 1.25rem; margin-top: 1rem; padding-top: 2rem; border-top: 1px solid var(--border) }
+.step > hgroup h2 { display: flex; gap: 0.7rem; align-items: baseline; font-size: 1.7rem }
+.step-number { color: var(--primary-text) }
+
 @media (width < 60rem) {
   .overview { grid-template-columns: minmax(0, 1fr) }
 }

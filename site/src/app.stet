@@ -1,4 +1,5 @@
 import site
+import ./views/inspector { Inspector }
 import ./views/preview { Preview }
 import ./views/verdict { Verdict }
 
@@ -18,5 +19,21 @@ view Page() {
       <Preview/>
       <Verdict/>
     </section>
+    <Step id="inspect" number={1} title="Inspect one layer at a time">
+      view lead() {
+        "Grain from every kind of light piles up in the finished frame. Alone, each layer is easy to judge."
+      }
+      <Inspector/>
+    </Step>
   </main>
+}
+
+view Step(number: Int, title: Str, lead: view(), children: view(), ...section) {
+  <section class="step" aria-label={title} ...>
+    <hgroup>
+      <h2><span class="step-number">"{number}"</span>{title}</h2>
+      <p>lead()</p>
+    </hgroup>
+    children()
+  </section>
 }

@@ -3,7 +3,9 @@ import locale
 import storage
 import time
 import ./rules/example
+import ./rules/layers { Grain, Layer, Reach }
 import ./rules/plan { Plan }
+import ./rules/specks { Amount, Motion, Sighting }
 import ./rules/worksheet { Worksheet }
 
 // The earliest that a render could start, which is the next whole minute.
@@ -31,4 +33,19 @@ fn new_example() -> Worksheet {
 
 fn nine_on_day_of(moment: Moment) -> Moment? {
   locale.moment_at(try locale.local_date(moment), try time.TimeOfDay.of(9, 0, 0))
+}
+
+pub fn set_has(layer: Layer, is_in_shot: Bool) {
+  @saved.change(it => it.set_has(layer, is_in_shot))
+}
+
+pub fn set_grain(layer: Layer, grain: Grain) { @saved.change(it => it.grains[layer] = grain) }
+pub fn set_reach(layer: Layer, reach: Reach) { @saved.change(it => it.reaches[layer] = reach) }
+
+pub fn set_specks(layer: Layer, amount: Amount) {
+  @saved.change(it => it.sightings.get_or_insert(layer, Sighting {}).amount = amount)
+}
+
+pub fn set_motion(layer: Layer, motion: Motion) {
+  @saved.change(it => it.sightings.get_or_insert(layer, Sighting {}).motion = motion)
 }

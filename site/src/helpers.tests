@@ -14,7 +14,7 @@ pub fn small_shot() -> Worksheet {
   var sheet = Worksheet { left_out: [:reflections, :glass, :skin], start, deadline: start + 2h }
   for (layer, grain, time) in [
     (Layer.direct, Grain.clean, "20"),
-    (:bounce, :plain, "10"),
+    (:bounce, :medium, "10"),
     (:fog, :heavy, "10"),
   ] {
     sheet.grains[layer] = grain
@@ -46,4 +46,8 @@ pub fn shares(tab: BrowserTab) -> List<Text> { tab.texts(css(".shares .amount"))
 pub fn grain_in(tab: BrowserTab, target: Str, x: F64, y: F64) -> F64 {
   greens = List.filled_by(60, i => F64(tab.color_at(target, x + F64(i), y).g))
   (List.filled_by(59, i => (greens[i + 1] - greens[i]).powi(2)).sum() / 118.0).sqrt() / 2.55
+}
+
+pub fn inspect(tab: BrowserTab, layer: Layer) {
+  tab.click(css(".layer-tab[data-layer={layer.name}]"))
 }

@@ -27,10 +27,10 @@ fn verdict_on(grains: [Grain], layer_count: Size = 3) -> Text {
 test "the verdict says no more than the shares do" {
   expect verdict_on([:clean, :clean, :clean]) == "Every layer is clean"
   expect verdict_on([:clean, :trace, :clean]) == "All of the grain comes from the bounce light"
-  expect verdict_on([:faint, :faint, :light]) == "Most of the grain comes from the reflections"
-  expect verdict_on([:plain, :light, :light])
+  expect verdict_on([:faint, :faint, :mild]) == "Most of the grain comes from the reflections"
+  expect verdict_on([:medium, :mild, :mild])
     == "The largest share of the grain comes from the direct light"
-  expect verdict_on([:plain, :plain, :light])
+  expect verdict_on([:medium, :medium, :mild])
     == "The worst grain is shared by the direct light and the bounce light"
   expect verdict_on([:clean, :trace]) == "So far, the worst grain is in the bounce light"
   expect verdict_on([:clean]) == "No grain so far"

@@ -16,15 +16,16 @@ fn counts(take settings: List<Setting>, extra_ms: Size) -> List<Int> {
 }
 
 test "twice the grain earns twice the samples" {
-  expect counts([setting(:heavy, 1000), setting(:plain, 1000)], 28_000) == [20, 10]
+  expect counts([setting(:heavy, 1000), setting(:medium, 1000)], 28_000) == [20, 10]
 }
 
 test "samples that cost four times as much are bought half as often" {
-  expect counts([setting(:plain, 4000), setting(:plain, 1000)], 55_000) == [10, 20]
+  expect counts([setting(:medium, 4000), setting(:medium, 1000)], 55_000) == [10, 20]
 }
 
 test "a layer that lights a quarter of the frame gets half the samples" {
-  expect counts([setting(:plain, 1000, reach: :quarter), setting(:plain, 1000)], 28_000) == [10, 20]
+  expect counts([setting(:medium, 1000, reach: :quarter), setting(:medium, 1000)], 28_000)
+    == [10, 20]
 }
 
 test "time that one layer can't use goes to another" {
@@ -32,9 +33,9 @@ test "time that one layer can't use goes to another" {
 }
 
 test "large counts keep the best proportions, to a hundredth" {
-  [heavy, plain] =
-    counts([setting(:heavy, 10), setting(:plain, 10)], 89_980) else panic("two layers")
-  expect heavy + plain == 9000 and 5940 <= heavy <= 6060
+  [heavy, medium] =
+    counts([setting(:heavy, 10), setting(:medium, 10)], 89_980) else panic("two layers")
+  expect heavy + medium == 9000 and 5940 <= heavy <= 6060
 }
 
 type SampleMs = Int where 1 <= it <= 9

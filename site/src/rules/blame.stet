@@ -23,12 +23,12 @@ pub fn culprits(matches: [Match]) -> List<Match> {
   matches.filter(it => it.grain != :clean and it.weight() == worst.weight())
 }
 
-const fog = Match { layer: :fog, grain: :light, reach: :all_over }
+const fog = Match { layer: :fog, grain: :mild, reach: :all_over }
 const glass = Match { layer: :glass, grain: :heavy, reach: :tenth }
 const bounce = Match { layer: :bounce, grain: :coarse, reach: :quarter }
 const direct = Match { layer: :direct, grain: :clean, reach: :all_over }
 
-test "light grain everywhere outweighs heavy grain in one corner" {
+test "mild grain everywhere outweighs heavy grain in one corner" {
   expect culprits([glass, fog, direct]) == [fog]
   expect share(fog, [glass, fog, direct]).is_near(58.44, 0.01)
 }

@@ -15,8 +15,8 @@ pub data Render {
 pub fn render(layer: Layer) -> Render {
   match layer {
     :direct => Render { grain: :clean, reach: :quarter, samples: 16, time: "1:35" }
-    :bounce => Render { grain: :light, reach: :all_over, samples: 16, time: "1:12" }
-    :reflections => Render { grain: :plain, reach: :half, samples: 8, time: "0:30" }
+    :bounce => Render { grain: :mild, reach: :all_over, samples: 16, time: "1:12" }
+    :reflections => Render { grain: :medium, reach: :half, samples: 8, time: "0:30" }
     :glass => Render { grain: :clean, reach: :tenth, specks: :many, samples: 8, time: "0:56" }
     :skin => Render { grain: :coarse, reach: :tenth, samples: 8, time: "0:20" }
     :fog => Render { grain: :heavy, reach: :all_over, samples: 4, time: "0:12" }

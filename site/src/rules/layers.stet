@@ -15,8 +15,8 @@ pub table Grain | label: Str | percent: Int {
   clean         | "Clean"    | 0
   trace         | "Trace"    | 1
   faint         | "Faint"    | 2
-  light         | "Light"    | 3
-  plain         | "Plain"    | 4
+  mild          | "Mild"     | 3
+  medium        | "Medium"   | 4
   coarse        | "Coarse"   | 6
   heavy         | "Heavy"    | 8
   severe        | "Severe"   | 12

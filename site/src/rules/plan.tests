@@ -11,7 +11,7 @@ fn tested(layer: Layer, grain: Grain, test_samples: Int, seconds: Int) -> Pass {
 fn shot_with(hours: Int, machines: Int = 10, window: Duration = 1000h, reserve: Int = 0) -> Shot {
   Shot {
     passes: [
-      tested(:direct, :clean, 10, 20), tested(:bounce, :plain, 10, 10),
+      tested(:direct, :clean, 10, 20), tested(:bounce, :medium, 10, 10),
       tested(:fog, :heavy, 10, 10),
     ],
     setup_ms: 10_000,

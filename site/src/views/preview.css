@@ -47,10 +47,12 @@ input[type="range"] {
   --thumb: #fff url("/divider.svg") center / 1.4rem no-repeat;
 }
 input[type="range"]:focus-visible { filter: drop-shadow(0 0 2px var(--ring)) drop-shadow(0 0 3px var(--ring)) }
-input[type="range"]::-webkit-slider-runnable-track { all: unset }
+input[type="range"]::-webkit-slider-runnable-track { height: 2.5rem; background: none; box-shadow: none }
 input[type="range"]::-moz-range-track, input[type="range"]::-moz-range-progress { background: none }
 input[type="range"]::-webkit-slider-thumb {
-  all: unset;
+  appearance: none;
+  margin: 0;
+  border: 0;
   width: 2.5rem;
   height: 2.5rem;
   border-radius: 50%;

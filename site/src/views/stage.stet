@@ -1,0 +1,70 @@
+// The whole layer, with a loupe that can be moved over it.
+import ../bench { patch_size }
+import ../desk
+import ../pictures/picture { Picture, Spot }
+import ./canvas { Canvas }
+
+const key_step = 8
+
+pub view Stage() {
+  <figure>
+    <div class="backdrop">
+      if bench.picture is some(picture) { <Inspected picture={picture}/> }
+    </div>
+    <figcaption>
+      if desk.sheet.is_example {
+        "The example's test frame. Drag the loupe to where the grain is worst."
+      } else {
+        "A stand-in that acts out your answers. Open your own layer at 200%, at the frame's exposure, and hold it beside the swatches."
+      }
+    </figcaption>
+  </figure>
+}
+
+view Inspected(picture: Picture) {
+  var is_dragging = false
+
+  live corner = picture.corner_for(bench.spot, patch_size, patch_size)
+
+  fn follow(event: PointerEvent) {
+    x = event.x / event.width * F64(picture.width)
+    y = event.y / event.height * F64(picture.height)
+    bench.move_loupe(Spot {
+      x: x.to_int_clamped(0, picture.width),
+      y: y.to_int_clamped(0, picture.height),
+    })
+  }
+
+  fn nudge(right: Int, down: Int) {
+    bench.move_loupe(Spot { x: bench.spot.x + key_step * right, y: bench.spot.y + key_step * down })
+  }
+
+  <div
+    class="inspected"
+    tabindex="0"
+    role="application"
+    aria-label="The layer. The arrow keys move the loupe."
+    on.pointerdown={
+      @is_dragging = event.button == 0
+      if @is_dragging { follow(event) }
+    }
+    on.pointermove={if @is_dragging { follow(event) }}
+    on.pointerup={@is_dragging = false}
+    on.pointercancel={@is_dragging = false}
+    on.keydown.left.prevent={nudge(-1, 0)}
+    on.keydown.right.prevent={nudge(1, 0)}
+    on.keydown.up.prevent={nudge(0, -1)}
+    on.keydown.down.prevent={nudge(0, 1)}
+  >
+    <Canvas picture={picture} aria-hidden="true"/>
+    <div
+      class="loupe"
+      style.left="{percent_of(@corner.x, picture.width)}%"
+      style.top="{percent_of(@corner.y, picture.height)}%"
+      style.width="{percent_of(patch_size, picture.width)}%"
+      style.height="{percent_of(patch_size, picture.height)}%"
+    ></div>
+  </div>
+}
+
+fn percent_of(part: Int, whole: Int) -> F64 { (100.0 * F64(part) / F64(whole)).round_to(3) }

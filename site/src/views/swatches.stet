@@ -1,0 +1,42 @@
+// The generated swatches. They surround the loupe, so that each one touches what it's compared
+// with.
+import ../bench
+import ../desk
+import ../pictures/simulate { Flaws }
+import ../rules/layers { Grain, Layer }
+import ./canvas { Canvas }
+
+pub view GrainSwatches(layer: Layer) {
+  <fieldset>
+    <legend>"Which swatch is as grainy as the layer?"</legend>
+    <div class="ring">
+      for grain in Grain.all {
+        <Swatch
+          flaws={Flaws { grain: F64(grain.percent) }}
+          is_chosen={desk.sheet.grain(layer) == grain}
+          on.click={desk.set_grain(layer, grain)}
+        >
+          {grain.label}
+          if grain != :clean { " {grain.percent}%" }
+        </Swatch>
+      }
+      <div class="tile middle">
+        if bench.under_loupe is some(patch) {
+          <Canvas picture={patch} role="img" aria-label="What's under the loupe"/>
+        }
+        <span>
+          if desk.sheet.is_example { "The layer" } else { "Your match" }
+        </span>
+      </div>
+    </div>
+  </fieldset>
+}
+
+view Swatch(flaws: Flaws, is_chosen: Bool, on.click, children: view()) {
+  live picture = bench.clean_patch.map(patch => simulate.swatch(patch, flaws, 7))
+
+  <button class="plain tile" aria-pressed={is_chosen} on.click={on.click()}>
+    if @picture is some(shown) { <Canvas picture={shown} aria-hidden="true"/> }
+    <span>children()</span>
+  </button>
+}
