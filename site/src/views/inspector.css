@@ -24,7 +24,7 @@
 .left-out .thumbnail { opacity: 0.25 }
 
 .questions { display: grid; grid-template-columns: minmax(0, 1fr) 396px; gap: 1.1rem 2rem }
-.questions > header, .questions > footer, .empty { grid-column: 1 / -1 }
+.questions > header, .questions > footer, .empty, .across { grid-column: 1 / -1 }
 .questions > header { display: flex; flex-wrap: wrap; gap: 0.5rem 2rem; align-items: center; justify-content: space-between }
 .questions > footer { display: flex; justify-content: end }
 .column { display: grid; grid-template-columns: minmax(0, 1fr); gap: 1.25rem; align-content: start }

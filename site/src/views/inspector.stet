@@ -7,6 +7,7 @@ import ../rules/layers { Layer, Reach }
 import ../scene
 import ./canvas { Canvas }
 import ./choices { Choices }
+import ./speck_check { SpeckCheck }
 import ./stage { Stage }
 import ./swatches { GrainSwatches }
 
@@ -74,6 +75,7 @@ view Questions(layer: Layer) {
           view label(reach) { {reach.label} }
         </Choices>
       </div>
+      <SpeckCheck layer={layer} class="across"/>
     } else {
       <p class="empty">"This layer is left out, so it takes no time and gets no samples."</p>
     }

@@ -1,5 +1,6 @@
 figure { display: grid; gap: 0.6rem; margin: 0 }
-figcaption { color: var(--muted-foreground); font-size: 0.85rem }
+figcaption { display: flex; flex-wrap: wrap; gap: 0.5rem; align-items: center; color: var(--muted-foreground); font-size: 0.85rem }
+figcaption > span { flex: 1 1 16rem }
 
 .backdrop {
   display: grid;

@@ -1,4 +1,5 @@
 // The whole layer, with a loupe that can be moved over it.
+import icons { Icon }
 import ../bench { patch_size }
 import ../desk
 import ../pictures/picture { Picture, Spot }
@@ -13,7 +14,10 @@ pub view Stage() {
     </div>
     <figcaption>
       if desk.sheet.is_example {
-        "The example's test frame. Drag the loupe to where the grain is worst."
+        <span>"The example's test frame. Drag the loupe to where the grain is worst."</span>
+        <button class="small" on.click={bench.render_again()}>
+          <Icon name={icons.dices}/>"Try another seed"
+        </button>
       } else {
         "A stand-in that acts out your answers. Open your own layer at 200%, at the frame's exposure, and hold it beside the swatches."
       }

@@ -4,6 +4,7 @@ import ../bench
 import ../desk
 import ../pictures/simulate { Flaws }
 import ../rules/layers { Grain, Layer }
+import ../rules/specks { Amount }
 import ./canvas { Canvas }
 
 pub view GrainSwatches(layer: Layer) {
@@ -28,6 +29,23 @@ pub view GrainSwatches(layer: Layer) {
           if desk.sheet.is_example { "The layer" } else { "Your match" }
         </span>
       </div>
+    </div>
+  </fieldset>
+}
+
+pub view SpeckSwatches(layer: Layer) {
+  <fieldset>
+    <legend>"Apart from the grain, are there lone bright specks?"</legend>
+    <div class="ring">
+      for amount in Amount.all {
+        <Swatch
+          flaws={Flaws { specks: amount }}
+          is_chosen={desk.sheet.sighting(layer).amount == amount}
+          on.click={desk.set_specks(layer, amount)}
+        >
+          {amount.label}
+        </Swatch>
+      }
     </div>
   </fieldset>
 }
