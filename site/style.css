@@ -15,6 +15,9 @@
 [data-layer="skin"] { --layer: #f4837c }
 [data-layer="fog"] { --layer: #f2a93b }
 
+.layer-name { font-weight: 500 }
+.layer-name::before { content: ""; display: inline-block; width: 0.6rem; height: 0.6rem; margin-right: 0.55rem; border-radius: 50%; background: var(--layer) }
+
 main { display: grid; grid-template-columns: minmax(0, 1fr); gap: 1.5rem; max-width: 80rem; margin: auto; padding: 1.75rem clamp(1rem, 3vw, 2.5rem) 4rem }
 
 h1, h2 { font-family: var(--font-heading); font-weight: 500; letter-spacing: -0.01em }

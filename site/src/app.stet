@@ -1,6 +1,7 @@
 import site
 import ./views/inspector { Inspector }
 import ./views/preview { Preview }
+import ./views/timings { Timings }
 import ./views/verdict { Verdict }
 
 const config = site.Config { wasm: ["site/src/pictures/tracer"] }
@@ -24,6 +25,12 @@ view Page() {
         "Grain from every kind of light piles up in the finished frame. Alone, each layer is easy to judge."
       }
       <Inspector/>
+    </Step>
+    <Step id="time" number={2} title="Time a test frame">
+      view lead() {
+        "To time a layer, render the frame with and without it, and take the difference."
+      }
+      <Timings/>
     </Step>
   </main>
 }

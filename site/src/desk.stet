@@ -3,6 +3,7 @@ import locale
 import storage
 import time
 import ./rules/example
+import ./rules/fields { Field }
 import ./rules/layers { Grain, Layer, Reach }
 import ./rules/plan { Plan }
 import ./rules/specks { Amount, Motion, Sighting }
@@ -49,3 +50,7 @@ pub fn set_specks(layer: Layer, amount: Amount) {
 pub fn set_motion(layer: Layer, motion: Motion) {
   @saved.change(it => it.sightings.get_or_insert(layer, Sighting {}).motion = motion)
 }
+
+pub fn set_text(field: Field, text: Str) { @saved.change(it => it.typed[field] = text) }
+pub fn set_start(start: Moment?) { @saved.change(it => it.start = start) }
+pub fn set_deadline(deadline: Moment?) { @saved.change(it => it.deadline = deadline) }

@@ -1,6 +1,7 @@
 // How figures and findings are put into words.
 import locale
 import ./rules/blame { Match }
+import ./rules/fields { Field }
 import ./rules/pass { hour_ms }
 
 pub fn percent(grain: F64) -> Text { "{grain.to_fixed(1)}%" }
@@ -71,5 +72,17 @@ pub fn verdict(matches: [Match], layer_count: Size) -> Text {
     [one] if blame.share(one, matches) > 50.0 => "Most of the grain comes from {names}"
     [_] => "The largest share of the grain comes from {names}"
     else => "The worst grain is shared by {names}"
+  }
+}
+
+pub fn field_name(field: Field) -> Text {
+  match field {
+    :samples(layer) => "{layer.label} samples"
+    :time(layer) => "{layer.label} time"
+    :setup => "Loading time"
+    :frames => "Frames"
+    :machines => "Machines"
+    :hours => "Farm hours"
+    :reserve => "Reserve"
   }
 }
