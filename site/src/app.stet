@@ -1,6 +1,8 @@
 import site
+import widgets/toasts
 import ./views/inspector { Inspector }
 import ./views/preview { Preview }
+import ./views/results { Results }
 import ./views/timings { Timings }
 import ./views/verdict { Verdict }
 
@@ -32,6 +34,13 @@ view Page() {
       }
       <Timings/>
     </Step>
+    <Step id="plan" number={3} title="Send it to the farm">
+      view lead() {
+        "Each extra sample goes where a second of rendering removes the most grain. A clean layer gets none."
+      }
+      <Results/>
+    </Step>
+    <toasts.ToastList/>
   </main>
 }
 

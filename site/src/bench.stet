@@ -50,7 +50,7 @@ fn example_flaws(of: Layer) -> Flaws {
 }
 
 // A place in the stand-in scene where the layer is well lit.
-table first_spot(of: Layer) -> Spot {
+pub table first_spot(of: Layer) -> Spot {
   :direct      => Spot { x: 482, y: 170 }
   :bounce      => Spot { x: 400, y: 130 }
   :reflections => Spot { x: 160, y: 290 }

@@ -4,6 +4,7 @@ import ../rules/blame { Match }
 import ../rules/layers { Layer }
 import ../rules/plan { Plan }
 import ../words
+import ./results { Obstacle }
 
 pub view Verdict() {
   live matches = desk.sheet.matches()
@@ -13,7 +14,7 @@ pub view Verdict() {
     <ul class="shares" aria-label="Each layer's share of the grain">
       for layer in desk.sheet.layers() { <Share layer={layer} matches={@matches}/> }
     </ul>
-    if desk.plan is some(plan) { <Figures plan={plan}/> }
+    if desk.plan is some(plan) { <Figures plan={plan}/> } else { <Obstacle/> }
   </div>
 }
 

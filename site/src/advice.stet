@@ -1,0 +1,107 @@
+// What the page says about a plan, or about why there's none.
+import ./rules/farm { Farm }
+import ./rules/plan { Plan, Shot }
+import ./rules/worksheet { Gap, Worksheet }
+import ./words
+import ./rules/pass
+
+// Why the plan spends what it does, and what would let it do better.
+pub fn about(plan: Plan) -> Text {
+  farm = plan.shot.farm
+  if plan.shot.needs_cuts() {
+    needs = needs_of(farm, plan.shot.test_ms())
+    return "The test's own settings don't fit, so samples are cut where it will show least. Keeping them would take {needs}."
+  }
+
+  if plan.shot.passes.all(it => it.grain == :clean) {
+    return "There's no grain to remove, so the test's settings stay."
+  }
+
+  if plan.is_saturated() {
+    reason = if plan.settings.any(it => it.samples == pass.max_samples) {
+      "No layer can be raised any further"
+    } else {
+      "No grain is left to see"
+    }
+
+    return "{reason}, so the other hours are yours to give back."
+  }
+
+  match farm.limit() {
+    :hours => "The farm hours are the limit, so a later deadline wouldn't help."
+    :deadline if farm.rounds() == 1 =>
+      "The deadline is the limit, so more hours or machines wouldn't help."
+    :deadline => "The deadline is the limit, so more hours won't help without more machines."
+  }
+}
+
+// Why a shot has no plan.
+pub fn shortfall(shot: Shot) -> Text {
+  if shot.farm.window_ms() == 0 {
+    return "The deadline isn't after the start, so there's no time to render in."
+  }
+
+  "Not even one sample in each layer fits. That would take {needs_of(shot.farm, shot.least_ms())}."
+}
+
+// Names only what the farm lacks. The figures include the reserve.
+fn needs_of(farm: Farm, frame_ms: Size) -> Text {
+  var needs = List<Text>()
+  if frame_ms > farm.allowance_by_hours() {
+    needs.push("{words.hours(farm.budget_needed_ms(frame_ms))} farm hours")
+  }
+
+  if frame_ms > farm.allowance_by_deadline() {
+    whole_minutes = farm.window_needed_ms(frame_ms).ceil_div(60_000)
+    needs.push("a deadline {words.span(60_000 * whole_minutes)} after the start")
+  }
+
+  words.series(needs)
+}
+
+// The gaps in a worksheet, as a short list of things to do.
+pub fn to_do(gaps: [Gap]) -> List<Text> {
+  var unmatched = List<Text>(), untimed = List<Text>(), others = List<Text>()
+  for gap in gaps {
+    match gap {
+      :any_layer => return ["Put at least one layer in the shot."]
+      :swatch(layer) => unmatched.push(layer.noun)
+      :entry(:samples(layer)) | :entry(:time(layer)) => if not untimed.has(layer.noun) {
+        untimed.push(layer.noun)
+      }
+      :entry(field) => others.push("the {words.field_name(field).lower_ascii()}")
+      :deadline => others.push("the deadline")
+    }
+  }
+
+  [
+    ("Choose a swatch for", unmatched),
+    ("Give the test's samples and time for", untimed),
+    ("Give", others),
+  ]
+    .filter(((_, items)) => not items.is_empty())
+    .map(((verb, items)) => "{verb} {words.series(items)}.")
+}
+
+pub fn schedule(plan: Plan) -> Text {
+  farm = plan.shot.farm
+  frames = farm.frames.with_noun("frame", "frames")
+  machines = min(farm.machines, farm.frames).with_noun("machine", "machines")
+  "{frames} at {words.span(plan.frame_ms())} each, on {machines}: {words.hours(plan.farm_ms())} farm hours."
+}
+
+// The plan as plain text, to paste into a ticket or a message.
+pub fn summary(sheet: Worksheet, plan: Plan) -> Text {
+  var lines: List<Text> = ["Samples per pixel"]
+  for setting in plan.settings {
+    lines.push("  {setting.pass.layer.label}: {setting.samples} (was {setting.pass.test_samples})")
+  }
+
+  for (layer, diagnosis) in sheet.diagnoses() {
+    lines.push("{layer.label}: {diagnosis.title.lower_ascii()}. {diagnosis.remedy(layer)}")
+  }
+
+  lines.push(schedule(plan))
+  lines.push("Expected to finish {words.day_and_time(plan.finish())}.")
+  lines.join("\n")
+}

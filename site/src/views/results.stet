@@ -1,0 +1,94 @@
+// The plan: its sample settings, its schedule and what to do about specks.
+import icons { Icon }
+import widgets/toasts
+import ../advice
+import ../desk
+import ../rules/plan { Plan }
+import ../words
+import ./settings { Settings }
+import ./speck_check { Remedy }
+
+pub view Results() {
+  <div class="results">
+    if desk.plan is some(plan) {
+      <div class="row">
+        <Note plan={plan}/>
+        <button class="primary end" on.click={copy_settings(plan)}>
+          <Icon name={icons.clipboard}/>"Copy the settings"
+        </button>
+      </div>
+      <Settings plan={plan}/>
+      <Schedule plan={plan}/>
+    } else {
+      <Obstacle/>
+    }
+    if not desk.sheet.diagnoses().is_empty() {
+      <div class="stack specks">
+        <h3>"Specks, which get no samples"</h3>
+        for (layer, diagnosis) in desk.sheet.diagnoses() key layer {
+          <Remedy layer={layer} diagnosis={diagnosis}/>
+        }
+      </div>
+    }
+  </div>
+}
+
+pub view Note(plan: Plan) {
+  <p class="note" class.warning={plan.shot.needs_cuts()}>{advice.about(plan)}</p>
+}
+
+// Why there's no plan.
+pub view Obstacle() {
+  if desk.shot is some(shot) {
+    <p class="obstacle alert danger">{advice.shortfall(shot)}</p>
+  } else {
+    <div class="obstacle">
+      <b>"Before there can be a plan:"</b>
+      <ul>
+        for item in advice.to_do(desk.sheet.gaps()) { <li>{item}</li> }
+      </ul>
+    </div>
+  }
+}
+
+view Schedule(plan: Plan) {
+  live farm = plan.shot.farm
+  live used = 100.0 * F64((plan.finish() - @farm.start).ms()) / F64(@farm.window_ms())
+
+  <div class="schedule">
+    <h3>"Finishes {words.day_and_time(plan.finish())}"</h3>
+    <p class="muted">{advice.schedule(plan)}</p>
+    <div
+      class="window"
+      role="img"
+      aria-label="The render takes {words.share(@used)} of the time until the deadline"
+    >
+      <div class="render" style.width="{@used.round_to(2)}%">
+        <span style.flex-grow={plan.shot.setup_ms} title="Loading"></span>
+        for setting in plan.settings key setting.pass.layer {
+          <span
+            data-layer={setting.pass.layer.name}
+            style.flex-grow={setting.ms()}
+            title={setting.pass.layer.label}
+          ></span>
+        }
+      </div>
+    </div>
+    <div class="ends">
+      <span>"Starts {words.day_and_time(@farm.start)}"</span>
+      <span>
+        "Due {words.day_and_time(@farm.deadline)}, with {words.span((@farm.deadline - plan.finish()).ms())} to spare"
+      </span>
+    </div>
+  </div>
+}
+
+action copy_settings(plan: Plan) {
+  skip if running
+
+  if await Clipboard.write(advice.summary(desk.sheet, plan)) {
+    toasts.show("The settings are copied.", kind: :success)
+  } else {
+    toasts.show("This browser wouldn't copy them.", kind: :error)
+  }
+}

@@ -1,0 +1,107 @@
+import test_tabs { BrowserTab, css, role }
+import ../helpers { inspect, open_with, small_shot }
+
+with test_tabs
+
+fn column(tab: BrowserTab, number: Int) -> List<Text> {
+  tab.texts(css(".settings tbody tr > :nth-child({number})"))
+}
+
+fn planned(tab: BrowserTab) -> List<Text> { tab.texts(css(".samples")) }
+fn note(tab: BrowserTab) -> Text { tab.texts(css("#plan .note")).join("") }
+fn obstacle(tab: BrowserTab) -> Text { tab.texts(css("#plan .obstacle")).join("") }
+
+test "the table has each layer's samples, grain and time" {
+  tab = open_with(small_shot())
+  expect column(tab, 1) == ["Direct light", "Bounce light", "Fog"]
+  expect column(tab, 2) == ["10", "10", "10"]
+  expect column(tab, 3) == ["10", "50", "100"]
+  expect column(tab, 4) == ["clean → clean", "4.0% → 1.8%", "8.0% → 2.5%"]
+  expect column(tab, 5) == ["20 s", "50 s", "1 min 40 s"]
+  expect column(tab, 6) == ["0.56", "1.39", "2.78"]
+  expect note(tab) == "The farm hours are the limit, so a later deadline wouldn't help."
+}
+
+test "the schedule is drawn to scale" {
+  tab = open_with(small_shot())
+  expect tab.texts(css(".schedule > h3, .schedule > p, .ends span")) == [
+    "Finishes Mar 1, 2027, 10:30 AM",
+    "100 frames at 3 min each, on 10 machines: 5 farm hours.",
+    "Starts Mar 1, 2027, 10:00 AM",
+    "Due Mar 1, 2027, 12:00 PM, with 1 h 30 min to spare",
+  ]
+  expect tab.attribute(css(".render"), "style") == "width: 25%;"
+  expect tab.attribute(css(".render [data-layer=fog]"), "style") == "flex-grow: 100000;"
+}
+
+test "a layer that's called clean loses its extra samples at once, even with specks" {
+  tab = open_with(small_shot())
+  inspect(tab, :fog)
+  tab.click("Many")
+  tab.click("Clean")
+  expect planned(tab) == ["10", "140", "10"]
+  expect tab.texts(css(".specks b")) == ["Fog: specks that need a second look."]
+  inspect(tab, :bounce)
+  tab.click("Clean")
+  expect planned(tab) == ["10", "10", "10"]
+  expect note(tab) == "There's no grain to remove, so the test's settings stay."
+}
+
+test "with hours to spare, the deadline limits the plan, and then the eye does" {
+  tab = open_with(small_shot())
+  tab.type("Farm hours", "500")
+  expect planned(tab) == ["10", "230", "460"]
+  expect note(tab) == "The deadline is the limit, so more hours won't help without more machines."
+  tab.type("Machines", "100")
+  expect planned(tab) == ["10", "640", "2,560"]
+  expect note(tab) == "No grain is left to see, so the other hours are yours to give back."
+}
+
+test "too few hours cut samples, and the hours that it asks for are enough" {
+  tab = open_with(small_shot())
+  tab.type("Farm hours", "1")
+  expect planned(tab) == ["3", "10", "10"]
+  expect note(tab).ends_with("Keeping them would take 1.39 farm hours.")
+  tab.type("Farm hours", "1.39")
+  expect planned(tab) == ["10", "10", "10"]
+}
+
+test "a shot that can't be done says what it lacks" {
+  tab = open_with(small_shot())
+  tab.type("Frames", "10000")
+  expect obstacle(tab)
+    == "Not even one sample in each layer fits. That would take 38.9 farm hours and a deadline 3 h 54 min after the start."
+  expect planned(tab).is_empty() and not tab.is_visible("Copy the settings")
+  tab.type("Deadline", "2027-02-01T10:00")
+  tab.press("tab")
+  expect obstacle(tab) == "The deadline isn't after the start, so there's no time to render in."
+}
+
+test "a half-filled worksheet lists what's left to do" {
+  tab = open_with(small_shot())
+  inspect(tab, :glass)
+  tab.click("In this shot")
+  tab.type("Fog time", "")
+  tab.type("Machines", "lots")
+  expect tab.texts(css("#plan .obstacle li")) == [
+    "Choose a swatch for the glass.",
+    "Give the test's samples and time for the glass and the fog.",
+    "Give the machines.",
+  ]
+}
+
+test "the settings can be copied" {
+  tab = open_with(small_shot())
+  tab.click("A few")
+  tab.click("They move")
+  tab.click("Copy the settings")
+  expect tab.copied() == """
+    Samples per pixel
+      Direct light: 10 (was 10)
+      Bounce light: 50 (was 10)
+      Fog: 100 (was 10)
+    Direct light: a few fireflies. Clamp this layer's samples at about 10, and check that its highlights haven't dimmed.
+    100 frames at 3 min each, on 10 machines: 5 farm hours.
+    Expected to finish Mar 1, 2027, 10:30 AM.
+    """
+}
