@@ -1,5 +1,7 @@
+import icons { Icon }
 import site
 import widgets/toasts
+import ./desk
 import ./views/inspector { Inspector }
 import ./views/preview { Preview }
 import ./views/results { Results }
@@ -17,6 +19,7 @@ view Page() {
           "Halving a render's grain takes four times the samples. Find the light that's to blame, and spend the farm's hours there."
         </p>
       </hgroup>
+      <ShotPicker/>
     </header>
     <section class="overview" aria-label="Overview">
       <Preview/>
@@ -42,6 +45,22 @@ view Page() {
     </Step>
     <toasts.ToastList/>
   </main>
+}
+
+view ShotPicker() {
+  <div class="row">
+    <div class="segmented" role="group" aria-label="Shot">
+      <button aria-pressed={desk.is_example} on.click={desk.show_example(true)}>
+        "Example shot"
+      </button>
+      <button aria-pressed={not desk.is_example} on.click={desk.show_example(false)}>
+        "My shot"
+      </button>
+    </div>
+    <button class="ghost" on.click={desk.start_over()}>
+      <Icon name={icons.rotate_ccw}/>"Start over"
+    </button>
+  </div>
 }
 
 view Step(number: Int, title: Str, lead: view(), children: view(), ...section) {

@@ -25,9 +25,12 @@ test "the finishing time is in the reader's zone" {
 }
 
 test "as time passes, the plan shrinks to keep the deadline, and then there's none" {
-  tab = open_with(small_shot())
-  wait(164m + 30s)
-  expect figures(tab)[2..5] == ["2.5", "of 5", "12:00 PM"]
+  var sheet = small_shot()
+  sheet.deadline = sheet.start.map(ten => ten - 30m)
+  sheet.start = none
+  tab = open_with(sheet)
+  wait(14m + 30s)
+  expect figures(tab)[2..5] == ["2.5", "of 5", "9:30 AM"]
   wait(15m)
   expect figures(tab).is_empty()
 }
@@ -39,4 +42,73 @@ test "the preview has the test's grain on one side, and the plan's on the other"
   expect grain_in(tab, role(:img, "The planned frame"), 700.0, 200.0).is_near(3.1, 0.7)
   tab.type("Divider between the test frame and the plan", "25")
   expect tab.bounding_box(css(".planned")).width == 0.75 * tab.bounding_box(css(".sides")).width
+}
+
+test "an artist takes a blank shot all the way to a plan" {
+  tab = open_tab("/")
+  tab.click("My shot")
+  expect shares(tab) == List.filled(6, "?") and figures(tab).is_empty()
+  tab.click("Clean")
+  for next in ["Bounce light", "Reflections", "Glass", "Skin and wax"] {
+    tab.click("Next: {next}")
+    tab.click("In this shot")
+  }
+
+  tab.click("Next: Fog")
+  tab.click("Heavy 8%")
+  expect tab.is_visible("All of the grain comes from the fog")
+  for (field, text) in [
+    ("Direct light samples", "32"), ("Direct light time", "1:00"), ("Fog samples", "4"),
+    ("Fog time", "12"),
+    ("Frames", "60"), ("Machines", "6"), ("Farm hours", "10"),
+    ("Start", "2027-03-01T22:00"), ("Deadline", "2027-03-02T08:00"),
+  ] {
+    tab.type(field, text)
+    tab.press("tab")
+  }
+
+  // Less the reserve, a frame has 540 s. The direct light keeps 60, and the fog's samples take 3
+  // each.
+  expect tab.texts(css(".samples")) == ["32", "160"]
+  expect figures(tab) == ["1.3%", "from 8.0%", "9", "of 10", "11:30 PM", "Mar 1, 2027"]
+}
+
+test "the example and the artist's shot don't disturb each other" {
+  tab = open_with(small_shot())
+  tab.click("Example shot")
+  tab.click("Start over")
+  tab.type("Frames", "7")
+  tab.click("My shot")
+  expect tab.value("Frames") == "100"
+  tab.click("Example shot")
+  tab.reload()
+  expect tab.value("Frames") == "7"
+}
+
+test "starting over can be undone, even after a second press and a look at the example" {
+  tab = open_with(small_shot())
+  tab.click("Start over")
+  tab.click("Start over")
+  expect tab.value("Frames") == ""
+  tab.click("Example shot")
+  tab.click("Undo")
+  expect tab.value("Frames") == ""
+  tab.click("My shot")
+  expect tab.value("Frames") == "100"
+}
+
+test "an overdue example gets a new deadline when the page opens" {
+  tab = open_tab("/")
+  tab.type("Deadline", "2027-02-01T09:00")
+  tab.press("tab")
+  expect figures(tab).is_empty()
+  tab.reload()
+  expect tab.value("Deadline") == "2027-03-02T09:00" and not figures(tab).is_empty()
+}
+
+test "saved text that can't be read gives the example" {
+  tab = open_tab("/")
+  tab.store(:local, "shots", `{"own": 3}`)
+  tab.reload()
+  expect tab.is_visible("Most of the grain comes from the fog")
 }

@@ -19,7 +19,7 @@ pub live spot = @spots.get(@layer) else first_spot(@layer)
 
 // The example has a test frame to look at. For any other shot, the scene can only act out the
 // answers.
-live flaws = if desk.sheet.is_example {
+live flaws = if desk.is_example {
   example_flaws(@layer)
 } else {
   forecast.as_reported(desk.sheet, @layer)

@@ -1,7 +1,9 @@
 // The worksheet, which is saved in the browser, and all that follows from it.
+import json { Json }
 import locale
 import storage
 import time
+import widgets/toasts
 import ./rules/example
 import ./rules/fields { Field }
 import ./rules/layers { Grain, Layer, Reach }
@@ -12,11 +14,16 @@ import ./rules/worksheet { Worksheet }
 // The earliest that a render could start, which is the next whole minute.
 pub var now = Clock.now().round_up(1m)
 
-var first_example = new_example()
+// The example and the artist's own shot are both kept, so that looking at one never loses the
+// other.
+pub data Saved is Json { example: Worksheet, own: Worksheet, shows_example: Bool }
 
-live saved = storage.slot("worksheet", @first_example)
+var first_visit = Saved { example: new_example(), own: worksheet.blank(), shows_example: true }
 
-pub live sheet = @saved.value
+live saved = storage.slot("shots", @first_visit)
+
+pub live is_example = @saved.value.shows_example
+pub live sheet = if @is_example { @saved.value.example } else { @saved.value.own }
 pub live shot = @sheet.shot(@now)
 pub live plan = @shot.map(it => Plan.of(it)) else none
 
@@ -36,21 +43,55 @@ fn nine_on_day_of(moment: Moment) -> Moment? {
   locale.moment_at(try locale.local_date(moment), try time.TimeOfDay.of(9, 0, 0))
 }
 
-pub fn set_has(layer: Layer, is_in_shot: Bool) {
-  @saved.change(it => it.set_has(layer, is_in_shot))
+// Someone who comes back days later shouldn't find that the example is overdue.
+task renew_example {
+  due = @saved.value.example.deadline else return
+  if due > @now { return }
+  deadline = new_example().deadline
+  @saved.change(it => it.example.deadline = deadline)
 }
 
-pub fn set_grain(layer: Layer, grain: Grain) { @saved.change(it => it.grains[layer] = grain) }
-pub fn set_reach(layer: Layer, reach: Reach) { @saved.change(it => it.reaches[layer] = reach) }
+fn change(make_change: pure fn(edit Worksheet)) { change_sheet(@is_example, make_change) }
+
+fn change_sheet(of_example: Bool, make_change: pure fn(edit Worksheet)) {
+  @saved.change(it => if of_example {
+    make_change(edit it.example)
+  } else {
+    make_change(edit it.own)
+  })
+}
+
+pub fn show_example(is_shown: Bool) { @saved.change(it => it.shows_example = is_shown) }
+
+pub action start_over() {
+  overlap if running
+
+  (of_example, before) = (@is_example, @sheet)
+  fresh = if of_example { new_example() } else { worksheet.blank() }
+  if before == fresh { return }
+  change_sheet(of_example, it => it = fresh)
+  if await toasts.show_with_button(
+    if of_example { "The example is as it was." } else { "Your shot was cleared." },
+    "Undo",
+    duration: 20s,
+  ) {
+    change_sheet(of_example, it => it = before)
+  }
+}
+
+pub fn set_has(layer: Layer, is_in_shot: Bool) { change(it => it.set_has(layer, is_in_shot)) }
+
+pub fn set_grain(layer: Layer, grain: Grain) { change(it => it.grains[layer] = grain) }
+pub fn set_reach(layer: Layer, reach: Reach) { change(it => it.reaches[layer] = reach) }
 
 pub fn set_specks(layer: Layer, amount: Amount) {
-  @saved.change(it => it.sightings.get_or_insert(layer, Sighting {}).amount = amount)
+  change(it => it.sightings.get_or_insert(layer, Sighting {}).amount = amount)
 }
 
 pub fn set_motion(layer: Layer, motion: Motion) {
-  @saved.change(it => it.sightings.get_or_insert(layer, Sighting {}).motion = motion)
+  change(it => it.sightings.get_or_insert(layer, Sighting {}).motion = motion)
 }
 
-pub fn set_text(field: Field, text: Str) { @saved.change(it => it.typed[field] = text) }
-pub fn set_start(start: Moment?) { @saved.change(it => it.start = start) }
-pub fn set_deadline(deadline: Moment?) { @saved.change(it => it.deadline = deadline) }
+pub fn set_text(field: Field, text: Str) { change(it => it.typed[field] = text) }
+pub fn set_start(start: Moment?) { change(it => it.start = start) }
+pub fn set_deadline(deadline: Moment?) { change(it => it.deadline = deadline) }

@@ -1,5 +1,6 @@
 import json
 import test_tabs { BrowserTab, css, open_blank_tab }
+import ./desk { Saved }
 import ./rules/layers { Grain, Layer }
 import ./rules/worksheet { Worksheet }
 
@@ -33,7 +34,12 @@ pub fn small_shot() -> Worksheet {
 pub fn open_with(sheet: Worksheet, zone: Str = "UTC") -> BrowserTab {
   tab = open_blank_tab()
   tab.set_time_zone(zone)
-  tab.store(:local, "worksheet", json.encode(sheet))
+  tab.store(:local, "shots", json.encode(Saved {
+    example: Worksheet {},
+    own: sheet,
+    shows_example: false,
+  }))
+
   tab.visit("/")
   tab
 }

@@ -24,7 +24,7 @@ pub fn render(layer: Layer) -> Render {
 }
 
 pub fn sheet(deadline: Moment) -> Worksheet {
-  var sheet = Worksheet { ..worksheet.blank(), is_example: true, deadline }
+  var sheet = Worksheet { ..worksheet.blank(), deadline }
   for layer in Layer.all {
     seen = render(layer)
     sheet.grains[layer] = seen.grain

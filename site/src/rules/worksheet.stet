@@ -10,7 +10,6 @@ import ./specks { Diagnosis, Sighting }
 
 // With no `start`, the render starts now.
 pub data Worksheet {
-  is_example: Bool = false,
   left_out: List<Layer> = [],
   grains: Map<Layer, Grain> = Map(),
   reaches: Map<Layer, Reach> = Map(),

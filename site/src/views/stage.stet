@@ -13,7 +13,7 @@ pub view Stage() {
       if bench.picture is some(picture) { <Inspected picture={picture}/> }
     </div>
     <figcaption>
-      if desk.sheet.is_example {
+      if desk.is_example {
         <span>"The example's test frame. Drag the loupe to where the grain is worst."</span>
         <button class="small" on.click={bench.render_again()}>
           <Icon name={icons.dices}/>"Try another seed"

@@ -14,7 +14,16 @@ pub view Verdict() {
     <ul class="shares" aria-label="Each layer's share of the grain">
       for layer in desk.sheet.layers() { <Share layer={layer} matches={@matches}/> }
     </ul>
-    if desk.plan is some(plan) { <Figures plan={plan}/> } else { <Obstacle/> }
+    if desk.plan is some(plan) {
+      <Figures plan={plan}/>
+    } else {
+      <Obstacle/>
+      if desk.sheet.gaps().any(gap => gap is :swatch(_) | :any_layer) {
+        <a class="button primary" href="#inspect">"Inspect the layers"</a>
+      } else {
+        <a class="button" href="#time">"Go to the timings"</a>
+      }
+    }
   </div>
 }
 
