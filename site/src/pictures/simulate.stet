@@ -8,6 +8,9 @@ const fully_lit_luma = 48.0
 
 const speck_color = Color { red: 255, green: 252, blue: 240 }
 
+// With this seed, a swatch of the loupe's size has a typical number of specks.
+pub const swatch_seed: u32 = 30
+
 // `grain` is in percent of white.
 pub data Flaws { grain: F64 = 0.0, specks: Amount = :no_specks }
 

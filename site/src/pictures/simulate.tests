@@ -37,3 +37,12 @@ test "specks leave the other pixels alone, and move with the seed" {
   expect 150 < changed.size < 320 and changed.all(luma => luma > 250.0)
   expect specked != swatch(flat(brown), Flaws { specks: :many }, 2)
 }
+
+test "the swatch for a few specks has a few, and the one for many has many" {
+  counts = Amount.all.map(specks => {
+    lumas(swatch(flat(brown, size: 64), Flaws { specks }, swatch_seed)).count(luma => luma > 250.0)
+      / 4
+  })
+
+  expect counts == [0, 2, 16]
+}

@@ -51,7 +51,7 @@ pub view SpeckSwatches(layer: Layer) {
 }
 
 view Swatch(flaws: Flaws, is_chosen: Bool, on.click, children: view()) {
-  live picture = bench.clean_patch.map(patch => simulate.swatch(patch, flaws, 7))
+  live picture = bench.clean_patch.map(patch => simulate.swatch(patch, flaws, simulate.swatch_seed))
 
   <button class="plain tile" aria-pressed={is_chosen} on.click={on.click()}>
     if @picture is some(shown) { <Canvas picture={shown} aria-hidden="true"/> }
