@@ -38,7 +38,7 @@ pub fn sheet(deadline: Moment) -> Worksheet {
 
   sheet.typed[:setup] = "0:45"
   sheet.typed[:frames] = "240"
-  sheet.typed[:machines] = "20"
-  sheet.typed[:hours] = "200"
+  sheet.typed[:machines] = "12"
+  sheet.typed[:hours] = "120"
   sheet
 }

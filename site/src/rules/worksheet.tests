@@ -11,8 +11,8 @@ test "a full worksheet is read into a shot" {
   expect shot.test_ms() == 330_000
   expect shot.farm == Farm {
     frames: 240,
-    machines: 20,
-    budget_ms: 720_000_000,
+    machines: 12,
+    budget_ms: 432_000_000,
     reserve: 10,
     start: now,
     deadline: now + 24h,

@@ -5,6 +5,7 @@ import ../advice
 import ../desk
 import ../rules/plan { Plan }
 import ../words
+import ./curve { Curve }
 import ./settings { Settings }
 import ./speck_check { Remedy }
 
@@ -18,19 +19,28 @@ pub view Results() {
         </button>
       </div>
       <Settings plan={plan}/>
-      <Schedule plan={plan}/>
+      <div class="details">
+        <div class="results"><Schedule plan={plan}/><Specks/></div>
+        <Curve plan={plan}/>
+      </div>
     } else {
       <Obstacle/>
-    }
-    if not desk.sheet.diagnoses().is_empty() {
-      <div class="stack specks">
-        <h3>"Specks, which get no samples"</h3>
-        for (layer, diagnosis) in desk.sheet.diagnoses() key layer {
-          <Remedy layer={layer} diagnosis={diagnosis}/>
-        }
-      </div>
+      <Specks/>
     }
   </div>
+}
+
+view Specks() {
+  live diagnoses = desk.sheet.diagnoses()
+
+  if not @diagnoses.is_empty() {
+    <div class="stack specks">
+      <h3>"Specks, which get no samples"</h3>
+      for (layer, diagnosis) in @diagnoses key layer {
+        <Remedy layer={layer} diagnosis={diagnosis}/>
+      }
+    </div>
+  }
 }
 
 pub view Note(plan: Plan) {

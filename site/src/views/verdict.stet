@@ -4,7 +4,8 @@ import ../rules/blame { Match }
 import ../rules/layers { Layer }
 import ../rules/plan { Plan }
 import ../words
-import ./results { Obstacle }
+import ./budget { BudgetSlider }
+import ./results { Note, Obstacle }
 
 pub view Verdict() {
   live matches = desk.sheet.matches()
@@ -23,6 +24,12 @@ pub view Verdict() {
       } else {
         <a class="button" href="#time">"Go to the timings"</a>
       }
+    }
+    if desk.shot is some(shot) {
+      <div class="budget">
+        <BudgetSlider shot={shot}/>
+        if desk.plan is some(plan) { <Note plan={plan}/> }
+      </div>
     }
   </div>
 }

@@ -1,0 +1,64 @@
+// What other budgets would buy, and what the same result would cost without a diagnosis.
+import ./farm { Farm, max_farm_hours }
+import ./pass { hour_ms }
+import ./plan { Plan, Shot }
+
+const stop_count = 21
+const curve_steps = 32
+
+// Round numbers of farm hours, in tenths, from 0.1 up.
+const round_tenths: List<Int> = make_round_tenths()
+
+fn make_round_tenths() -> List<Int> {
+  var tenths: List<Int> = [1, 2, 3, 4, 5, 6, 8]
+  for power in 0..7 {
+    tenths.extend([10, 12, 15, 20, 25, 30, 40, 50, 60, 80].map(it => it * 10.pow(power)))
+  }
+
+  tenths + [10 * max_farm_hours]
+}
+
+// Budgets to try, in tenths of an hour, starting a little below what the test's settings need.
+pub fn budget_stops(shot: Shot) -> List<Int> {
+  needed_ms = shot.farm.budget_needed_ms(shot.test_ms())
+  enough = round_tenths.partition_point(tenths => tenths * (hour_ms / 10) < needed_ms)
+  first = (enough - 2).clamp(0, round_tenths.size - stop_count)
+  round_tenths[first..first + stop_count]
+}
+
+pub data Point { hours: F64, grain: F64 }
+
+// `targeted` follows the planner, and `even` raises every layer by the same factor. `even_ms` is
+// the farm time at which `even` gets down to the plan's grain.
+pub data Comparison { targeted: List<Point>, even: List<Point>, even_ms: Int }
+
+// Returns none unless the plan has less grain than the test.
+pub fn compare(plan: Plan) -> Comparison? {
+  shot = plan.shot
+  if plan.grain() >= shot.grain() { return none }
+  sampling_ms = F64(shot.test_ms() - shot.setup_ms)
+  even_frame_ms = F64(shot.setup_ms) + sampling_ms * (shot.grain() / plan.grain()).powi(2)
+
+  // The curves fall fastest at first, so their points are closest there.
+  growth = 1.15 * max(even_frame_ms, F64(plan.frame_ms())) / F64(shot.test_ms())
+  var targeted = List<Point>(), even = List<Point>()
+  for step in 0..=curve_steps {
+    frame_ms = F64(shot.test_ms()) * growth.pow(F64(step) / F64(curve_steps))
+    hours = frame_ms * F64(shot.farm.frames) / F64(hour_ms)
+    factor = (frame_ms - F64(shot.setup_ms)) / sampling_ms
+    targeted.push(Point { hours, grain: grain_given(shot, frame_ms.round().to_int_clamped()) })
+    even.push(Point { hours, grain: shot.grain() / factor.sqrt() })
+  }
+
+  Comparison { targeted, even, even_ms: shot.farm.frames * even_frame_ms.round().to_int_clamped() }
+}
+
+// The planned grain if nothing but this limited a frame's time.
+fn grain_given(shot: Shot, frame_ms: Int) -> F64 {
+  start = shot.farm.start
+  deadline = start + Duration.from_ms(frame_ms)
+  one_frame = Farm { frames: 1, machines: 1, budget_ms: frame_ms, reserve: 0, start, deadline }
+  plan =
+    Plan.of(Shot { ..shot, farm: one_frame }) else panic("a frame has at least the test's time")
+  plan.grain()
+}

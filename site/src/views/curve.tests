@@ -1,0 +1,44 @@
+import test_tabs { BrowserTab, css }
+import ../helpers { figures, open_with, small_shot }
+
+with test_tabs
+
+fn number(tab: BrowserTab, selector: Str, name: Str) -> F64 {
+  (tab.attribute(css(selector), name) else "").to_float() else panic("it's a number")
+}
+
+// The noise falls from 80 to 9.6, so every layer would need 8⅓ times its samples. That makes a
+// frame 343⅓ s, and the shot 9.54 hours. The chart is 15% wider than that, and 8.94% high.
+test "the chart puts the plan and the even alternative where they belong" {
+  tab = open_with(small_shot())
+  expect tab.is_visible(
+    "Raising every layer alike would take about 9.54 farm hours to look this clean. This plan takes 5."
+  )
+  expect tab.texts(css(".grain-tick")) == ["0%", "2%", "4%", "6%", "8%"]
+  expect tab.texts(css(".hours-tick")) == ["0", "2", "4", "6", "8", "10"]
+  expect number(tab, "circle.targeted", "cx") == 241.5
+    and number(tab, "circle.targeted", "cy") == 144.7
+  expect number(tab, "circle.even", "cx") == 415.2
+
+  // At 10.97 hours a frame has 395 s, which gives 2.0% where it helps, and 2.9% if it's spread.
+  targeted = tab.attribute(css("polyline.targeted"), "points") else ""
+  even = tab.attribute(css("polyline.even"), "points") else ""
+  expect targeted.starts_with("103.2,14 ") and targeted.ends_with(" 470,169.5")
+  expect even.starts_with("103.2,14 ") and even.ends_with(" 470,149.5")
+}
+
+test "there's no chart for a plan that only cuts" {
+  tab = open_with(small_shot())
+  expect tab.is_visible("What the diagnosis is worth")
+  tab.type("Farm hours", "1")
+  expect not tab.is_visible("What the diagnosis is worth")
+}
+
+test "the slider and the field are the same budget" {
+  tab = open_with(small_shot())
+  expect tab.value("Try another budget") == "7"
+  tab.type("Try another budget", "4")
+  expect tab.value("Farm hours") == "2.5" and figures(tab)[0] == "4.9%"
+  tab.type("Farm hours", "11.5")
+  expect tab.value("Try another budget") == "11"
+}
