@@ -57,6 +57,7 @@ input[type="range"]::-webkit-slider-thumb {
   height: 2.5rem;
   border-radius: 50%;
   background: var(--thumb);
+  box-shadow: 0 2px 8px #0008;
   cursor: ew-resize;
   pointer-events: auto;
 }
@@ -66,6 +67,7 @@ input[type="range"]::-moz-range-thumb {
   border: 0;
   border-radius: 50%;
   background: var(--thumb);
+  box-shadow: 0 2px 8px #0008;
   cursor: ew-resize;
   pointer-events: auto;
 }
