@@ -1,6 +1,9 @@
 // The layer that's being inspected, and where the loupe is on it. None of this is saved.
+import widgets/toasts
+import ./decode
 import ./desk
 import ./pictures/forecast
+import ./pictures/measure
 import ./pictures/picture { Picture, Spot }
 import ./pictures/simulate { Flaws }
 import ./rules/example
@@ -12,10 +15,20 @@ pub const patch_size = 64
 
 pub var layer = Layer.direct
 
-var spots = Map<Layer, Spot>()
+// A layer of the artist's own test frame, from a file.
+data Opened { picture: Picture, spot: Spot }
+
+var opened = Map<Layer, Opened>()
+var scene_spots = Map<Layer, Spot>()
 var seed: u32 = 1
 
-pub live spot = @spots.get(@layer) else first_spot(@layer)
+pub live is_from_file = not desk.is_example and @opened.has(@layer)
+
+pub live spot = if @is_from_file {
+  @opened[@layer].spot
+} else {
+  @scene_spots.get(@layer) else first_spot(@layer)
+}
 
 // The example has a test frame to look at. For any other shot, the scene can only act out the
 // answers.
@@ -25,14 +38,20 @@ live flaws = if desk.is_example {
   forecast.as_reported(desk.sheet, @layer)
 }
 
-pub live picture: Picture? =
+pub live picture: Picture? = if @is_from_file {
+  @opened[@layer].picture
+} else {
   scene.frame.map(frame => simulate.layer(frame.layer(@layer), @flaws, @seed))
+}
 
 pub live under_loupe = @picture.map(it => it.patch(@spot, patch_size, patch_size))
 
 // The same patch with no flaws, which the swatches are made from.
-pub live clean_patch =
+pub live clean_patch = if @is_from_file {
+  @under_loupe.map(it => measure.smoothed(it))
+} else {
   scene.frame.map(frame => frame.layer(@layer).patch(@spot, patch_size, patch_size))
+}
 
 pub fn select(chosen: Layer) { @layer = chosen }
 
@@ -41,7 +60,31 @@ pub fn render_again() { @seed = @seed +% 1 }
 pub fn move_loupe(to: Spot) {
   shown = @picture else return
   corner = shown.corner_for(to, patch_size, patch_size)
-  @spots[@layer] = Spot { x: corner.x + patch_size / 2, y: corner.y + patch_size / 2 }
+  center = Spot { x: corner.x + patch_size / 2, y: corner.y + patch_size / 2 }
+  if @is_from_file { @opened[@layer].spot = center } else { @scene_spots[@layer] = center }
+}
+
+// The layer is passed in, since the artist may have gone on to another before the file is read.
+pub action open_file(into: Layer, file: File) {
+  queue if running
+
+  found = await decode.picture_in(file, patch_size) catch refusal {
+    toasts.show(explain(refusal), kind: :error, duration: 10s)
+    return
+  }
+
+  @opened[into] = Opened { spot: measure.grainiest_spot(found, patch_size), picture: found }
+}
+
+pub fn close_file() { _ = @opened.swap_remove(@layer) }
+
+fn explain(refusal: decode.Refusal) -> Text {
+  match refusal {
+    :unreadable =>
+      "That file couldn't be read. Save the layer as a PNG, since browsers can't open an EXR."
+    :too_small => "That picture is too small. It needs {patch_size} pixels each way."
+    :too_large => "That picture is too large. Crop it, since scaling it down would hide its grain."
+  }
 }
 
 fn example_flaws(of: Layer) -> Flaws {

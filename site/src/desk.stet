@@ -71,7 +71,7 @@ pub action start_over() {
   if before == fresh { return }
   change_sheet(of_example, it => it = fresh)
   if await toasts.show_with_button(
-    if of_example { "The example is as it was." } else { "Your shot was cleared." },
+    if of_example { "The example is as it was." } else { "Your answers were cleared." },
     "Undo",
     duration: 20s,
   ) {

@@ -17,3 +17,4 @@ figcaption > span { flex: 1 1 16rem }
 .inspected :global(canvas) { display: block; max-width: 100cqw; max-height: 100cqh }
 
 .loupe { position: absolute; border: 2px solid #fff; border-radius: 4px; box-shadow: 0 0 0 1px #000; pointer-events: none }
+.reading b { color: var(--foreground) }

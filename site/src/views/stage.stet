@@ -1,28 +1,73 @@
 // The whole layer, with a loupe that can be moved over it.
 import icons { Icon }
+import uploads
 import ../bench { patch_size }
 import ../desk
+import ../pictures/measure
 import ../pictures/picture { Picture, Spot }
+import ../words
 import ./canvas { Canvas }
 
 const key_step = 8
 
 pub view Stage() {
+  if desk.is_example {
+    <Figure>
+      <span>"The example's test frame. Drag the loupe to where the grain is worst."</span>
+      <button class="small" on.click={bench.render_again()}>
+        <Icon name={icons.dices}/>"Try another seed"
+      </button>
+    </Figure>
+  } else {
+    <uploads.DropZone on.files={open_first(value)}>
+      <Figure>
+        if bench.is_from_file {
+          <Measurement/>
+          <button class="small ghost" on.click={bench.close_file()}>"Close the picture"</button>
+        } else {
+          <span>
+            "This is a stand-in. Drop a PNG of your own layer here, at the frame's exposure and not denoised, or view it at 200% beside the swatches."
+          </span>
+        }
+        <uploads.FileButton
+          class="small"
+          accept="image/*"
+          multiple={false}
+          on.files={open_first(value)}
+        >
+          <Icon name={icons.image_up}/>"Open a picture"
+        </uploads.FileButton>
+      </Figure>
+    </uploads.DropZone>
+  }
+}
+
+fn open_first(files: [File]) {
+  if files.first() is some(file) { bench.open_file(bench.layer, file) }
+}
+
+view Figure(children: view()) {
   <figure>
     <div class="backdrop">
       if bench.picture is some(picture) { <Inspected picture={picture}/> }
     </div>
-    <figcaption>
-      if desk.is_example {
-        <span>"The example's test frame. Drag the loupe to where the grain is worst."</span>
-        <button class="small" on.click={bench.render_again()}>
-          <Icon name={icons.dices}/>"Try another seed"
-        </button>
-      } else {
-        "A stand-in that acts out your answers. Open your own layer at 200%, at the frame's exposure, and hold it beside the swatches."
-      }
-    </figcaption>
+    <figcaption>children()</figcaption>
   </figure>
+}
+
+// Fine texture measures as grain, so this only suggests a swatch, and the artist decides.
+view Measurement() {
+  live reading = bench.under_loupe.map(it => measure.measure(it)) else none
+
+  <span class="reading">
+    if @reading is some(found) {
+      "Under the loupe: {words.percent(found.grain)} grain, which is nearest to "
+      <b>{found.nearest_swatch().label}</b>
+      ", and {found.specks.with_noun("speck", "specks")}. Fine texture counts as grain, so pick a smooth area."
+    } else {
+      "It's too dark under the loupe to measure. Drag it to a lit area."
+    }
+  </span>
 }
 
 view Inspected(picture: Picture) {

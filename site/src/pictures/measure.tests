@@ -1,0 +1,62 @@
+import ../rules/specks { Amount }
+import ./helpers { brown, flat }
+import ./simulate { Flaws }
+
+fn flawed(grain: Grain, specks: Amount = :no_specks, seed: u32 = 1) -> Picture {
+  simulate.swatch(flat(brown, size: 64), Flaws { grain: F64(grain.percent), specks }, seed)
+}
+
+fn reading(patch: Picture) -> Reading { measure(patch) else panic("the patch is lit") }
+
+test "each swatch measures as itself, and its grain is never taken for specks" {
+  for grain in Grain.all {
+    for seed in 0..8 {
+      found = reading(flawed(grain, seed: u32(seed)))
+      expect found.nearest_swatch() == grain and found.specks == 0
+    }
+  }
+}
+
+test "specks are counted, and aren't taken for grain" {
+  expect reading(flawed(:clean, :few, simulate.swatch_seed)) == Reading { grain: 0.0, specks: 2 }
+
+  // Of this swatch's sixteen specks, four are in pairs that touch, and so aren't isolated.
+  for grain in [Grain.clean, :faint, :medium] {
+    found = reading(flawed(grain, :many, simulate.swatch_seed))
+    expect found.nearest_swatch() == grain and found.specks == 12
+  }
+}
+
+test "a slanted edge and a bright line are neither grain nor specks" {
+  var patch = flat(brown, size: 64)
+  for y in 0..64 {
+    for x in 0..y { patch.set(x, y, Color { red: 40, green: 40, blue: 40 }) }
+    patch.set(50, y, Color { red: 255, green: 255, blue: 255 })
+  }
+
+  expect reading(patch) == Reading { grain: 0.0, specks: 0 }
+}
+
+test "black doesn't water the grain down, and a patch that's all black has no reading" {
+  var patch = flawed(:coarse)
+  for y in 0..40 {
+    for x in 0..64 { patch.set(x, y, Color { red: 0, green: 0, blue: 0 }) }
+  }
+
+  expect reading(patch).nearest_swatch() == :coarse
+  expect measure(Picture.black(64, 64)) is none
+}
+
+test "the search finds the one grainy part of a picture" {
+  var picture = flat(brown, size: 320)
+  grainy = flawed(:heavy)
+  for y in 0..64 {
+    for x in 0..64 { picture.set(192 + x, 32 + y, grainy.at(x, y)) }
+  }
+
+  expect grainiest_spot(picture, 64) == Spot { x: 224, y: 64 }
+}
+
+test "a smoothed patch is clean" {
+  expect reading(smoothed(flawed(:severe, :many))).nearest_swatch() == :clean
+}

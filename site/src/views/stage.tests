@@ -1,0 +1,85 @@
+import test_tabs { BrowserTab, becomes_true, css }
+import ../helpers { figures, inspect, open_with, small_shot }
+import ../pictures/helpers as picture_helpers { brown, flat }
+import ../pictures/simulate { Flaws }
+
+with test_tabs
+
+// A BMP file with three bytes for each pixel. The width has to be a multiple of four.
+fn bmp(picture: Picture) -> List<u8> {
+  var file = concat(["BM"])
+  for word in [
+    54 + 3 * picture.width * picture.height,
+    0,
+    54,
+    40,
+    picture.width,
+    picture.height,
+    0x18_0001,
+    0,
+    0,
+    0,
+    0,
+    0,
+    0,
+  ] {
+    file.put_le32(u32(word))
+  }
+
+  for y in reverse 0..picture.height {
+    for x in 0..picture.width {
+      color = picture.at(x, y)
+      file.extend([color.blue, color.green, color.red])
+    }
+  }
+
+  file
+}
+
+fn drop(tab: BrowserTab, name: Str, contents: [u8]) {
+  tab.add_file(name, "image/bmp", contents)
+  tab.drop_files(css(".backdrop"), [name])
+}
+
+fn has_reading(tab: BrowserTab) -> Bool { tab.count(css(".reading")) == 1 }
+
+test "a dropped picture is measured, belongs to one layer, and chooses nothing for the artist" {
+  set_time_limit(120s)
+  tab = open_with(small_shot())
+  before = figures(tab)
+  drop(
+    tab,
+    "direct.bmp",
+    bmp(
+      simulate.swatch(
+        flat(brown, size: 64),
+        Flaws { grain: 6.0, specks: :few },
+        simulate.swatch_seed,
+      )
+    ),
+  )
+  expect becomes_true(10s, () => has_reading(tab))
+  expect tab.has_text(css(".reading"), "nearest to Coarse, and 2 specks.")
+  expect figures(tab) == before
+  inspect(tab, :fog)
+  expect not has_reading(tab)
+  inspect(tab, :direct)
+  tab.click("Example shot")
+  expect not has_reading(tab)
+  tab.click("My shot")
+  expect has_reading(tab)
+  tab.click("Close the picture")
+  expect not has_reading(tab) and tab.is_visible("Your match")
+}
+
+test "a file that won't do is explained, and leaves the last picture in place" {
+  set_time_limit(120s)
+  tab = open_with(small_shot())
+  drop(tab, "black.bmp", bmp(Picture.black(64, 200)))
+  expect becomes_true(10s, () => has_reading(tab))
+  drop(tab, "fog.exr", "not a picture")
+  expect becomes_true(5s, () => tab.has_text(css(".toasts"), "That file couldn't be read."))
+  drop(tab, "icon.bmp", bmp(flat(brown, size: 60)))
+  expect becomes_true(5s, () => tab.has_text(css(".toasts"), "That picture is too small."))
+  expect tab.is_visible("It's too dark under the loupe to measure. Drag it to a lit area.")
+}
