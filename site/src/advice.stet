@@ -75,12 +75,16 @@ pub fn to_do(gaps: [Gap]) -> List<Text> {
   }
 
   [
-    ("Choose a swatch for", unmatched),
-    ("Give the test's samples and time for", untimed),
+    ("Choose a swatch for", in_short(unmatched)),
+    ("Give the test's samples and time for", in_short(untimed)),
     ("Give", others),
   ]
     .filter(((_, items)) => not items.is_empty())
     .map(((verb, items)) => "{verb} {words.series(items)}.")
+}
+
+fn in_short(layers: [Text]) -> List<Text> {
+  if layers.size > 3 { ["{layers.size} layers"] } else { layers }
 }
 
 pub fn schedule(plan: Plan) -> Text {

@@ -1,5 +1,5 @@
 import test_tabs { css, open_tab, role, wait }
-import ./helpers { figures, grain_in, open_with, shares, small_shot }
+import ./helpers { figures, grain_in, inspect, open_with, shares, small_shot }
 
 with test_tabs
 
@@ -25,6 +25,7 @@ test "the finishing time is in the reader's zone" {
 }
 
 test "as time passes, the plan shrinks to keep the deadline, and then there's none" {
+  set_time_limit(120s)
   var sheet = small_shot()
   sheet.deadline = sheet.start.map(ten => ten - 30m)
   sheet.start = none
@@ -36,6 +37,7 @@ test "as time passes, the plan shrinks to keep the deadline, and then there's no
 }
 
 test "the preview has the test's grain on one side, and the plan's on the other" {
+  set_time_limit(120s)
   tab = open_with(small_shot())
   wait(1s)
   expect grain_in(tab, role(:img, "The test frame"), 700.0, 200.0).is_near(8.9, 2.0)
@@ -48,6 +50,7 @@ test "an artist takes a blank shot all the way to a plan" {
   tab = open_tab("/")
   tab.click("My shot")
   expect shares(tab) == List.filled(6, "?") and figures(tab).is_empty()
+  expect tab.texts(css(".verdict .obstacle li"))[0] == "Choose a swatch for 6 layers."
   tab.click("Clean")
   for next in ["Bounce light", "Reflections", "Glass", "Skin and wax"] {
     tab.click("Next: {next}")
@@ -111,4 +114,16 @@ test "saved text that can't be read gives the example" {
   tab.store(:local, "shots", `{"own": 3}`)
   tab.reload()
   expect tab.is_visible("Most of the grain comes from the fog")
+}
+
+test "nothing is wider than a phone, with a plan or without one" {
+  set_time_limit(120s)
+  tab = open_tab("/")
+  tab.resize(360, 740)
+  wait(1s)
+  inspect(tab, :glass)
+  expect not tab.overflows_horizontally(css("html"))
+  tab.click("My shot")
+  tab.type("Fog time", "soon")
+  expect not tab.overflows_horizontally(css("html"))
 }

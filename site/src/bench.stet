@@ -94,7 +94,7 @@ fn example_flaws(of: Layer) -> Flaws {
 
 // A place in the stand-in scene where the layer is well lit.
 pub table first_spot(of: Layer) -> Spot {
-  :direct      => Spot { x: 482, y: 170 }
+  :direct      => Spot { x: 560, y: 418 }
   :bounce      => Spot { x: 400, y: 130 }
   :reflections => Spot { x: 160, y: 290 }
   :glass       => Spot { x: 405, y: 345 }

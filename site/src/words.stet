@@ -31,6 +31,7 @@ pub fn hours(ms: Int) -> Text {
 
 // A length of time, in its two largest units.
 pub fn span(ms: Int) -> Text {
+  if ms == 0 { return "no time" }
   if ms < 1000 { return "{ms} ms" }
   seconds = (ms + 500) / 1000
   if seconds < 60 { return "{seconds} s" }

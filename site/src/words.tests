@@ -8,7 +8,7 @@ test "hours are rounded up" {
 }
 
 test "a span carries into the next unit" {
-  expect [span(0), span(999), span(59_499), span(59_500)] == ["0 ms", "999 ms", "59 s", "1 min"]
+  expect [span(0), span(999), span(59_499), span(59_500)] == ["no time", "999 ms", "59 s", "1 min"]
   expect [span(95_000), span(3_599_600), span(7_170_000)] == ["1 min 35 s", "1 h", "2 h"]
   expect span(50 * hour_ms + 120_000) == "50 h 2 min"
 }

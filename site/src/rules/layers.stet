@@ -6,7 +6,7 @@ pub table Layer | label: Str     | noun: Text         | pass_name: Str {
   bounce        | "Bounce light" | "the bounce light" | "indirect diffuse"
   reflections   | "Reflections"  | "the reflections"  | "specular or glossy"
   glass         | "Glass"        | "the glass"        | "transmission"
-  skin          | "Skin and wax" | "the skin and wax" | "subsurface"
+  skin          | "Skin and wax" | "the skin or wax"  | "subsurface"
   fog           | "Fog"          | "the fog"          | "volume"
 }
 

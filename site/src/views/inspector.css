@@ -33,3 +33,7 @@
   .layer-tabs { grid-template-columns: repeat(3, minmax(0, 1fr)) }
   .questions { grid-template-columns: minmax(0, 1fr) }
 }
+
+@media (width < 30rem) {
+  .layer-tab > :last-child { padding-inline: 0.45rem; font-size: 0.85rem }
+}

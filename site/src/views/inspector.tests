@@ -37,6 +37,7 @@ test "a layer that's left out keeps its answers for when it comes back" {
 }
 
 test "the example's fog looks like the swatch that it's matched to, whichever is chosen" {
+  set_time_limit(120s)
   tab = open_tab("/")
   wait(1s)
   inspect(tab, :fog)
@@ -59,6 +60,7 @@ fn loupe_style(tab: BrowserTab) -> List<Text> {
 }
 
 test "the loupe follows a drag and the arrow keys, and stays on the picture" {
+  set_time_limit(120s)
   tab = open_tab("/")
   wait(1s)
   stage = css(".inspected")

@@ -63,10 +63,11 @@ pub view Obstacle() {
 
 view Schedule(plan: Plan) {
   live farm = plan.shot.farm
+  live spare_ms = (@farm.deadline - plan.finish()).ms()
   live used = 100.0 * F64((plan.finish() - @farm.start).ms()) / F64(@farm.window_ms())
 
   <div class="schedule">
-    <h3>"Finishes {words.day_and_time(plan.finish())}"</h3>
+    <h3>"Finishes {words.day_and_time(plan.finish())}, with {words.span(@spare_ms)} to spare"</h3>
     <p class="muted">{advice.schedule(plan)}</p>
     <div
       class="window"
@@ -86,9 +87,7 @@ view Schedule(plan: Plan) {
     </div>
     <div class="ends">
       <span>"Starts {words.day_and_time(@farm.start)}"</span>
-      <span>
-        "Due {words.day_and_time(@farm.deadline)}, with {words.span((@farm.deadline - plan.finish()).ms())} to spare"
-      </span>
+      <span>"Due {words.day_and_time(@farm.deadline)}"</span>
     </div>
   </div>
 }

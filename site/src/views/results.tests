@@ -25,10 +25,10 @@ test "the table has each layer's samples, grain and time" {
 test "the schedule is drawn to scale" {
   tab = open_with(small_shot())
   expect tab.texts(css(".schedule > h3, .schedule > p, .ends span")) == [
-    "Finishes Mar 1, 2027, 10:30 AM",
+    "Finishes Mar 1, 2027, 10:30 AM, with 1 h 30 min to spare",
     "100 frames at 3 min each, on 10 machines: 5 farm hours.",
     "Starts Mar 1, 2027, 10:00 AM",
-    "Due Mar 1, 2027, 12:00 PM, with 1 h 30 min to spare",
+    "Due Mar 1, 2027, 12:00 PM",
   ]
   expect tab.attribute(css(".render"), "style") == "width: 25%;"
   expect tab.attribute(css(".render [data-layer=fog]"), "style") == "flex-grow: 100000;"

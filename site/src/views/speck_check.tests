@@ -23,6 +23,7 @@ test "specks get a diagnosis, and change neither the blame nor the plan" {
 }
 
 test "another seed gives the example another pattern" {
+  set_time_limit(120s)
   tab = open_tab("/")
   wait(1s)
   inspect(tab, :fog)

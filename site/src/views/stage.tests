@@ -69,7 +69,7 @@ test "a dropped picture is measured, belongs to one layer, and chooses nothing f
   tab.click("My shot")
   expect has_reading(tab)
   tab.click("Close the picture")
-  expect not has_reading(tab) and tab.is_visible("Your match")
+  expect not has_reading(tab) and tab.is_visible("Stand-in")
 }
 
 test "a file that won't do is explained, and leaves the last picture in place" {

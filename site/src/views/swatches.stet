@@ -26,7 +26,7 @@ pub view GrainSwatches(layer: Layer) {
           <Canvas picture={patch} role="img" aria-label="What's under the loupe"/>
         }
         <span>
-          if desk.is_example or bench.is_from_file { "The layer" } else { "Your match" }
+          if desk.is_example or bench.is_from_file { "The layer" } else { "Stand-in" }
         </span>
       </div>
     </div>

@@ -6,3 +6,4 @@ input { width: 100%; min-width: 0; font-variant-numeric: tabular-nums }
 .timings :global(table) { table-layout: fixed; width: 100% }
 
 .mistake { display: block; color: var(--destructive); white-space: normal }
+.timings :global(th:first-child) { width: 40% }

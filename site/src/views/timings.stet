@@ -10,7 +10,7 @@ data Row is record_fields.Fields { layer: Layer }
 
 const columns = [
   data_table.column("layer", "Layer", sortable: false),
-  data_table.column("samples", "Samples per pixel", has_data: false),
+  data_table.column("samples", "Samples", has_data: false),
   data_table.column("time", "Time", has_data: false),
 ]
 
@@ -26,7 +26,7 @@ view TestFrame() {
   live table = data_table.table(@rows, row => row.layer.name, columns)
 
   <div class="stack">
-    <h3>"The test frame"</h3>
+    <h3>"The test frame's samples per pixel, and times"</h3>
     <data_table.Table
       table={@table}
       label="The test frame's layers"
