@@ -9,7 +9,7 @@ test "a first visit shows the example, with the fog to blame" {
   expect tab.is_visible("Most of the grain comes from the fog")
   expect shares(tab) == ["clean", "11%", "9%", "clean", "4%", "76%"]
   expect tab.attribute(css(".shares [data-layer=fog] .bar"), "style") == "width: 75.7%;"
-  expect figures(tab)[..4] == ["2.0%", "from 9.2%", "108", "of 120"]
+  expect figures(tab)[..4] == ["2.0%", "from 9.2%", "107.97", "of 120"]
 }
 
 // The grain goes from √(16 + 64) to √(16/5 + 64/10), and ten rounds of 180 s take half an hour.

@@ -14,12 +14,7 @@ pub fn share(percent: F64) -> Text {
 
 // Farm time, in hours. It's rounded up, so that typing this many hours is always enough.
 pub fn hours(ms: Int) -> Text {
-  hundredths = if ms < 10 * hour_ms {
-    ms.ceil_div(hour_ms / 100)
-  } else {
-    10 * ms.ceil_div(hour_ms / 10)
-  }
-
+  hundredths = ms.ceil_div(hour_ms / 100)
   whole = (hundredths / 100).with_commas()
   if hundredths % 100 == 0 { return whole }
   if hundredths % 10 == 0 {
@@ -27,6 +22,10 @@ pub fn hours(ms: Int) -> Text {
   } else {
     "{whole}.{(hundredths % 100).zero_pad(2)}"
   }
+}
+
+pub fn rough_hours(ms: Int) -> Text {
+  if ms < 10 * hour_ms { hours(ms) } else { ((ms + hour_ms / 2) / hour_ms).with_commas() }
 }
 
 // A length of time, in its two largest units.

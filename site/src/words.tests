@@ -2,7 +2,9 @@ import ./rules/layers { Grain, Layer }
 
 test "hours are rounded up" {
   expect hours(180 * hour_ms) == "180"
-  expect hours(1200 * hour_ms + 1) == "1,200.1"
+  expect hours(1200 * hour_ms + 1) == "1,200.01"
+  expect hours(1234 * hour_ms / 100) == "12.34"
+  expect rough_hours(3874 * hour_ms / 10) == "387"
   expect hours(hour_ms / 20) == "0.05"
   expect hours(hour_ms + hour_ms / 2) == "1.5"
 }

@@ -4,6 +4,7 @@ import ./farm { max_farm_hours, max_frames, max_machines, max_reserve }
 import ./layers { Layer }
 import ./pass { hour_ms, max_samples, max_test_ms }
 
+type Hundredths = Decimal(2)
 type Thousandths = Decimal(3)
 
 pub type Field = samples(Layer) | time(Layer) | setup | frames | machines | hours | reserve
@@ -17,7 +18,7 @@ pub fn Field.read(self, text: Str) -> Int? {
     :setup => within(read_ms(typed), 0, max_test_ms)
     :frames => within(typed.parse_digits(10), 1, max_frames)
     :machines => within(typed.parse_digits(10), 1, max_machines)
-    :hours => (try within(read_thousandths(typed), 1, 1000 * max_farm_hours)) * (hour_ms / 1000)
+    :hours => (try within(Hundredths.read(typed)?.units, 1, 100 * max_farm_hours)) * (hour_ms / 100)
     :reserve => within(typed.parse_digits(10), 0, max_reserve)
   }
 }
@@ -30,7 +31,7 @@ pub fn Field.advice(self) -> Text {
     :setup => "Type a time such as 0, 90, 1:30 or 1m 30s."
     :frames => "Type a whole number from 1 to {max_frames}."
     :machines => "Type a whole number from 1 to {max_machines}."
-    :hours => "Type a number above zero, such as 1200 or 7.5."
+    :hours => "Type a number above zero, such as 1200 or 7.25."
     :reserve => "Type a whole number from 0 to {max_reserve}."
   }
 }

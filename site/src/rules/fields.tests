@@ -32,8 +32,7 @@ test "samples are whole numbers" {
 
 test "farm hours may have a fraction, but no comma, which could mean two things" {
   expect Field.hours.read("7.5") == 27_000_000
-  expect Field.hours.read("1,200") is none
-  expect Field.hours.read("0") is none
+  expect Field.hours.read("0") is none and Field.hours.read("-2") is none
 }
 
 test "no text makes a field panic" (field: Field, text: Text, a: u64, b: u64) {

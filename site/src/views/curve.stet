@@ -37,7 +37,7 @@ pub view Curve(plan: Plan) {
     <figure>
       <h3>"What the diagnosis is worth"</h3>
       <figcaption>
-        "Raising every layer alike would take about {words.hours(found.even_ms)} farm hours to look this clean. This plan takes {words.hours(plan.farm_ms())}."
+        "Raising every layer alike would take about {words.rough_hours(found.even_ms)} farm hours to look this clean. This plan takes {words.hours(plan.farm_ms())}."
       </figcaption>
       <Chart plan={plan} comparison={found}/>
       <ul class="legend">

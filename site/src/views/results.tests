@@ -70,7 +70,7 @@ test "a shot that can't be done says what it lacks" {
   tab = open_with(small_shot())
   tab.type("Frames", "10000")
   expect obstacle(tab)
-    == "Not even one sample in each layer fits. That would take 38.9 farm hours and a deadline 3 h 54 min after the start."
+    == "Not even one sample in each layer fits. That would take 38.89 farm hours and a deadline 3 h 54 min after the start."
   expect planned(tab).is_empty() and not tab.is_visible("Copy the settings")
   tab.type("Deadline", "2027-02-01T10:00")
   tab.press("tab")
