@@ -127,3 +127,37 @@ test "nothing is wider than a phone, with a plan or without one" {
   tab.type("Fog time", "soon")
   expect not tab.overflows_horizontally(css("html"))
 }
+
+test "the largest figures and a far deadline still give a plan" {
+  tab = open_with(small_shot())
+  for (field, text) in [
+    ("Frames", "1000000"), ("Machines", "1"), ("Farm hours", "10000000"),
+    ("Deadline", "9999-12-31T23:59"),
+  ] {
+    tab.type(field, text)
+    tab.press("tab")
+  }
+
+  // A million frames of 3,230 s take a little over a hundred years.
+  expect tab.texts(css(".samples")) == ["10", "640", "2,560"]
+  expect figures(tab)[2..] == ["897,222.23", "of 10,000,000", "4:14 PM", "Jul 8, 2129"]
+  tab.type("Fog time", "1000h")
+  tab.type("Fog samples", "1")
+  expect tab.has_text(css("#plan .obstacle"), "1,000,003,611.12 farm hours")
+}
+
+test "a shot with every layer left out says so" {
+  tab = open_with(small_shot())
+  for layer in small_shot().layers() {
+    inspect(tab, layer)
+    tab.click("In this shot")
+  }
+
+  expect tab.texts(css("#plan .obstacle li")) == ["Put at least one layer in the shot."]
+  expect tab.is_visible("Every layer is left out.")
+}
+
+test "random clicks and typing never break the page" {
+  set_time_limit(300s)
+  open_tab("/").run_random_steps(60)
+}

@@ -60,9 +60,22 @@ pub fn Worksheet.gaps(self) -> List<Gap> {
 
 // Returns none while there are gaps.
 pub fn Worksheet.shot(self, now: Moment) -> Shot? {
-  // The planner is given the very swatch that the artist chose for each layer.
+  // The planner is given each layer in the shot, with the swatch and the figures that it has here.
   claim if result is some(shot) {
-    every pass in shot.passes { @has(pass.layer) and @grain(pass.layer) == pass.grain }
+    shot.passes.size == @layers().size and every i, pass in shot.passes {
+      pass.layer == @layers()[i]
+        and @grain(pass.layer) == pass.grain
+        and @number(:samples(pass.layer)) == pass.test_samples
+        and @number(:time(pass.layer)) == pass.test_ms
+    }
+  }
+
+  // It's held to this budget and deadline, and can't count on time that has already passed.
+  claim if result is some(shot) {
+    @number(:hours) == shot.farm.budget_ms
+      and @number(:frames) == shot.farm.frames
+      and @deadline == shot.farm.deadline
+      and shot.farm.start >= now
   }
 
   var passes = List<Pass>()
