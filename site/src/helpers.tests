@@ -57,3 +57,8 @@ pub fn grain_in(tab: BrowserTab, target: Str, x: F64, y: F64) -> F64 {
 pub fn inspect(tab: BrowserTab, layer: Layer) {
   tab.click(css(".layer-tab[data-layer={layer.name}]"))
 }
+
+// At twice life size, half of the steps between neighbors are zero.
+pub fn magnified_grain_in(tab: BrowserTab, target: Str) -> F64 {
+  [4.0, 12.0, 20.0, 28.0, 36.0].sum(y => grain_in(tab, target, 10.0, y)) / 5.0 * 2.0.sqrt()
+}

@@ -1,5 +1,5 @@
 import test_tabs { BrowserTab, css, open_tab, role, wait }
-import ../helpers { figures, grain_in, inspect, open_with, shares, small_shot }
+import ../helpers { figures, inspect, magnified_grain_in, open_with, shares, small_shot }
 
 with test_tabs
 
@@ -42,15 +42,12 @@ test "the example's fog looks like the swatch that it's matched to, whichever is
   wait(1s)
   inspect(tab, :fog)
   tab.click("Clean")
-
-  // The loupe is at twice life size, so half of the steps between neighbors are zero.
   for (target, percent) in [
     (css(".middle canvas"), 8.0),
     (css(".column button:nth-child(7) canvas"), 8.0),
     (css(".column button:nth-child(3) canvas"), 2.0),
   ] {
-    grain = [10.0, 30.0, 50.0, 70.0].sum(y => grain_in(tab, target, 30.0, y)) / 4.0 * 2.0.sqrt()
-    expect grain.is_near(percent, 0.15 * percent)
+    expect magnified_grain_in(tab, target).is_near(percent, 0.15 * percent)
   }
 }
 
@@ -73,4 +70,18 @@ test "the loupe follows a drag and the arrow keys, and stays on the picture" {
   tab.press_in(stage, "left")
   tab.press_in(stage, "right")
   expect loupe_style(tab) == ["height: 14.222%", "left: 1%", "top: 0%", "width: 8%"]
+}
+
+test "the loupe lands under the pointer, and a drag that's interrupted lets go of it" {
+  set_time_limit(120s)
+  tab = open_tab("/")
+  wait(1s)
+  stage = css(".inspected")
+  tab.point_at(stage, 300.0, 200.0)
+  tab.pointer_down()
+  tab.fire_event(stage, "pointercancel")
+  tab.point_at(stage, 500.0, 100.0)
+  (picture, loupe) = (tab.bounding_box(stage), tab.bounding_box(css(".loupe")))
+  expect (loupe.x + loupe.width / 2.0 - picture.x).is_near(300.0, 2.0)
+  expect (loupe.y + loupe.height / 2.0 - picture.y).is_near(200.0, 2.0)
 }

@@ -1,5 +1,5 @@
-import test_tabs { BrowserTab, css, role }
-import ../helpers { inspect, open_with, small_shot }
+import test_tabs { BrowserTab, css, wait }
+import ../helpers { inspect, magnified_grain_in, open_with, small_shot }
 
 with test_tabs
 
@@ -32,6 +32,7 @@ test "the schedule is drawn to scale" {
   ]
   expect tab.attribute(css(".render"), "style") == "width: 25%;"
   expect tab.attribute(css(".render [data-layer=fog]"), "style") == "flex-grow: 100000;"
+  expect tab.attribute(css(".render [title=Loading]"), "style") == "flex-grow: 10000;"
 }
 
 test "a layer that's called clean loses its extra samples at once, even with specks" {
@@ -104,4 +105,25 @@ test "the settings can be copied" {
     100 frames at 3 min each, on 10 machines: 5 farm hours.
     Expected to finish Mar 1, 2027, 10:30 AM.
     """
+}
+
+test "machines beyond one for each frame are no help, and aren't counted" {
+  tab = open_with(small_shot())
+  tab.type("Farm hours", "500")
+  tab.type("Machines", "300")
+  tab.type("Deadline", "2027-03-01T10:03")
+  tab.press("tab")
+  expect note(tab) == "The deadline is the limit, so more hours or machines wouldn't help."
+  expect tab.is_visible("100 frames at 3 min each, on 100 machines: 5 farm hours.")
+  expect tab.is_visible("Finishes Mar 1, 2027, 10:03 AM, with no time to spare")
+}
+
+test "the table's patches have the grain that's written beside them" {
+  set_time_limit(120s)
+  tab = open_with(small_shot())
+  wait(1s)
+  for (patch, percent) in [("first", 8.0), ("last", 2.5)] {
+    target = css(".settings tbody tr:nth-child(3) .patch:{patch}-child canvas")
+    expect magnified_grain_in(tab, target).is_near(percent, 0.15 * percent)
+  }
 }

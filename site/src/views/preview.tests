@@ -1,0 +1,45 @@
+import test_tabs { BrowserTab, css, role, wait }
+import ../helpers { open_with, small_shot }
+import ../rules/specks { Sighting }
+
+with test_tabs
+
+test "the two sides meet at the divider, even when the picture is zoomed and moved" {
+  set_time_limit(120s)
+  tab = open_with(small_shot())
+  wait(1s)
+  tab.type("Divider between the test frame and the plan", "30")
+  tab.click("Zoom in")
+  tab.point_at(css(".screen"), 600.0, 100.0)
+  tab.pointer_down()
+  tab.point_at(css(".screen"), 500.0, 100.0)
+  tab.pointer_up()
+  wait(2s)
+  expect tab.bounding_box(css(".sides")).width == 1600.0
+  expect tab.bounding_box(css(".planned")).x.is_near(tab.bounding_box(css(".divider")).x + 1.0, 1.0)
+}
+
+// Counts the white pixels in a block of the fog.
+fn specks_planned(tab: BrowserTab) -> Int {
+  List
+    .filled_by(
+      300,
+      i => tab.color_at(
+        role(:img, "The planned frame"),
+        F64(720 + i % 30 * 2),
+        F64(180 + i / 30 * 2),
+      ),
+    )
+    .count(color => color.g > 240)
+}
+
+test "the planned frame has its fireflies until they're fixed" {
+  set_time_limit(120s)
+  var sheet = small_shot()
+  sheet.sightings[:fog] = Sighting { amount: :many, motion: :moving }
+  tab = open_with(sheet)
+  wait(1s)
+  expect specks_planned(tab) == 0
+  tab.click("Fix the fireflies too")
+  expect specks_planned(tab) > 0
+}
