@@ -71,8 +71,9 @@ fn is_speck(patch: Picture, x: Int, y: Int, margin: F64) -> Bool {
   true
 }
 
+// A patch counts for less if it's partly dark, or the search would end on the edge of an object.
 pub fn grainiest_spot(picture: Picture, patch_size: Size) -> Spot {
-  var worst = Spot { x: picture.width / 2, y: picture.height / 2 }, worst_grain = 0.0
+  var worst = Spot { x: picture.width / 2, y: picture.height / 2 }, worst_score = 0.0
   for row in 1..search_steps {
     for column in 1..search_steps {
       spot = Spot {
@@ -80,12 +81,24 @@ pub fn grainiest_spot(picture: Picture, patch_size: Size) -> Spot {
         y: row * picture.height / search_steps,
       }
 
-      grain = grain_of(picture.patch(spot, patch_size, patch_size)) else continue
-      if grain > worst_grain { (worst, worst_grain) = (spot, grain) }
+      patch = picture.patch(spot, patch_size, patch_size)
+      score = (grain_of(patch) else 0.0) * F64(lit_pixels(patch))
+      if score > worst_score { (worst, worst_score) = (spot, score) }
     }
   }
 
   worst
+}
+
+fn lit_pixels(patch: Picture) -> Int {
+  var count = 0
+  for y in 0..patch.height {
+    for x in 0..patch.width {
+      if patch.at(x, y).luma() >= darkest_lit_luma { count += 1 }
+    }
+  }
+
+  count
 }
 
 // Blurs the flaws out of a patch, so that swatches can be made in its own colors.

@@ -57,6 +57,18 @@ test "the search finds the one grainy part of a picture" {
   expect grainiest_spot(picture, 64) == Spot { x: 224, y: 64 }
 }
 
+test "the search ends inside a grainy ball, and not on its edge" {
+  var ball = Picture.black(320, 320)
+  for y in 0..320 {
+    for x in 0..320 {
+      if (x - 160).pow(2) + (y - 160).pow(2) < 120 * 120 { ball.set(x, y, brown) }
+    }
+  }
+
+  grainy = simulate.layer(ball, Flaws { grain: 4.0 }, 1)
+  expect lit_pixels(grainy.patch(grainiest_spot(grainy, 64), 64, 64)) > 64 * 60
+}
+
 test "a smoothed patch is clean" {
   expect reading(smoothed(flawed(:severe, :many))).nearest_swatch() == :clean
 }

@@ -43,7 +43,7 @@ view TestFrame() {
     </data_table.Table>
     <LabeledEntry
       field={:setup}
-      hint="The part of a frame that samples don't change, such as loading the scene. Any time can be 90, 1:30 or 1m 30s."
+      hint="The part of a frame that samples don't change, such as loading the scene. Ninety seconds can be typed as 90, 1:30 or 1m 30s."
     />
   </div>
 }
