@@ -34,7 +34,10 @@ pub fn spend(edit settings: List<Setting>, extra_ms: Size) {
 
   var spare_ms = extra_ms
   while best_step(settings, spare_ms) is some((index, raised)) {
+    // Each step moves time from what's spare into one layer, and only raises that layer's count.
     invariant settings.sum(it => it.ms()) + spare_ms == (old settings).sum(it => it.ms()) + extra_ms
+
+    // This is what keeps a clean layer at its ceiling, which is its test count.
     invariant every i, before in old settings { is_raised(before, settings[i]) }
 
     spare_ms -= raised.ms() - settings[index].ms()
