@@ -1,3 +1,4 @@
+import random
 import ./picture { Color, Picture }
 
 pub fn flat(color: Color, size: Size = 128) -> Picture {
@@ -10,3 +11,43 @@ pub fn flat(color: Color, size: Size = 128) -> Picture {
 }
 
 pub const brown = Color { red: 150, green: 120, blue: 80 }
+
+pub fn grey(level: F64) -> Color { Color.nearest(level, level, level) }
+
+// A grey picture of the loupe's size.
+pub fn painted(level_at: fn(Int, Int) -> F64) -> Picture {
+  var picture = Picture.black(64, 64)
+  for y in 0..64 {
+    for x in 0..64 { picture.set(x, y, grey(level_at(x, y))) }
+  }
+
+  picture
+}
+
+// How a renderer's pixel filter blends a pixel with its neighbors, across and then down.
+pub table Filter | side: F64 | middle: F64 {
+  sharp          | 0.0       | 1.0
+  soft           | 1.0       | 5.0
+}
+
+// Adds normally distributed grain to a grey picture. It shares nothing with the page's swatches.
+pub fn with_grain(clean: Picture, percent: F64, filter: Filter, seed: Int) -> Picture {
+  var rng = random.new(seed)
+  noise = List.filled_by(66 * 66, _ => rng.normal())
+  across = blended(noise, 1, filter)
+  both_ways = blended(across, 66, filter)
+  painted((x, y) => clean.at(x, y).luma() + 2.55 * percent * both_ways[66 * y + x])
+}
+
+// The result has the standard deviation that `noise` had.
+fn blended(noise: [F64], step: Int, filter: Filter) -> List<F64> {
+  scale = (filter.middle.powi(2) + 2.0 * filter.side.powi(2)).sqrt()
+  List.filled_by(
+    noise.size - 2 * step,
+    i => (filter.side * (noise[i] + noise[i + 2 * step]) + filter.middle * noise[i + step]) / scale,
+  )
+}
+
+pub fn grainy_grey(percent: F64, filter: Filter, seed: Int = 1) -> Picture {
+  with_grain(flat(grey(120.0), size: 64), percent, filter, seed)
+}

@@ -1,5 +1,5 @@
 import ../rules/specks { Amount }
-import ./helpers { brown, flat }
+import ./helpers { Filter, brown, flat, grainy_grey, grey, painted }
 import ./simulate { Flaws }
 
 fn flawed(grain: Grain, specks: Amount = :no_specks, seed: u32 = 1) -> Picture {
@@ -71,4 +71,32 @@ test "the search ends inside a grainy ball, and not on its edge" {
 
 test "a smoothed patch is clean" {
   expect reading(smoothed(flawed(:severe, :many))).nearest_swatch() == :clean
+}
+
+fn verdict(patch: Picture) -> (Grain, Int) {
+  found = reading(patch)
+  (found.nearest_swatch(), found.specks)
+}
+
+test "soft grain is measured in full" {
+  expect 3.4 <= reading(grainy_grey(4.0, :soft)).grain <= 4.6
+  expect 0.8 <= reading(grainy_grey(1.0, :soft)).grain <= 1.2
+}
+
+test "sharp and soft grain are nearest to their own swatch, with no specks" {
+  for filter in Filter.all {
+    found = [1.0, 4.0, 8.0, 12.0].map(percent => verdict(grainy_grey(percent, filter)))
+    expect found == [(:trace, 0), (:medium, 0), (:heavy, 0), (:severe, 0)]
+  }
+}
+
+test "white pixels in soft grain are specks" {
+  var patch = grainy_grey(4.0, :soft)
+  for (x, y) in [(10, 12), (45, 20), (30, 50)] { patch.set(x, y, grey(255.0)) }
+  expect verdict(patch) == (:medium, 3)
+}
+
+test "a ramp and a diagonal edge are clean" {
+  expect verdict(painted((x, _) => F64(60 + 2 * x))) == (:clean, 0)
+  expect verdict(painted((x, y) => if x > y { 180.0 } else { 60.0 })) == (:clean, 0)
 }

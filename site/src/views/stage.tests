@@ -1,6 +1,6 @@
 import test_tabs { BrowserTab, becomes_true, css }
 import ../helpers { figures, inspect, open_with, small_shot }
-import ../pictures/helpers as picture_helpers { brown, flat }
+import ../pictures/helpers as picture_helpers { brown, flat, grainy_grey }
 import ../pictures/simulate { Flaws }
 
 with test_tabs
@@ -70,6 +70,14 @@ test "a dropped picture is measured, belongs to one layer, and chooses nothing f
   expect has_reading(tab)
   tab.click("Close the picture")
   expect not has_reading(tab) and tab.is_visible("Stand-in")
+}
+
+test "a picture with soft grain is given its whole grain, and no specks" {
+  set_time_limit(120s)
+  tab = open_with(small_shot())
+  drop(tab, "soft.bmp", bmp(grainy_grey(8.0, :soft)))
+  expect becomes_true(10s, () => has_reading(tab))
+  expect tab.has_text(css(".reading"), "nearest to Heavy, and 0 specks.")
 }
 
 test "a file that won't do is explained, and leaves the last picture in place" {
