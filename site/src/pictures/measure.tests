@@ -1,5 +1,5 @@
 import ../rules/specks { Amount }
-import ./helpers { Filter, brown, flat, grainy_grey, grey, painted }
+import ./helpers { Filter, brown, flat, grainy_grey, grey, painted, with_grain }
 import ./simulate { Flaws }
 
 fn flawed(grain: Grain, specks: Amount = :no_specks, seed: u32 = 1) -> Picture {
@@ -99,4 +99,86 @@ test "white pixels in soft grain are specks" {
 test "a ramp and a diagonal edge are clean" {
   expect verdict(painted((x, _) => F64(60 + 2 * x))) == (:clean, 0)
   expect verdict(painted((x, y) => if x > y { 180.0 } else { 60.0 })) == (:clean, 0)
+}
+
+// What may lie under the grain, and mustn't change the reading.
+type Backdrop = plain | ramp | waves | edge | soft_edge | band | disk
+
+fn Backdrop.picture(self) -> Picture {
+  painted((x, y) => match self {
+    :plain => 120.0
+    :ramp => F64(90 + x)
+    :waves => 120.0 + 40.0 * (F64(x + y) / 6.0).sin()
+    :edge => if x > y { 180.0 } else { 60.0 }
+    :soft_edge => 120.0 + 50.0 * (F64(x - y) / 4.0).tanh()
+    :band => if (x - y).abs() < 14 { 170.0 } else { 80.0 }
+    :disk => if (x - 32).pow(2) + (y - 32).pow(2) < 22 * 22 { 170.0 } else { 80.0 }
+  })
+}
+
+fn is_close(found: F64, percent: F64) -> Bool { found.is_near(percent, max(0.15 * percent, 0.2)) }
+
+// Any measure of random grain is wrong once in a long while, so these tests fix their seeds.
+test "grain from 1% to 12%, sharp or soft and on any backdrop, reads as itself" {
+  set_time_limit(120s)
+  var seed = 0
+  for backdrop in Backdrop.all {
+    for filter in Filter.all {
+      for halves in 2..=24 {
+        seed += 1
+        percent = F64(halves) / 2.0
+        found = reading(with_grain(backdrop.picture(), percent, filter, seed))
+        expect is_close(found.grain, percent)
+        expect found.specks == 0
+      }
+    }
+  }
+}
+
+test "the brightest pixels of real grain aren't specks" {
+  set_time_limit(120s)
+  for filter in Filter.all {
+    for seed in 0..100 {
+      expect reading(grainy_grey(F64(5 + seed % 8), filter, seed)).specks == 0
+    }
+  }
+}
+
+test "specks in grain up to Heavy, sharp or soft, are all counted and add no grain" {
+  set_time_limit(120s)
+  for filter in Filter.all {
+    for percent in 1..=8 {
+      for width in 1..=2 {
+        var patch = grainy_grey(F64(percent), filter, 10 * percent + width)
+        for speck in 0..9 {
+          (left, top) = (10 + speck % 3 * 20, 10 + speck / 3 * 20)
+          for i in 0..width * width { patch.set(left + i % width, top + i / width, grey(255.0)) }
+        }
+
+        found = reading(patch)
+        expect is_close(found.grain, F64(percent)) and found.specks == 9
+      }
+    }
+  }
+}
+
+test "gradients and edges are clean, even when the edges are close together" {
+  for backdrop in Backdrop.all { expect verdict(backdrop.picture()) == (:clean, 0) }
+  for width in 9..32 {
+    stripes = painted((x, y) => if (x + y) / width % 2 == 0 { 170.0 } else { 80.0 })
+    expect reading(stripes).nearest_swatch() == :clean
+  }
+}
+
+test "the search prefers soft grain to less grain that's sharp" {
+  var picture = flat(grey(120.0), size: 320)
+  (soft, sharp) = (grainy_grey(8.0, :soft), grainy_grey(6.0, :sharp))
+  for y in 0..64 {
+    for x in 0..64 {
+      picture.set(192 + x, 32 + y, soft.at(x, y))
+      picture.set(32 + x, 192 + y, sharp.at(x, y))
+    }
+  }
+
+  expect grainiest_spot(picture, 64) == Spot { x: 224, y: 64 }
 }
