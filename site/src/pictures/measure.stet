@@ -1,13 +1,21 @@
 // Measures the grain and counts the specks in a patch of an artist's own picture. Each measure is
 // built to ignore the other.
+import sorted
 import ../rules/layers { Grain }
 import ./picture { Color, Picture, Spot }
 
 // A layer is black wherever it has no light, which says nothing about its grain.
 const darkest_lit_luma = 6.0
 
-// The median size of `roughness` in grain whose standard deviation is 1.
-const unit_roughness = 6.0 * 0.6745
+// The share of grain that's measured is about 0.98 if it's sharp, and 0.94 if it's soft.
+const measured_share = 0.96
+
+// In grain whose standard deviation is 1, the median size of the roughness between neighbors is
+// 0.67 if it's sharp, and 0.35 if it's soft. This leaves a little room.
+const softest_roughness = 0.33
+
+// A speck has to be this many levels brighter than what's around it, even where there's no grain.
+const least_speck_contrast = 40.0
 
 // How many places are tried along each side of a picture, in the search for its worst grain.
 const search_steps = 10
@@ -21,7 +29,7 @@ pub fn measure(patch: Picture) -> Reading? {
   var specks = 0
   for y in 0..patch.height {
     for x in 0..patch.width {
-      if is_speck(patch, x, y, max(40.0, 3.0 * 2.55 * grain)) { specks += 1 }
+      if is_speck(patch, x, y, 2.55 * grain) { specks += 1 }
     }
   }
 
@@ -32,44 +40,98 @@ pub fn Reading.nearest_swatch(self) -> Grain {
   Grain.all.min_by(it => (F64(it.percent) - @grain).abs()) else panic("there are swatches")
 }
 
-// Edges and specks make only a few pixels rough, so the median passes over them.
+// A renderer's pixel filter makes neighbors alike, so grain is measured between pixels that are two
+// apart.
 fn grain_of(patch: Picture) -> F64? {
-  var sizes = List<F64>()
-  for y in 1..patch.height - 1 {
-    for x in 1..patch.width - 1 {
-      if patch.at(x, y).luma() >= darkest_lit_luma { sizes.push(roughness(patch, x, y).abs()) }
+  width = patch.width
+  lumas = List.filled_by(width * patch.height, i => patch.at(i % width, i / width).luma())
+  var lit = List<Int>()
+  for y in 2..patch.height - 2 {
+    for at in y * width + 2..(y + 1) * width - 2 {
+      if lumas[at] >= darkest_lit_luma { lit.push(at) }
     }
   }
 
-  if sizes.size <= patch.width * patch.height / 8 { return none }
-  sizes.sort()
-  sizes[sizes.size / 2] / unit_roughness / 2.55
+  if lit.size <= lumas.size / 8 { return none }
+
+  // The pixels beside an edge or a speck are far steeper than most. Grain moves the slope
+  // independently of the measures, so leaving those pixels out doesn't sway them.
+  steepest = 3.0 * quantile(lit.map(at => slope_squared(lumas, at, width)), 50)
+  smooth = lit.filter(at => slope_squared(lumas, at, width) <= steepest)
+
+  // Detail can only add to a measure, so the smaller is the truer. Twist is misled by curved
+  // shading, and roughness reaches more edges.
+  by_twist = spread(smooth.map(at => twist(lumas, at, width)))
+  by_roughness = spread(smooth.map(at => roughness(lumas, at, width, 2)))
+
+  // Even soft grain shows between neighbors. What's much softer can't be told from detail.
+  between_neighbors = quantile(lit.map(at => roughness(lumas, at, width, 1).abs()), 50)
+  min(min(by_twist, by_roughness) / measured_share, between_neighbors / softest_roughness) / 2.55
 }
 
-// Immerkær's operator, which is zero on a gradient and on an upright or level edge.
-fn roughness(patch: Picture, x: Int, y: Int) -> F64 {
-  bend(patch, x, y - 1) - 2.0 * bend(patch, x, y) + bend(patch, x, y + 1)
+// In these, `at` is a pixel's place in `lumas`, whose rows are `width` long.
+fn slope_squared(lumas: [F64], at: Int, width: Int) -> F64 {
+  falling = lumas[at + width + 1] - lumas[at - width - 1]
+  rising = lumas[at - width + 1] - lumas[at + width - 1]
+  across = lumas[at + 1] - lumas[at - 1] + falling + rising
+  down = lumas[at + width] - lumas[at - width] + falling - rising
+  across * across + down * down
 }
 
-fn bend(patch: Picture, x: Int, y: Int) -> F64 {
-  patch.at(x - 1, y).luma() - 2.0 * patch.at(x, y).luma() + patch.at(x + 1, y).luma()
+// Twist and roughness are zero on a ramp and on an upright or level edge. In sharp grain, each has
+// the grain's own standard deviation.
+fn twist(lumas: [F64], at: Int, width: Int) -> F64 {
+  (above, below) = (at - width, at + width)
+  (lumas[above - 1] - lumas[above + 1] - lumas[below - 1] + lumas[below + 1]) / 2.0
+}
+
+// Immerkær's operator, on pixels that are `step` apart.
+fn roughness(lumas: [F64], at: Int, width: Int, step: Int) -> F64 {
+  (above, below) = (at - step * width, at + step * width)
+  (bend(lumas, above, step) - 2.0 * bend(lumas, at, step) + bend(lumas, below, step)) / 6.0
+}
+
+fn bend(lumas: [F64], at: Int, step: Int) -> F64 {
+  lumas[at - step] - 2.0 * lumas[at] + lumas[at + step]
+}
+
+// The standard deviation around zero, without the strays that specks and thin lines leave.
+fn spread(values: [F64]) -> F64 {
+  // In grain, this is three standard deviations.
+  largest = 2.6 * quantile(values.map(it => it.abs()), 75)
+  mean(values.filter(it => it.abs() <= largest).map(it => it * it)).sqrt()
+}
+
+fn quantile(take values: List<F64>, percent: Int) -> F64 {
+  at = values.size * percent / 100
+  sorted.select_nth(edit values, at, (a, b) => a < b)
+  values[at]
 }
 
 // A speck is far brighter than the ring two pixels away. Only its first brightest pixel counts.
-fn is_speck(patch: Picture, x: Int, y: Int, margin: F64) -> Bool {
+// `deviation` is the grain, in levels.
+fn is_speck(patch: Picture, x: Int, y: Int, deviation: F64) -> Bool {
   luma = patch.at(x, y).luma()
+  var ring = List<F64>()
   for down in -2..=2 {
     for right in -2..=2 {
       if not (0 <= x + right < patch.width and 0 <= y + down < patch.height) { continue }
       other = patch.at(x + right, y + down).luma()
       is_in_ring = down.abs() == 2 or right.abs() == 2
-      if is_in_ring and other > luma - margin { return false }
+      if is_in_ring and other > luma - least_speck_contrast { return false }
       if other > luma or (other == luma and (down, right) < (0, 0)) { return false }
+      if is_in_ring { ring.push(other) }
     }
   }
 
-  true
+  // It also has to stand higher than grain does: above the ring's brighter half, as the rest may be
+  // across an edge, and above its brightest two pixels, as a thin line may run through them.
+  ring.sort()
+  luma - mean(ring[ring.size / 2..]) >= 4.75 * deviation
+    and luma - mean(ring[ring.size - 2..]) >= 3.4 * deviation
 }
+
+fn mean(values: [F64]) -> F64 { values.sum() / F64(values.size) }
 
 // A patch counts for less if it's partly dark, or the search would end on the edge of an object.
 pub fn grainiest_spot(picture: Picture, patch_size: Size) -> Spot {

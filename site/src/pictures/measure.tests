@@ -1,6 +1,7 @@
 import ../rules/specks { Amount }
 import ./helpers { Filter, brown, flat, grainy_grey, grey, painted, with_grain }
 import ./simulate { Flaws }
+import ./tracer
 
 fn flawed(grain: Grain, specks: Amount = :no_specks, seed: u32 = 1) -> Picture {
   simulate.swatch(flat(brown, size: 64), Flaws { grain: F64(grain.percent), specks }, seed)
@@ -181,4 +182,17 @@ test "the search prefers soft grain to less grain that's sharp" {
   }
 
   expect grainiest_spot(picture, 64) == Spot { x: 224, y: 64 }
+}
+
+test "the shadows and shading of a traced frame are clean" {
+  set_time_limit(120s)
+  frame = tracer.trace_frame()
+  for picture in [frame.layer(:direct), frame.whole] {
+    for y in 32..picture.height by 32 {
+      for x in 32..picture.width by 32 {
+        found = measure(picture.patch(Spot { x, y }, 64, 64)) else continue
+        expect found.nearest_swatch() == :clean
+      }
+    }
+  }
 }
