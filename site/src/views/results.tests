@@ -1,5 +1,7 @@
-import test_tabs { BrowserTab, css, wait }
-import ../helpers { inspect, magnified_grain_in, open_with, small_shot }
+import test_tabs { BrowserTab, css, open_tab, wait }
+import ../helpers { figures, inspect, magnified_grain_in, open_with, small_shot }
+import ../rules/layers { Grain, Layer }
+import ../rules/worksheet { Worksheet }
 
 with test_tabs
 
@@ -10,6 +12,26 @@ fn column(tab: BrowserTab, number: Int) -> List<Text> {
 fn planned(tab: BrowserTab) -> List<Text> { tab.texts(css(".samples")) }
 fn note(tab: BrowserTab) -> Text { tab.texts(css("#plan .note")).join("") }
 fn obstacle(tab: BrowserTab) -> Text { tab.texts(css("#plan .obstacle")).join("") }
+
+fn together(figure: Str) -> Text {
+  "No layer has visible grain by itself, but together they leave {figure}. The plan stops there, and the other hours are yours to give back."
+}
+
+// A shot of these layers alone, which all light the whole frame.
+fn alike(layers: [Layer], grain: Grain, samples: Str, time: Str, window: Duration) -> Worksheet {
+  var sheet = worksheet.blank()
+  sheet.left_out = Layer.all.filter(it => not layers.has(it))
+  sheet.start = small_shot().start
+  sheet.deadline = sheet.start.map(it => it + window)
+  for layer in layers {
+    sheet.grains[layer] = grain
+    sheet.reaches[layer] = :all_over
+    sheet.typed[:samples(layer)] = samples
+    sheet.typed[:time(layer)] = time
+  }
+
+  sheet
+}
 
 test "the table has each layer's samples, grain and time" {
   tab = open_with(small_shot())
@@ -55,6 +77,35 @@ test "with hours to spare, the deadline limits the plan, and then the eye does" 
   expect note(tab) == "The deadline is the limit, so more hours won't help without more machines."
   tab.type("Machines", "100")
   expect planned(tab) == ["10", "640", "2,560"]
+  expect note(tab) == "No grain is left to see, so the other hours are yours to give back."
+}
+
+test "the example with hours to spare owns up to the grain that its layers leave together" {
+  tab = open_tab("/")
+  tab.type("Farm hours", "5000")
+  tab.type("Machines", "240")
+  expect planned(tab) == ["16", "576", "512", "8", "1,152", "1,024"]
+  expect figures(tab)[0] == "0.8%"
+  expect tab.texts(css(".note")) == List.filled(2, together("0.8%"))
+}
+
+test "six faint layers leave more than a trace" {
+  var sheet = alike(Layer.all, :faint, samples: "16", time: "10", window: 48h)
+  sheet.typed[:frames] = "120"
+  sheet.typed[:machines] = "20"
+  sheet.typed[:hours] = "5000"
+  tab = open_with(sheet)
+  expect planned(tab) == List.filled(6, "256")
+  expect figures(tab)[0] == "1.2%" and note(tab) == together("1.2%")
+}
+
+test "one layer with all the samples that it can use leaves no grain to see" {
+  var sheet = alike([:fog], :heavy, samples: "4", time: "12", window: 24h)
+  sheet.typed[:frames] = "10"
+  sheet.typed[:machines] = "10"
+  sheet.typed[:hours] = "100"
+  tab = open_with(sheet)
+  expect planned(tab) == ["1,024"] and figures(tab)[0] == "0.5%"
   expect note(tab) == "No grain is left to see, so the other hours are yours to give back."
 }
 
