@@ -7,6 +7,9 @@ import ./rules/pass
 
 // Why the plan spends what it does, and what would let it do better.
 pub fn about(plan: Plan) -> Text {
+  // The frame's grain is shown to a tenth, so anything from 0.55 up reads as more than 0.5%.
+  claim if result.starts_with("No grain is left to see") { plan.grain() < 0.55 }
+
   farm = plan.shot.farm
   if plan.shot.needs_cuts() {
     needs = needs_of(farm, plan.shot.test_ms())

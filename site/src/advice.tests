@@ -1,0 +1,62 @@
+import ./rules/farm { max_farm_hours }
+import ./rules/layers { Grain, Layer, Reach }
+import ./rules/pass { Pass, hour_ms }
+
+// Few enough that no layer needs more samples than it may have.
+type FewSamples = Int where 1 <= it <= 128
+type Answers = List<(Grain, Reach, FewSamples)> where 1 <= it.size <= 6
+
+// One frame, whose samples take a second each, with no deadline to speak of.
+fn plan_for(answers: Answers, budget_ms: Int = max_farm_hours * hour_ms) -> Plan? {
+  var passes = List<Pass>()
+  for i, (grain, reach, test_samples) in answers {
+    passes.push(Pass {
+      layer: Layer.all[i],
+      grain,
+      reach,
+      test_samples,
+      test_ms: 1000 * test_samples,
+    })
+  }
+
+  start = Moment.from_seconds(1_800_057_600)
+  one_frame = Farm { frames: 1, machines: 1, budget_ms, reserve: 0, start, deadline: start + 1000h }
+  Plan.of(Shot { passes, setup_ms: 0, farm: one_frame })
+}
+
+fn shown_grain(plan: Plan) -> F64 {
+  words.percent(plan.grain()).replace("%", "").to_float() else panic("it's a number")
+}
+
+test "no note denies grain that the figure beside it shows" (answers: Answers, minutes: u16) {
+  plan = plan_for(answers, budget_ms: 1 + 60_000 * Int(minutes)) else return
+  expect shown_grain(plan) <= 0.5 or not about(plan).lower_ascii().contains("no grain")
+}
+
+// Each layer ends at 0.5%, so the frame shows 0.5% while they light up to 1.2 frames between them.
+fn expect_note_for(answers: Answers) {
+  plan = plan_for(answers) else panic("there are hours to spare")
+  lit_percent = answers.sum(((grain, reach, _)) => if grain == :clean { 0 } else { reach.percent })
+  expect about(plan) == match lit_percent {
+    0 => "There's no grain to remove, so the test's settings stay."
+    1..=120 => "No grain is left to see, so the other hours are yours to give back."
+    else => "No layer has visible grain by itself, but together they leave {words.percent(plan.grain())}. The plan stops there, and the other hours are yours to give back."
+  }
+}
+
+test "with hours to spare, the note goes by the whole frame's grain" (answers: Answers) {
+  expect_note_for(answers)
+}
+
+test "the note goes by the figure as it's shown, so 0.548% can't be seen and 0.559% can" {
+  expect_note_for([(:heavy, :all_over, 4), (:faint, :tenth, 4), (:faint, :tenth, 4)])
+  expect_note_for([(:heavy, :all_over, 4), (:faint, :quarter, 4)])
+}
+
+test "a layer that runs out of samples isn't said to have no visible grain" {
+  plan = plan_for([(:severe, :all_over, 128)]) else panic("there are hours to spare")
+  var shot = plan.shot
+  shot.passes[0].test_samples = 1000
+  expect Plan.of(shot).map(about)
+    == "No layer can be raised any further, so the other hours are yours to give back."
+}
