@@ -17,7 +17,7 @@ Your answers are saved in the browser.
 
 ## The rules that it keeps
 
-These are **proved**, in site/src/rules, for every call that returns:
+These are **proved**, in site/src/rules and site/src/advice.stet, for every call that returns:
 
 - Each layer in the shot gets a whole number of samples, from 1 to 100,000.
 - The estimated time of all the frames fits the farm hours, and the busiest machine finishes by the deadline. Both leave the reserve unspent. A plan never starts in the past.
@@ -26,6 +26,7 @@ These are **proved**, in site/src/rules, for every call that returns:
 - There's a plan whenever one sample in each layer would fit. If the test's own settings fit, no layer loses samples, and otherwise none gains any.
 - A plan leaves no time over that could buy one more sample for a layer that's below its ceiling. When samples are being cut, the ceiling is the test's count. Otherwise it's where the grain can't be seen, and working that out is only tested.
 - The layer that's blamed isn't clean, and no other has more weight. How grain and coverage make a weight is only tested.
+- The plan's note says "No grain is left to see" only if the frame's estimated grain is under 0.55%. That this is shown as 0.5% or less, and which note is given otherwise, are only tested.
 
 These are **only tested**:
 
@@ -48,6 +49,7 @@ None of this has been checked against a real renderer.
 - A layer's time grows in step with its samples, and every frame is like the test frame. The reserve is for those that aren't. Machines are alike, and each renders one frame at a time.
 - Grain is a standard deviation, in percent of white on the screen. It falls with the square root of the samples, and under half a percent it can't be seen.
 - The frame's noise is the sum of each layer's grain squared, times how much of the frame it lights. A layer's share of the blame is its share of that sum. This ignores the screen's gamma, and any denoiser or adaptive sampling.
+- A layer gets no more samples once its own grain can't be seen. Several such layers can still leave visible grain together, and the plan's note then says how much.
 - A clean layer may have been only just clean, so cutting its samples is assumed to show.
 - The preview puts each layer's grain wherever the stand-in scene has that light, whatever your frame has.
 

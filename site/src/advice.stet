@@ -5,9 +5,12 @@ import ./rules/worksheet { Gap, Worksheet }
 import ./words
 import ./rules/pass
 
+// Grain is shown to the nearest tenth of a percent, so less than this is rounded away.
+const half_a_tenth = 0.05
+
 // Why the plan spends what it does, and what would let it do better.
 pub fn about(plan: Plan) -> Text {
-  // The frame's grain is shown to a tenth, so anything from 0.55 up reads as more than 0.5%.
+  // It never says this beside a figure above 0.5%.
   claim if result.starts_with("No grain is left to see") { plan.grain() < 0.55 }
 
   farm = plan.shot.farm
@@ -21,13 +24,16 @@ pub fn about(plan: Plan) -> Text {
   }
 
   if plan.is_saturated() {
-    reason = if plan.settings.any(it => it.samples == pass.max_samples) {
-      "No layer can be raised any further"
-    } else {
-      "No grain is left to see"
+    if plan.settings.any(it => it.samples == pass.max_samples) {
+      return "No layer can be raised any further, so the other hours are yours to give back."
     }
 
-    return "{reason}, so the other hours are yours to give back."
+    // Each layer stops where its own grain can't be seen, but the layers' grain adds up.
+    if plan.grain() < pass.invisible_percent + half_a_tenth {
+      return "No grain is left to see, so the other hours are yours to give back."
+    }
+
+    return "No layer has visible grain by itself, but together they leave {words.percent(plan.grain())}. The plan stops there, and the other hours are yours to give back."
   }
 
   match farm.limit() {

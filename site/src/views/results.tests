@@ -77,7 +77,7 @@ test "with hours to spare, the deadline limits the plan, and then the eye does" 
   expect note(tab) == "The deadline is the limit, so more hours won't help without more machines."
   tab.type("Machines", "100")
   expect planned(tab) == ["10", "640", "2,560"]
-  expect note(tab) == "No grain is left to see, so the other hours are yours to give back."
+  expect figures(tab)[0] == "0.7%" and note(tab) == together("0.7%")
 }
 
 test "the example with hours to spare owns up to the grain that its layers leave together" {
