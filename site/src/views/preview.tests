@@ -1,4 +1,4 @@
-import test_tabs { BrowserTab, css, role, wait }
+import test_tabs { BrowserTab, css, open_tab, role, wait }
 import ../helpers { open_with, small_shot }
 import ../rules/specks { Sighting }
 
@@ -42,4 +42,13 @@ test "the planned frame has its fireflies until they're fixed" {
   expect specks_planned(tab) == 0
   tab.click("Fix the fireflies too")
   expect specks_planned(tab) > 0
+}
+
+test "the divider waits for the scene, and so doesn't cover the words about tracing it" {
+  set_time_limit(120s)
+  tab = open_tab("/")
+  divider = css(".screen .divider, .screen input")
+  expect tab.is_visible("Tracing the scene…") and tab.count(divider) == 0
+  wait(1s)
+  expect not tab.is_visible("Tracing the scene…") and tab.count(divider) == 2
 }
