@@ -52,3 +52,24 @@ test "the divider waits for the scene, and so doesn't cover the words about trac
   wait(1s)
   expect not tab.is_visible("Tracing the scene…") and tab.count(divider) == 2
 }
+
+test "nothing lies over the words about tracing, on a desk or on a phone" {
+  set_time_limit(120s)
+  tab = open_tab("/")
+  for width in [1280, 360] {
+    tab.resize(width, 800)
+
+    // The words are in the middle of their element, and take up less than 160 pixels by 24.
+    words = tab.bounding_box(css(".waiting"))
+    (x, y) = (words.x + words.width / 2.0, words.y + words.height / 2.0)
+
+    // The picture comes first, and all that follows it is drawn on top.
+    for place in 2..=tab.count(css(".screen > *")) {
+      overlay = css(".screen > :nth-child({place}):not(.waiting)")
+      if tab.count(overlay) == 0 { continue }
+      box = tab.bounding_box(overlay)
+      is_beside = box.x >= x + 80.0 or box.x + box.width <= x - 80.0
+      expect is_beside or box.y >= y + 12.0 or box.y + box.height <= y - 12.0
+    }
+  }
+}
