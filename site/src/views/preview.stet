@@ -31,8 +31,8 @@ pub view Preview() {
       </Zoomable>
       if scene.frame is none { <p class="waiting" role="status">"Tracing the scene…"</p> }
       <span class="tag before">"Test frame"</span>
-      if @after is not none {
-        <span class="tag after">"Planned"</span>
+      if @after is not none { <span class="tag after">"Planned"</span> }
+      if @after is not none and scene.frame is not none {
         <div class="divider" style.left="{@split}%"></div>
         <input
           type="range"
