@@ -40,7 +40,7 @@ These are **only tested**:
 - It reads grain from 1% to 12% to within 15% of its true figure, or 0.2 of a point if that's more. The grain may be sharp, or slightly soft, as a pixel filter about two pixels wide leaves it.
 - Grain that's much softer, as in a picture that was enlarged or denoised, can't be told from detail. The loupe doesn't guess at it, and reads it too low.
 - Gradients and edges aren't grain, but fine texture counts as grain. Black is left out, but any other part of the loupe that has no grain, such as a blown highlight, lowers the figure.
-- A speck has to stand about five and a half times the grain above its surroundings, which grain itself does in under one view in a thousand. So on mid-grey, specks are counted in grain up to Heavy, and from about 10% even a white one is lost. Grain along a thin bright line can still be taken for a speck.
+- A speck has to stand about five and a half times the grain above its surroundings, which grain itself does in about one view in a thousand. So on mid-grey, specks are counted in grain up to Heavy, and from about 10% even a white one is lost. Grain along a thin bright line can still be taken for a speck.
 
 ## What the estimates assume
 
