@@ -25,12 +25,26 @@ pub Worksheet is Json
 pub type Gap = any_layer | swatch(Layer) | entry(Field) | deadline
 
 pub fn Worksheet.has(self, layer: Layer) -> Bool { not @left_out.has(layer) }
-pub fn Worksheet.layers(self) -> List<Layer> { Layer.all.filter(layer => @has(layer)) }
+
+// Each layer that wasn't left out, once.
+pub fn Worksheet.layers(self) -> List<Layer> {
+  claim every layer: Layer {
+    result.count_of(layer) == if @left_out.has(layer) { 0 } else { 1 }
+  }
+
+  Layer.all.filter(layer => @has(layer))
+}
+
 pub fn Worksheet.grain(self, layer: Layer) -> Grain? { @grains.get(layer) }
 pub fn Worksheet.reach(self, layer: Layer) -> Reach { @reaches.get(layer) else :all_over }
 pub fn Worksheet.sighting(self, layer: Layer) -> Sighting { @sightings.get(layer) else Sighting {} }
 pub fn Worksheet.text(self, field: Field) -> Text { @typed.get(field) else "" }
-pub fn Worksheet.number(self, field: Field) -> Int? { field.read(@text(field)) }
+
+pub fn Worksheet.number(self, field: Field) -> Int? {
+  claim result == @typed_in(field)
+
+  field.read(@text(field))
+}
 
 pub fn Worksheet.set_has(edit self, layer: Layer, is_in_shot: Bool) {
   @left_out.retain(other => other != layer)
@@ -47,36 +61,91 @@ pub fn Worksheet.diagnoses(self) -> List<(Layer, Diagnosis)> {
 }
 
 pub fn Worksheet.gaps(self) -> List<Gap> {
-  layers = @layers()
-  if layers.is_empty() { return [:any_layer] }
-  var fields = layers.flat_map(layer => [Field.samples(layer), :time(layer)])
-  fields.extend([:setup, :frames, :machines, :hours, :reserve])
+  // There's something on the list of things to do just when there's no shot.
+  claim result.is_empty() == @is_complete()
 
-  var gaps = layers.filter(layer => @grain(layer) is none).map(layer => Gap.swatch(layer))
-  gaps.append(fields.filter(field => @number(field) is none).map(field => Gap.entry(field)))
+  if @layers().is_empty() { return [:any_layer] }
+  var gaps = @missing_swatches()
+  gaps.append(@missing_entries())
   if @deadline is none { gaps.push(:deadline) }
   gaps
 }
 
+fn Worksheet.missing_swatches(self) -> List<Gap> {
+  claim result.is_empty() == @layers().all(layer => @grains.has(layer))
+
+  @layers().filter(layer => @grain(layer) is none).map(layer => Gap.swatch(layer))
+}
+
+fn Worksheet.missing_entries(self) -> List<Gap> {
+  claim result.is_empty() == (@layers().all(layer => @is_timed(layer)) and @has_job_figures())
+
+  layers = @layers()
+  var fields = layers.flat_map(layer => [Field.samples(layer), :time(layer)])
+  fields.extend([:setup, :frames, :machines, :hours, :reserve])
+  prove every layer in layers { fields.has(:samples(layer)) and fields.has(:time(layer)) }
+  prove fields.has(:setup), fields.has(:frames), fields.has(:machines)
+  prove fields.has(:hours), fields.has(:reserve)
+  prove (layers.all(layer => @is_timed(layer)) and @has_job_figures())
+    == fields.all(field => @typed_in(field) is not none)
+  fields.filter(field => @number(field) is none).map(field => Gap.entry(field))
+}
+
+// The specs below read the answers for themselves, so that a slip in a getter can't change them.
+pub spec fn Worksheet.typed_in(self, field: Field) -> Int? { field.read(@typed.get(field) else "") }
+
+// Whether every question that a plan depends on has an answer that can be read.
+pub spec fn Worksheet.is_complete(self) -> Bool {
+  not @layers().is_empty()
+    and @layers().all(layer => @grains.has(layer))
+    and @layers().all(layer => @is_timed(layer))
+    and @has_job_figures()
+    and @deadline is not none
+}
+
+spec fn Worksheet.is_timed(self, layer: Layer) -> Bool {
+  @typed_in(:samples(layer)) is not none and @typed_in(:time(layer)) is not none
+}
+
+spec fn Worksheet.has_job_figures(self) -> Bool {
+  @typed_in(:setup) is not none
+    and @typed_in(:frames) is not none
+    and @typed_in(:machines) is not none
+    and @typed_in(:hours) is not none
+    and @typed_in(:reserve) is not none
+}
+
+// Whether the shot has just what was said here. This names every one of its fields.
+pub spec fn Worksheet.describes(self, shot: Shot, now: Moment) -> Bool {
+  shot.passes.size == @layers().size
+    and (every i, pass in shot.passes { pass.layer == @layers()[i] and @describes_pass(pass) })
+    and @typed_in(:setup) == shot.setup_ms
+    and @describes_farm(shot.farm, now)
+}
+
+spec fn Worksheet.describes_pass(self, pass: Pass) -> Bool {
+  @grains.get(pass.layer) == pass.grain
+    and (@reaches.get(pass.layer) else :all_over) == pass.reach
+    and @typed_in(:samples(pass.layer)) == pass.test_samples
+    and @typed_in(:time(pass.layer)) == pass.test_ms
+}
+
+spec fn Worksheet.describes_farm(self, farm: Farm, now: Moment) -> Bool {
+  @typed_in(:frames) == farm.frames
+    and @typed_in(:machines) == farm.machines
+    and @typed_in(:hours) == farm.budget_ms
+    and @typed_in(:reserve) == farm.reserve
+    and @deadline == farm.deadline
+    and farm.start == if @start is some(start) and start > now { start } else { now }
+}
+
 // Returns none while there are gaps.
 pub fn Worksheet.shot(self, now: Moment) -> Shot? {
-  // The planner is given each layer in the shot, with the swatch and the figures that it has here.
-  claim if result is some(shot) {
-    shot.passes.size == @layers().size and every i, pass in shot.passes {
-      pass.layer == @layers()[i]
-        and @grain(pass.layer) == pass.grain
-        and @number(:samples(pass.layer)) == pass.test_samples
-        and @number(:time(pass.layer)) == pass.test_ms
-    }
-  }
+  claim (result is not none) == @is_complete()
+  claim if result is some(shot) { @describes(shot, now) }
 
-  // It's held to this budget and deadline, and can't count on time that has already passed.
-  claim if result is some(shot) {
-    @number(:hours) == shot.farm.budget_ms
-      and @number(:frames) == shot.farm.frames
-      and @deadline == shot.farm.deadline
-      and shot.farm.start >= now
-  }
+  // It can't count on time that has already passed.
+  claim if result is some(shot) { shot.farm.start >= now }
 
   var passes = List<Pass>()
   for layer in @layers() { passes.push(try @pass(layer)) }
@@ -86,6 +155,9 @@ pub fn Worksheet.shot(self, now: Moment) -> Shot? {
 }
 
 fn Worksheet.pass(self, layer: Layer) -> Pass? {
+  claim (result is not none) == (@grains.has(layer) and @is_timed(layer))
+  claim if result is some(pass) { pass.layer == layer and @describes_pass(pass) }
+
   Pass {
     layer,
     grain: try @grain(layer),
