@@ -21,10 +21,20 @@ pub fn Pass.ms_at(self, samples: Samples) -> Int {
   (@test_ms * samples).ceil_div(@test_samples)
 }
 
+// Whether the grain that was reported is still over half a percent at this count. It's then
+// percent × √(test_samples / samples), and this is that comparison squared, in whole numbers.
+pub spec fn Pass.is_grainy_at(self, samples: Int) -> Bool {
+  4 * @grain.percent * @grain.percent * @test_samples > samples
+}
+
 // The count at which the grain can no longer be seen, so that more samples wouldn't help.
 pub fn Pass.enough_samples(self) -> Samples {
   claim result >= @test_samples
   claim if @grain == :clean { result == @test_samples }
+
+  // It's neither too low, which would leave grain, nor too high, which would waste hours.
+  claim result == max_samples or not @is_grainy_at(result)
+  claim every fewer in @test_samples..result { @is_grainy_at(fewer) }
 
   if @grain == :clean { return @test_samples }
 
@@ -43,7 +53,15 @@ fn Pass.variance_at(self, samples: Samples) -> F64 {
 }
 
 // The grain where this layer is lit, in percent.
-pub fn Pass.grain_at(self, samples: Samples) -> F64 { @variance_at(samples).sqrt() }
+pub fn Pass.grain_at(self, samples: Samples) -> F64 {
+  // The figure that's shown agrees with the ceiling about what can be seen.
+  claim if @is_grainy_at(samples) { result > invisible_percent }
+  claim if samples >= @test_samples and not @is_grainy_at(samples) {
+    result <= invisible_percent + 1e-9
+  }
+
+  @variance_at(samples).sqrt()
+}
 
 // What this layer adds to the square of the whole frame's grain.
 pub fn Pass.noise_at(self, samples: Samples) -> F64 {

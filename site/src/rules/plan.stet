@@ -2,7 +2,7 @@
 // the page can't get hold of a plan that breaks one.
 import ./allocation { Setting, has_room }
 import ./farm { Farm, fits }
-import ./pass { Pass, max_test_ms }
+import ./pass { Pass, max_samples, max_test_ms }
 
 // The part of a frame's time that samples don't change, such as loading the scene.
 pub type SetupMs = Int where 0 <= it <= max_test_ms
@@ -25,6 +25,12 @@ pub type Plan { pub readonly shot: Shot, pub readonly settings: List<Setting> }
   // A layer that was reported as clean never gets more samples.
   claim every setting in @settings {
     if setting.pass.grain == :clean { setting.samples <= setting.pass.test_samples }
+  }
+  // No layer is given a sample after its grain has gone.
+  claim every setting in @settings {
+    if setting.samples > setting.pass.test_samples {
+      setting.pass.is_grainy_at(setting.samples - 1)
+    }
   }
 
 // Returns none if not even one sample in each layer would fit.
@@ -51,11 +57,32 @@ pub fn Plan.of(shot: Shot) -> Plan? {
     }
   }
 
+  // The same from the artist's side, with no word of a ceiling: a layer keeps visible grain, or
+  // loses samples, only if one more sample wouldn't fit.
+  claim if result is some(plan) {
+    every setting in plan.settings {
+      if wants_more(setting, shot) {
+        not fits(
+          shot.farm,
+          plan.frame_ms() - setting.ms() + setting.pass.ms_at(setting.samples + 1),
+        )
+      }
+    }
+  }
+
   allowance_ms = shot.farm.allowance_ms()
   if shot.least_ms() > allowance_ms { return none }
   var settings = if shot.needs_cuts() { shot.passes.map(cut) } else { shot.passes.map(as_tested) }
   allocation.spend(edit settings, allowance_ms - shot.setup_ms - settings.sum(it => it.ms()))
   Plan { shot, settings }
+}
+
+spec fn wants_more(setting: Setting, shot: Shot) -> Bool {
+  if fits(shot.farm, shot.test_ms()) {
+    setting.samples < max_samples and setting.pass.is_grainy_at(setting.samples)
+  } else {
+    setting.samples < setting.pass.test_samples
+  }
 }
 
 fn as_tested(pass: Pass) -> Setting {
@@ -81,6 +108,11 @@ pub fn Plan.finish(self) -> Moment {
 
 // Whether every layer has all the samples that it can use.
 pub fn Plan.is_saturated(self) -> Bool {
+  claim result == @settings.all(
+    it => it.samples >= it.pass.test_samples
+      and (it.samples == max_samples or not it.pass.is_grainy_at(it.samples))
+  )
+
   @settings.all(it => it.samples == it.pass.enough_samples())
 }
 
