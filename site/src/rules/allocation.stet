@@ -4,7 +4,12 @@ import ./pass { Pass, Samples }
 // A layer's sample count, and the most that it may be raised to.
 pub data Setting { pass: Pass, samples: Samples, most: Samples } where samples <= most
 
-pub fn Setting.ms(self) -> Int { @pass.ms_at(@samples) }
+pub fn Setting.ms(self) -> Int {
+  claim result == (@pass.test_ms * @samples).ceil_div(@pass.test_samples)
+
+  @pass.ms_at(@samples)
+}
+
 pub fn Setting.grain(self) -> F64 { @pass.grain_at(@samples) }
 pub fn Setting.noise(self) -> F64 { @pass.noise_at(@samples) }
 

@@ -31,7 +31,12 @@ pub fn Farm.rounds(self) -> Frames {
   @frames.ceil_div(@machines)
 }
 
-pub fn Farm.window_ms(self) -> Int { max((@deadline - @start).ms(), 0) }
+// The whole milliseconds from the start to the deadline.
+pub fn Farm.window_ms(self) -> Int {
+  claim result == max(@deadline.micros() - @start.micros(), 0) / 1000
+
+  max((@deadline - @start).ms(), 0)
+}
 
 // Whether frames that each take this long keep to the budget and the deadline, and leave the
 // reserve.
@@ -49,6 +54,15 @@ pub fn Farm.allowance_ms(self) -> Size {
 
 // Which of the two would have to give for a frame to get more time.
 pub fn Farm.limit(self) -> Limit {
+  // So nobody is told that more of the other wouldn't help, when it would.
+  claim if result == :hours {
+    every deadline: Moment { Farm { ..self, deadline }.allowance_ms() <= @allowance_ms() }
+  }
+
+  claim if result == :deadline {
+    every budget_ms: BudgetMs { Farm { ..self, budget_ms }.allowance_ms() <= @allowance_ms() }
+  }
+
   if @allowance_by_hours() < @allowance_by_deadline() { :hours } else { :deadline }
 }
 
@@ -59,9 +73,21 @@ pub fn Farm.allowance_by_deadline(self) -> Size { @less_reserve(@window_ms()) / 
 fn Farm.less_reserve(self, ms: Int) -> Int { ms * (100 - @reserve) / 100 }
 
 // The smallest budget that would allow frames this long.
-pub fn Farm.budget_needed_ms(self, frame_ms: Size) -> Int { @plus_reserve(frame_ms * @frames) }
+pub fn Farm.budget_needed_ms(self, frame_ms: Size) -> Int {
+  claim every budget_ms: Int {
+    (100 * @frames * frame_ms <= (100 - @reserve) * budget_ms) == (budget_ms >= result)
+  }
+
+  @plus_reserve(frame_ms * @frames)
+}
 
 // The shortest time until the deadline that would allow frames this long.
-pub fn Farm.window_needed_ms(self, frame_ms: Size) -> Int { @plus_reserve(frame_ms * @rounds()) }
+pub fn Farm.window_needed_ms(self, frame_ms: Size) -> Int {
+  claim every window_ms: Int {
+    (100 * @rounds() * frame_ms <= (100 - @reserve) * window_ms) == (window_ms >= result)
+  }
+
+  @plus_reserve(frame_ms * @rounds())
+}
 
 fn Farm.plus_reserve(self, ms: Int) -> Int { (ms * 100).ceil_div(100 - @reserve) }

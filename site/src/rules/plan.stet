@@ -12,9 +12,17 @@ pub data Shot { passes: List<Pass>, setup_ms: SetupMs, farm: Farm } where passes
 pub fn Shot.test_ms(self) -> Int { @setup_ms + @passes.sum(pass => pass.test_ms) }
 
 // A frame's time with one sample in each layer.
-pub fn Shot.least_ms(self) -> Int { @setup_ms + @passes.sum(pass => pass.ms_at(1)) }
+pub fn Shot.least_ms(self) -> Int {
+  claim result == @setup_ms + @passes.sum(pass => pass.test_ms.ceil_div(pass.test_samples))
 
-pub fn Shot.needs_cuts(self) -> Bool { @test_ms() > @farm.allowance_ms() }
+  @setup_ms + @passes.sum(pass => pass.ms_at(1))
+}
+
+pub fn Shot.needs_cuts(self) -> Bool {
+  claim result == not fits(@farm, @setup_ms + @passes.sum(pass => pass.test_ms))
+
+  @test_ms() > @farm.allowance_ms()
+}
 
 pub type Plan { pub readonly shot: Shot, pub readonly settings: List<Setting> }
   // There's a setting for each layer of the shot.
@@ -95,13 +103,25 @@ pub fn Plan.frame_ms(self) -> Int { @shot.setup_ms + @settings.sum(it => it.ms()
 
 // The time of all the frames added together.
 pub fn Plan.farm_ms(self) -> Int {
+  claim result == @shot.farm.frames * (@shot.setup_ms + @settings.sum(it => it.ms()))
   claim result <= @shot.farm.budget_ms
+
+  // The reserve is left unspent.
+  claim 100 * (@shot.farm.budget_ms - result) >= @shot.farm.reserve * @shot.farm.budget_ms
 
   @shot.farm.frames * @frame_ms()
 }
 
+// When the busiest machine is done.
 pub fn Plan.finish(self) -> Moment {
-  claim @shot.farm.start < result <= @shot.farm.deadline
+  spec farm = @shot.farm
+  claim result.micros() - farm.start.micros()
+    == 1000 * farm.rounds() * (@shot.setup_ms + @settings.sum(it => it.ms()))
+  claim farm.start < result <= farm.deadline
+
+  // The reserve is left unspent.
+  claim 100 * (farm.deadline.micros() - result.micros())
+    >= farm.reserve * (farm.deadline.micros() - farm.start.micros())
 
   @shot.farm.start + Duration.from_ms(@shot.farm.rounds() * @frame_ms())
 }
