@@ -37,6 +37,9 @@ pub fn spend(edit settings: List<Setting>, extra_ms: Size) {
     )
   }
 
+  claim never panics
+  claim terminates
+
   var spare_ms = extra_ms
   while best_step(settings, spare_ms) is some((index, raised)) {
     // Each step moves time from what's spare into one layer, and only raises that layer's count.
@@ -44,6 +47,8 @@ pub fn spend(edit settings: List<Setting>, extra_ms: Size) {
 
     // This is what keeps a clean layer at its ceiling, which is its test count.
     invariant every i, before in old settings { is_raised(before, settings[i]) }
+
+    decreases settings.sum(it => it.most - it.samples)
 
     spare_ms -= raised.ms() - settings[index].ms()
     settings[index] = raised
@@ -53,6 +58,11 @@ pub fn spend(edit settings: List<Setting>, extra_ms: Size) {
 fn best_step(settings: [Setting], spare_ms: Size) -> (Size, Setting)? {
   claim if result is some((index, raised)) {
     index < settings.size and is_raised(settings[index], raised)
+  }
+
+  // A step adds at least one sample, and takes only time that's spare.
+  claim if result is some((index, raised)) {
+    raised.samples > settings[index].samples and 0 <= raised.ms() - settings[index].ms() <= spare_ms
   }
 
   claim if result is none {

@@ -2,12 +2,14 @@
 // the page can't get hold of a plan that breaks one.
 import ./allocation { Setting, has_room }
 import ./farm { Farm, fits }
+import ./layers { Layer }
 import ./pass { Pass, max_samples, max_test_ms }
 
 // The part of a frame's time that samples don't change, such as loading the scene.
 pub type SetupMs = Int where 0 <= it <= max_test_ms
 
-pub data Shot { passes: List<Pass>, setup_ms: SetupMs, farm: Farm } where passes.size >= 1
+pub data Shot { passes: List<Pass>, setup_ms: SetupMs, farm: Farm }
+  where 1 <= passes.size <= Layer.all.size
 
 pub fn Shot.test_ms(self) -> Int { @setup_ms + @passes.sum(pass => pass.test_ms) }
 
@@ -43,6 +45,8 @@ pub type Plan { pub readonly shot: Shot, pub readonly settings: List<Setting> }
 
 // Returns none if not even one sample in each layer would fit.
 pub fn Plan.of(shot: Shot) -> Plan? {
+  claim never panics
+  claim terminates
   claim (result is not none) == fits(shot.farm, shot.least_ms())
   claim if result is some(plan) { plan.shot == shot }
 
@@ -81,6 +85,7 @@ pub fn Plan.of(shot: Shot) -> Plan? {
   allowance_ms = shot.farm.allowance_ms()
   if shot.least_ms() > allowance_ms { return none }
   var settings = if shot.needs_cuts() { shot.passes.map(cut) } else { shot.passes.map(as_tested) }
+  prove 0 <= settings.sum(it => it.ms()) <= allowance_ms - shot.setup_ms
   allocation.spend(edit settings, allowance_ms - shot.setup_ms - settings.sum(it => it.ms()))
   Plan { shot, settings }
 }
@@ -105,6 +110,7 @@ pub fn Plan.frame_ms(self) -> Int { @shot.setup_ms + @settings.sum(it => it.ms()
 pub fn Plan.farm_ms(self) -> Int {
   claim result == @shot.farm.frames * (@shot.setup_ms + @settings.sum(it => it.ms()))
   claim result <= @shot.farm.budget_ms
+  claim never panics
 
   // The reserve is left unspent.
   claim 100 * (@shot.farm.budget_ms - result) >= @shot.farm.reserve * @shot.farm.budget_ms
@@ -118,6 +124,7 @@ pub fn Plan.finish(self) -> Moment {
   claim result.micros() - farm.start.micros()
     == 1000 * farm.rounds() * (@shot.setup_ms + @settings.sum(it => it.ms()))
   claim farm.start < result <= farm.deadline
+  claim never panics
 
   // The reserve is left unspent.
   claim 100 * (farm.deadline.micros() - result.micros())

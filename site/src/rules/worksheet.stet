@@ -141,6 +141,8 @@ spec fn Worksheet.describes_farm(self, farm: Farm, now: Moment) -> Bool {
 
 // Returns none while there are gaps.
 pub fn Worksheet.shot(self, now: Moment) -> Shot? {
+  claim never panics
+  claim terminates
   claim (result is not none) == @is_complete()
   claim if result is some(shot) { @describes(shot, now) }
 
