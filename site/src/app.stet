@@ -2,6 +2,9 @@ import icons { Icon }
 import site
 import widgets/toasts
 import ./desk
+import ./rules/plan
+import ./rules/planner
+import ./rules/tradeoff
 import ./views/inspector { Inspector }
 import ./views/preview { Preview }
 import ./views/results { Results }
@@ -9,6 +12,10 @@ import ./views/timings { Timings }
 import ./views/verdict { Verdict }
 
 const config = site.Config { wasm: ["site/src/pictures/tracer"] }
+
+// No view can make a plan of its own. The chart tries other budgets, but gives out only their
+// grain.
+claim never uses plan.Plan.of except [planner.plan_for, tradeoff.compare]
 
 view Page() {
   <main class="dark">

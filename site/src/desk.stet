@@ -7,7 +7,7 @@ import widgets/toasts
 import ./rules/example
 import ./rules/fields { Field }
 import ./rules/layers { Grain, Layer, Reach }
-import ./rules/plan { Plan }
+import ./rules/planner
 import ./rules/specks { Amount, Motion, Sighting }
 import ./rules/worksheet { Worksheet }
 
@@ -25,7 +25,7 @@ live saved = storage.slot("shots", @first_visit)
 pub live is_example = @saved.value.shows_example
 pub live sheet = if @is_example { @saved.value.example } else { @saved.value.own }
 pub live shot = @sheet.shot(@now)
-pub live plan = @shot.map(it => Plan.of(it)) else none
+pub live plan = planner.plan_for(@sheet, @now)
 
 task keep_time {
   loop {

@@ -1,0 +1,85 @@
+// The whole way from the answers to a plan. The harms that the brief rules out are claimed here of
+// what was typed, in sums of their own, so they don't rest on the planner's idea of what fits.
+import ./allocation { Setting }
+import ./farm { fits }
+import ./layers { Layer }
+import ./plan { Plan, Shot }
+import ./specks { Sighting }
+import ./worksheet { Worksheet }
+
+// Returns none while there are gaps, or if not even one sample in each layer would fit.
+pub fn plan_for(sheet: Worksheet, now: Moment) -> Plan? {
+  claim (result is not none) == (sheet.shot(now) is some(shot) and fits(shot.farm, shot.least_ms()))
+  claim if result is some(plan) { sheet.describes(plan.shot, now) }
+  claim if result is some(plan) { keeps_budget(sheet, frame_ms(sheet, plan.settings)) }
+  claim if result is some(plan) { keeps_deadline(sheet, frame_ms(sheet, plan.settings), now) }
+
+  // Each layer in the shot gets one count, and a layer that was left out gets none.
+  claim if result is some(plan) { plan.settings.map(it => it.pass.layer) == sheet.layers() }
+
+  // A layer that was matched to Clean gets no more samples than were typed for it.
+  claim if result is some(plan) {
+    every setting in plan.settings {
+      if sheet.grains.get(setting.pass.layer) == :clean {
+        sheet.typed_in(:samples(setting.pass.layer)) is some(tested) and setting.samples <= tested
+      }
+    }
+  }
+
+  claim never panics
+  claim terminates
+
+  plan = try Plan.of(try sheet.shot(now))
+  spec each_ms = plan.shot.setup_ms + plan.settings.sum(it => it.ms())
+  prove frame_ms(sheet, plan.settings) == each_ms
+  proof fitting_keeps_to_the_answers(sheet, plan.shot, each_ms, now)
+  plan
+}
+
+// A frame's estimated time, going by the typed times and the planned counts.
+spec fn frame_ms(sheet: Worksheet, settings: [Setting]) -> Int {
+  (sheet.typed_in(:setup) else 0) + settings.sum(it => layer_ms(sheet, it.pass.layer, it.samples))
+}
+
+spec fn layer_ms(sheet: Worksheet, layer: Layer, samples: Int) -> Int {
+  test_ms = sheet.typed_in(:time(layer)) else 0
+  test_samples = sheet.typed_in(:samples(layer)) else 0
+  if test_samples > 0 { (test_ms * samples).ceil_div(test_samples) } else { 0 }
+}
+
+spec fn keeps_budget(sheet: Worksheet, each_ms: Int) -> Bool {
+  sheet.typed_in(:frames) is some(frames)
+    and sheet.typed_in(:hours) is some(budget_ms)
+    and sheet.typed_in(:reserve) is some(reserve)
+    and 100 * frames * each_ms <= (100 - reserve) * budget_ms
+}
+
+// The busiest machine is done in time, whether it's counted from now or from a start that was
+// typed.
+spec fn keeps_deadline(sheet: Worksheet, each_ms: Int, now: Moment) -> Bool {
+  start = max(now, sheet.start else now)
+  sheet.typed_in(:frames) is some(frames)
+    and sheet.typed_in(:machines) is some(machines)
+    and machines > 0
+    and sheet.typed_in(:reserve) is some(reserve)
+    and sheet.deadline is some(deadline)
+    and 100 * frames.ceil_div(machines) * each_ms * 1000
+      <= (100 - reserve) * (deadline.micros() - start.micros())
+}
+
+proof fn fitting_keeps_to_the_answers(sheet: Worksheet, shot: Shot, each_ms: Int, now: Moment) {
+  require sheet.describes(shot, now), each_ms > 0, fits(shot.farm, each_ms)
+  claim keeps_budget(sheet, each_ms), keeps_deadline(sheet, each_ms, now)
+
+  farm = shot.farm
+  prove 100 * farm.frames.ceil_div(farm.machines) * each_ms * 1000
+    <= (100 - farm.reserve) * (farm.deadline.micros() - farm.start.micros())
+}
+
+pub proof fn specks_never_change_the_plan(
+  sheet: Worksheet,
+  sightings: Map<Layer, Sighting>,
+  now: Moment,
+) {
+  claim plan_for(Worksheet { ..sheet, sightings }, now) == plan_for(sheet, now)
+}

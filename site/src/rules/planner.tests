@@ -1,0 +1,33 @@
+import ./example
+import ./layers { Grain }
+
+const now = Moment.from_seconds(1_800_000_000)
+
+// One frame of fog, whose four samples take 3 s each.
+fn fog_alone(grain: Grain) -> Worksheet {
+  var sheet = example.sheet(now + 1h)
+  sheet.left_out = [:skin, :direct, :glass, :bounce, :reflections, :skin]
+  sheet.grains[:fog] = grain
+  sheet.typed[:setup] = "0"
+  sheet.typed[:frames] = "1"
+  sheet.typed[:reserve] = "0"
+  sheet
+}
+
+fn counts(sheet: Worksheet) -> List<Int> {
+  plan = plan_for(sheet, now) else return []
+  plan.settings.map(it => it.samples)
+}
+
+test "a later start leaves less time, and one that has passed gives none back" {
+  expect counts(Worksheet { ..fog_alone(:severe), start: now + 30m }) == [600]
+  expect counts(Worksheet { ..fog_alone(:severe), start: now - 30m }) == [1200]
+  expect counts(Worksheet { ..fog_alone(:severe), start: now + 1h }).is_empty()
+}
+
+test "the earliest start and the latest deadline that can be saved still give a plan" {
+  (start, deadline) = (now - Duration.from_ms(1 << 50), now + Duration.from_ms(1 << 50))
+  expect counts(Worksheet { ..fog_alone(:severe), start, deadline }) == [2304]
+  expect counts(Worksheet { ..fog_alone(:clean), start, deadline }) == [4]
+  expect counts(Worksheet { ..fog_alone(:clean), start: deadline, deadline: start }).is_empty()
+}
