@@ -105,11 +105,25 @@ pub fn schedule(plan: Plan) -> Text {
 
 // The plan as plain text, to paste into a ticket or a message.
 pub fn summary(sheet: Worksheet, plan: Plan) -> Text {
-  var lines: List<Text> = ["Samples per pixel"]
+  claim result.starts_with(listed(plan))
+
+  var text = "Samples per pixel\n"
   for setting in plan.settings {
-    lines.push("  {setting.pass.layer.label}: {setting.samples} (was {setting.pass.test_samples})")
+    text.add("  {setting.pass.layer.label}: {setting.samples} (was {setting.pass.test_samples})\n")
   }
 
+  text + remarks(sheet, plan)
+}
+
+// A heading, and then a line for each of the plan's layers.
+pub spec fn listed(plan: Plan) -> [u8] {
+  "Samples per pixel\n".bytes + plan.settings.flat_map(
+    it => "  {it.pass.layer.label}: {it.samples} (was {it.pass.test_samples})\n".bytes
+  )
+}
+
+fn remarks(sheet: Worksheet, plan: Plan) -> Text {
+  var lines = List<Text>()
   for (layer, diagnosis) in sheet.diagnoses() {
     lines.push("{layer.label}: {diagnosis.title.lower_ascii()}. {diagnosis.remedy(layer)}")
   }

@@ -17,6 +17,9 @@ const config = site.Config { wasm: ["site/src/pictures/tracer"] }
 // grain.
 claim never uses plan.Plan.of except [planner.plan_for, tradeoff.compare]
 
+// So the claims of `copy_plan` cover all that the page copies.
+claim never uses Clipboard except [desk.copy_plan]
+
 view Page() {
   <main class="dark">
     <header class="masthead">

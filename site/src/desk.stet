@@ -4,6 +4,7 @@ import locale
 import storage
 import time
 import widgets/toasts
+import ./advice
 import ./rules/example
 import ./rules/fields { Field }
 import ./rules/layers { Grain, Layer, Reach }
@@ -95,3 +96,19 @@ pub fn set_motion(layer: Layer, motion: Motion) {
 pub fn set_text(field: Field, text: Str) { change(it => it.typed[field] = text) }
 pub fn set_start(start: Moment?) { change(it => it.start = start) }
 pub fn set_deadline(deadline: Moment?) { change(it => it.deadline = deadline) }
+
+// Returns false if there's no plan, or if the browser refuses.
+pub fn copy_plan() -> Bool {
+  spec current = planner.plan_for(old @sheet, old @now)
+
+  // What's copied starts with the counts of the plan for the answers as they stand.
+  claim before Clipboard.write(text) {
+    current is some(plan) and text.starts_with(advice.listed(plan))
+  }
+
+  claim result == Clipboard.write returned true
+  claim current is none or Clipboard.write called
+
+  shown = @plan else return false
+  await Clipboard.write(advice.summary(@sheet, shown))
+}

@@ -14,7 +14,7 @@ pub view Results() {
     if desk.plan is some(plan) {
       <div class="row">
         <Note plan={plan}/>
-        <button class="primary end" on.click={copy_settings(plan)}>
+        <button class="primary end" on.click={copy_settings()}>
           <Icon name={icons.clipboard}/>"Copy the settings"
         </button>
       </div>
@@ -92,10 +92,10 @@ view Schedule(plan: Plan) {
   </div>
 }
 
-action copy_settings(plan: Plan) {
+action copy_settings() {
   skip if running
 
-  if await Clipboard.write(advice.summary(desk.sheet, plan)) {
+  if await desk.copy_plan() {
     toasts.show("The settings are copied.", kind: :success)
   } else {
     toasts.show("This browser wouldn't copy them.", kind: :error)
