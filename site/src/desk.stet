@@ -5,6 +5,7 @@ import storage
 import time
 import widgets/toasts
 import ./advice
+import ./rows { Row }
 import ./rules/example
 import ./rules/fields { Field }
 import ./rules/layers { Grain, Layer, Reach }
@@ -96,6 +97,17 @@ pub fn set_motion(layer: Layer, motion: Motion) {
 pub fn set_text(field: Field, text: Str) { change(it => it.typed[field] = text) }
 pub fn set_start(start: Moment?) { change(it => it.start = start) }
 pub fn set_deadline(deadline: Moment?) { change(it => it.deadline = deadline) }
+
+pub fn table_rows() -> List<Row> {
+  // They're those of the plan for the answers as they stand.
+  claim if planner.plan_for(@sheet, @now) is some(plan) {
+    rows.show(result, plan)
+  } else {
+    result.is_empty()
+  }
+
+  rows.of(@plan else return [])
+}
 
 // Returns false if there's no plan, or if the browser refuses.
 pub fn copy_plan() -> Bool {

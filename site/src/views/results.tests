@@ -44,6 +44,17 @@ test "the table has each layer's samples, grain and time" {
   expect note(tab) == "The farm hours are the limit, so a later deadline wouldn't help."
 }
 
+// The worked shot has ten test samples in every layer, which would hide a mix-up between rows.
+test "each count stays with its layer, however the table is sorted" {
+  tab = open_with(small_shot())
+  tab.type("Direct light samples", "2000")
+  tab.type("Bounce light samples", "5")
+  tab.click("Planned samples")
+  expect column(tab, 1) == ["Bounce light", "Fog", "Direct light"]
+  expect column(tab, 2) == ["5", "10", "2,000"]
+  expect column(tab, 3) == ["25", "100", "2,000"]
+}
+
 test "the schedule is drawn to scale" {
   tab = open_with(small_shot())
   expect tab.texts(css(".schedule > h3, .schedule > p, .ends span")) == [

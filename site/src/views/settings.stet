@@ -1,25 +1,15 @@
 // The table of sample settings, with a patch of each layer before and after.
-import fields
 import extra/data_table
 import ../bench
+import ../desk
 import ../pictures/picture { Picture }
 import ../pictures/simulate { Flaws }
-import ../rules/allocation { Setting }
+import ../rows { Row }
 import ../rules/layers { Layer }
 import ../rules/plan { Plan }
 import ../scene
 import ../words
 import ./canvas { Canvas }
-
-data Row is fields.Fields {
-  layer: Layer,
-  samples: Int,
-  test_samples: Int,
-  grain: F64,
-  test_grain: F64,
-  frame_ms: Int,
-  farm_ms: Int,
-}
 
 const columns = [
   data_table.column("layer", "Layer"),
@@ -30,22 +20,8 @@ const columns = [
   data_table.column("farm_ms", "Hours in all"),
 ]
 
-fn row_for(setting: Setting, frames: Int) -> Row {
-  pass = setting.pass
-  Row {
-    layer: pass.layer,
-    samples: setting.samples,
-    test_samples: pass.test_samples,
-    grain: setting.grain(),
-    test_grain: F64(pass.grain.percent),
-    frame_ms: setting.ms(),
-    farm_ms: frames * setting.ms(),
-  }
-}
-
 pub view Settings(plan: Plan) {
-  live rows = plan.settings.map(it => row_for(it, plan.shot.farm.frames))
-  live table = data_table.table(@rows, row => row.layer.name, columns)
+  live table = data_table.table(desk.table_rows(), row => row.layer.name, columns)
 
   <div class="settings">
     <data_table.Table table={@table} label="Sample settings">
