@@ -31,11 +31,11 @@ pub fn small_shot() -> Worksheet {
   sheet
 }
 
-pub fn open_with(sheet: Worksheet, zone: Str = "UTC") -> BrowserTab {
+pub fn open_with(sheet: Worksheet, zone: Str = "UTC", example: Worksheet = Worksheet {}) -> BrowserTab {
   tab = open_blank_tab()
   tab.set_time_zone(zone)
   tab.store(:local, "shots", json.encode(Saved {
-    example: Worksheet {},
+    example,
     own: sheet,
     shows_example: false,
   }))
