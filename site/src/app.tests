@@ -1,5 +1,6 @@
 import test_tabs { css, open_tab, role, wait }
 import ./helpers { figures, grain_in, inspect, open_with, shares, small_shot }
+import ./rules/worksheet { Worksheet }
 
 with test_tabs
 
@@ -34,6 +35,19 @@ test "as time passes, the plan shrinks to keep the deadline, and then there's no
   expect figures(tab)[2..5] == ["2.5", "of 5", "9:30 AM"]
   wait(15m)
   expect figures(tab).is_empty()
+}
+
+test "a render that starts now is moved on as soon as its minute has passed" {
+  set_time_limit(120s)
+  tab = open_with(Worksheet { ..small_shot(), start: none })
+
+  // This puts the page's five-second ticks out of step with the minute.
+  wait(2s)
+  tab.reload()
+  wait(57s)
+  expect tab.is_visible("Starts Mar 1, 2027, 9:01 AM")
+  wait(1.5s)
+  expect tab.is_visible("Starts Mar 1, 2027, 9:02 AM")
 }
 
 test "the preview has the test's grain on one side, and the plan's on the other" {

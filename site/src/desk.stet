@@ -14,7 +14,7 @@ import ./rules/specks { Amount, Motion, Sighting }
 import ./rules/worksheet { Worksheet }
 
 // The earliest that a render could start, which is the next whole minute.
-pub var now = Clock.now().round_up(1m)
+pub var now = next_minute()
 
 // The example and the artist's own shot are both kept, so that looking at one never loses the
 // other.
@@ -31,10 +31,13 @@ pub live plan = planner.plan_for(@sheet, @now)
 
 task keep_time {
   loop {
-    await sleep(5s)
-    @now = Clock.now().round_up(1m)
+    // It wakes as the minute turns. It also looks every few seconds, since the clock can jump.
+    await sleep(min(@now - Clock.now(), 5s))
+    @now = next_minute()
   }
 }
+
+fn next_minute() -> Moment { Clock.now().round_down(1m) + 1m }
 
 // The example is due at the first nine in the morning that's at least half a day away.
 fn new_example() -> Worksheet {
