@@ -49,6 +49,19 @@ test "the start and the deadline are in the reader's zone" {
   expect figures(tab).is_empty()
 }
 
+// A browser lets a year have six digits, and the page isn't told of one that it can't read.
+test "leaving a year with a digit too many puts back the date that the plan has" {
+  set_time_limit(120s)
+  (label, hour) = each(("Start", 10), ("Deadline", 12))
+  tab = open_with(small_shot())
+  tab.focus(label)
+  for key in "030120281".chars { tab.press("{key}") }
+  tab.focus("Frames")
+  expect tab.value(label) == "2028-03-01T{hour}:00"
+  tab.reload()
+  expect tab.value(label) == "2028-03-01T{hour}:00"
+}
+
 test "two tabs that edit different fields both have their say" {
   first = open_with(small_shot())
   second = open_tab("/")
