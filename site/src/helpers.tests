@@ -31,14 +31,14 @@ pub fn small_shot() -> Worksheet {
   sheet
 }
 
-pub fn open_with(sheet: Worksheet, zone: Str = "UTC", example: Worksheet = Worksheet {}) -> BrowserTab {
+pub fn open_with(
+  sheet: Worksheet,
+  zone: Str = "UTC",
+  example: Worksheet = Worksheet {},
+) -> BrowserTab {
   tab = open_blank_tab()
   tab.set_time_zone(zone)
-  tab.store(:local, "shots", json.encode(Saved {
-    example,
-    own: sheet,
-    shows_example: false,
-  }))
+  tab.store(:local, "shots", json.encode(Saved { example, own: sheet, shows_example: false }))
 
   tab.visit("/")
   tab

@@ -4,7 +4,12 @@ import ./layers { Grain, Layer, Reach }
 pub data Match { layer: Layer, grain: Grain, reach: Reach }
 
 // A layer's part in the square of the frame's grain. It's a whole number, so that ties are exact.
-pub fn Match.weight(self) -> Int { @grain.percent * @grain.percent * @reach.percent }
+pub fn Match.weight(self) -> Int {
+  claim result == @grain.percent.power(2) * @reach.percent
+  claim (result > 0) == (@grain != :clean)
+
+  @grain.percent * @grain.percent * @reach.percent
+}
 
 // The percent of the frame's noise that comes from one of its layers.
 pub fn share(one: Match, matches: [Match]) -> F64 {
@@ -17,6 +22,12 @@ pub fn culprits(matches: [Match]) -> List<Match> {
   claim result.is_empty() == matches.all(it => it.grain == :clean)
   claim every culprit in result {
     culprit.grain != :clean and matches.all(it => it.weight() <= culprit.weight())
+  }
+
+  // It names only layers that were matched, and leaves out none that ties for the worst.
+  claim every culprit in result { matches.has(culprit) }
+  claim every one in matches {
+    if one.grain != :clean and matches.all(it => it.weight() <= one.weight()) { result.has(one) }
   }
 
   worst = matches.max_by(it => it.weight()) else return []

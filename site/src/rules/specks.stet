@@ -68,3 +68,12 @@ test "only specks that move are fireflies" {
   expect diagnose(Sighting { amount: :few }) == :needs_second_render
   expect diagnose(Sighting { motion: :moving }) is none
 }
+
+test "the words say fireflies, and advise a clamp, just when the specks were seen to move" {
+  motion = Motion.all[each(0..Motion.all.size)]
+  found = diagnose(Sighting { amount: each(Amount.few, :many), motion }) else panic("it has specks")
+  expect found.title.contains("fireflies") == (motion == :moving)
+  for layer in Layer.all {
+    expect found.remedy(layer).lower_ascii().contains("clamp") == (motion == :moving)
+  }
+}

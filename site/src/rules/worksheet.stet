@@ -47,16 +47,39 @@ pub fn Worksheet.number(self, field: Field) -> Int? {
 }
 
 pub fn Worksheet.set_has(edit self, layer: Layer, is_in_shot: Bool) {
+  claim every other: Layer {
+    @has(other) == if other == layer { is_in_shot } else { old @has(other) }
+  }
+
   @left_out.retain(other => other != layer)
   if not is_in_shot { @left_out.push(layer) }
 }
 
 // The layers that have been matched to a swatch so far.
 pub fn Worksheet.matches(self) -> List<Match> {
+  claim every one: Match {
+    result.has(one)
+      == (not @left_out.has(one.layer)
+        and @grains.get(one.layer) == one.grain
+        and (@reaches.get(one.layer) else :all_over) == one.reach)
+  }
+
   @layers().filter_map(layer => Match { layer, grain: try @grain(layer), reach: @reach(layer) })
 }
 
 pub fn Worksheet.diagnoses(self) -> List<(Layer, Diagnosis)> {
+  // A layer is diagnosed by what was said about its own specks.
+  claim every (layer, found) in result {
+    not @left_out.has(layer)
+      and @sightings.get(layer) is some(seen)
+      and specks.diagnose(seen) == found
+  }
+
+  // None that has specks is passed over, whatever its grain.
+  claim every layer, seen in @sightings {
+    if seen.amount != :no_specks and not @left_out.has(layer) { result.any(it => it.0 == layer) }
+  }
+
   @layers().filter_map(layer => (layer, try specks.diagnose(@sighting(layer))))
 }
 
