@@ -9,6 +9,13 @@ test "hours are rounded up" {
   expect hours(hour_ms + hour_ms / 2) == "1.5"
 }
 
+type FarmMs = Int where 1 <= it <= 10_000_000 * hour_ms
+
+test "the hours that are shown are enough, with less than a hundredth over" (ms: FarmMs) {
+  typed_ms = Field.hours.read(hours(ms).replace(",", "")) else panic("it's a budget")
+  expect ms <= typed_ms < ms + 36_000
+}
+
 test "a span carries into the next unit" {
   expect [span(0), span(999), span(59_499), span(59_500)] == ["no time", "999 ms", "59 s", "1 min"]
   expect [span(95_000), span(3_599_600), span(7_170_000)] == ["1 min 35 s", "1 h", "2 h"]

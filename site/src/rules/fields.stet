@@ -23,6 +23,14 @@ pub fn Field.read(self, text: Str) -> Int? {
   }
 }
 
+// A count is read as the number that was typed, and refused if it's out of range.
+pub proof fn counts_are_read_as_typed(layer: Layer, n: Size) {
+  claim Field.samples(layer).read("{n}") == if 1 <= n <= 100_000 { some(n) } else { none }
+  claim Field.frames.read("{n}") == if 1 <= n <= 1_000_000 { some(n) } else { none }
+  claim Field.machines.read("{n}") == if 1 <= n <= 100_000 { some(n) } else { none }
+  claim Field.reserve.read("{n}") == if n <= 90 { some(n) } else { none }
+}
+
 // What to tell someone whose text couldn't be read.
 pub fn Field.advice(self) -> Text {
   match self {

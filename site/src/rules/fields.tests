@@ -35,6 +35,35 @@ test "farm hours may have a fraction, but no comma, which could mean two things"
   expect Field.hours.read("0") is none and Field.hours.read("-2") is none
 }
 
+type TimeMs = Int where 1 <= it <= 3_600_000_000
+type BudgetHundredths = Int where 1 <= it <= 1_000_000_000
+
+test "any time reads the same in each way of writing it" (ms: TimeMs, layer: Layer) {
+  (seconds, fraction) = (ms / 1000, (ms % 1000).zero_pad(3))
+  (hours, minutes) = (seconds / 3600, seconds / 60)
+  for text in [
+    "{seconds}.{fraction}",
+    "{minutes}:{(seconds % 60).zero_pad(2)}.{fraction}",
+    "{hours}:{(minutes % 60).zero_pad(2)}:{(seconds % 60).zero_pad(2)}.{fraction}",
+    "{minutes}m{seconds % 60}.{fraction}s",
+    " {hours}h {minutes % 60}m {seconds % 60}.{fraction}s ",
+  ] {
+    expect Field.time(layer).read(text) == ms and Field.setup.read(text) == ms
+  }
+}
+
+test "any budget is read to the hundredth of an hour" (hundredths: BudgetHundredths) {
+  text = "{hundredths / 100}.{(hundredths % 100).zero_pad(2)}"
+  expect Field.hours.read(text) == hundredths * 36_000
+  expect Field.hours.read("{text}5") is none and Field.hours.read(text.replace(".", ",")) is none
+}
+
+test "times and budgets stop at their limits" {
+  expect fog_time.read("1000h") == 3_600_000_000 and fog_time.read("1000h 1ms") is none
+  expect Field.hours.read("10000000") == 36_000_000_000_000
+  expect Field.hours.read("10000000.01") is none
+}
+
 test "no text makes a field panic" (field: Field, text: Text, a: u64, b: u64) {
   for typed in [text, "{a}", "{a}:{b}", "{a}:{b}:{a}", "{a}h {b}h"] { _ = field.read(typed) }
 }
