@@ -1,4 +1,4 @@
-import ./layers { Grain, Layer }
+import ./layers { Grain, Layer, Reach }
 import ./pass { hour_ms, max_samples }
 
 const midnight = Moment.from_seconds(1_800_057_600)
@@ -123,4 +123,58 @@ test "part of a millisecond isn't counted as time to render in" {
   var shot = shot_with(5, window: 140s)
   shot.farm.start += 1us
   expect Plan.of(shot) is none
+}
+
+type FewSamples = Int where 1 <= it <= 12
+type SampleMs = Int where 1 <= it <= 9
+type FrameMs = Int where 27 <= it <= 250
+data Drawn { grain: Grain, reach: Reach, test_samples: FewSamples, sample_ms: SampleMs }
+
+// The README's model of noise. A clean layer has none until it's cut.
+fn plain_noise(drawn: Drawn, samples: Int) -> F64 {
+  scale = F64(drawn.test_samples) / F64(samples)
+  percent = F64(drawn.grain.percent)
+  variance = if drawn.grain == :clean { 0.25 * (scale - 1.0) } else { percent * percent * scale }
+  variance * F64(drawn.reach.percent) / 100.0
+}
+
+// The counts that the rules allow a layer.
+fn allowed(drawn: Drawn, is_cut: Bool) -> (Int, Int) {
+  if is_cut { return (1, drawn.test_samples) }
+  (drawn.test_samples, drawn.test_samples * max((2 * drawn.grain.percent).pow(2), 1))
+}
+
+// allocation.tests has this search too, but only for raising layers that were tested at one sample.
+test "raised or cut, no other plan is both cleaner and cheaper by the dearest sample" (
+  layers: [Drawn; 3],
+  frame_ms: FrameMs,
+) {
+  passes = List.filled_by(3, i => Pass {
+    layer: Layer.all[i],
+    grain: layers[i].grain,
+    reach: layers[i].reach,
+    test_samples: layers[i].test_samples,
+    test_ms: layers[i].test_samples * layers[i].sample_ms,
+  })
+
+  one_frame = Farm { ..shot_with(1).farm, frames: 1, budget_ms: frame_ms }
+  plan = planned(Shot { passes, setup_ms: 0, farm: one_frame })
+  noise = List.filled_by(3, i => plain_noise(layers[i], plan.settings[i].samples)).sum()
+  expect plan.grain().is_near(noise.sqrt(), 1e-9)
+
+  [a, b, c] = layers
+  is_cut = passes.sum(it => it.test_ms) > frame_ms
+  [(least_a, most_a), (least_b, most_b), (least_c, most_c)] = [
+    allowed(a, is_cut),
+    allowed(b, is_cut),
+    allowed(c, is_cut),
+  ]
+  limit_ms = frame_ms - max(a.sample_ms, max(b.sample_ms, c.sample_ms))
+  for i in least_a..=min(most_a, limit_ms) {
+    for j in least_b..=most_b {
+      k = min((limit_ms - i * a.sample_ms - j * b.sample_ms) / c.sample_ms, most_c)
+      if k < least_c { break }
+      expect noise <= plain_noise(a, i) + plain_noise(b, j) + plain_noise(c, k) + 1e-9
+    }
+  }
 }
