@@ -20,6 +20,11 @@ claim never uses plan.Plan.of except [planner.plan_for, tradeoff.compare]
 // So the claims of `copy_plan` cover all that the page copies.
 claim never uses Clipboard except [desk.copy_plan]
 
+// An artist's picture is never sent anywhere, and all that's kept is a `Saved`, which has no
+// picture.
+claim never uses network
+claim never uses Storage.set except [desk.save]
+
 view Page() {
   <main class="dark">
     <header class="masthead">

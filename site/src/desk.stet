@@ -53,20 +53,18 @@ task renew_example {
   due = @saved.value.example.deadline else return
   if due > @now { return }
   deadline = new_example().deadline
-  @saved.change(it => it.example.deadline = deadline)
+  save(it => it.example.deadline = deadline)
 }
+
+fn save(make_change: pure fn(edit Saved)) { @saved.change(it => make_change(edit it)) }
 
 fn change(make_change: pure fn(edit Worksheet)) { change_sheet(@is_example, make_change) }
 
 fn change_sheet(of_example: Bool, make_change: pure fn(edit Worksheet)) {
-  @saved.change(it => if of_example {
-    make_change(edit it.example)
-  } else {
-    make_change(edit it.own)
-  })
+  save(it => if of_example { make_change(edit it.example) } else { make_change(edit it.own) })
 }
 
-pub fn show_example(is_shown: Bool) { @saved.change(it => it.shows_example = is_shown) }
+pub fn show_example(is_shown: Bool) { save(it => it.shows_example = is_shown) }
 
 pub action start_over() {
   overlap if running

@@ -72,6 +72,17 @@ test "a dropped picture is measured, belongs to one layer, and chooses nothing f
   expect not has_reading(tab) and tab.is_visible("Stand-in")
 }
 
+test "a picture isn't saved" {
+  set_time_limit(120s)
+  tab = open_with(small_shot())
+  before = tab.stored(:local, "shots")
+  drop(tab, "secret.bmp", bmp(flat(brown, size: 64)))
+  expect becomes_true(10s, () => has_reading(tab))
+  expect before is not none and tab.stored(:local, "shots") == before
+  tab.reload()
+  expect not has_reading(tab) and tab.is_visible("Stand-in")
+}
+
 test "a picture with soft grain is given its whole grain, and no specks" {
   set_time_limit(120s)
   tab = open_with(small_shot())
