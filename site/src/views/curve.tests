@@ -42,3 +42,11 @@ test "the slider and the field are the same budget" {
   tab.type("Farm hours", "11.5")
   expect tab.value("Try another budget") == "11"
 }
+
+test "each of the slider's stops types its own budget" {
+  tab = open_with(small_shot())
+  for position, hours in ["1", "1.2", "1.5", "2", "2.5", "3", "4", "5", "6", "8", "10", "12"] {
+    tab.type("Try another budget", "{position}")
+    expect tab.value("Farm hours") == hours and figures(tab)[3] == "of {hours}"
+  }
+}

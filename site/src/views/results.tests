@@ -1,6 +1,7 @@
 import test_tabs { BrowserTab, css, open_tab, wait }
 import ../helpers { figures, inspect, magnified_grain_in, open_with, small_shot }
 import ../rules/layers { Grain, Layer }
+import ../rules/specks { Sighting }
 import ../rules/worksheet { Worksheet }
 
 with test_tabs
@@ -66,6 +67,46 @@ test "the schedule is drawn to scale" {
   expect tab.attribute(css(".render"), "style") == "width: 25%;"
   expect tab.attribute(css(".render [data-layer=fog]"), "style") == "flex-grow: 100000;"
   expect tab.attribute(css(".render [title=Loading]"), "style") == "flex-grow: 10000;"
+}
+
+test "a finish in the day's last minute is shown as midnight, with the next day's date" {
+  start = Moment.from_seconds(1_803_945_300)
+  var sheet = Worksheet { ..small_shot(), start, deadline: start + 2h }
+  sheet.typed[:frames] = "10"
+  sheet.typed[:hours] = "0.75"
+
+  // From 11:55 PM, each machine renders one frame of 270 s.
+  tab = open_with(sheet)
+  expect figures(tab)[4..] == ["12:00 AM", "Mar 2, 2027"]
+  expect tab.is_visible("Finishes Mar 2, 2027, 12:00 AM, with 1 h 56 min to spare")
+}
+
+test "the schedule starts now if the start that was typed has passed" {
+  tab = open_with(Worksheet { ..small_shot(), start: Moment.epoch() })
+  expect tab.texts(css(".ends span"))[0] == "Starts Mar 1, 2027, 9:01 AM"
+  expect figures(tab)[4] == "9:31 AM"
+}
+
+test "the table's footnote has the loading time, if there is any" {
+  tab = open_with(small_shot())
+  expect tab.has_text(css(".settings > small"), "Loading adds 10 s to each frame.")
+  tab.type("Loading time", "0")
+  expect not tab.has_text(css(".settings > small"), "Loading adds")
+}
+
+test "each layer with specks gets its own diagnosis, on the page and in what's copied" {
+  var sheet = small_shot()
+  sheet.sightings[:fog] = Sighting { amount: :many, motion: :moving }
+  sheet.sightings[:glass] = Sighting { amount: :few, motion: :moving }
+  sheet.sightings[:direct] = Sighting { amount: :many, motion: :still }
+  tab = open_with(sheet)
+  remedies = tab.texts(css(".specks p"))
+  expect remedies == [
+    "Direct light: specks that are part of the scene. Sampling didn't make these. Look for a hot pixel in a texture or the sky map, a pinhole in a mesh, or a real glint.",
+    "Fog: a swarm of fireflies. Look for a small lamp inside the fog, and give it a larger radius. Then clamp what's left at about 10.",
+  ]
+  tab.click("Copy the settings")
+  expect (tab.copied() else "").contains("(was 10)\n{remedies.join("\n")}\n100 frames")
 }
 
 test "a layer that's called clean loses its extra samples at once, even with specks" {
