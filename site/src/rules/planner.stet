@@ -26,6 +26,9 @@ pub fn plan_for(sheet: Worksheet, now: Moment) -> Plan? {
     }
   }
 
+  // So all that `Plan.of` claims is true of this plan too.
+  claim if result is some(plan) { Plan.of(plan.shot) == plan }
+
   claim never panics
   claim terminates
 
