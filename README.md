@@ -17,23 +17,45 @@ Your answers are saved in the browser.
 
 ## The rules that it keeps
 
-These are **proved**, in site/src/rules and site/src/advice.stet, for every call that returns:
+### Proved of the plan
 
+These hold for any answers, from the figures that the fields are read as to the plan. The claims are in site/src/rules, and planner.stet is the place to start.
+
+- The plan goes by what was said: which layers are in the shot, each one's swatch, reach, samples and time, and the loading time, frames, machines, hours, reserve, start and deadline.
 - Each layer in the shot gets a whole number of samples, from 1 to 100,000.
-- The estimated time of all the frames fits the farm hours, and the busiest machine finishes by the deadline. Both leave the reserve unspent. A plan never starts in the past.
+- The estimated time of all the frames fits the farm hours, and the busiest machine finishes by the deadline. Both leave the reserve unspent. The plan's hours and finishing time are exactly those of its counts.
+- A plan starts at the start that was typed, or now if that's blank or has passed. Knowing what time it is now is only tested.
 - A layer that's reported as clean never gets more samples than it had in the test.
-- Nothing that's said about specks changes the plan. Specks are called fireflies only if they were seen to move.
-- There's a plan whenever one sample in each layer would fit. If the test's own settings fit, no layer loses samples, and otherwise none gains any.
-- A plan leaves no time over that could buy one more sample for a layer that's below its ceiling. When samples are being cut, the ceiling is the test's count. Otherwise it's where the grain can't be seen, and working that out is only tested.
-- The layer that's blamed isn't clean, and no other has more weight. How grain and coverage make a weight is only tested.
-- The plan's note says "No grain is left to see" only if the frame's estimated grain is under 0.55%. That this is shown as 0.5% or less, and which note is given otherwise, are only tested.
+- There's a plan whenever every answer can be read and one sample in each layer would fit. Working it out always ends, and never panics.
+- If the test's own settings fit, no layer loses samples, and otherwise none gains any.
+- If they fit, a layer is left with more than 0.5% of grain only when one more sample wouldn't fit, or it has 100,000. No layer gets another sample once its grain is down to 0.5%. If they don't fit, a layer is left below its test count only when one more sample wouldn't fit.
+- Nothing that's said about specks changes the plan. Each layer in the shot that has specks is diagnosed from its own answers, and as fireflies only if they were seen to move. The diagnosis's words are only tested.
+- The layers that are blamed are those with the most weight, which is grain squared times reach, and a clean one never is. The headline and the shares are only tested.
+- When the hours are found to be the limit, no later deadline would give a frame more time, and the other way round. The hours or time that a shot is found to need are the least that would do. Putting these into words is only tested.
+- A count that's typed as plain digits is read as that number, or refused if it's out of range. Reading times and farm hours is only tested.
 
-These are **only tested**:
+### Proved of the page
 
-- That the split is a good one. On small shots, a search of every plan finds none that's both cleaner and cheaper by a sample of the dearest layer. It isn't always the very best.
-- The estimates of grain, the chart, and the hours or time that a shot is said to lack.
-- Reading what's typed, measuring pictures, the swatches and the preview.
-- All that the page shows and saves, and its clock.
+These are in desk.stet, rows.stet and advice.stet. The first two assume that a page's state behaves as Stet's experimental model says.
+
+- The rows that are made for the table have the counts, grain and times of the plan for the current answers.
+- Whatever is copied begins with each layer's count in that same plan, and its test count. The rest of the text is only tested.
+- The plan's note says "No grain is left to see" only if the frame's estimated grain is under 0.55%. That estimate, how it's shown, and which note is given otherwise, are only tested.
+
+The compiler also checks four claims in app.stet: that no view makes a plan of its own, that nothing else is copied, that the page's code sends nothing over the network, and that it saves only the answers.
+
+### Only tested
+
+- **What's drawn, and which answer a control changes.** No claim can say either. desk.tests gives about 200 answers through the controls. After each, it reads back the fields, the counts, the hours, the finishing time and the clipboard, and checks them against the budget and the deadline by sums of its own. A date that can't be read, such as one with a five-digit year, isn't taken, and its field is put back when you leave it.
+- **The clock.** The page looks at it as each minute turns, and every five seconds. So after a device wakes, or while a browser slows a hidden tab, the start can be out of date until the next look.
+- **That the split is a good one.** On small shots, whether they're raised or cut, a search of every plan finds none that's both cleaner and cheaper by a sample of the dearest layer. It isn't always the very best.
+- The estimates of grain, apart from which side of 0.5% a layer is on when it isn't cut, and the chart.
+- Measuring pictures, the swatches and the preview.
+- Saving, Undo, and two tabs at once.
+
+### Checked as it runs
+
+Outside the planning, as in the pictures, the chart and the wording, an index or a sum that the compiler couldn't prove is checked as it runs. If one failed, that part of the page would go blank, and a claim says nothing of such a call. Saved answers are checked as they're read, and if they can't be, the page opens on the example.
 
 ## What the loupe can measure
 
@@ -55,7 +77,7 @@ None of this has been checked against a real renderer.
 
 ## The code
 
-site/src/rules has the planning, and site/src/pictures has the ray tracer, the simulated grain and the measuring. Neither knows about the page. desk.stet holds the answers, bench.stet holds the layer that's being inspected, and views/ draws them.
+site/src/rules has the planning, and site/src/pictures has the ray tracer, the simulated grain and the measuring. Neither knows about the page. desk.stet holds the answers and their plan, bench.stet holds the layer that's being inspected, and views/ draws them.
 
 It uses Stet's look, tabs, toasts, icons, uploads, data tables and zoomable picture. Three parts that might have fitted were left:
 
