@@ -114,6 +114,16 @@ test "starting over can be undone, even after a second press and a look at the e
   expect tab.value("Frames") == "100"
 }
 
+test "undoing a start over keeps what has been typed since, in this tab or another" {
+  tab = open_with(small_shot())
+  other = open_tab("/")
+  tab.click("Start over")
+  tab.type("Frames", "777")
+  other.type("Machines", "55")
+  tab.click("Undo")
+  expect ["Frames", "Machines", "Farm hours"].map(it => tab.value(it)) == ["777", "55", "5"]
+}
+
 test "an overdue example gets a new deadline when the page opens" {
   tab = open_tab("/")
   tab.type("Deadline", "2027-02-01T09:00")
