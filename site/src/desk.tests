@@ -237,3 +237,37 @@ test "every kind of answer reaches the plan, in each of the two shots" {
   // Only the two mistyped answers leave no plan.
   expect expect_page_follows(steps) == steps.size - 2
 }
+
+fn saved_in(tab: BrowserTab) -> Saved {
+  json.try_decode<Saved>(tab.stored(:local, "shots") else "") else panic("the answers are saved")
+}
+
+test "Undo leaves every answer as it would be if the artist had never started over" {
+  set_time_limit(180s)
+  var before = own_shot()
+  before.reaches[:bounce] = :half
+  before.sightings[:direct] = Sighting { amount: :few, motion: :still }
+  answers: List<Step> = [
+    :retype(:frames, 1), :retype(:reserve, 2), :retype(:time(:fog), 3), :mistype(:hours),
+    :swatch(:fog, :mild), :light(:bounce, :tenth), :speckle(:fog, :many), :toggle(:bounce),
+    :start_at(2), :due_at(3),
+  ]
+
+  tab = open_with(before)
+  answering = if each(false, true) { open_tab("/") } else { tab }
+  for step in answers {
+    at_first = json.encode(saved_in(tab))
+    var model = Model { said: before, other: Worksheet {} }
+    take_step(answering, edit model, step)
+    expected = saved_in(tab)
+    expect expected.own != before
+
+    tab.store(:local, "shots", at_first)
+    tab.click("Start over")
+    model.said = worksheet.blank()
+    take_step(answering, edit model, step)
+    tab.click("Undo")
+    expect saved_in(tab) == expected
+    tab.store(:local, "shots", at_first)
+  }
+}
