@@ -78,7 +78,7 @@ pub action start_over() {
     "Undo",
     duration: 20s,
   ) {
-    change_sheet(of_example, it => it = before)
+    change_sheet(of_example, it => it = it.undone(before, fresh))
   }
 }
 

@@ -55,6 +55,35 @@ pub fn Worksheet.set_has(edit self, layer: Layer, is_in_shot: Bool) {
   if not is_in_shot { @left_out.push(layer) }
 }
 
+// Takes back a start over, which put `fresh` in place of `before`. An answer that has been changed
+// since then stays as it is.
+pub fn Worksheet.undone(self, before: Worksheet, fresh: Worksheet) -> Worksheet {
+  var sheet = before
+  for layer in Layer.all {
+    if @has(layer) != fresh.has(layer) { sheet.set_has(layer, @has(layer)) }
+  }
+
+  for layer, grain in @grains {
+    if fresh.grain(layer) != grain { sheet.grains[layer] = grain }
+  }
+
+  for layer, reach in @reaches {
+    if fresh.reaches.get(layer) != reach { sheet.reaches[layer] = reach }
+  }
+
+  for layer, seen in @sightings {
+    if fresh.sightings.get(layer) != seen { sheet.sightings[layer] = seen }
+  }
+
+  for field, text in @typed {
+    if fresh.text(field) != text { sheet.typed[field] = text }
+  }
+
+  if @start != fresh.start { sheet.start = @start }
+  if @deadline != fresh.deadline { sheet.deadline = @deadline }
+  sheet
+}
+
 // The layers that have been matched to a swatch so far.
 pub fn Worksheet.matches(self) -> List<Match> {
   claim every one: Match {

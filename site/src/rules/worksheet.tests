@@ -52,3 +52,15 @@ test "there's a shot exactly when there are no gaps, and a worksheet can be save
 
   expect json.try_decode<Worksheet>(json.encode(sheet)) == sheet
 }
+
+test "undoing a start over, with nothing changed since, brings back just what was there" (
+  before: Worksheet,
+) {
+  for fresh in [blank(), full()] { expect fresh.undone(before, fresh) == before }
+}
+
+test "a stray key that was rubbed out doesn't keep its field from coming back" {
+  var sheet = blank()
+  sheet.typed[:frames] = ""
+  expect sheet.undone(full(), blank()) == full()
+}
