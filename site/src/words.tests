@@ -22,6 +22,12 @@ test "a span carries into the next unit" {
   expect span(50 * hour_ms + 120_000) == "50 h 2 min"
 }
 
+test "a time that the page shows can be typed back in" {
+  for ms in [250, 45_000, 95_000, 180_000, hour_ms, 2 * hour_ms + 300_000] {
+    expect Field.setup.read(span(ms)) == ms
+  }
+}
+
 test "a share at either end isn't rounded off" {
   expect [share(0.0), share(0.2), share(75.6), share(99.8), share(100.0)]
     == ["0%", "<1%", "76%", ">99%", "100%"]

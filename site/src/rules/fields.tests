@@ -18,6 +18,10 @@ test "a time that's unclear is refused" {
   }
 }
 
+test "a slip in a time's units is refused, and isn't added up" {
+  for text in ["1m 30m", "1s 30s", "1s 30m", "1m 0", "0 30s"] { expect fog_time.read(text) is none }
+}
+
 test "only loading may take no time" {
   expect Field.setup.read("0") == 0
   expect Field.setup.read("") is none
