@@ -72,9 +72,6 @@ fn read_clock_ms(text: Str) -> Int? {
 fn read_count(text: Str) -> Int? { within(text.parse_digits(10), 0, max_test_ms) }
 
 fn read_units_ms(text: Str) -> Int? {
-  if text.is_empty() or text.has('-') { return none }
-  var total = 0s
-  for word in text.words() { total += try time.parse_duration(word) }
-
-  total.ms()
+  if text.has('-') { return none }
+  time.parse_duration(text)?.ms()
 }
