@@ -31,6 +31,12 @@ pub proof fn counts_are_read_as_typed(layer: Layer, n: Size) {
   claim Field.reserve.read("{n}") == if n <= 90 { some(n) } else { none }
 }
 
+// So is a budget that's written to the hundredth of an hour.
+pub proof fn hours_are_read_as_typed(hours: Hundredths) {
+  claim Field.hours.read("{hours}")
+    == if 1 <= hours.units <= 1_000_000_000 { some(36_000 * hours.units) } else { none }
+}
+
 // What to tell someone whose text couldn't be read.
 pub fn Field.advice(self) -> Text {
   match self {
