@@ -16,6 +16,7 @@ const config = site.Config { wasm: ["site/src/pictures/tracer"] }
 // No view can make a plan of its own. The chart tries other budgets, but gives out only their
 // grain.
 claim never uses plan.Plan.of except [planner.plan_for, tradeoff.compare]
+claim never uses planner.plan_for except [desk.current_plan]
 
 // So the claims of `copy_plan` cover all that the page copies.
 claim never uses Clipboard except [desk.copy_plan]

@@ -9,6 +9,7 @@ import ./rows { Row }
 import ./rules/example
 import ./rules/fields { Field }
 import ./rules/layers { Grain, Layer, Reach }
+import ./rules/plan { Plan }
 import ./rules/planner
 import ./rules/specks { Amount, Motion, Sighting }
 import ./rules/worksheet { Worksheet }
@@ -27,7 +28,10 @@ live saved = storage.slot("shots", @first_visit)
 pub live is_example = @saved.value.shows_example
 pub live sheet = if @is_example { @saved.value.example } else { @saved.value.own }
 pub live shot = @sheet.shot(@now)
-pub live plan = planner.plan_for(@sheet, @now)
+pub live plan = current_plan()
+
+// It's a function so that app.stet can name it as the one caller of the planner.
+fn current_plan() -> Plan? { planner.plan_for(@sheet, @now) }
 
 task keep_time {
   loop {
