@@ -65,6 +65,22 @@ test "if the test's settings don't fit, the clean layer is cut first" {
   expect counts(shot_with(1)) == [3, 10, 10]
 }
 
+fn one_frame_of(passes: [Pass], frame_ms: Int) -> Shot {
+  Shot { passes, setup_ms: 0, farm: Farm { ..shot_with(1).farm, frames: 1, budget_ms: frame_ms } }
+}
+
+// Losing ten of the bounce light's samples leaves 12.4% of grain, and one of the fog's 17.2%.
+test "a frame that's a tenth of a second over doesn't lose half of its fog's samples" {
+  passes = [tested(:bounce, :mild, 100, 1), tested(:fog, :severe, 2, 60)]
+  expect counts(one_frame_of(passes, 60_900)) == [90, 2]
+}
+
+// With 4 fog samples the frame has 12.0% of grain, and with 5 it has 10.8%.
+test "a few cheap samples don't use up the time for a dear one that helps far more" {
+  passes = [tested(:bounce, :faint, 8, 4), tested(:fog, :severe, 4, 240)]
+  expect counts(one_frame_of(passes, 305_000)) == [10, 5]
+}
+
 test "there's no plan if one sample each is too slow, or the deadline has passed" {
   expect Plan.of(shot_with(5, window: 140s)) is not none
   expect Plan.of(shot_with(5, window: 139s)) is none
