@@ -1,3 +1,4 @@
+import random
 import ./layers { Grain, Layer, Reach }
 import ./pass { hour_ms, max_samples }
 
@@ -160,11 +161,7 @@ fn allowed(drawn: Drawn, is_cut: Bool) -> (Int, Int) {
   (drawn.test_samples, drawn.test_samples * max((2 * drawn.grain.percent).pow(2), 1))
 }
 
-// allocation.tests has this search too, but only for raising layers that were tested at one sample.
-test "raised or cut, no other plan is both cleaner and cheaper by the dearest sample" (
-  layers: [Drawn; 3],
-  frame_ms: FrameMs,
-) {
+fn plan_of(layers: [Drawn; 3], frame_ms: Int) -> Plan {
   passes = List.filled_by(3, i => Pass {
     layer: Layer.all[i],
     grain: layers[i].grain,
@@ -173,24 +170,77 @@ test "raised or cut, no other plan is both cleaner and cheaper by the dearest sa
     test_ms: layers[i].test_samples * layers[i].sample_ms,
   })
 
-  one_frame = Farm { ..shot_with(1).farm, frames: 1, budget_ms: frame_ms }
-  plan = planned(Shot { passes, setup_ms: 0, farm: one_frame })
+  planned(one_frame_of(passes, frame_ms))
+}
+
+fn noise_of(layers: [Drawn; 3], frame_ms: Int) -> F64 {
+  plan = plan_of(layers, frame_ms)
   noise = List.filled_by(3, i => plain_noise(layers[i], plan.settings[i].samples)).sum()
   expect plan.grain().is_near(noise.sqrt(), 1e-9)
+  noise
+}
 
+// Tries every plan that the rules allow, and that leaves `unspent_ms`. It's none if there are none.
+fn least_noise(layers: [Drawn; 3], frame_ms: Int, unspent_ms: Int = 0) -> F64? {
   [a, b, c] = layers
-  is_cut = passes.sum(it => it.test_ms) > frame_ms
+  is_cut = layers.sum(it => it.test_samples * it.sample_ms) > frame_ms
   [(least_a, most_a), (least_b, most_b), (least_c, most_c)] = [
     allowed(a, is_cut),
     allowed(b, is_cut),
     allowed(c, is_cut),
   ]
-  limit_ms = frame_ms - max(a.sample_ms, max(b.sample_ms, c.sample_ms))
+  limit_ms = frame_ms - unspent_ms
+  var least: F64? = none
   for i in least_a..=min(most_a, limit_ms) {
     for j in least_b..=most_b {
       k = min((limit_ms - i * a.sample_ms - j * b.sample_ms) / c.sample_ms, most_c)
       if k < least_c { break }
-      expect noise <= plain_noise(a, i) + plain_noise(b, j) + plain_noise(c, k) + 1e-9
+      noise = plain_noise(a, i) + plain_noise(b, j) + plain_noise(c, k)
+      least = min(least else noise, noise)
     }
+  }
+
+  least
+}
+
+// allocation.tests has this search too, but only for raising layers that were tested at one sample.
+test "raised or cut, no other plan is both cleaner and cheaper by the dearest sample" (
+  layers: [Drawn; 3],
+  frame_ms: FrameMs,
+) {
+  noise = noise_of(layers, frame_ms)
+  [a, b, c] = layers
+  dearest_ms = max(a.sample_ms, max(b.sample_ms, c.sample_ms))
+  least = least_noise(layers, frame_ms, unspent_ms: dearest_ms) else return
+  expect noise <= least + 1e-9
+}
+
+// No count can reach 200 in this time, so samples are added one by one.
+type ShortFrameMs = Int where 11 <= it <= 199
+
+test "if only one layer's samples are dear, the plan is the very best" (
+  dear: Drawn,
+  b: Drawn,
+  c: Drawn,
+  frame_ms: ShortFrameMs,
+) {
+  layers = [Drawn { ..b, sample_ms: 1 }, dear, Drawn { ..c, sample_ms: 1 }]
+  expect least_noise(layers, frame_ms) is some(least) and noise_of(layers, frame_ms) <= least + 1e-9
+}
+
+// One sample matters most where there are few. No bound is proved, so this fixes its seed.
+test "on shots with few samples, the plan's grain is within a twentieth of the best" {
+  var rng = random.new(1)
+  for _ in 0..2000 {
+    [a, b, c] = List.filled_by(3, _ => Drawn {
+      grain: Grain.all[rng.below(Grain.all.size)],
+      reach: Reach.all[rng.below(Reach.all.size)],
+      test_samples: 1 + rng.below(4),
+      sample_ms: 1 + rng.below(9),
+    }) else panic("there are three")
+
+    frame_ms = a.sample_ms + b.sample_ms + c.sample_ms + rng.below(60)
+    expect least_noise([a, b, c], frame_ms) is some(least)
+      and noise_of([a, b, c], frame_ms).sqrt() <= 1.05 * least.sqrt()
   }
 }
