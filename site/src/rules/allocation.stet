@@ -1,6 +1,9 @@
 // Divides one frame's time among its layers.
 import ./pass { Pass, Samples }
 
+// From this count up, a single sample makes little difference to a layer's grain.
+const large_count = 100
+
 // A layer's sample count, and the most that it may be raised to.
 pub data Setting { pass: Pass, samples: Samples, most: Samples } where samples <= most
 
@@ -23,20 +26,44 @@ pub spec fn is_raised(before: Setting, after: Setting) -> Bool {
   after.pass == before.pass and after.most == before.most and after.samples >= before.samples
 }
 
-// Raises the counts a step at a time, always where a second of rendering removes the most noise.
+// Whether the counts were only raised, at a cost of `extra_ms` at most, and no layer could still be
+// helped with what's left.
+spec fn is_spent(before: [Setting], after: [Setting], extra_ms: Int) -> Bool {
+  spare_ms = before.sum(it => it.ms()) + extra_ms - after.sum(it => it.ms())
+  spare_ms >= 0
+    and after.size == before.size
+    and (every i, setting in before { is_raised(setting, after[i]) })
+    and (every setting in after { not has_room(setting, spare_ms) })
+}
+
+// Cheap samples that are better value can leave too little for a dear one that would help more than
+// they do. So this also tries giving each layer that one sample first, and keeps the cleanest.
 pub fn spend(edit settings: List<Setting>, extra_ms: Size) {
-  claim settings.sum(it => it.ms()) <= (old settings).sum(it => it.ms()) + extra_ms
-  claim settings.size == old settings.size
-  claim every i, before in old settings { is_raised(before, settings[i]) }
+  claim is_spent(old settings, settings, extra_ms)
+  claim never panics
+  claim terminates
 
-  // It doesn't stop while any layer could still be helped.
-  claim every setting in settings {
-    not has_room(
-      setting,
-      (old settings).sum(it => it.ms()) + extra_ms - settings.sum(it => it.ms()),
-    )
+  start = copy settings
+  var by_value = copy settings
+  fill(edit by_value, extra_ms)
+  settings = copy by_value
+  for index, reached in by_value {
+    invariant is_spent(start, settings, extra_ms)
+
+    if reached.samples >= min(reached.most, large_count) { continue }
+    raised = Setting { ..reached, samples: reached.samples + 1 }
+    cost_ms = raised.ms() - start[index].ms()
+    if cost_ms > extra_ms { continue }
+    var other = copy start
+    other[index] = raised
+    fill(edit other, extra_ms - cost_ms)
+    if other.sum(it => it.noise()) < settings.sum(it => it.noise()) { settings = other }
   }
+}
 
+// Raises the counts a step at a time, always where a second of rendering removes the most noise.
+fn fill(edit settings: List<Setting>, extra_ms: Size) {
+  claim is_spent(old settings, settings, extra_ms)
   claim never panics
   claim terminates
 
@@ -82,7 +109,7 @@ fn best_step(settings: [Setting], spare_ms: Size) -> (Size, Setting)? {
 // Large counts go up by a hundredth at a time, which keeps the search short and loses very little.
 fn Setting.step_up(self, spare_ms: Size) -> Setting? {
   if @samples == @most { return none }
-  stride = min(@samples + max(@samples / 100, 1), @most)
+  stride = min(@samples + max(@samples / large_count, 1), @most)
   if @pass.ms_at(stride) - @ms() <= spare_ms { return Setting { ..self, samples: stride } }
   if @pass.ms_at(@samples + 1) - @ms() > spare_ms { return none }
   Setting { ..self, samples: @samples + 1 }
