@@ -48,6 +48,15 @@ test "black doesn't water the grain down, and a patch that's all black has no re
   expect measure(Picture.black(64, 64)) is none
 }
 
+test "heavy grain beside a blown highlight isn't called clean" {
+  var patch = flawed(:heavy)
+  for y in 0..32 {
+    for x in 0..64 { patch.set(x, y, grey(255.0)) }
+  }
+
+  expect reading(patch).nearest_swatch() == :heavy
+}
+
 test "the search finds the one grainy part of a picture" {
   var picture = flat(brown, size: 320)
   grainy = flawed(:heavy)
