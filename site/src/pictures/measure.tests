@@ -145,6 +145,30 @@ test "grain from 1% to 12%, sharp or soft and on any backdrop, reads as itself" 
   }
 }
 
+test "grain from Faint up reads as itself beside a flat area that fills up to two thirds" {
+  set_time_limit(120s)
+  var seed = 0
+  for filter in Filter.all {
+    for percent in [2.0, 4.0, 12.0] {
+      for level in [0.0, 40.0, 120.0, 255.0] {
+        for covered in 4..=42 by 6 {
+          for lean in [0, 1] {
+            seed += 1
+            grainy = grainy_grey(percent, filter, seed)
+            found = reading(painted((x, y) => if y + lean * (x - 32) / 2 < covered {
+              level
+            } else {
+              grainy.at(x, y).luma()
+            }))
+
+            expect is_close(found.grain, percent)
+          }
+        }
+      }
+    }
+  }
+}
+
 test "the brightest pixels of real grain aren't specks" {
   set_time_limit(120s)
   for filter in Filter.all {
