@@ -17,6 +17,12 @@ const softest_roughness = 0.33
 // A speck has to be this many levels brighter than what's around it, even where there's no grain.
 const least_speck_contrast = 40.0
 
+// A flat area is left out in squares this many pixels wide, which take its edge with them.
+const cell_size = 8
+
+// What's left of a clean picture without its flat areas can measure as nearly this much grain.
+const most_from_detail = 1.5
+
 // How many places are tried along each side of a picture, in the search for its worst grain.
 const search_steps = 10
 
@@ -25,7 +31,7 @@ pub data Reading { grain: F64, specks: Int }
 
 // Returns none if too little of the patch is lit.
 pub fn measure(patch: Picture) -> Reading? {
-  grain = try grain_of(patch)
+  (grain, _) = try grain_of(patch)
   var specks = 0
   for y in 0..patch.height {
     for x in 0..patch.width {
@@ -40,9 +46,8 @@ pub fn Reading.nearest_swatch(self) -> Grain {
   Grain.all.min_by(it => (F64(it.percent) - @grain).abs()) else panic("there are swatches")
 }
 
-// A renderer's pixel filter makes neighbors alike, so grain is measured between pixels that are two
-// apart.
-fn grain_of(patch: Picture) -> F64? {
+// Returns the grain, and how many pixels it was measured on.
+fn grain_of(patch: Picture) -> (F64, Int)? {
   width = patch.width
   lumas = List.filled_by(width * patch.height, i => patch.at(i % width, i / width).luma())
   var lit = List<Int>()
@@ -54,10 +59,24 @@ fn grain_of(patch: Picture) -> F64? {
 
   if lit.size <= lumas.size / 8 { return none }
 
+  // A flat area, such as a blown highlight, would hide the grain beside it.
+  flat_cells = Set.of(lit.filter(at => is_flat(lumas, at, width)).map(at => cell_of(at, width)))
+  rest = lit.filter(at => not flat_cells.has(cell_of(at, width)))
+  if lumas.size / 8 < rest.size < lit.size {
+    beside = grain_among(lumas, rest, width)
+    if beside > most_from_detail { return (beside, rest.size) }
+  }
+
+  (grain_among(lumas, lit, width), lit.size)
+}
+
+// A renderer's pixel filter makes neighbors alike, so grain is measured between pixels that are two
+// apart.
+fn grain_among(lumas: [F64], pixels: [Int], width: Int) -> F64 {
   // The pixels beside an edge or a speck are far steeper than most. Grain moves the slope
   // independently of the measures, so leaving those pixels out doesn't sway them.
-  steepest = 3.0 * quantile(lit.map(at => slope_squared(lumas, at, width)), 50)
-  smooth = lit.filter(at => slope_squared(lumas, at, width) <= steepest)
+  steepest = 3.0 * quantile(pixels.map(at => slope_squared(lumas, at, width)), 50)
+  smooth = pixels.filter(at => slope_squared(lumas, at, width) <= steepest)
 
   // Detail can only add to a measure, so the smaller is the truer. Twist is misled by curved
   // shading, and roughness reaches more edges.
@@ -65,11 +84,17 @@ fn grain_of(patch: Picture) -> F64? {
   by_roughness = spread(smooth.map(at => roughness(lumas, at, width, 2)))
 
   // Even soft grain shows between neighbors. What's much softer can't be told from detail.
-  between_neighbors = quantile(lit.map(at => roughness(lumas, at, width, 1).abs()), 50)
+  between_neighbors = quantile(pixels.map(at => roughness(lumas, at, width, 1).abs()), 50)
   min(min(by_twist, by_roughness) / measured_share, between_neighbors / softest_roughness) / 2.55
 }
 
 // In these, `at` is a pixel's place in `lumas`, whose rows are `width` long.
+fn cell_of(at: Int, width: Int) -> (Int, Int) { (at % width / cell_size, at / width / cell_size) }
+
+fn is_flat(lumas: [F64], at: Int, width: Int) -> Bool {
+  [at - width, at, at + width].all(row => lumas[row - 1..row + 2].all(it => it == lumas[at]))
+}
+
 fn slope_squared(lumas: [F64], at: Int, width: Int) -> F64 {
   falling = lumas[at + width + 1] - lumas[at - width - 1]
   rising = lumas[at - width + 1] - lumas[at + width - 1]
@@ -133,7 +158,8 @@ fn is_speck(patch: Picture, x: Int, y: Int, deviation: F64) -> Bool {
 
 fn mean(values: [F64]) -> F64 { values.sum() / F64(values.size) }
 
-// A patch counts for less if it's partly dark, or the search would end on the edge of an object.
+// A patch counts for less if it's partly dark or flat, or the search would end on the edge of an
+// object.
 pub fn grainiest_spot(picture: Picture, patch_size: Size) -> Spot {
   var worst = Spot { x: picture.width / 2, y: picture.height / 2 }, worst_score = 0.0
   for row in 1..search_steps {
@@ -143,24 +169,13 @@ pub fn grainiest_spot(picture: Picture, patch_size: Size) -> Spot {
         y: row * picture.height / search_steps,
       }
 
-      patch = picture.patch(spot, patch_size, patch_size)
-      score = (grain_of(patch) else 0.0) * F64(lit_pixels(patch))
+      (grain, pixels) = grain_of(picture.patch(spot, patch_size, patch_size)) else continue
+      score = grain * F64(pixels)
       if score > worst_score { (worst, worst_score) = (spot, score) }
     }
   }
 
   worst
-}
-
-fn lit_pixels(patch: Picture) -> Int {
-  var count = 0
-  for y in 0..patch.height {
-    for x in 0..patch.width {
-      if patch.at(x, y).luma() >= darkest_lit_luma { count += 1 }
-    }
-  }
-
-  count
 }
 
 // Blurs the flaws out of a patch, so that swatches can be made in its own colors.

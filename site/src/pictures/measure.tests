@@ -67,6 +67,17 @@ test "the search finds the one grainy part of a picture" {
   expect grainiest_spot(picture, 64) == Spot { x: 224, y: 64 }
 }
 
+fn lit_pixels(patch: Picture) -> Int {
+  var count = 0
+  for y in 0..patch.height {
+    for x in 0..patch.width {
+      if patch.at(x, y).luma() >= darkest_lit_luma { count += 1 }
+    }
+  }
+
+  count
+}
+
 test "the search ends inside a grainy ball, and not on its edge" {
   var ball = Picture.black(320, 320)
   for y in 0..320 {
