@@ -8,12 +8,25 @@ It opens on an example shot. Choose **My shot** to plan your own:
 2. **Time a test frame,** and give the farm's hours, its machines and the deadline.
 3. **Read the plan:** samples for each layer, the finishing time, and a remedy for any specks. The preview at the top shows the grain before and after, on a stand-in scene that the page ray traces as it opens.
 
-Your answers are saved in the browser.
+Your answers are saved in the browser. **Start over** can be undone for 20 seconds, which brings back the old answers and keeps any that were changed since.
 
     stet run --watch    # serves it at http://127.0.0.1:8080, with Node 22.15 or later
     stet test           # runs the tests, some of them in Chromium
     stet prove          # proves the claims
     stet release        # writes the site to site/dist
+
+## Open questions for the owner
+
+The spec doesn't settle these. Each says what the page does today, and then the alternative.
+
+1. **Should a half-typed date stop the plan?** A start with no AM or PM gets a notice, but the plan goes on from the date that it had, or from now, and can be copied. A render at the start that was meant could then miss its deadline. It could give no plan, as a mistyped number does.
+2. **Should "Try another budget" change the real budget?** The slider writes over Farm hours, and that's saved with no Undo, so a plan may fit only the hours that were tried. It could be a trial that leaves the field alone.
+3. **Should spare hours go on grain that shows only when the layers are added up?** Six faint layers stop at 0.5% each and leave 1.2%, with hours unspent. The plan could go on until the whole frame is at 0.5%.
+4. **Is the reserve among "the other hours" that are "yours to give back"?** The note says so of a plan that takes 89.73 of 100 hours, though 10 of the rest are kept for slow frames. It could name the hours beyond the reserve.
+5. **May a clean layer lose samples to pay for a grainy one?** Never, while the test's settings fit. So if a clean layer takes most of a tight budget, the fog gets nothing. Trading would often leave less grain, but could spoil a layer that looked fine.
+6. **Should Copy look at the clock first?** For up to five seconds after a device wakes, the plan that's shown and copied still starts before the sleep. Copy could plan afresh, and would then sometimes copy counts that hadn't been seen.
+7. **Should the example keep a deadline that was typed into it?** Once it has passed, opening the page moves it to a coming morning without a word. That misleads anyone who planned a real shot in the example. It could be moved only if it was never edited.
+8. **Should Start over close the pictures?** They stay, so the loupe shows the last shot's layer until it's closed or replaced. They could be closed, and come back with Undo.
 
 ## The rules that it keeps
 
@@ -32,7 +45,7 @@ These hold for any answers, from the figures that the fields are read as to the 
 - Nothing that's said about specks changes the plan. Each layer in the shot that has specks is diagnosed from its own answers, and as fireflies only if they were seen to move. The diagnosis's words are only tested.
 - The layers that are blamed are those with the most weight, which is grain squared times reach, and a clean one never is. The headline and the shares are only tested.
 - When the hours are found to be the limit, no later deadline would give a frame more time, and the other way round. The hours or time that a shot is found to need are the least that would do. Putting these into words is only tested.
-- A count that's typed as plain digits is read as that number, or refused if it's out of range. Reading times and farm hours is only tested.
+- A count that's typed as plain digits is read as that number, or refused if it's out of range. So are farm hours that are typed with two decimals. Reading times, and hours that are written any other way, is only tested.
 
 ### Proved of the page
 
@@ -42,13 +55,13 @@ These are in desk.stet, rows.stet and advice.stet. The first two assume that a p
 - Whatever is copied begins with each layer's count in that same plan, and its test count. The rest of the text is only tested.
 - The plan's note says "No grain is left to see" only if the frame's estimated grain is under 0.55%. That estimate, how it's shown, and which note is given otherwise, are only tested.
 
-The compiler also checks four claims in app.stet: that no view makes a plan of its own, that nothing else is copied, that the page's code sends nothing over the network, and that it saves only the answers.
+The compiler also checks the claims in app.stet: that no view makes a plan of its own, apart from the chart's trials of other budgets, that nothing else is copied, that the page's code sends nothing over the network, and that it saves only the answers.
 
 ### Only tested
 
-- **What's drawn, and which answer a control changes.** No claim can say either. desk.tests gives about 200 answers through the controls. After each, it reads back the fields, the counts, the hours, the finishing time and the clipboard, and checks them against the budget and the deadline by sums of its own. A date that can't be read, such as one with a five-digit year, isn't taken, and its field is put back when you leave it.
+- **What's drawn, and which answer a control changes.** No claim can say either. desk.tests gives about 200 answers through the controls. After each, it reads back the fields, the counts, the hours, the finishing time and the clipboard, and checks them against the budget and the deadline by sums of its own. A date with a five-digit year isn't taken, and its field is put back when you leave it. One that's left half typed stays in its field, with a notice.
 - **The clock.** The page looks at it as each minute turns, and every five seconds. So after a device wakes, or while a browser slows a hidden tab, the start can be out of date until the next look.
-- **That the split is a good one.** On small shots, whether they're raised or cut, a search of every plan finds none that's both cleaner and cheaper by a sample of the dearest layer. It isn't always the very best.
+- **That the split is a good one.** On small shots, whether they're raised or cut, a search of every plan finds none that's both cleaner and cheaper by a sample of the dearest layer. If only one layer's samples are dear, it finds none that's cleaner at all. Otherwise the plan isn't always the very best, but on 2,000 small shots its grain is within a twentieth of that.
 - The estimates of grain, apart from which side of 0.5% a layer is on when it isn't cut, and the chart.
 - Measuring pictures, the swatches and the preview.
 - Saving, Undo, and two tabs at once.
@@ -61,7 +74,8 @@ Outside the planning, as in the pictures, the chart and the wording, an index or
 
 - It reads grain from 1% to 12% to within 15% of its true figure, or 0.2 of a point if that's more. The grain may be sharp, or slightly soft, as a pixel filter about two pixels wide leaves it.
 - Grain that's much softer, as in a picture that was enlarged or denoised, can't be told from detail. The loupe doesn't guess at it, and reads it too low.
-- Gradients and edges aren't grain, but fine texture counts as grain. Black is left out, but any other part of the loupe that has no grain, such as a blown highlight, lowers the figure.
+- Gradients and edges aren't grain, but fine texture counts as grain. So does a sliver of fine detail beside black.
+- Black is left out. So is a flat area that fills up to two thirds of the loupe, such as a blown highlight, if the grain beside it is Faint or worse. Any other part that has no grain, such as a clean gradient, lowers the figure, and once it fills half of the loupe the reading can be Clean. So keep the whole loupe on the grain.
 - A speck has to stand about five and a half times the grain above its surroundings, which grain itself does in about one view in a thousand. So on mid-grey, specks are counted in grain up to Heavy, and from about 10% even a white one is lost. Grain along a thin bright line can still be taken for a speck.
 
 ## What the estimates assume
