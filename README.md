@@ -15,18 +15,11 @@ Your answers are saved in the browser. **Start over** can be undone for 20 secon
     stet prove          # proves the claims
     stet release        # writes the site to site/dist
 
-## Open questions for the owner
+## How it behaves
 
-The spec doesn't settle these. Each says what the page does today, and then the alternative.
-
-1. **Should a half-typed date stop the plan?** A start with no AM or PM gets a notice, but the plan goes on from the date that it had, or from now, and can be copied. A render at the start that was meant could then miss its deadline. It could give no plan, as a mistyped number does.
-2. **Should "Try another budget" change the real budget?** The slider writes over Farm hours, and that's saved with no Undo, so a plan may fit only the hours that were tried. It could be a trial that leaves the field alone.
-3. **Should spare hours go on grain that shows only when the layers are added up?** Six faint layers stop at 0.5% each and leave 1.2%, with hours unspent. The plan could go on until the whole frame is at 0.5%.
-4. **Is the reserve among "the other hours" that are "yours to give back"?** The note says so of a plan that takes 89.73 of 100 hours, though 10 of the rest are kept for slow frames. It could name the hours beyond the reserve.
-5. **May a clean layer lose samples to pay for a grainy one?** Never, while the test's settings fit. So if a clean layer takes most of a tight budget, the fog gets nothing. Trading would often leave less grain, but could spoil a layer that looked fine.
-6. **Should Copy look at the clock first?** For up to five seconds after a device wakes, the plan that's shown and copied still starts before the sleep. Copy could plan afresh, and would then sometimes copy counts that hadn't been seen.
-7. **Should the example keep a deadline that was typed into it?** Once it has passed, opening the page moves it to a coming morning without a word. That misleads anyone who planned a real shot in the example. It could be moved only if it was never edited.
-8. **Should Start over close the pictures?** They stay, so the loupe shows the last shot's layer until it's closed or replaced. They could be closed, and come back with Undo.
+- **A clean layer isn't cut to pay for a grainy one** while the test's settings fit, since that could spoil a layer that looked fine. So if a clean layer takes most of a tight budget, the fog gets nothing.
+- **Spare hours don't go on grain that shows only when the layers are added up.** Six faint layers stop at 0.5% each and leave 1.2%, with hours unspent, and the plan's note says so.
+- **Copy gives the plan that's on screen,** and doesn't look at the clock first. For up to five seconds after a device wakes, that plan still starts before the sleep.
 
 ## The rules that it keeps
 
@@ -85,7 +78,6 @@ None of this has been checked against a real renderer.
 - A layer's time grows in step with its samples, and every frame is like the test frame. The reserve is for those that aren't. Machines are alike, and each renders one frame at a time.
 - Grain is a standard deviation, in percent of white on the screen. It falls with the square root of the samples, and under half a percent it can't be seen.
 - The frame's noise is the sum of each layer's grain squared, times how much of the frame it lights. A layer's share of the blame is its share of that sum. This ignores the screen's gamma, and any denoiser or adaptive sampling.
-- A layer gets no more samples once its own grain can't be seen. Several such layers can still leave visible grain together, and the plan's note then says how much.
 - A clean layer may have been only just clean, so cutting its samples is assumed to show.
 - The preview puts each layer's grain wherever the stand-in scene has that light, whatever your frame has.
 
