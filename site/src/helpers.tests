@@ -45,6 +45,7 @@ pub fn open_with(
 }
 
 pub fn figures(tab: BrowserTab) -> List<Text> { tab.texts(css(".figures dd")) }
+pub fn planned(tab: BrowserTab) -> List<Text> { tab.texts(css(".samples")) }
 pub fn shares(tab: BrowserTab) -> List<Text> { tab.texts(css(".shares .amount")) }
 
 // The standard deviation of the green in a row of pixels, in percent of white. It goes by the steps

@@ -1,5 +1,5 @@
 import test_tabs { BrowserTab, css, open_tab, wait }
-import ../helpers { figures, inspect, magnified_grain_in, open_with, small_shot }
+import ../helpers { figures, inspect, magnified_grain_in, open_with, planned, small_shot }
 import ../rules/layers { Grain, Layer }
 import ../rules/specks { Sighting }
 import ../rules/worksheet { Worksheet }
@@ -10,7 +10,6 @@ fn column(tab: BrowserTab, number: Int) -> List<Text> {
   tab.texts(css(".settings tbody tr > :nth-child({number})"))
 }
 
-fn planned(tab: BrowserTab) -> List<Text> { tab.texts(css(".samples")) }
 fn note(tab: BrowserTab) -> Text { tab.texts(css("#plan .note")).join("") }
 fn obstacle(tab: BrowserTab) -> Text { tab.texts(css("#plan .obstacle")).join("") }
 

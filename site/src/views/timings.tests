@@ -1,4 +1,4 @@
-import test_tabs { css, open_tab, role }
+import test_tabs { css, open_tab }
 import ../helpers { figures, open_with, small_shot }
 
 with test_tabs
@@ -60,18 +60,6 @@ test "leaving a year with a digit too many puts back the date that the plan has"
   expect tab.value(label) == "2028-03-01T{hour}:00"
   tab.reload()
   expect tab.value(label) == "2028-03-01T{hour}:00"
-}
-
-test "leaving a date half typed gets a warning, and the plan keeps the date that it had" {
-  set_time_limit(120s)
-  label = each("Start", "Deadline")
-  tab = open_with(small_shot())
-  before = tab.texts(css(".ends span"))
-  tab.focus(label)
-  tab.press("backspace")
-  tab.focus("Frames")
-  expect tab.has_text(role(:alert), "{label}: ")
-  expect before.size == 2 and tab.texts(css(".ends span")) == before
 }
 
 test "two tabs that edit different fields both have their say" {

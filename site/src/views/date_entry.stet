@@ -1,0 +1,1 @@
+// The fields for the start and the deadline.
