@@ -17,6 +17,7 @@ Your answers are saved in the browser. **Start over** can be undone for 20 secon
 
 ## How it behaves
 
+- **A half-typed Start or Deadline gives no plan,** and nothing to copy. That includes a year of under four digits, and a day that doesn't exist. The field is marked, and the list of things to do names it. Finishing the date brings the plan back, and so does clearing Start. A browser doesn't give out the parts that were typed, so after a reload, a change of shot or in another tab the field is blank but still marked, and **Start now instead** clears it.
 - **A clean layer isn't cut to pay for a grainy one** while the test's settings fit, since that could spoil a layer that looked fine. So if a clean layer takes most of a tight budget, the fog gets nothing.
 - **Spare hours don't go on grain that shows only when the layers are added up.** Six faint layers stop at 0.5% each and leave 1.2%, with hours unspent, and the plan's note says so.
 - **Copy gives the plan that's on screen,** and doesn't look at the clock first. For up to five seconds after a device wakes, that plan still starts before the sleep.
@@ -30,7 +31,7 @@ These hold for any answers, from the figures that the fields are read as to the 
 - The plan goes by what was said: which layers are in the shot, each one's swatch, reach, samples and time, and the loading time, frames, machines, hours, reserve, start and deadline.
 - Each layer in the shot gets a whole number of samples, from 1 to 100,000.
 - The estimated time of all the frames fits the farm hours, and the busiest machine finishes by the deadline. Both leave the reserve unspent. The plan's hours and finishing time are exactly those of its counts.
-- A plan starts at the start that was typed, or now if that's blank or has passed. Knowing what time it is now is only tested.
+- A plan starts at the start that was typed, or now if that's blank or has passed, and there's none while either date is marked as half typed. Telling that from the field, and knowing what time it is now, are only tested.
 - A layer that's reported as clean never gets more samples than it had in the test.
 - There's a plan whenever every answer can be read and one sample in each layer would fit. Working it out always ends, and never panics.
 - If the test's own settings fit, no layer loses samples, and otherwise none gains any.
@@ -52,7 +53,7 @@ The compiler also checks the claims in app.stet: that no view makes a plan of it
 
 ### Only tested
 
-- **What's drawn, and which answer a control changes.** No claim can say either. desk.tests gives about 200 answers through the controls. After each, it reads back the fields, the counts, the hours, the finishing time and the clipboard, and checks them against the budget and the deadline by sums of its own. A date with a five-digit year isn't taken, and its field is put back when you leave it. One that's left half typed stays in its field, with a notice.
+- **What's drawn, and which answer a control changes.** No claim can say either. desk.tests gives about 200 answers through the controls. After each, it reads back the fields, the counts, the hours, the finishing time and the clipboard, and checks them against the budget and the deadline by sums of its own. A date with a five-digit year isn't taken, and its field is put back when you leave it. date_entry.tests presses keys at random in the dates, and checks that any plan goes by just what their fields show.
 - **The clock.** The page looks at it as each minute turns, and every five seconds. So after a device wakes, or while a browser slows a hidden tab, the start can be out of date until the next look.
 - **That the split is a good one.** On small shots, whether they're raised or cut, a search of every plan finds none that's both cleaner and cheaper by a sample of the dearest layer. If only one layer's samples are dear, it finds none that's cleaner at all. Otherwise the plan isn't always the very best, but on 2,000 small shots its grain is within a twentieth of that.
 - The estimates of grain, apart from which side of 0.5% a layer is on when it isn't cut, and the chart.

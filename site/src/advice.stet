@@ -79,7 +79,7 @@ pub fn to_do(gaps: [Gap]) -> List<Text> {
         untimed.push(layer.noun)
       }
       :entry(field) => others.push("the {words.field_name(field).lower_ascii()}")
-      :deadline => others.push("the deadline")
+      :date(field) => others.push("the {field.label.lower_ascii()}")
     }
   }
 

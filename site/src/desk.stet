@@ -12,7 +12,7 @@ import ./rules/layers { Grain, Layer, Reach }
 import ./rules/plan { Plan }
 import ./rules/planner
 import ./rules/specks { Amount, Motion, Sighting }
-import ./rules/worksheet { Worksheet }
+import ./rules/worksheet { DateAnswer, DateField, Worksheet }
 
 // The earliest that a render could start, which is the next whole minute.
 pub var now = next_minute()
@@ -100,8 +100,7 @@ pub fn set_motion(layer: Layer, motion: Motion) {
 }
 
 pub fn set_text(field: Field, text: Str) { change(it => it.typed[field] = text) }
-pub fn set_start(start: Moment?) { change(it => it.start = start) }
-pub fn set_deadline(deadline: Moment?) { change(it => it.deadline = deadline) }
+pub fn set_date(field: DateField, answer: DateAnswer) { change(it => it.set_date(field, answer)) }
 
 pub fn table_rows() -> List<Row> {
   // They're those of the plan for the answers as they stand.

@@ -5,7 +5,7 @@ import ./farm { fits }
 import ./layers { Layer }
 import ./plan { Plan, Shot }
 import ./specks { Sighting }
-import ./worksheet { Worksheet }
+import ./worksheet { DateField, Worksheet }
 
 // Returns none while there are gaps, or if not even one sample in each layer would fit.
 pub fn plan_for(sheet: Worksheet, now: Moment) -> Plan? {
@@ -13,6 +13,11 @@ pub fn plan_for(sheet: Worksheet, now: Moment) -> Plan? {
   claim if result is some(plan) { sheet.describes(plan.shot, now) }
   claim if result is some(plan) { keeps_budget(sheet, frame_ms(sheet, plan.settings)) }
   claim if result is some(plan) { keeps_deadline(sheet, frame_ms(sheet, plan.settings), now) }
+
+  // A date that's half typed is never taken for a blank, or for the date that it used to be.
+  claim every field: DateField {
+    if sheet.date(field) == :half_typed { result is none }
+  }
 
   // Each layer in the shot gets one count, and a layer that was left out gets none.
   claim if result is some(plan) { plan.settings.map(it => it.pass.layer) == sheet.layers() }

@@ -8,7 +8,7 @@ import ./pass { Pass }
 import ./plan { Shot }
 import ./specks { Diagnosis, Sighting }
 
-// With no `start`, the render starts now.
+// With no `start`, the render starts now, unless that's because it's half typed.
 pub data Worksheet {
   left_out: List<Layer> = [],
   grains: Map<Layer, Grain> = Map(),
@@ -17,12 +17,22 @@ pub data Worksheet {
   typed: Map<Field, Text> = Map(),
   start: Moment? = none,
   deadline: Moment? = none,
+  is_start_half_typed: Bool = false,
+  is_deadline_half_typed: Bool = false,
 }
 
 pub Worksheet is Json
 
 // Something that has to be supplied before there can be a plan.
-pub type Gap = any_layer | swatch(Layer) | entry(Field) | deadline
+pub type Gap = any_layer | swatch(Layer) | entry(Field) | date(DateField)
+
+pub table DateField | label: Str {
+  start             | "Start"
+  deadline          | "Deadline"
+}
+
+// A browser doesn't give out the parts of a date that's half typed.
+pub type DateAnswer = blank | half_typed | at(Moment)
 
 pub fn Worksheet.has(self, layer: Layer) -> Bool { not @left_out.has(layer) }
 
@@ -44,6 +54,28 @@ pub fn Worksheet.number(self, field: Field) -> Int? {
   claim result == @typed_in(field)
 
   field.read(@text(field))
+}
+
+pub fn Worksheet.date(self, field: DateField) -> DateAnswer {
+  (moment, is_half_typed) = match field {
+    :start => (@start, @is_start_half_typed)
+    :deadline => (@deadline, @is_deadline_half_typed)
+  }
+
+  if is_half_typed { return :half_typed }
+  :at(moment else return :blank)
+}
+
+pub fn Worksheet.set_date(edit self, field: DateField, answer: DateAnswer) {
+  claim every other: DateField {
+    @date(other) == if other == field { answer } else { old @date(other) }
+  }
+
+  moment = if answer is :at(given) { some(given) } else { none }
+  match field {
+    :start => (@start, @is_start_half_typed) = (moment, answer == :half_typed)
+    :deadline => (@deadline, @is_deadline_half_typed) = (moment, answer == :half_typed)
+  }
 }
 
 pub fn Worksheet.set_has(edit self, layer: Layer, is_in_shot: Bool) {
@@ -79,8 +111,10 @@ pub fn Worksheet.undone(self, before: Worksheet, fresh: Worksheet) -> Worksheet 
     if fresh.text(field) != text { sheet.typed[field] = text }
   }
 
-  if @start != fresh.start { sheet.start = @start }
-  if @deadline != fresh.deadline { sheet.deadline = @deadline }
+  for field in DateField.all {
+    if @date(field) != fresh.date(field) { sheet.set_date(field, @date(field)) }
+  }
+
   sheet
 }
 
@@ -119,7 +153,8 @@ pub fn Worksheet.gaps(self) -> List<Gap> {
   if @layers().is_empty() { return [:any_layer] }
   var gaps = @missing_swatches()
   gaps.append(@missing_entries())
-  if @deadline is none { gaps.push(:deadline) }
+  if @date(:start) == :half_typed { gaps.push(:date(:start)) }
+  if @date(:deadline) is not :at(_) { gaps.push(:date(:deadline)) }
   gaps
 }
 
@@ -153,6 +188,8 @@ pub spec fn Worksheet.is_complete(self) -> Bool {
     and @layers().all(layer => @is_timed(layer))
     and @has_job_figures()
     and @deadline is not none
+    and not @is_start_half_typed
+    and not @is_deadline_half_typed
 }
 
 spec fn Worksheet.is_timed(self, layer: Layer) -> Bool {
@@ -222,6 +259,7 @@ fn Worksheet.pass(self, layer: Layer) -> Pass? {
 }
 
 fn Worksheet.farm(self, now: Moment) -> Farm? {
+  if @is_start_half_typed or @is_deadline_half_typed { return none }
   Farm {
     frames: try @number(:frames),
     machines: try @number(:machines),

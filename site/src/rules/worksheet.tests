@@ -33,7 +33,12 @@ test "a layer that's left out has no gaps, no blame, no specks and no time" {
   expect sheet.shot(now)?.test_ms() == 274_000
 }
 
-type Slip = leave_out(Layer) | unmatch(Layer) | retype(Field, Text) | lose_deadline
+type Slip =
+  | leave_out(Layer)
+  | unmatch(Layer)
+  | retype(Field, Text)
+  | lose_deadline
+  | half_type(DateField)
 
 test "there's a shot exactly when there are no gaps, and a worksheet can be saved" (
   slips: List<Slip>,
@@ -45,6 +50,7 @@ test "there's a shot exactly when there are no gaps, and a worksheet can be save
       :unmatch(layer) => _ = sheet.grains.swap_remove(layer)
       :retype(field, text) => sheet.typed[field] = text
       :lose_deadline => sheet.deadline = none
+      :half_type(field) => sheet.set_date(field, :half_typed)
     }
 
     expect sheet.gaps().is_empty() == (sheet.shot(now) is not none)

@@ -1,5 +1,5 @@
 import random
-import test_tabs { BrowserTab, css }
+import test_tabs { BrowserTab, css, open_tab, role }
 import time
 import ../helpers { figures, open_with, planned, small_shot }
 import ../rules/worksheet { Worksheet }
@@ -41,6 +41,85 @@ test "a deadline with no month gives no plan until that's typed again" {
   expect planned(tab) == ["10", "50", "100"] and not is_marked(tab, "Deadline")
 }
 
+test "a year with two digits is half typed, and isn't a start that has passed" {
+  set_time_limit(120s)
+  tab = open_with(small_shot())
+  press_and_leave(tab, "Start", "right right 2 7")
+  expect_plan_waits_for(tab, "Start")
+  press_and_leave(tab, "Start", "right right 2 0 2 7")
+  expect planned(tab) == ["10", "50", "100"]
+}
+
+test "the parts that were typed stay through a click elsewhere, and there's one message" {
+  set_time_limit(120s)
+  tab = open_with(small_shot())
+  press_and_leave(tab, "Start", "backspace")
+  tab.click("Half")
+  tab.click("All")
+  expect tab.texts(role(:alert)).filter(it => it != "") == ["Finish the date and its time."]
+  press_and_leave(tab, "Start", "0 3")
+  expect tab.value("Start") == "2027-03-01T10:00" and planned(tab) == ["10", "50", "100"]
+}
+
+test "clearing a half-typed start brings the plan back, from now" {
+  set_time_limit(120s)
+  tab = open_with(Worksheet { ..small_shot(), start: none })
+  press_and_leave(tab, "Start", "0 3")
+  expect_plan_waits_for(tab, "Start")
+  match each(0..3) {
+    0 => press_and_leave(tab, "Start", "backspace")
+    1 => tab.type("Start", "")
+    else => tab.click("Start now instead")
+  }
+
+  expect tab.is_visible("Starts Mar 1, 2027, 9:01 AM") and tab.count(css("input:invalid")) == 0
+}
+
+test "a half-typed start is kept as a mistyped number is, and stays with its own shot" {
+  set_time_limit(120s)
+  tab = open_with(small_shot(), example: Worksheet { ..small_shot(), start: none })
+  press_and_leave(tab, "Start", "backspace")
+  expect_plan_waits_for(open_tab("/"), "Start")
+  tab.click("Example shot")
+  expect planned(tab) == ["10", "50", "100"] and tab.count(css("input:invalid")) == 0
+  tab.click("My shot")
+  tab.reload()
+  press_and_leave(tab, "Start", "right")
+  expect_plan_waits_for(tab, "Start")
+}
+
+test "Start over clears a half-typed start, and Undo keeps one that was typed since" {
+  set_time_limit(120s)
+  tab = open_with(worksheet.blank())
+  press_and_leave(tab, "Start", "0 3")
+  tab.click("Start over")
+  expect not is_marked(tab, "Start") and tab.count(css("input:invalid")) == 0
+  tab.close()
+
+  again = open_with(small_shot())
+  again.click("Start over")
+  press_and_leave(again, "Start", "0 3")
+  again.click("Undo")
+  expect_plan_waits_for(again, "Start")
+}
+
+test "a time that the clocks skip is shown as the one that's planned for" {
+  set_time_limit(120s)
+  tab = open_with(small_shot(), zone: "America/New_York")
+  tab.type("Deadline", "2027-03-14T02:30")
+  tab.focus("Frames")
+  expect tab.value("Deadline") == "2027-03-14T03:30" and tab.is_visible("Due Mar 14, 2027, 3:30 AM")
+}
+
+test "the last minute that can be typed is kept, in the zones furthest from UTC" {
+  set_time_limit(120s)
+  tab = open_with(small_shot(), zone: each("Pacific/Pago_Pago", "Pacific/Kiritimati"))
+  tab.type("Deadline", "9999-12-31T23:59")
+  tab.focus("Frames")
+  tab.reload()
+  expect tab.value("Deadline") == "9999-12-31T23:59" and planned(tab) == ["10", "50", "100"]
+}
+
 // What a field shows, in the words of the schedule. The tab's zone is UTC.
 fn in_words(shown: Str) -> Text {
   moment = time.parse("{shown}:00Z") else panic("the field has a whole date")
@@ -50,12 +129,14 @@ fn in_words(shown: Str) -> Text {
   "{month} {day.day}, {day.year}, {hour} {if clock.hour < 12 { "AM" } else { "PM" }}"
 }
 
+fn is_whole(shown: Str) -> Bool { shown.size == "2027-03-01T10:00".size and shown >= "1000" }
+
 // It's the browser that says whether a field is half typed, and not the page.
 fn expect_plan_goes_by_the_fields(tab: BrowserTab) {
   for label in ["Start", "Deadline"] {
     if tab.count(css("[aria-label={label}]:invalid")) == 1 { expect is_marked(tab, label) }
     if is_marked(tab, label) {
-      expect tab.value(label) == "" and not tab.is_visible("Copy the settings")
+      expect not is_whole(tab.value(label)) and not tab.is_visible("Copy the settings")
       expect tab.has_text(css("#plan .obstacle"), "the {label.lower_ascii()}")
       return
     }

@@ -5,6 +5,7 @@ import ../desk
 import ../rules/fields { Field }
 import ../rules/layers { Layer }
 import ../words
+import ./date_entry { DateEntry }
 
 data Row is record_fields.Fields { layer: Layer }
 
@@ -59,32 +60,17 @@ view FarmForm() {
         field={:reserve}
         hint="The percent of the hours, and of the time left, that's kept for slow frames."
       />
-      <label>
-        "Start"
-        <input
-          type="datetime-local"
-          aria-label="Start"
-          value={desk.sheet.start}
-          on.change={desk.set_start(value)}
-        />
-        <small>
-          if desk.sheet.start is some(start) and start < desk.now {
-            "That has passed, so the plan starts now."
-          } else {
-            "Leave it blank to start now."
-          }
-        </small>
-      </label>
-      <label>
-        "Deadline"
-        <input
-          type="datetime-local"
-          aria-label="Deadline"
-          value={desk.sheet.deadline}
-          on.change={desk.set_deadline(value)}
-        />
-        <small>"When the last frame has to be done."</small>
-      </label>
+      // The keys keep the parts of a half-typed date from showing in the other shot.
+      <DateEntry field={:start} key={desk.is_example}>
+        if desk.sheet.start is some(start) and start < desk.now {
+          "That has passed, so the plan starts now."
+        } else {
+          "Leave it blank to start now."
+        }
+      </DateEntry>
+      <DateEntry field={:deadline} key={desk.is_example}>
+        "When the last frame has to be done."
+      </DateEntry>
     </div>
   </div>
 }
