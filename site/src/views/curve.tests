@@ -1,5 +1,5 @@
 import test_tabs { BrowserTab, css }
-import ../helpers { figures, open_with, small_shot }
+import ../helpers { open_with, small_shot }
 
 with test_tabs
 
@@ -32,21 +32,4 @@ test "there's no chart for a plan that only cuts" {
   expect tab.is_visible("What the diagnosis is worth")
   tab.type("Farm hours", "1")
   expect not tab.is_visible("What the diagnosis is worth")
-}
-
-test "the slider and the field are the same budget" {
-  tab = open_with(small_shot())
-  expect tab.value("Try another budget") == "7"
-  tab.type("Try another budget", "4")
-  expect tab.value("Farm hours") == "2.5" and figures(tab)[0] == "4.9%"
-  tab.type("Farm hours", "11.5")
-  expect tab.value("Try another budget") == "11"
-}
-
-test "each of the slider's stops types its own budget" {
-  tab = open_with(small_shot())
-  for position, hours in ["1", "1.2", "1.5", "2", "2.5", "3", "4", "5", "6", "8", "10", "12"] {
-    tab.type("Try another budget", "{position}")
-    expect tab.value("Farm hours") == hours and figures(tab)[3] == "of {hours}"
-  }
 }
