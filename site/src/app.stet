@@ -18,6 +18,9 @@ const config = site.Config { wasm: ["site/src/pictures/tracer"] }
 claim never uses plan.Plan.of except [planner.plan_for, tradeoff.compare]
 claim never uses planner.plan_for except [desk.current_plan]
 
+// Looking at a plan changes no answer.
+claim never uses desk.change_sheet except [Inspector, Timings, desk.start_over]
+
 // So the claims of `copy_plan` cover all that the page copies.
 claim never uses Clipboard except [desk.copy_plan]
 
