@@ -18,6 +18,7 @@ Your answers are saved in the browser. **Start over** can be undone for 20 secon
 ## How it behaves
 
 - **A half-typed Start or Deadline gives no plan,** and nothing to copy. That includes a year of under four digits, and a day that doesn't exist. The field is marked, and the list of things to do names it. Finishing the date brings the plan back, and so does clearing Start. A browser doesn't give out the parts that were typed, so after a reload, a change of shot or in another tab the field is blank but still marked, and **Start now instead** clears it.
+- **Try another budget is a trial.** The preview, and the figures and note beside it, show the plan that typing those hours would give, or why there would be none. They give both the tried hours and your own. Farm hours, all of "Send it to the farm" and what's copied keep to your own, until you press **Make these my hours**. A trial isn't saved. It ends with **End the trial** or Start over, at the slider's stop for your own hours, when any answer changes, and when you go to the other shot.
 - **A clean layer isn't cut to pay for a grainy one** while the test's settings fit, since that could spoil a layer that looked fine. So if a clean layer takes most of a tight budget, the fog gets nothing.
 - **Spare hours don't go on grain that shows only when the layers are added up.** Six faint layers stop at 0.5% each and leave 1.2%, with hours unspent, and the plan's note says so.
 - **Copy gives the plan that's on screen,** and doesn't look at the clock first. For up to five seconds after a device wakes, that plan still starts before the sleep.
@@ -49,7 +50,7 @@ These are in desk.stet, rows.stet and advice.stet. The first two assume that a p
 - Whatever is copied begins with each layer's count in that same plan, and its test count. The rest of the text is only tested.
 - The plan's note says "No grain is left to see" only if the frame's estimated grain is under 0.55%. That estimate, how it's shown, and which note is given otherwise, are only tested.
 
-The compiler also checks the claims in app.stet: that no view makes a plan of its own, apart from the chart's trials of other budgets, that nothing else is copied, that the page's code sends nothing over the network, and that it saves only the answers.
+The compiler also checks the claims in app.stet: that no view makes a plan of its own, apart from the chart's curve, that nothing else is copied, that the page's code sends nothing over the network, and that it saves only the answers. It checks too that nothing in the preview or beside it changes an answer but **Make these my hours**, and that no other part of the page asks for a trial's plan.
 
 ### Only tested
 
@@ -58,6 +59,7 @@ The compiler also checks the claims in app.stet: that no view makes a plan of it
 - **That the split is a good one.** On small shots, whether they're raised or cut, a search of every plan finds none that's both cleaner and cheaper by a sample of the dearest layer. If only one layer's samples are dear, it finds none that's cleaner at all. Otherwise the plan isn't always the very best, but on 2,000 small shots its grain is within a twentieth of that.
 - The estimates of grain, apart from which side of 0.5% a layer is on when it isn't cut, and the chart.
 - Measuring pictures, the swatches and the preview.
+- That a trial's plan is the one that typing its hours would give, and when a trial ends.
 - Saving, Undo, and two tabs at once.
 
 ### Checked as it runs

@@ -16,10 +16,13 @@ const config = site.Config { wasm: ["site/src/pictures/tracer"] }
 // No view can make a plan of its own. The chart tries other budgets, but gives out only their
 // grain.
 claim never uses plan.Plan.of except [planner.plan_for, tradeoff.compare]
-claim never uses planner.plan_for except [desk.current_plan]
+claim never uses planner.plan_for except [desk.current_plan, desk.previewed_plan]
 
 // Looking at a plan changes no answer.
-claim never uses desk.change_sheet except [Inspector, Timings, desk.start_over]
+claim never uses desk.change_sheet except [Inspector, Timings, desk.start_over, desk.keep_trial]
+
+// A trial's plan stays at the top of the page.
+claim never uses desk.previewed_plan except [Preview, Verdict]
 
 // So the claims of `copy_plan` cover all that the page copies.
 claim never uses Clipboard except [desk.copy_plan]

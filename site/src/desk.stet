@@ -13,6 +13,7 @@ import ./rules/plan { Plan }
 import ./rules/planner
 import ./rules/specks { Amount, Motion, Sighting }
 import ./rules/worksheet { DateAnswer, DateField, Worksheet }
+import ./words
 
 // The earliest that a render could start, which is the next whole minute.
 pub var now = next_minute()
@@ -30,8 +31,35 @@ pub live sheet = if @is_example { @saved.value.example } else { @saved.value.own
 pub live shot = @sheet.shot(@now)
 pub live plan = current_plan()
 
-// It's a function so that app.stet can name it as the one caller of the planner.
+// The farm hours that are being tried in place of the artist's own. A trial isn't saved.
+pub var tried_ms: Int? = none
+
+// The top of the page follows the trial, if there is one.
+live previewed_sheet = if @tried_ms is some(ms) { @sheet.with_hours(as_typed(ms)) } else { @sheet }
+pub live previewed_shot = @previewed_sheet.shot(@now)
+
+// These are functions so that app.stet can name them as the only callers of the planner.
 fn current_plan() -> Plan? { planner.plan_for(@sheet, @now) }
+
+pub fn previewed_plan() -> Plan? {
+  if @tried_ms is none { @plan } else { planner.plan_for(@previewed_sheet, @now) }
+}
+
+fn as_typed(budget_ms: Int) -> Text { words.hours(budget_ms).replace(",", "") }
+
+pub fn try_hours(budget_ms: Int) {
+  @tried_ms = if budget_ms == @sheet.number(:hours) { none } else { some(budget_ms) }
+}
+
+pub fn keep_trial() { set_text(:hours, as_typed(@tried_ms else return)) }
+pub fn end_trial() { @tried_ms = none }
+
+// The answers may also be changed by Undo, or in another tab.
+task end_trial_on_change {
+  restart on @sheet, @is_example
+
+  end_trial()
+}
 
 task keep_time {
   loop {
@@ -73,6 +101,7 @@ pub fn show_example(is_shown: Bool) { save(it => it.shows_example = is_shown) }
 pub action start_over() {
   overlap if running
 
+  end_trial()
   (of_example, before) = (@is_example, @sheet)
   fresh = if of_example { new_example() } else { worksheet.blank() }
   if before == fresh { return }

@@ -18,12 +18,17 @@ fn make_round_tenths() -> List<Int> {
   tenths + [10 * max_farm_hours]
 }
 
-// Budgets to try, in tenths of an hour, starting a little below what the test's settings need.
+// Budgets to try, in milliseconds, starting a little below what the test's settings need.
 pub fn budget_stops(shot: Shot) -> List<Int> {
+  // There's always a way back to the shot's own budget, even if it isn't round.
+  claim result.has(shot.farm.budget_ms)
+
   needed_ms = shot.farm.budget_needed_ms(shot.test_ms())
   enough = round_tenths.partition_point(tenths => tenths * (hour_ms / 10) < needed_ms)
   first = (enough - 2).clamp(0, round_tenths.size - stop_count)
-  round_tenths[first..first + stop_count]
+  var stops = round_tenths[first..first + stop_count].map(tenths => tenths * (hour_ms / 10))
+  if not stops.has(shot.farm.budget_ms) { stops.push(shot.farm.budget_ms) }
+  stops.sorted()
 }
 
 pub data Point { hours: F64, grain: F64 }

@@ -30,7 +30,7 @@ test "halving the grain evenly takes four times the samples in every layer" {
 }
 
 test "the stops begin just below the test's own cost" {
-  expect budget_stops(foggy_shot())[..4] == [10, 12, 15, 20]
+  expect budget_stops(foggy_shot())[..4] == [10, 12, 15, 20].map(tenths => tenths * 360_000)
 }
 
 test "any shot has stops, and a comparison if its plan helps" (
@@ -39,7 +39,10 @@ test "any shot has stops, and a comparison if its plan helps" (
   given: Farm,
 ) {
   shot = Shot { passes: [first, second], setup_ms: 0, farm: given }
-  expect budget_stops(shot).size == stop_count
+  round = budget_stops(Shot { ..shot, farm: Farm { ..given, budget_ms: 1 } })[1..]
+  expect round.size == stop_count
+  expect budget_stops(shot)
+    == (round.filter(it => it != given.budget_ms) + [given.budget_ms]).sorted()
   plan = Plan.of(shot) else return
   expect (compare(plan) is not none) == plan.settings.any(it => it.samples > it.pass.test_samples)
 }

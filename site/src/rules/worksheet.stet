@@ -56,6 +56,12 @@ pub fn Worksheet.number(self, field: Field) -> Int? {
   field.read(@text(field))
 }
 
+pub fn Worksheet.with_hours(self, text: Str) -> Worksheet {
+  var sheet = self
+  sheet.typed[:hours] = text
+  sheet
+}
+
 pub fn Worksheet.date(self, field: DateField) -> DateAnswer {
   (moment, is_half_typed) = match field {
     :start => (@start, @is_start_half_typed)

@@ -27,7 +27,7 @@
   pointer-events: none;
 }
 .tag.before { left: 0.75rem }
-.tag.after { right: 0.75rem }
+.tag.after { right: 0.75rem; max-width: calc(100% - 8rem) }
 
 .divider { position: absolute; inset-block: 0; width: 2px; margin-left: -1px; background: #fffc; pointer-events: none }
 

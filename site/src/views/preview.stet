@@ -4,6 +4,7 @@ import ../desk
 import ../pictures/forecast
 import ../pictures/simulate { Flaws }
 import ../scene
+import ../words
 import ./canvas { Canvas }
 
 pub view Preview() {
@@ -12,7 +13,7 @@ pub view Preview() {
   var fixes_fireflies = true
 
   live before = forecast.before(desk.sheet)
-  live after = desk.plan.map(plan => forecast.after(desk.sheet, plan, @fixes_fireflies))
+  live after = desk.previewed_plan().map(plan => forecast.after(desk.sheet, plan, @fixes_fireflies))
 
   // The divider stays put while the picture is zoomed, so this is where it crosses the picture.
   live crossing = 100.0 * @zoom.x + F64(@split - 50) / @zoom.scale
@@ -31,7 +32,14 @@ pub view Preview() {
       </Zoomable>
       if scene.frame is none { <p class="waiting" role="status">"Tracing the scene…"</p> }
       <span class="tag before">"Test frame"</span>
-      if @after is not none { <span class="tag after">"Planned"</span> }
+      if desk.tried_ms is some(tried_ms) and desk.shot is some(own) {
+        <span class="tag after">
+          "Trial: {words.hours(tried_ms)} h (yours: {words.hours(own.farm.budget_ms)})"
+          if @after is none { ", no plan" }
+        </span>
+      } else if @after is not none {
+        <span class="tag after">"Planned"</span>
+      }
       if @after is not none and scene.frame is not none {
         <div class="divider" style.left="{@split}%"></div>
         <input

@@ -3,7 +3,7 @@ import icons { Icon }
 import widgets/toasts
 import ../advice
 import ../desk
-import ../rules/plan { Plan }
+import ../rules/plan { Plan, Shot }
 import ../words
 import ./curve { Curve }
 import ./settings { Settings }
@@ -24,7 +24,7 @@ pub view Results() {
         <Curve plan={plan}/>
       </div>
     } else {
-      <Obstacle/>
+      <Obstacle shot={desk.shot}/>
       <Specks/>
     }
   </div>
@@ -48,9 +48,9 @@ pub view Note(plan: Plan) {
 }
 
 // Why there's no plan.
-pub view Obstacle() {
-  if desk.shot is some(shot) {
-    <p class="obstacle alert danger">{advice.shortfall(shot)}</p>
+pub view Obstacle(shot: Shot?) {
+  if shot is some(complete) {
+    <p class="obstacle alert danger">{advice.shortfall(complete)}</p>
   } else {
     <div class="obstacle">
       <b>"Before there can be a plan:"</b>

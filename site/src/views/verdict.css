@@ -20,5 +20,7 @@ h2 { margin: 0; font-size: 1.7rem; line-height: 1.15 }
 .figures dt, .figures dd { margin: 0; color: var(--muted-foreground); font-size: 0.85rem; font-weight: 400 }
 .figures dt + dd { color: var(--foreground); font-size: 1.6rem; font-weight: 600; line-height: 1.3 }
 
+.figures.tried dt + dd { color: var(--primary-text) }
+
 .budget { display: grid; gap: 0.2rem }
 .budget :global(.note) { font-size: 0.85rem }

@@ -4,21 +4,22 @@ import ../rules/blame { Match }
 import ../rules/layers { Layer }
 import ../rules/plan { Plan }
 import ../words
-import ./budget { BudgetSlider }
+import ./budget { BudgetSlider, Trial }
 import ./results { Note, Obstacle }
 
 pub view Verdict() {
   live matches = desk.sheet.matches()
+  live plan = desk.previewed_plan()
 
   <div class="verdict">
     <h2>{words.verdict(@matches, desk.sheet.layers().size)}</h2>
     <ul class="shares" aria-label="Each layer's share of the grain">
       for layer in desk.sheet.layers() { <Share layer={layer} matches={@matches}/> }
     </ul>
-    if desk.plan is some(plan) {
+    if @plan is some(plan) {
       <Figures plan={plan}/>
     } else {
-      <Obstacle/>
+      <Obstacle shot={desk.previewed_shot}/>
       if desk.sheet.gaps().any(gap => gap is :swatch(_) | :any_layer) {
         <a class="button primary" href="#inspect">"Inspect the layers"</a>
       } else {
@@ -28,7 +29,10 @@ pub view Verdict() {
     if desk.shot is some(shot) {
       <div class="budget">
         <BudgetSlider shot={shot}/>
-        if desk.plan is some(plan) { <Note plan={plan}/> }
+        if desk.tried_ms is some(tried_ms) {
+          <Trial tried_ms={tried_ms} own_ms={shot.farm.budget_ms}/>
+        }
+        if @plan is some(plan) { <Note plan={plan}/> }
       </div>
     }
   </div>
@@ -48,14 +52,16 @@ view Share(layer: Layer, matches: List<Match>) {
 }
 
 view Figures(plan: Plan) {
-  <dl class="figures">
+  <dl class="figures" class.tried={desk.tried_ms is not none}>
     <div>
       <dt>"Frame's grain"</dt>
       <dd>{words.percent(plan.grain())}</dd>
       <dd>"from {words.percent(plan.shot.grain())}"</dd>
     </div>
     <div>
-      <dt>"Farm hours"</dt>
+      <dt>
+        if desk.tried_ms is none { "Farm hours" } else { "Trial hours" }
+      </dt>
       <dd>{words.hours(plan.farm_ms())}</dd>
       <dd>"of {words.hours(plan.shot.farm.budget_ms)}"</dd>
     </div>
