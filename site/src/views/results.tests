@@ -160,6 +160,24 @@ test "one layer with all the samples that it can use leaves no grain to see" {
   expect note(tab) == "No grain is left to see, so the other hours are yours to give back."
 }
 
+// The ceilings take 89.73 hours, which is 99.7 with the reserve.
+test "the note offers back only the hours beyond the reserve" {
+  var sheet = small_shot()
+  sheet.typed[:reserve] = "10"
+  sheet.deadline = sheet.start.map(it => it + 48h)
+  tab = open_with(sheet)
+  for (hours, ending) in [
+    ("120", ", and 20.3 hours are yours to give back."),
+    ("100.7", ", and 1 hour is yours to give back."),
+    ("100", ", and 0.3 hours are yours to give back."),
+    ("99.7", "."),
+  ] {
+    tab.type("Farm hours", hours)
+    expect planned(tab) == ["10", "640", "2,560"]
+    expect note(tab).ends_with("The plan stops there{ending}")
+  }
+}
+
 test "too few hours cut samples, and the hours that it asks for are enough" {
   tab = open_with(small_shot())
   tab.type("Farm hours", "1")
