@@ -1,4 +1,4 @@
-import ./rules/farm { max_farm_hours }
+import ./rules/farm { Reserve, max_farm_hours }
 import ./rules/layers { Grain, Layer, Reach }
 import ./rules/pass { Pass, hour_ms }
 
@@ -59,4 +59,49 @@ test "a layer that runs out of samples isn't said to have no visible grain" {
   shot.passes[0].test_samples = 1000
   expect Plan.of(shot).map(about)
     == "No layer can be raised any further, so the other hours are yours to give back."
+}
+
+type Hundredths = Decimal(2)
+type FewFrames = Int where 1 <= it <= 300
+
+// The hundredths of an hour that a note offers. If it speaks of giving any back, it has to say how
+// many.
+fn offered_by(note: Str) -> Int {
+  if not note.contains("give back") { return 0 }
+  said = note.words().list()
+  figure =
+    said[(said.find_last_where(it => it.starts_with("hour")) else panic("it's of hours")) - 1]
+  hundredths = Hundredths.read(figure.replace(",", ""))?.units else 0
+  expect hundredths > 0
+  hundredths
+}
+
+fn counts_with(shot: Shot, hundredths: Int) -> List<Int>? {
+  if hundredths == 0 { return none }
+  plan = try Plan.of(Shot { ..shot, farm: Farm { ..shot.farm, budget_ms: 36_000 * hundredths } })
+  plan.settings.map(it => it.samples)
+}
+
+// The budgets are near what the ceilings cost, where the reserve is most of what's left over.
+test "giving back the hours that a note names changes no count, and a hundredth more would" (
+  answers: Answers,
+  frames: FewFrames,
+  reserve: Reserve,
+  extra: u8,
+  runs_out_of_samples: Bool,
+) {
+  var shot = (plan_for(answers) else panic("there are hours to spare")).shot
+  if runs_out_of_samples { shot.passes[0].test_samples = 90_000 }
+  shot.farm = Farm { ..shot.farm, frames, machines: frames, reserve }
+  ample = Plan.of(shot) else panic("there are hours to spare")
+  budget = max(ample.farm_ms() * 100 / (100 - reserve) / 36_000 + Int(extra) - 2, 1)
+  shot.farm.budget_ms = 36_000 * budget
+  plan = Plan.of(shot) else return
+
+  counts = counts_with(shot, budget)
+  offered = offered_by(about(plan))
+  expect counts_with(shot, budget - offered) == counts
+  if plan.is_saturated() and shot.passes.any(it => it.grain != :clean) {
+    expect counts_with(shot, budget - offered - 1) != counts
+  }
 }
