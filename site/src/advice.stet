@@ -9,7 +9,7 @@ import ./rules/pass
 const half_a_tenth = 0.05
 
 // Why the plan spends what it does, and what would let it do better.
-pub fn about(plan: Plan) -> Text {
+pub fn about(plan: Plan, is_trial: Bool = false) -> Text {
   // It never says this beside a figure above 0.5%.
   claim if result.starts_with("No grain is left to see") { plan.grain() < 0.55 }
 
@@ -24,16 +24,17 @@ pub fn about(plan: Plan) -> Text {
   }
 
   if plan.is_saturated() {
+    offer = offer_back(plan.spare_ms(), is_trial)
     if plan.settings.any(it => it.samples == pass.max_samples) {
-      return "No layer can be raised any further, so the other hours are yours to give back."
+      return "No layer can be raised any further{offer.map(it => ", so {it}") else ""}."
     }
 
     // Each layer stops where its own grain can't be seen, but the layers' grain adds up.
     if plan.grain() < pass.invisible_percent + half_a_tenth {
-      return "No grain is left to see, so the other hours are yours to give back."
+      return "No grain is left to see{offer.map(it => ", so {it}") else ""}."
     }
 
-    return "No layer has visible grain by itself, but together they leave {words.percent(plan.grain())}. The plan stops there, and the other hours are yours to give back."
+    return "No layer has visible grain by itself, but together they leave {words.percent(plan.grain())}. The plan stops there{offer.map(it => ", and {it}") else ""}."
   }
 
   match farm.limit() {
@@ -42,6 +43,14 @@ pub fn about(plan: Plan) -> Text {
       "The deadline is the limit, so more hours or machines wouldn't help."
     :deadline => "The deadline is the limit, so more hours won't help without more machines."
   }
+}
+
+// A trial's hours aren't the artist's to give.
+fn offer_back(spare_ms: Int, is_trial: Bool) -> Text? {
+  if spare_ms == 0 { return none }
+  (noun, verb) = if spare_ms == pass.hour_ms { ("hour", "is") } else { ("hours", "are") }
+  hours = "{words.hours(spare_ms)} {noun}"
+  if is_trial { "the trial has {hours} to spare" } else { "{hours} {verb} yours to give back" }
 }
 
 // Why a shot has no plan.

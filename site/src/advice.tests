@@ -37,10 +37,11 @@ test "no note denies grain that the figure beside it shows" (answers: Answers, m
 fn expect_note_for(answers: Answers) {
   plan = plan_for(answers) else panic("there are hours to spare")
   lit_percent = answers.sum(((grain, reach, _)) => if grain == :clean { 0 } else { reach.percent })
+  spare = words.hours((max_farm_hours * hour_ms - plan.frame_ms()) / 36_000 * 36_000)
   expect about(plan) == match lit_percent {
     0 => "There's no grain to remove, so the test's settings stay."
-    1..=120 => "No grain is left to see, so the other hours are yours to give back."
-    else => "No layer has visible grain by itself, but together they leave {words.percent(plan.grain())}. The plan stops there, and the other hours are yours to give back."
+    1..=120 => "No grain is left to see, so {spare} hours are yours to give back."
+    else => "No layer has visible grain by itself, but together they leave {words.percent(plan.grain())}. The plan stops there, and {spare} hours are yours to give back."
   }
 }
 
@@ -57,8 +58,10 @@ test "a layer that runs out of samples isn't said to have no visible grain" {
   plan = plan_for([(:severe, :all_over, 128)]) else panic("there are hours to spare")
   var shot = plan.shot
   shot.passes[0].test_samples = 1000
-  expect Plan.of(shot).map(about)
-    == "No layer can be raised any further, so the other hours are yours to give back."
+
+  // The 100,000 samples take 3.56 hours.
+  expect Plan.of(shot).map(it => about(it))
+    == "No layer can be raised any further, so 9,999,996.44 hours are yours to give back."
 }
 
 type Hundredths = Decimal(2)

@@ -3,7 +3,7 @@
 import ./allocation { Setting, has_room }
 import ./farm { Farm, fits }
 import ./layers { Layer }
-import ./pass { Pass, max_samples, max_test_ms }
+import ./pass { Pass, hour_ms, max_samples, max_test_ms }
 
 // The part of a frame's time that samples don't change, such as loading the scene.
 pub type SetupMs = Int where 0 <= it <= max_test_ms
@@ -116,6 +116,18 @@ pub fn Plan.farm_ms(self) -> Int {
   claim 100 * (@shot.farm.budget_ms - result) >= @shot.farm.reserve * @shot.farm.budget_ms
 
   @shot.farm.frames * @frame_ms()
+}
+
+// The most that the budget could be lowered by, in whole hundredths of an hour, with these counts
+// still fitting and the reserve still kept.
+pub fn Plan.spare_ms(self) -> Int {
+  spec farm = @shot.farm
+  claim 0 <= result < farm.budget_ms and result % 36_000 == 0
+  claim 100 * @farm_ms() <= (100 - farm.reserve) * (farm.budget_ms - result)
+  claim 100 * @farm_ms() > (100 - farm.reserve) * (farm.budget_ms - result - 36_000)
+
+  unneeded_ms = @shot.farm.budget_ms - @shot.farm.budget_needed_ms(@frame_ms())
+  unneeded_ms - unneeded_ms % (hour_ms / 100)
 }
 
 // When the busiest machine is done.

@@ -149,6 +149,15 @@ test "a trial with too few hours says why, and one with enough gives nothing to 
   expect tab.value("Farm hours") == "1200" and tab.is_visible("Copy the settings")
 }
 
+test "a trial's spare hours aren't offered as mine to give back" {
+  tab = open_with(small_shot())
+  tab.type("Machines", "100")
+  tab.type("Farm hours", "90")
+  slide_to(tab, "100")
+  expect tab.has_text(css(".verdict .note"), "stops there, and the trial has 10.27 hours to spare.")
+  expect tab.has_text(css("#plan .note"), "stops there, and 0.27 hours are yours to give back.")
+}
+
 test "the preview has the trial's grain" {
   set_time_limit(120s)
   tab = open_with(small_shot())

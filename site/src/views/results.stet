@@ -43,8 +43,10 @@ view Specks() {
   }
 }
 
-pub view Note(plan: Plan) {
-  <p class="note" class.warning={plan.shot.needs_cuts()}>{advice.about(plan)}</p>
+pub view Note(plan: Plan, is_trial: Bool = false) {
+  <p class="note" class.warning={plan.shot.needs_cuts()}>
+    {advice.about(plan, is_trial: is_trial)}
+  </p>
 }
 
 // Why there's no plan.

@@ -13,8 +13,8 @@ fn column(tab: BrowserTab, number: Int) -> List<Text> {
 fn note(tab: BrowserTab) -> Text { tab.texts(css("#plan .note")).join("") }
 fn obstacle(tab: BrowserTab) -> Text { tab.texts(css("#plan .obstacle")).join("") }
 
-fn together(figure: Str) -> Text {
-  "No layer has visible grain by itself, but together they leave {figure}. The plan stops there, and the other hours are yours to give back."
+fn together(figure: Str, spare: Str) -> Text {
+  "No layer has visible grain by itself, but together they leave {figure}. The plan stops there, and {spare} hours are yours to give back."
 }
 
 // A shot of these layers alone, which all light the whole frame.
@@ -128,7 +128,7 @@ test "with hours to spare, the deadline limits the plan, and then the eye does" 
   expect note(tab) == "The deadline is the limit, so more hours won't help without more machines."
   tab.type("Machines", "100")
   expect planned(tab) == ["10", "640", "2,560"]
-  expect figures(tab)[0] == "0.7%" and note(tab) == together("0.7%")
+  expect figures(tab)[0] == "0.7%" and note(tab) == together("0.7%", "410.27")
 }
 
 test "the example with hours to spare owns up to the grain that its layers leave together" {
@@ -137,7 +137,7 @@ test "the example with hours to spare owns up to the grain that its layers leave
   tab.type("Machines", "240")
   expect planned(tab) == ["16", "576", "512", "8", "1,152", "1,024"]
   expect figures(tab)[0] == "0.8%"
-  expect tab.texts(css(".note")) == List.filled(2, together("0.8%"))
+  expect tab.texts(css(".note")) == List.filled(2, together("0.8%", "4,210.37"))
 }
 
 test "six faint layers leave more than a trace" {
@@ -147,7 +147,7 @@ test "six faint layers leave more than a trace" {
   sheet.typed[:hours] = "5000"
   tab = open_with(sheet)
   expect planned(tab) == List.filled(6, "256")
-  expect figures(tab)[0] == "1.2%" and note(tab) == together("1.2%")
+  expect figures(tab)[0] == "1.2%" and note(tab) == together("1.2%", "4,964.44")
 }
 
 test "one layer with all the samples that it can use leaves no grain to see" {
@@ -157,7 +157,7 @@ test "one layer with all the samples that it can use leaves no grain to see" {
   sheet.typed[:hours] = "100"
   tab = open_with(sheet)
   expect planned(tab) == ["1,024"] and figures(tab)[0] == "0.5%"
-  expect note(tab) == "No grain is left to see, so the other hours are yours to give back."
+  expect note(tab) == "No grain is left to see, so 90.51 hours are yours to give back."
 }
 
 // The ceilings take 89.73 hours, which is 99.7 with the reserve.

@@ -32,7 +32,7 @@ pub view Verdict() {
         if desk.tried_ms is some(tried_ms) {
           <Trial tried_ms={tried_ms} own_ms={shot.farm.budget_ms}/>
         }
-        if @plan is some(plan) { <Note plan={plan}/> }
+        if @plan is some(plan) { <Note plan={plan} is_trial={desk.tried_ms is not none}/> }
       </div>
     }
   </div>
