@@ -124,13 +124,20 @@ test "undoing a start over keeps what has been typed since, in this tab or anoth
   expect ["Frames", "Machines", "Farm hours"].map(it => tab.value(it)) == ["777", "55", "5"]
 }
 
-test "an overdue example gets a new deadline when the page opens" {
+test "a deadline that's typed into the example stays when it has passed, until Start over" {
+  set_time_limit(120s)
   tab = open_tab("/")
-  tab.type("Deadline", "2027-02-01T09:00")
-  tab.press("tab")
-  expect figures(tab).is_empty()
+  tab.type("Deadline", "2027-03-01T08:00")
+  tab.focus("Frames")
   tab.reload()
-  expect tab.value("Deadline") == "2027-03-02T09:00" and not figures(tab).is_empty()
+  expect tab.value("Deadline") == "2027-03-01T08:00"
+  expect tab.has_text(css("#plan .obstacle"), "there's no time to render in")
+  tab.click("Start over")
+  expect not figures(tab).is_empty()
+  tab.close()
+  wait(7 * 24h)
+  later = open_tab("/")
+  expect later.value("Deadline") == "2027-03-09T09:00" and not figures(later).is_empty()
 }
 
 test "saved text that can't be read gives the example" {
