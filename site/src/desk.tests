@@ -1,7 +1,7 @@
 // No claim says what a view draws, or which answer a control changes. So this gives answers at
 // random through the controls, and after each one reads back the whole page.
 import random
-import test_tabs { BrowserTab, css, open_tab }
+import test_tabs { BrowserTab, css, open_tab, wait }
 import ./helpers { figures, inspect, open_with, small_shot }
 import ./words
 
@@ -270,4 +270,50 @@ test "Undo leaves every answer as it would be if the artist had never started ov
     expect saved_in(tab) == expected
     tab.store(:local, "shots", at_first)
   }
+}
+
+type Deed = type_deadline | type_the_same | pass_through | type_frames | start_over | undo
+
+// Returns whether the example's deadline is then one that was typed.
+fn do_in_example(tab: BrowserTab, deeds: [Deed]) -> Bool {
+  var is_typed = false, was_typed = false
+  for deed in deeds {
+    match deed {
+      :type_deadline => tab.type("Deadline", "2027-03-03T15:00")
+      :type_the_same => {
+        shown = tab.value("Deadline")
+        tab.type("Deadline", "")
+        tab.type("Deadline", shown)
+      }
+      :pass_through => tab.focus("Deadline")
+      :type_frames => tab.type("Frames", "7")
+      :start_over => tab.click("Start over")
+      :undo => tab.click("Undo")
+    }
+
+    tab.focus("Machines")
+    match deed {
+      :type_deadline | :type_the_same => is_typed = true
+      :start_over => (was_typed, is_typed) = (is_typed, false)
+      :undo => is_typed = is_typed or was_typed
+      else => {}
+    }
+  }
+
+  is_typed
+}
+
+test "opening the page a week later changes nothing but a deadline that the page chose" {
+  set_time_limit(180s)
+  before = each<Deed>(:type_deadline, :type_the_same, :pass_through)
+  after =
+    each<List<Deed>>([], [:start_over], [:start_over, :undo], [:start_over, :type_the_same, :undo])
+  tab = open_with(small_shot(), example: example.sheet(nine + 24h))
+  tab.click("Example shot")
+  is_typed = do_in_example(tab, [:type_frames, before] + after)
+  var expected = saved_in(tab)
+  if not is_typed { expected.example.deadline = nine + 8 * 24h }
+  tab.close()
+  wait(7 * 24h)
+  expect saved_in(open_tab("/")) == expected
 }
