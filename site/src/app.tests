@@ -140,6 +140,16 @@ test "a deadline that's typed into the example stays when it has passed, until S
   expect later.value("Deadline") == "2027-03-09T09:00" and not figures(later).is_empty()
 }
 
+test "in an example that was saved before typed deadlines were marked, it counts as the page's" {
+  tab = open_tab("/")
+  sheet = `{"left_out":[],"typed":[],"start":null,"deadline":"2027-02-01T09:00:00.000Z"}`
+  tab.store(:local, "shots", "\{\"example\":{sheet},\"own\":{sheet},\"shows_example\":true}")
+  tab.reload()
+  expect tab.value("Deadline") == "2027-03-02T09:00" and tab.value("Frames") == ""
+  tab.click("My shot")
+  expect tab.value("Deadline") == "2027-02-01T09:00"
+}
+
 test "saved text that can't be read gives the example" {
   tab = open_tab("/")
   tab.store(:local, "shots", `{"own": 3}`)

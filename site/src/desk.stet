@@ -82,8 +82,7 @@ fn nine_on_day_of(moment: Moment) -> Moment? {
 
 // Someone who comes back days later shouldn't find that the example is overdue.
 task renew_example {
-  due = @saved.value.example.deadline else return
-  if due > @now { return }
+  if not @saved.value.example.needs_renewal(@now) { return }
   deadline = new_example().deadline
   save(it => it.example.deadline = deadline)
 }

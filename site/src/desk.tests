@@ -280,11 +280,7 @@ fn do_in_example(tab: BrowserTab, deeds: [Deed]) -> Bool {
   for deed in deeds {
     match deed {
       :type_deadline => tab.type("Deadline", "2027-03-03T15:00")
-      :type_the_same => {
-        shown = tab.value("Deadline")
-        tab.type("Deadline", "")
-        tab.type("Deadline", shown)
-      }
+      :type_the_same => tab.type("Deadline", tab.value("Deadline"))
       :pass_through => tab.focus("Deadline")
       :type_frames => tab.type("Frames", "7")
       :start_over => tab.click("Start over")

@@ -19,6 +19,8 @@ pub data Worksheet {
   deadline: Moment? = none,
   is_start_half_typed: Bool = false,
   is_deadline_half_typed: Bool = false,
+  // The example's deadline is the page's own choice until one is typed.
+  is_deadline_typed: Bool = false,
 }
 
 pub Worksheet is Json
@@ -77,11 +79,19 @@ pub fn Worksheet.set_date(edit self, field: DateField, answer: DateAnswer) {
     @date(other) == if other == field { answer } else { old @date(other) }
   }
 
+  claim if field == :deadline and answer is :at(_) { @is_deadline_typed }
+
   moment = if answer is :at(given) { some(given) } else { none }
+  if field == :deadline { @is_deadline_typed = moment is not none }
   match field {
     :start => (@start, @is_start_half_typed) = (moment, answer == :half_typed)
     :deadline => (@deadline, @is_deadline_half_typed) = (moment, answer == :half_typed)
   }
+}
+
+// Whether the deadline has passed, and is the page's to move.
+pub fn Worksheet.needs_renewal(self, now: Moment) -> Bool {
+  not @is_deadline_typed and @deadline is some(due) and due <= now
 }
 
 pub fn Worksheet.set_has(edit self, layer: Layer, is_in_shot: Bool) {
@@ -117,8 +127,10 @@ pub fn Worksheet.undone(self, before: Worksheet, fresh: Worksheet) -> Worksheet 
     if fresh.text(field) != text { sheet.typed[field] = text }
   }
 
-  for field in DateField.all {
-    if @date(field) != fresh.date(field) { sheet.set_date(field, @date(field)) }
+  if @date(:start) != fresh.date(:start) { sheet.set_date(:start, @date(:start)) }
+  if @date(:deadline) != fresh.date(:deadline) or @is_deadline_typed != fresh.is_deadline_typed {
+    sheet.set_date(:deadline, @date(:deadline))
+    sheet.is_deadline_typed = @is_deadline_typed
   }
 
   sheet

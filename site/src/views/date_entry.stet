@@ -30,14 +30,18 @@ pub view DateEntry(field: DateField, children: view()) {
 
   fn take_answer() {
     found = answer_in(@input else return) else return
-    if @seen == found { return }
     @seen = found
     desk.set_date(field, found)
   }
 
+  // There's no input event while a date stays half typed, or as its last part is erased.
+  fn look() {
+    if answer_in(@input else return) != @seen { take_answer() }
+  }
+
   // This puts back a year that can't be read, and moves on a time that the clocks skip.
   fn leave() {
-    take_answer()
+    look()
     if not @is_half_typed { fill() }
   }
 
@@ -47,10 +51,9 @@ pub view DateEntry(field: DateField, children: view()) {
   }
 
   // Outside a form, Stet would add a notice of its own about a half-typed date.
-  <form class="date-entry" on.submit={take_answer()}>
+  <form class="date-entry" on.submit={look()}>
     <label>
       {field.label}
-      // There's no input event while a date stays half typed, or as its last part is erased.
       <input
         type="datetime-local"
         id={field.name}
@@ -58,7 +61,7 @@ pub view DateEntry(field: DateField, children: view()) {
         aria-invalid={@is_half_typed}
         on.mount={@input = element}
         on.input={take_answer()}
-        on.keyup={take_answer()}
+        on.keyup={look()}
         on.blur={leave()}
       />
       if @is_half_typed {
