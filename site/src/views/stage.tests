@@ -1,6 +1,6 @@
 import test_tabs { BrowserTab, becomes_true, css }
 import ../helpers { figures, inspect, open_with, small_shot }
-import ../pictures/helpers as picture_helpers { brown, flat, grainy_grey }
+import ../pictures/helpers as picture_helpers { brown, flat, grainy_grey, grey }
 import ../pictures/simulate { Flaws }
 
 with test_tabs
@@ -101,4 +101,16 @@ test "a file that won't do is explained, and leaves the last picture in place" {
   drop(tab, "icon.bmp", bmp(flat(brown, size: 60)))
   expect becomes_true(5s, () => tab.has_text(css(".toasts"), "That picture is too small."))
   expect tab.is_visible("It's too dark under the loupe to measure. Drag it to a lit area.")
+}
+
+test "specks on black are counted, though it's too dark to measure grain" {
+  set_time_limit(120s)
+  var caustics = Picture.black(64, 64)
+  for (x, y) in [(10, 12), (45, 20), (30, 50)] { caustics.set(x, y, grey(255.0)) }
+  tab = open_with(small_shot())
+  drop(tab, "caustics.bmp", bmp(caustics))
+  expect becomes_true(10s, () => has_reading(tab))
+  expect tab.texts(css(".reading")) == [
+    "It's too dark under the loupe to measure grain, but it has 3 specks. For the grain, drag it to a lit area.",
+  ]
 }
