@@ -1,3 +1,4 @@
+import random
 import ../rules/specks { Amount }
 import ./helpers { Filter, brown, flat, grainy_grey, grey, painted, with_grain }
 import ./simulate { Flaws }
@@ -202,6 +203,32 @@ test "specks in grain up to Heavy, sharp or soft, are all counted and add no gra
 
         found = reading(patch)
         expect is_close(found.grain, F64(percent)) and found.specks == 9
+      }
+    }
+  }
+}
+
+fn specks_in(patch: Picture) -> Int { measure(patch)?.specks else 0 }
+
+// The lit strip has grain, and runs from far too narrow to measure to wide enough.
+test "specks in the dark are all counted, however little is lit, and grain isn't taken for one" {
+  set_time_limit(120s)
+  var rng = random.new(1)
+  for lit_rows in [0, 3, 6, 9, 12, 24] {
+    for percent in [0.0, 4.0, 8.0, 12.0] {
+      for filter in Filter.all {
+        grainy = grainy_grey(percent, filter, rng.below(1000))
+        dark = F64(rng.below(6))
+        var patch = painted((x, y) => if y < lit_rows { grainy.at(x, y).luma() } else { dark })
+        expect specks_in(patch) == 0
+
+        count = 1 + rng.below(8)
+        for speck in 0..count {
+          (left, top, width) = (8 * speck, 30 + rng.below(33), 1 + rng.below(2))
+          for i in 0..width * width { patch.set(left + i % width, top + i / width, grey(255.0)) }
+        }
+
+        expect specks_in(patch) == count
       }
     }
   }
