@@ -32,14 +32,19 @@ pub data Reading { grain: F64, specks: Int }
 // Returns none if too little of the patch is lit.
 pub fn measure(patch: Picture) -> Reading? {
   (grain, _) = try grain_of(patch)
+  Reading { grain, specks: count_specks(patch, grain) }
+}
+
+// `grain` is none if the patch is too dark to measure it.
+pub fn count_specks(patch: Picture, grain: F64?) -> Int {
   var specks = 0
   for y in 0..patch.height {
     for x in 0..patch.width {
-      if is_speck(patch, x, y, 2.55 * grain) { specks += 1 }
+      if is_speck(patch, x, y, grain) { specks += 1 }
     }
   }
 
-  Reading { grain, specks }
+  specks
 }
 
 pub fn Reading.nearest_swatch(self) -> Grain {
@@ -134,8 +139,7 @@ fn quantile(take values: List<F64>, percent: Int) -> F64 {
 }
 
 // A speck is far brighter than the ring two pixels away. Only its first brightest pixel counts.
-// `deviation` is the grain, in levels.
-fn is_speck(patch: Picture, x: Int, y: Int, deviation: F64) -> Bool {
+fn is_speck(patch: Picture, x: Int, y: Int, grain: F64?) -> Bool {
   luma = patch.at(x, y).luma()
   var ring = List<F64>()
   for down in -2..=2 {
@@ -149,9 +153,14 @@ fn is_speck(patch: Picture, x: Int, y: Int, deviation: F64) -> Bool {
     }
   }
 
+  // Grain that couldn't be measured may be the worst there is, but is no larger than the light
+  // that it's in. This is in levels.
+  ring.sort()
+  deviation =
+    grain.map(it => 2.55 * it) else min(2.55 * F64(Grain.severe.percent), ring[ring.size - 1])
+
   // It also has to stand higher than grain does: above the ring's brighter half, as the rest may be
   // across an edge, and above its brightest two pixels, as a thin line may run through them.
-  ring.sort()
   luma - mean(ring[ring.size / 2..]) >= 4.75 * deviation
     and luma - mean(ring[ring.size - 2..]) >= 3.4 * deviation
 }

@@ -208,7 +208,7 @@ test "specks in grain up to Heavy, sharp or soft, are all counted and add no gra
   }
 }
 
-fn specks_in(patch: Picture) -> Int { measure(patch)?.specks else 0 }
+fn specks_in(patch: Picture) -> Int { measure(patch)?.specks else count_specks(patch, none) }
 
 // The lit strip has grain, and runs from far too narrow to measure to wide enough.
 test "specks in the dark are all counted, however little is lit, and grain isn't taken for one" {
@@ -232,6 +232,12 @@ test "specks in the dark are all counted, however little is lit, and grain isn't
       }
     }
   }
+}
+
+test "on black a dim speck counts, and so does a bright one with a glow round it" {
+  expect count_specks(painted((x, y) => if (x, y) == (9, 9) { 43.0 } else { 0.0 }), none) == 1
+  glow = painted((x, y) => 255.0 * (-F64((x - 30).pow(2) + (y - 30).pow(2)) / 2.0).exp())
+  expect measure(glow) is none and count_specks(glow, none) == 1
 }
 
 test "gradients and edges are clean, even when the edges are close together" {

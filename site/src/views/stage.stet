@@ -58,12 +58,15 @@ view Figure(children: view()) {
 // Fine texture measures as grain, so this only suggests a swatch, and the artist decides.
 view Measurement() {
   live reading = bench.under_loupe.map(it => measure.measure(it)) else none
+  live specks_in_dark = bench.under_loupe.map(it => measure.count_specks(it, none)) else 0
 
   <span class="reading">
     if @reading is some(found) {
       "Under the loupe: {words.percent(found.grain)} grain, which is nearest to "
       <b>{found.nearest_swatch().label}</b>
       ", and {found.specks.with_noun("speck", "specks")}. Fine texture counts as grain, so pick a smooth area."
+    } else if @specks_in_dark > 0 {
+      "It's too dark under the loupe to measure grain, but it has {@specks_in_dark.with_noun("speck", "specks")}. For the grain, drag it to a lit area."
     } else {
       "It's too dark under the loupe to measure. Drag it to a lit area."
     }
