@@ -2,6 +2,7 @@ import test_tabs { BrowserTab, becomes_true, css }
 import ../helpers { figures, inspect, open_with, small_shot }
 import ../pictures/helpers as picture_helpers { brown, flat, grainy_grey, grey }
 import ../pictures/simulate { Flaws }
+import ../rules/layers { Layer }
 
 with test_tabs
 
@@ -113,4 +114,41 @@ test "specks on black are counted, though it's too dark to measure grain" {
   expect tab.texts(css(".reading")) == [
     "It's too dark under the loupe to measure grain, but it has 3 specks. For the grain, drag it to a lit area.",
   ]
+}
+
+// A picture is told from the others by how many specks it has.
+fn open_numbered(tab: BrowserTab, layer: Layer, number: Int) {
+  var picture = Picture.black(64, 64)
+  for speck in 0..number {
+    picture.set(4 + speck % 8 * 8, 4 + speck / 8 * 8, grey(255.0))
+  }
+
+  inspect(tab, layer)
+  drop(tab, "{number}.bmp", bmp(picture))
+  expect becomes_true(10s, () => number_shown(tab) == number)
+}
+
+// It's none for the stand-in.
+fn number_shown(tab: BrowserTab) -> Int? {
+  expect tab.is_visible("Stand-in") != has_reading(tab)
+  (try tab.texts(css(".reading")).first()).words().list().filter_map(it => it.to_int()).first()
+}
+
+fn numbers_in(tab: BrowserTab, layers: [Layer]) -> List<Int?> {
+  layers.map(layer => {
+    inspect(tab, layer)
+    number_shown(tab)
+  })
+}
+
+test "Start over closes the pictures, and Undo brings back those that haven't been replaced" {
+  set_time_limit(120s)
+  tab = open_with(small_shot())
+  open_numbered(tab, :direct, 1)
+  open_numbered(tab, :fog, 2)
+  tab.click("Start over")
+  expect numbers_in(tab, [:direct, :fog]) == [none, none]
+  open_numbered(tab, :fog, 3)
+  tab.click("Undo")
+  expect numbers_in(tab, [:direct, :fog]) == [some(1), some(3)]
 }
