@@ -1,8 +1,10 @@
+import random
 import test_tabs { BrowserTab, becomes_true, css }
 import ../helpers { figures, inspect, open_with, small_shot }
 import ../pictures/helpers as picture_helpers { brown, flat, grainy_grey, grey }
 import ../pictures/simulate { Flaws }
 import ../rules/layers { Layer }
+import ../rules/worksheet
 
 with test_tabs
 
@@ -151,4 +153,54 @@ test "Start over closes the pictures, and Undo brings back those that haven't be
   open_numbered(tab, :fog, 3)
   tab.click("Undo")
   expect numbers_in(tab, [:direct, :fog]) == [some(1), some(3)]
+}
+
+// Start overs that can still be undone are counted from the oldest.
+fn undo(tab: BrowserTab, place: Int) {
+  tab.press_in(css(".toast:nth-child({place + 1}) button", text: "Undo"), "enter")
+}
+
+// The shot has no answers, so there's something to undo only if pictures were closed.
+test "after any mix of opening, closing, Start over and Undo, each layer has the right picture" {
+  set_time_limit(180s)
+  var rng = random.new(each(1..=3))
+  layers: List<Layer> = [:direct, :bounce]
+  var shown: List<Int?> = [none, none], undoable = List<List<Int?>>()
+  tab = open_with(worksheet.blank(), example: small_shot())
+  for number in 1..=24 {
+    i = rng.below(layers.size)
+    match rng.below(10) {
+      0..=2 => {
+        open_numbered(tab, layers[i], number)
+        shown[i] = number
+        for edit closed in undoable { closed[i] = none }
+      }
+      3 if shown[i] is not none => {
+        inspect(tab, layers[i])
+        tab.press_in("Close the picture", "enter")
+        shown[i] = none
+      }
+      4..=6 if undoable.size < 3 => {
+        tab.click("Start over")
+        if shown.any(it => it is not none) { undoable.push(shown) }
+        shown = [none, none]
+      }
+      7 | 8 if not undoable.is_empty() => {
+        place = rng.below(undoable.size)
+        undo(tab, place)
+        for at, closed in undoable.remove(place) {
+          if closed is not none { shown[at] = closed }
+        }
+      }
+      9 => {
+        tab.click("Example shot")
+        tab.click("Start over")
+        undo(tab, undoable.size)
+        tab.click("My shot")
+      }
+      else => continue
+    }
+
+    expect numbers_in(tab, layers) == shown and tab.count(css(".toast")) == undoable.size
+  }
 }
