@@ -21,6 +21,7 @@ Your answers are saved in the browser. **Start over** can be undone for 20 secon
 - **Try another budget is a trial.** The preview, and the figures and note beside it, show the plan that typing those hours would give, or why there would be none. They give both the tried hours and your own. Farm hours, all of "Send it to the farm" and what's copied keep to your own, until you press **Make these my hours**. A trial isn't saved. It ends with **End the trial** or Start over, at the slider's stop for your own hours, when any answer changes, and when you go to the other shot.
 - **A note that offers hours back gives the figure.** It's the most, to a hundredth, by which Farm hours could be lowered with the same counts and the reserve still kept. If that's zero, it offers nothing. A trial's note gives the figure for the tried hours, as hours that the trial has to spare.
 - **A deadline that's typed into the example is never moved,** and the page says when it has passed. One that the page chose, at first or at Start over, is renewed if it has passed when the page opens. So is one in an example that was saved before the page told them apart.
+- **Start over on My shot closes its pictures,** even if there were no answers to clear. Undo brings each back, unless another has been opened for that layer since. Start over on the example leaves them alone. Pictures belong to the tab that opened them, so another tab's stay open.
 - **A clean layer isn't cut to pay for a grainy one** while the test's settings fit, since that could spoil a layer that looked fine. So if a clean layer takes most of a tight budget, the fog gets nothing.
 - **Spare hours don't go on grain that shows only when the layers are added up.** Six faint layers stop at 0.5% each and leave 1.2%, with hours unspent, and the plan's note says so.
 - **Copy gives the plan that's on screen,** and doesn't look at the clock first. For up to five seconds after a device wakes, that plan still starts before the sleep.
@@ -62,7 +63,7 @@ The compiler also checks the claims in app.stet: that no view makes a plan of it
 - The estimates of grain, apart from which side of 0.5% a layer is on when it isn't cut, and the chart.
 - Measuring pictures, the swatches and the preview.
 - That a trial's plan is the one that typing its hours would give, and when a trial ends.
-- Saving, Undo, renewing the example's deadline, and two tabs at once.
+- Saving, Undo, closing the pictures, renewing the example's deadline, and two tabs at once.
 
 ### Checked as it runs
 
@@ -89,7 +90,7 @@ None of this has been checked against a real renderer.
 
 ## The code
 
-site/src/rules has the planning, and site/src/pictures has the ray tracer, the simulated grain and the measuring. Neither knows about the page. desk.stet holds the answers and their plan, bench.stet holds the layer that's being inspected, and views/ draws them.
+site/src/rules has the planning, and site/src/pictures has the ray tracer, the simulated grain and the measuring. Neither knows about the page. desk.stet holds the answers and their plan, bench.stet holds the layer that's being inspected, restart.stet starts both over, and views/ draws them.
 
 It uses Stet's look, tabs, toasts, icons, uploads, data tables and zoomable picture. Three parts that might have fitted were left:
 

@@ -2,6 +2,7 @@ import icons { Icon }
 import site
 import widgets/toasts
 import ./desk
+import ./restart
 import ./rules/plan
 import ./rules/planner
 import ./rules/tradeoff
@@ -19,7 +20,7 @@ claim never uses plan.Plan.of except [planner.plan_for, tradeoff.compare]
 claim never uses planner.plan_for except [desk.current_plan, desk.previewed_plan]
 
 // Looking at a plan changes no answer.
-claim never uses desk.change_sheet except [Inspector, Timings, desk.start_over, desk.keep_trial]
+claim never uses desk.change_sheet except [Inspector, Timings, restart.start_over, desk.keep_trial]
 
 // A trial's plan stays at the top of the page.
 claim never uses desk.previewed_plan except [Preview, Verdict]
@@ -79,7 +80,7 @@ view ShotPicker() {
         "My shot"
       </button>
     </div>
-    <button class="ghost" on.click={desk.start_over()}>
+    <button class="ghost" on.click={restart.start_over()}>
       <Icon name={icons.rotate_ccw}/>"Start over"
     </button>
   </div>

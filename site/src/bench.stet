@@ -19,6 +19,10 @@ pub var layer = Layer.direct
 data Opened { picture: Picture, spot: Spot }
 
 var opened = Map<Layer, Opened>()
+
+// How many pictures have been opened for each layer, so that Undo can tell if one has been since.
+var openings = Map<Layer, Int>()
+
 var scene_spots = Map<Layer, Spot>()
 var seed: u32 = 1
 
@@ -74,9 +78,26 @@ pub action open_file(into: Layer, file: File) {
   }
 
   @opened[into] = Opened { spot: measure.grainiest_spot(found, patch_size), picture: found }
+  @openings.get_or_insert(into, 0) += 1
 }
 
 pub fn close_file() { _ = @opened.swap_remove(@layer) }
+
+// The pictures that a start over closed.
+pub type Closed { opened: Map<Layer, Opened>, openings: Map<Layer, Int> }
+
+// Returns none if none was open. A file that's still being read is dropped.
+pub fn close_all() -> Closed? {
+  open_file.stop()
+  if @opened.is_empty() { return none }
+  Closed { opened: replace(edit @opened, Map()), openings: @openings }
+}
+
+pub fn reopen(closed: Closed) {
+  for its_layer, one in closed.opened {
+    if @openings.get(its_layer) == closed.openings.get(its_layer) { @opened[its_layer] = one }
+  }
+}
 
 fn explain(refusal: decode.Refusal) -> Text {
   match refusal {

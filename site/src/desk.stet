@@ -3,7 +3,6 @@ import json { Json }
 import locale
 import storage
 import time
-import widgets/toasts
 import ./advice
 import ./rows { Row }
 import ./rules/example
@@ -97,21 +96,21 @@ fn change_sheet(of_example: Bool, make_change: pure fn(edit Worksheet)) {
 
 pub fn show_example(is_shown: Bool) { save(it => it.shows_example = is_shown) }
 
-pub action start_over() {
-  overlap if running
+// What a start over did to a shot's answers.
+pub type Cleared { of_example: Bool, before: Worksheet, fresh: Worksheet }
 
+// Returns none if there was nothing to clear.
+pub fn clear() -> Cleared? {
   end_trial()
   (of_example, before) = (@is_example, @sheet)
   fresh = if of_example { new_example() } else { worksheet.blank() }
-  if before == fresh { return }
+  if before == fresh { return none }
   change_sheet(of_example, it => it = fresh)
-  if await toasts.show_with_button(
-    if of_example { "The example is as it was." } else { "Your answers were cleared." },
-    "Undo",
-    duration: 20s,
-  ) {
-    change_sheet(of_example, it => it = it.undone(before, fresh))
-  }
+  Cleared { of_example, before, fresh }
+}
+
+pub fn restore(cleared: Cleared) {
+  change_sheet(cleared.of_example, it => it = it.undone(cleared.before, cleared.fresh))
 }
 
 pub fn set_has(layer: Layer, is_in_shot: Bool) { change(it => it.set_has(layer, is_in_shot)) }

@@ -149,15 +149,16 @@ test "Start over closes the pictures, and Undo brings back those that haven't be
   open_numbered(tab, :direct, 1)
   open_numbered(tab, :fog, 2)
   tab.click("Start over")
+  expect tab.has_text(css(".toasts"), "Your answers were cleared, and your pictures closed.")
   expect numbers_in(tab, [:direct, :fog]) == [none, none]
   open_numbered(tab, :fog, 3)
   tab.click("Undo")
-  expect numbers_in(tab, [:direct, :fog]) == [some(1), some(3)]
+  expect numbers_in(tab, [:direct, :fog]) == [some(1), some(3)] and tab.value("Frames") == "100"
 }
 
-// Start overs that can still be undone are counted from the oldest.
+// `place` counts from the oldest toast, which comes last.
 fn undo(tab: BrowserTab, place: Int) {
-  tab.press_in(css(".toast:nth-child({place + 1}) button", text: "Undo"), "enter")
+  tab.press_in(css(".toast:nth-last-child({place + 1}) button", text: "Undo"), "enter")
 }
 
 // The shot has no answers, so there's something to undo only if pictures were closed.
