@@ -43,6 +43,7 @@ These hold for any answers, from the figures that the fields are read as to the 
 - Nothing that's said about specks changes the plan. Each layer in the shot that has specks is diagnosed from its own answers, and as fireflies only if they were seen to move. The diagnosis's words are only tested.
 - The layers that are blamed are those with the most weight, which is grain squared times reach, and a clean one never is. The headline and the shares are only tested.
 - When the hours are found to be the limit, no later deadline would give a frame more time, and the other way round. The hours or time that a shot is found to need are the least that would do. Putting these into words is only tested.
+- A plan's spare hours are the most, to a hundredth, that Farm hours could lose with its counts still fitting and the reserve kept. Once every layer has all the samples that it can use, planning again without those hours gives the same counts. That a note offers hours only then, and gives that figure, is only tested.
 - A count that's typed as plain digits is read as that number, or refused if it's out of range. So are farm hours that are typed with two decimals. Reading times, and hours that are written any other way, is only tested.
 
 ### Proved of the page

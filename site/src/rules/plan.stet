@@ -155,6 +155,67 @@ pub fn Plan.is_saturated(self) -> Bool {
   @settings.all(it => it.samples == it.pass.enough_samples())
 }
 
+// The notes offer hours back only when a plan is saturated. Planning again without those hours
+// gives the same counts.
+pub proof fn giving_back_changes_no_count(plan: Plan, lowered: Shot) {
+  require plan.is_saturated()
+  require lowered.passes == plan.shot.passes, lowered.setup_ms == plan.shot.setup_ms
+  require lowered.farm == Farm { ..plan.shot.farm, budget_ms: lowered.farm.budget_ms }
+  require lowered.farm.budget_ms >= plan.shot.farm.budget_ms - plan.spare_ms()
+  claim Plan.of(lowered) is some(again)
+    and every i, setting in plan.settings { again.settings[i].samples == setting.samples }
+
+  // The old counts still fit, and so the test's do, and no layer is cut.
+  prove fits(lowered.farm, plan.frame_ms())
+
+  no_cheaper_than_the_test(lowered.passes, plan.settings)
+  prove lowered.least_ms() <= lowered.test_ms() <= plan.frame_ms()
+  prove fits(lowered.farm, lowered.test_ms()), fits(lowered.farm, lowered.least_ms())
+  again = Plan.of(lowered) else return
+
+  // A layer that had fewer samples than before would have room for another.
+  prove every i, setting in plan.settings { again.settings[i].most == setting.samples }
+  fewer_leave_room(again.settings, plan.settings)
+  prove every setting in again.settings {
+    setting.samples == setting.most
+      or has_room(setting, lowered.farm.allowance_ms() - again.frame_ms())
+  }
+}
+
+proof fn no_cheaper_than_the_test(passes: [Pass], settings: [Setting]) {
+  require passes.size == settings.size
+  require every i, setting in settings {
+    setting.pass == passes[i] and setting.samples >= setting.pass.test_samples
+  }
+
+  claim passes.sum(pass => pass.test_ms.ceil_div(pass.test_samples))
+    <= passes.sum(pass => pass.test_ms)
+  claim passes.sum(pass => pass.test_ms) <= settings.sum(it => it.ms())
+
+  if passes.size > 0 { no_cheaper_than_the_test(passes[1..], settings[1..]) }
+}
+
+proof fn fewer_leave_room(fewer: [Setting], more: [Setting]) {
+  require fewer.size == more.size
+  require every i, setting in fewer {
+    setting.pass == more[i].pass and setting.samples <= more[i].samples
+  }
+
+  spec saved_ms = more.sum(it => it.ms()) - fewer.sum(it => it.ms())
+  claim saved_ms >= 0
+  claim every i, setting in fewer {
+    if setting.samples < more[i].samples {
+      setting.pass.ms_at(setting.samples + 1) - setting.ms() <= saved_ms
+    }
+  }
+
+  if fewer.is_empty() { return }
+  fewer_leave_room(fewer[1..], more[1..])
+  prove if fewer[0].samples < more[0].samples {
+    fewer[0].pass.ms_at(fewer[0].samples + 1) <= more[0].ms()
+  }
+}
+
 // The layers' noise is independent, so it's the squares of their grain that add up.
 pub fn Plan.grain(self) -> F64 { @settings.sum(it => it.noise()).sqrt() }
 
