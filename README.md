@@ -17,11 +17,11 @@ Your answers are saved in the browser. **Start over** can be undone for 20 secon
 
 ## How it behaves
 
-- **A half-typed Start or Deadline gives no plan,** and nothing to copy. That includes a year of under four digits, and a day that doesn't exist. The field is marked, and the list of things to do names it. Finishing the date brings the plan back, and so does clearing Start. A browser doesn't give out the parts that were typed, so after a reload, a change of shot or in another tab the field is blank but still marked, and **Start now instead** clears it.
+- **A half-typed Start or Deadline gives no plan,** and nothing to copy. That includes a year of under four digits, and a day that doesn't exist. The field is marked, and the list of things to do names it. Finishing the date brings the plan back, and so does clearing Start. A browser doesn't give out the parts that were typed, so after a reload, a change of shot or in another tab the field is blank but still marked. **Start now instead** clears such a start.
 - **Try another budget is a trial.** The preview, and the figures and note beside it, show the plan that typing those hours would give, or why there would be none. They give both the tried hours and your own. Farm hours, all of "Send it to the farm" and what's copied keep to your own, until you press **Make these my hours**. A trial isn't saved. It ends with **End the trial** or Start over, at the slider's stop for your own hours, when any answer changes, and when you go to the other shot.
 - **A note that offers hours back gives the figure.** It's the most, to a hundredth, by which Farm hours could be lowered with the same counts and the reserve still kept. If that's zero, it offers nothing. A trial's note gives the figure for the tried hours, as hours that the trial has to spare.
 - **A deadline that's typed into the example is never moved,** and the page says when it has passed. One that the page chose, at first or at Start over, is renewed if it has passed when the page opens. So is one in an example that was saved before the page told them apart.
-- **Start over on My shot closes its pictures,** even if there were no answers to clear. Undo brings each back, unless another has been opened for that layer since. Start over on the example leaves them alone. Pictures belong to the tab that opened them, so another tab's stay open.
+- **Start over on My shot closes its pictures,** even if there were no answers to clear. Undo brings each back, unless another has been opened for that layer since. Start over on the example leaves them alone. Pictures belong to the tab that opened them, so another tab's stay open. A file that's still being read is dropped, which no test covers.
 - **A clean layer isn't cut to pay for a grainy one** while the test's settings fit, since that could spoil a layer that looked fine. So if a clean layer takes most of a tight budget, the fog gets nothing.
 - **Spare hours don't go on grain that shows only when the layers are added up.** Six faint layers stop at 0.5% each and leave 1.2%, with hours unspent, and the plan's note says so.
 - **Copy gives the plan that's on screen,** and doesn't look at the clock first. For up to five seconds after a device wakes, that plan still starts before the sleep.
@@ -54,7 +54,7 @@ These are in desk.stet, rows.stet and advice.stet. The first two assume that a p
 - Whatever is copied begins with each layer's count in that same plan, and its test count. The rest of the text is only tested.
 - The plan's note says "No grain is left to see" only if the frame's estimated grain is under 0.55%. That estimate, how it's shown, and which note is given otherwise, are only tested.
 
-The compiler also checks the claims in app.stet: that no view makes a plan of its own, apart from the chart's curve, that nothing else is copied, that the page's code sends nothing over the network, and that it saves only the answers. It checks too that nothing in the preview or beside it changes an answer but **Make these my hours**, and that no other part of the page asks for a trial's plan.
+The compiler also checks the claims in app.stet: that no view makes a plan of its own, apart from the chart's curve, that nothing else is copied, that the page's code sends nothing over the network, and that it saves only the answers. It checks too that only the preview and the figures beside it ask for a trial's plan, and that the desk's answers are set only from steps 1 and 2, by starting over or by keeping a trial. Renewing the example's deadline is outside that claim.
 
 ### Only tested
 

@@ -50,6 +50,13 @@ test "a year with two digits is half typed, and isn't a start that has passed" {
   expect planned(tab) == ["10", "50", "100"]
 }
 
+test "a day that doesn't exist gives no plan" {
+  set_time_limit(120s)
+  tab = open_with(small_shot())
+  press_and_leave(tab, "Deadline", "0 4 3 1")
+  expect_plan_waits_for(tab, "Deadline")
+}
+
 test "the parts that were typed stay through a click elsewhere, and there's one message" {
   set_time_limit(120s)
   tab = open_with(small_shot())
