@@ -5,7 +5,7 @@ A web page that finds which kind of light makes a rendered frame grainy, and spe
 It opens on an example shot. Choose **My shot** to plan your own:
 
 1. **Inspect one layer at a time.** Match its grain to a swatch, and say whether it has specks. If you open a picture of the layer, the loupe measures both. The picture stays on your device, and isn't saved.
-2. **Time a test frame,** and give the farm's hours, its machines and the deadline.
+2. **Time a test frame,** and give the farm's hours, its machines and the deadline. You can also let the plan move samples between layers, and cap each layer's grain.
 3. **Read the plan:** samples for each layer, the finishing time, and a remedy for any specks. The preview at the top shows the grain before and after, on a stand-in scene that the page ray traces as it opens.
 
 Your answers are saved in the browser. **Start over** can be undone for 20 seconds, which brings back the old answers and keeps any that were changed since.
@@ -22,7 +22,12 @@ Your answers are saved in the browser. **Start over** can be undone for 20 secon
 - **A note that offers hours back gives the figure.** It's the most, to a hundredth, by which Farm hours could be lowered with the same counts and the reserve still kept. If that's zero, it offers nothing. A trial's note gives the figure for the tried hours, as hours that the trial has to spare.
 - **A deadline that's typed into the example is never moved,** and the page says when it has passed. One that the page chose, at first or at Start over, is renewed if it has passed when the page opens. So is one in an example that was saved before the page told them apart.
 - **Start over on My shot closes its pictures,** even if there were no answers to clear. Undo brings each back, unless another has been opened for that layer since. Start over on the example leaves them alone. Pictures belong to the tab that opened them, so another tab's stay open. A file that's still being read is dropped, which no test covers.
-- **A clean layer isn't cut to pay for a grainy one** while the test's settings fit, since that could spoil a layer that looked fine. So if a clean layer takes most of a tight budget, the fog gets nothing.
+- **Move samples between layers is off at first,** and in shots that were saved before it came. While it's off and the test's settings fit, a clean layer isn't cut to pay for a grainy one, since that could spoil a layer that looked fine. If turning it on, with the caps that are remembered, would remove at least a tenth of the plan's grain, the page gives the figure beside the plan.
+- **With the switch on,** any layer may go down to one sample, and any that isn't clean may be raised as far as 0.5% of grain or 100,000 samples. The frame is never grainier than with it off, if that plan keeps every cap. The note gives the grain with the switch off, and warns if yours is worse, even by too little to show in the figures. The note and what's copied name each lowered layer with its grain.
+- **A cap is the most grain that you'll accept in a layer,** and comes before the frame's grain. As tested keeps the test's samples. The others go by the layer's own estimated grain, unrounded, whatever its reach, and exactly on the cap keeps it. What's copied lists the caps. They're remembered, but do nothing, while the switch is off or their layer is left out.
+- **Caps that don't fit give no plan.** The page names the layers whose caps need more than one sample, and the least hours or deadline that would do. If a cap needs over 100,000 samples, it says that instead. If the deadline isn't after the start, it still says so.
+- **The switch and caps are answers like any other.** They're saved for each shot, end a trial, and are cleared by Start over and restored by Undo.
+- **There's a chart only if the plan is cleaner than the test frame.** With the switch on, its curve passes through the plan. It begins at about the fewest hours that keep the caps and look no worse than the test.
 - **Spare hours don't go on grain that shows only when the layers are added up.** Six faint layers stop at 0.5% each and leave 1.2%, with hours unspent, and the plan's note says so.
 - **Copy gives the plan that's on screen,** and doesn't look at the clock first. For up to five seconds after a device wakes, that plan still starts before the sleep.
 
