@@ -29,3 +29,18 @@ pub table Reach | label: Str  | percent: Int {
   half          | "Half"      | 50
   all_over      | "All"       | 100
 }
+
+// The most grain that an artist will accept in a layer. It's counted in halves of a percent, so that
+// whether a count keeps it can be told exactly.
+pub table Cap | label: Str         | halves: Int? {
+  uncapped    | "None"             | none
+  as_tested   | "As tested"        | none
+  invisible   | "Invisible (0.5%)" | 1
+  trace       | "Trace (1%)"       | 2
+  faint       | "Faint (2%)"       | 4
+  mild        | "Mild (3%)"        | 6
+  medium      | "Medium (4%)"      | 8
+  coarse      | "Coarse (6%)"      | 12
+  heavy       | "Heavy (8%)"       | 16
+  severe      | "Severe (12%)"     | 24
+}

@@ -1,5 +1,5 @@
 // One layer of the test frame, and what other sample counts would do to its time and its grain.
-import ./layers { Grain, Layer, Reach }
+import ./layers { Cap, Grain, Layer, Reach }
 
 pub const max_samples = 100_000
 pub const hour_ms = 3_600_000
@@ -11,7 +11,14 @@ pub const invisible_percent = 0.5
 pub type Samples = Int where 1 <= it <= max_samples
 pub type TestMs = Int where 1 <= it <= max_test_ms
 
-pub data Pass { layer: Layer, grain: Grain, reach: Reach, test_samples: Samples, test_ms: TestMs }
+pub data Pass {
+  layer: Layer,
+  grain: Grain,
+  reach: Reach,
+  test_samples: Samples,
+  test_ms: TestMs,
+  cap: Cap = :uncapped,
+}
 
 // Time grows in step with samples. It's rounded up, so an estimate never flatters a plan.
 pub fn Pass.ms_at(self, samples: Samples) -> Int {
@@ -41,6 +48,30 @@ pub fn Pass.enough_samples(self) -> Samples {
   // The grain has to shrink by this factor to reach half a percent, which takes its square.
   factor = 2 * @grain.percent
   min(@test_samples * factor * factor, max_samples)
+}
+
+// Whether the layer has no more grain than its cap at this count. This compares the squares of the
+// two, in whole numbers. The grain is as in `variance_at`.
+pub spec fn Pass.keeps_cap_at(self, samples: Int) -> Bool {
+  if @cap == :as_tested { return samples >= @test_samples }
+  halves = @cap.halves else return true
+  if @grain == :clean { return @test_samples - samples <= halves * halves * samples }
+  4 * @grain.percent * @grain.percent * @test_samples <= halves * halves * samples
+}
+
+// The fewest samples that keep the cap. It's none if that's more than a layer may have.
+pub fn Pass.samples_for_cap(self) -> Samples? {
+  claim every samples: Samples {
+    @keeps_cap_at(samples) == (result is some(fewest) and samples >= fewest)
+  }
+
+  // So a cap never gives a clean layer more samples, or goes on after the grain has gone.
+  claim if result is some(fewest) { fewest <= @enough_samples() }
+
+  if @cap == :as_tested { return @test_samples }
+  halves = @cap.halves else return 1
+  if @grain == :clean { return @test_samples.ceil_div(halves * halves + 1) }
+  Samples.of((4 * @grain.percent * @grain.percent * @test_samples).ceil_div(halves * halves))
 }
 
 // The square of the grain. Four times the samples leave a quarter of it, and so half the grain.
