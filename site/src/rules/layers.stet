@@ -30,8 +30,8 @@ pub table Reach | label: Str  | percent: Int {
   all_over      | "All"       | 100
 }
 
-// The most grain that an artist will accept in a layer. It's counted in halves of a percent, so that
-// whether a count keeps it can be told exactly.
+// The most grain that an artist will accept in a layer. It's counted in halves of a percent, so
+// that whether a count keeps it can be told exactly.
 pub table Cap | label: Str         | halves: Int? {
   uncapped    | "None"             | none
   as_tested   | "As tested"        | none

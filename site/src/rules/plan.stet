@@ -8,7 +8,8 @@ import ./pass { Pass, hour_ms, max_samples, max_test_ms }
 // The part of a frame's time that samples don't change, such as loading the scene.
 pub type SetupMs = Int where 0 <= it <= max_test_ms
 
-pub data Shot { passes: List<Pass>, setup_ms: SetupMs, farm: Farm }
+// The layers' caps count only if `moves_samples` is on.
+pub data Shot { passes: List<Pass>, setup_ms: SetupMs, farm: Farm, moves_samples: Bool = false }
   where 1 <= passes.size <= Layer.all.size
 
 pub fn Shot.test_ms(self) -> Int { @setup_ms + @passes.sum(pass => pass.test_ms) }
@@ -19,6 +20,21 @@ pub fn Shot.least_ms(self) -> Int {
 
   @setup_ms + @passes.sum(pass => pass.ms_at(1))
 }
+
+// A frame's time with the fewest samples that keep each cap. It's none if a cap needs more samples
+// than a layer may have.
+pub fn Shot.capped_ms(self) -> Int? {
+  if @passes.any(pass => pass.samples_for_cap() is none) { return none }
+  @setup_ms + @passes.sum(pass => at_cap(pass).ms())
+}
+
+// Whether the fewest samples that a plan may have would fit.
+pub spec fn Shot.is_possible(self) -> Bool {
+  if not @moves_samples { return fits(@farm, @least_ms()) }
+  @capped_ms() is some(frame_ms) and fits(@farm, frame_ms)
+}
+
+pub fn Shot.switched(self) -> Shot { Shot { ..self, moves_samples: not @moves_samples } }
 
 pub fn Shot.needs_cuts(self) -> Bool {
   claim result == not fits(@farm, @setup_ms + @passes.sum(pass => pass.test_ms))
@@ -42,18 +58,30 @@ pub type Plan { pub readonly shot: Shot, pub readonly settings: List<Setting> }
       setting.pass.is_grainy_at(setting.samples - 1)
     }
   }
+  // With the switch on, no layer has more grain than its cap.
+  claim if @shot.moves_samples { keep_caps(@settings) }
 
-// Returns none if not even one sample in each layer would fit.
+pub fn keep_caps(settings: [Setting]) -> Bool {
+  claim result == every setting in settings { setting.pass.keeps_cap_at(setting.samples) }
+
+  settings.all(it => it.pass.samples_for_cap() is some(fewest) and it.samples >= fewest)
+}
+
+// Returns none if not even one sample in each layer would fit, or if samples are moved and the caps
+// can't be kept.
 pub fn Plan.of(shot: Shot) -> Plan? {
   claim never panics
   claim terminates
-  claim (result is not none) == fits(shot.farm, shot.least_ms())
+  claim (result is not none) == shot.is_possible()
   claim if result is some(plan) { plan.shot == shot }
 
-  // If the test's settings fit then no layer loses samples, and otherwise none gains any.
+  // Unless samples are moved, no layer loses any if the test's settings fit, and otherwise none
+  // gains any.
   claim if result is some(plan) {
     every setting in plan.settings {
-      if fits(shot.farm, shot.test_ms()) {
+      if shot.moves_samples {
+        setting.most == setting.pass.enough_samples()
+      } else if fits(shot.farm, shot.test_ms()) {
         setting.pass.test_samples <= setting.samples
           and setting.most == setting.pass.enough_samples()
       } else {
@@ -82,16 +110,38 @@ pub fn Plan.of(shot: Shot) -> Plan? {
     }
   }
 
-  allowance_ms = shot.farm.allowance_ms()
-  if shot.least_ms() > allowance_ms { return none }
-  var settings = if shot.needs_cuts() { shot.passes.map(cut) } else { shot.passes.map(as_tested) }
-  prove 0 <= settings.sum(it => it.ms()) <= allowance_ms - shot.setup_ms
-  allocation.spend(edit settings, allowance_ms - shot.setup_ms - settings.sum(it => it.ms()))
-  Plan { shot, settings }
+  if shot.moves_samples { moved(shot) } else { unmoved(shot) }
+}
+
+fn unmoved(shot: Shot) -> Plan? {
+  if shot.least_ms() > shot.farm.allowance_ms() { return none }
+  settings = if shot.needs_cuts() { shot.passes.map(cut) } else { shot.passes.map(as_tested) }
+  Plan { shot, settings: topped_up(settings, shot) }
+}
+
+fn moved(shot: Shot) -> Plan? {
+  if (try shot.capped_ms()) > shot.farm.allowance_ms() { return none }
+  plan = Plan { shot, settings: topped_up(shot.passes.map(at_cap), shot) }
+
+  // The search isn't exact, so starting from the plan with the switch off can come out cleaner.
+  off = unmoved(shot.switched()) else return plan
+  if not keep_caps(off.settings) { return plan }
+  other = Plan { shot, settings: topped_up(off.settings.map(free_to_rise), shot) }
+  if plan.grain() < other.grain() { plan } else { other }
+}
+
+// Spends the time that these settings leave.
+fn topped_up(take settings: List<Setting>, shot: Shot) -> List<Setting> {
+  spare_ms = shot.farm.allowance_ms() - shot.setup_ms - settings.sum(it => it.ms())
+  allocation.spend(edit settings, spare_ms)
+  settings
 }
 
 spec fn wants_more(setting: Setting, shot: Shot) -> Bool {
-  if fits(shot.farm, shot.test_ms()) {
+  if shot.moves_samples {
+    setting.samples < setting.pass.test_samples
+      or (setting.samples < max_samples and setting.pass.is_grainy_at(setting.samples))
+  } else if fits(shot.farm, shot.test_ms()) {
     setting.samples < max_samples and setting.pass.is_grainy_at(setting.samples)
   } else {
     setting.samples < setting.pass.test_samples
@@ -103,6 +153,15 @@ fn as_tested(pass: Pass) -> Setting {
 }
 
 fn cut(pass: Pass) -> Setting { Setting { pass, samples: 1, most: pass.test_samples } }
+
+fn at_cap(pass: Pass) -> Setting {
+  samples = pass.samples_for_cap() else panic("the cap can be kept")
+  Setting { pass, samples, most: pass.enough_samples() }
+}
+
+fn free_to_rise(setting: Setting) -> Setting {
+  Setting { ..setting, most: setting.pass.enough_samples() }
+}
 
 pub fn Plan.frame_ms(self) -> Int { @shot.setup_ms + @settings.sum(it => it.ms()) }
 

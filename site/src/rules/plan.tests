@@ -1,5 +1,5 @@
 import random
-import ./layers { Grain, Layer, Reach }
+import ./layers { Cap, Grain, Layer, Reach }
 import ./pass { hour_ms, max_samples }
 
 const midnight = Moment.from_seconds(1_800_057_600)
@@ -82,6 +82,38 @@ test "a few cheap samples don't use up the time for a dear one that helps far mo
   expect counts(one_frame_of(passes, 305_000)) == [10, 5]
 }
 
+// The frame has 205 s for samples of a second each.
+fn lopsided(direct: Cap = :uncapped, fog: Cap = :uncapped, frame_ms: Int = 205_000) -> Shot {
+  passes = [
+    Pass { ..tested(:direct, :clean, 100, 100), cap: direct },
+    tested(:bounce, :faint, 100, 100),
+    Pass { ..tested(:fog, :heavy, 4, 4), cap: fog },
+  ]
+
+  one_frame_of(passes, frame_ms).switched()
+}
+
+test "with the switch on, a clean layer pays for the fog, whether or not the test's settings fit" {
+  expect counts(lopsided()) == [25, 100, 80]
+  expect counts(lopsided(frame_ms: 164_000)) == [20, 80, 64]
+}
+
+test "caps come first, but only with the switch on" {
+  expect counts(lopsided(direct: :invisible)) == [50, 86, 69]
+  expect counts(lopsided(fog: :trace, frame_ms: 258_000)) == [1, 1, 256]
+  expect Plan.of(lopsided(fog: :trace, frame_ms: 257_999)) is none
+  expect counts(lopsided(fog: :trace).switched()) == [100, 100, 5]
+}
+
+// Working up from one sample each gives 2, 8 and 24, which leave 1.32% where these leave 1.31%.
+test "with the switch on, the counts that it gives when it's off are kept if they're cleaner" {
+  passes = [
+    tested(:direct, :clean, 2, 18), tested(:bounce, :trace, 2, 2), tested(:fog, :mild, 4, 28),
+  ]
+  shot = one_frame_of(passes, 200_000)
+  expect counts(shot) == [2, 7, 25] and counts(shot.switched()) == [2, 7, 25]
+}
+
 test "there's no plan if one sample each is too slow, or the deadline has passed" {
   expect Plan.of(shot_with(5, window: 140s)) is not none
   expect Plan.of(shot_with(5, window: 139s)) is none
@@ -145,49 +177,79 @@ test "part of a millisecond isn't counted as time to render in" {
 type FewSamples = Int where 1 <= it <= 12
 type SampleMs = Int where 1 <= it <= 9
 type FrameMs = Int where 27 <= it <= 250
-data Drawn { grain: Grain, reach: Reach, test_samples: FewSamples, sample_ms: SampleMs }
+data Drawn { grain: Grain, reach: Reach, test_samples: FewSamples, sample_ms: SampleMs, cap: Cap }
 
 // The README's model of noise. A clean layer has none until it's cut.
-fn plain_noise(drawn: Drawn, samples: Int) -> F64 {
+fn plain_variance(drawn: Drawn, samples: Int) -> F64 {
   scale = F64(drawn.test_samples) / F64(samples)
   percent = F64(drawn.grain.percent)
-  variance = if drawn.grain == :clean { 0.25 * (scale - 1.0) } else { percent * percent * scale }
-  variance * F64(drawn.reach.percent) / 100.0
+  if drawn.grain == :clean { 0.25 * (scale - 1.0) } else { percent * percent * scale }
+}
+
+fn plain_noise(drawn: Drawn, samples: Int) -> F64 {
+  plain_variance(drawn, samples) * F64(drawn.reach.percent) / 100.0
+}
+
+fn plainly_keeps_cap(drawn: Drawn, samples: Int) -> Bool {
+  percent = match drawn.cap {
+    :uncapped => return true
+    :as_tested => return samples >= drawn.test_samples
+    :invisible => 0.5
+    else => F64(Grain.from_name(drawn.cap.name)?.percent else panic("it's a swatch"))
+  }
+
+  plain_variance(drawn, samples).sqrt() <= percent + 1e-9
 }
 
 // The counts that the rules allow a layer.
-fn allowed(drawn: Drawn, is_cut: Bool) -> (Int, Int) {
-  if is_cut { return (1, drawn.test_samples) }
-  (drawn.test_samples, drawn.test_samples * max((2 * drawn.grain.percent).pow(2), 1))
+fn allowed(drawn: Drawn, is_cut: Bool, moves: Bool) -> (Int, Int) {
+  most = drawn.test_samples * max((2 * drawn.grain.percent).pow(2), 1)
+  if not moves {
+    return if is_cut { (1, drawn.test_samples) } else { (drawn.test_samples, most) }
+  }
+
+  var least = 1
+  while not plainly_keeps_cap(drawn, least) { least += 1 }
+  (least, most)
 }
 
-fn plan_of(layers: [Drawn; 3], frame_ms: Int) -> Plan {
+fn plan_of(layers: [Drawn; 3], frame_ms: Int, moves: Bool) -> Plan? {
   passes = List.filled_by(3, i => Pass {
     layer: Layer.all[i],
     grain: layers[i].grain,
     reach: layers[i].reach,
     test_samples: layers[i].test_samples,
     test_ms: layers[i].test_samples * layers[i].sample_ms,
+    cap: layers[i].cap,
   })
 
-  planned(one_frame_of(passes, frame_ms))
+  Plan.of(Shot { ..one_frame_of(passes, frame_ms), moves_samples: moves })
 }
 
-fn noise_of(layers: [Drawn; 3], frame_ms: Int) -> F64 {
-  plan = plan_of(layers, frame_ms)
+// It's none only if the caps leave no plan to be found.
+fn noise_of(layers: [Drawn; 3], frame_ms: Int, moves: Bool) -> F64? {
+  plan = plan_of(layers, frame_ms, moves) else {
+    expect moves and least_noise(layers, frame_ms, moves) is none
+    return none
+  }
+
+  for i, setting in plan.settings {
+    expect not moves or plainly_keeps_cap(layers[i], setting.samples)
+  }
+
   noise = List.filled_by(3, i => plain_noise(layers[i], plan.settings[i].samples)).sum()
   expect plan.grain().is_near(noise.sqrt(), 1e-9)
   noise
 }
 
 // Tries every plan that the rules allow, and that leaves `unspent_ms`. It's none if there are none.
-fn least_noise(layers: [Drawn; 3], frame_ms: Int, unspent_ms: Int = 0) -> F64? {
+fn least_noise(layers: [Drawn; 3], frame_ms: Int, moves: Bool, unspent_ms: Int = 0) -> F64? {
   [a, b, c] = layers
   is_cut = layers.sum(it => it.test_samples * it.sample_ms) > frame_ms
   [(least_a, most_a), (least_b, most_b), (least_c, most_c)] = [
-    allowed(a, is_cut),
-    allowed(b, is_cut),
-    allowed(c, is_cut),
+    allowed(a, is_cut, moves),
+    allowed(b, is_cut, moves),
+    allowed(c, is_cut, moves),
   ]
   limit_ms = frame_ms - unspent_ms
   var least: F64? = none
@@ -204,14 +266,15 @@ fn least_noise(layers: [Drawn; 3], frame_ms: Int, unspent_ms: Int = 0) -> F64? {
 }
 
 // allocation.tests has this search too, but only for raising layers that were tested at one sample.
-test "raised or cut, no other plan is both cleaner and cheaper by the dearest sample" (
+test "raised, cut or moved, no other plan is both cleaner and cheaper by the dearest sample" (
   layers: [Drawn; 3],
   frame_ms: FrameMs,
 ) {
-  noise = noise_of(layers, frame_ms)
+  moves = each(false, true)
+  noise = noise_of(layers, frame_ms, moves) else return
   [a, b, c] = layers
   dearest_ms = max(a.sample_ms, max(b.sample_ms, c.sample_ms))
-  least = least_noise(layers, frame_ms, unspent_ms: dearest_ms) else return
+  least = least_noise(layers, frame_ms, moves, unspent_ms: dearest_ms) else return
   expect noise <= least + 1e-9
 }
 
@@ -225,22 +288,47 @@ test "if only one layer's samples are dear, the plan is the very best" (
   frame_ms: ShortFrameMs,
 ) {
   layers = [Drawn { ..b, sample_ms: 1 }, dear, Drawn { ..c, sample_ms: 1 }]
-  expect least_noise(layers, frame_ms) is some(least) and noise_of(layers, frame_ms) <= least + 1e-9
+  moves = each(false, true)
+  noise = noise_of(layers, frame_ms, moves) else return
+  expect least_noise(layers, frame_ms, moves) is some(least) and noise <= least + 1e-9
 }
 
 // One sample matters most where there are few. No bound is proved, so this fixes its seed.
 test "on shots with few samples, the plan's grain is within a twentieth of the best" {
-  var rng = random.new(1)
+  (moves, has_caps) = each((false, false), (true, false), (true, true))
+  var rng = random.new(1), caps = random.new(2), plans = 0
   for _ in 0..2000 {
     [a, b, c] = List.filled_by(3, _ => Drawn {
       grain: Grain.all[rng.below(Grain.all.size)],
       reach: Reach.all[rng.below(Reach.all.size)],
       test_samples: 1 + rng.below(4),
       sample_ms: 1 + rng.below(9),
+      cap: if has_caps and caps.below(2) == 0 {
+        Cap.all[caps.below(Cap.all.size)]
+      } else {
+        :uncapped
+      },
     }) else panic("there are three")
 
     frame_ms = a.sample_ms + b.sample_ms + c.sample_ms + rng.below(60)
-    expect least_noise([a, b, c], frame_ms) is some(least)
-      and noise_of([a, b, c], frame_ms).sqrt() <= 1.05 * least.sqrt()
+    noise = noise_of([a, b, c], frame_ms, moves) else continue
+    expect least_noise([a, b, c], frame_ms, moves) is some(least)
+      and noise.sqrt() <= 1.05 * least.sqrt()
+    plans += 1
   }
+
+  expect if has_caps { plans > 500 } else { plans == 2000 }
+}
+
+test "turning the switch on never adds grain, if the plan with it off keeps every cap" (
+  layers: [Drawn; 3],
+  frame_ms: FrameMs,
+) {
+  off = plan_of(layers, frame_ms, false) else panic("one sample each fits")
+  var kept = copy layers
+  for i, setting in off.settings {
+    if not plainly_keeps_cap(layers[i], setting.samples) { kept[i].cap = :uncapped }
+  }
+
+  expect plan_of(kept, frame_ms, true) is some(on) and on.grain() <= off.grain()
 }
