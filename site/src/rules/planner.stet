@@ -7,9 +7,9 @@ import ./plan { Plan, Shot }
 import ./specks { Sighting }
 import ./worksheet { DateField, Worksheet }
 
-// Returns none while there are gaps, or if not even one sample in each layer would fit.
+// Returns none while there are gaps, or if not even the fewest samples that are allowed would fit.
 pub fn plan_for(sheet: Worksheet, now: Moment) -> Plan? {
-  claim (result is not none) == (sheet.shot(now) is some(shot) and fits(shot.farm, shot.least_ms()))
+  claim (result is not none) == (sheet.shot(now) is some(shot) and shot.is_possible())
   claim if result is some(plan) { sheet.describes(plan.shot, now) }
   claim if result is some(plan) { keeps_budget(sheet, frame_ms(sheet, plan.settings)) }
   claim if result is some(plan) { keeps_deadline(sheet, frame_ms(sheet, plan.settings), now) }

@@ -31,3 +31,14 @@ test "the earliest start and the latest deadline that can be saved still give a 
   expect counts(Worksheet { ..fog_alone(:clean), start, deadline }) == [4]
   expect counts(Worksheet { ..fog_alone(:clean), start: deadline, deadline: start }).is_empty()
 }
+
+// An hour has time for 1,200 samples, and Invisible would need 2,304.
+test "a cap counts only while the switch is on, and its layer is in the shot" {
+  var sheet = fog_alone(:severe)
+  sheet.caps[:skin] = :invisible
+  sheet.typed[:samples(:skin)] = "100000"
+  expect counts(Worksheet { ..sheet, moves_samples: true }) == [1200]
+  sheet.caps[:fog] = :invisible
+  expect counts(sheet) == [1200]
+  expect counts(Worksheet { ..sheet, moves_samples: true }).is_empty()
+}

@@ -3,7 +3,7 @@ import json { Json }
 import ./blame { Match }
 import ./farm { Farm }
 import ./fields { Field }
-import ./layers { Grain, Layer, Reach }
+import ./layers { Cap, Grain, Layer, Reach }
 import ./pass { Pass }
 import ./plan { Shot }
 import ./specks { Diagnosis, Sighting }
@@ -21,6 +21,8 @@ pub data Worksheet {
   is_deadline_half_typed: Bool = false,
   // The example's deadline is the page's own choice until one is typed.
   is_deadline_typed: Bool = false,
+  moves_samples: Bool = false,
+  caps: Map<Layer, Cap> = Map(),
 }
 
 pub Worksheet is Json
@@ -49,6 +51,7 @@ pub fn Worksheet.layers(self) -> List<Layer> {
 
 pub fn Worksheet.grain(self, layer: Layer) -> Grain? { @grains.get(layer) }
 pub fn Worksheet.reach(self, layer: Layer) -> Reach { @reaches.get(layer) else :all_over }
+pub fn Worksheet.cap(self, layer: Layer) -> Cap { @caps.get(layer) else :uncapped }
 pub fn Worksheet.sighting(self, layer: Layer) -> Sighting { @sightings.get(layer) else Sighting {} }
 pub fn Worksheet.text(self, field: Field) -> Text { @typed.get(field) else "" }
 
@@ -121,6 +124,11 @@ pub fn Worksheet.undone(self, before: Worksheet, fresh: Worksheet) -> Worksheet 
 
   for layer, seen in @sightings {
     if fresh.sightings.get(layer) != seen { sheet.sightings[layer] = seen }
+  }
+
+  if @moves_samples != fresh.moves_samples { sheet.moves_samples = @moves_samples }
+  for layer, cap in @caps {
+    if fresh.caps.get(layer) != cap { sheet.caps[layer] = cap }
   }
 
   for field, text in @typed {
@@ -228,6 +236,7 @@ pub spec fn Worksheet.describes(self, shot: Shot, now: Moment) -> Bool {
     and (every i, pass in shot.passes { pass.layer == @layers()[i] and @describes_pass(pass) })
     and @typed_in(:setup) == shot.setup_ms
     and @describes_farm(shot.farm, now)
+    and @moves_samples == shot.moves_samples
 }
 
 spec fn Worksheet.describes_pass(self, pass: Pass) -> Bool {
@@ -235,6 +244,7 @@ spec fn Worksheet.describes_pass(self, pass: Pass) -> Bool {
     and (@reaches.get(pass.layer) else :all_over) == pass.reach
     and @typed_in(:samples(pass.layer)) == pass.test_samples
     and @typed_in(:time(pass.layer)) == pass.test_ms
+    and (@caps.get(pass.layer) else :uncapped) == pass.cap
 }
 
 spec fn Worksheet.describes_farm(self, farm: Farm, now: Moment) -> Bool {
@@ -260,7 +270,12 @@ pub fn Worksheet.shot(self, now: Moment) -> Shot? {
   for layer in @layers() { passes.push(try @pass(layer)) }
 
   if passes.is_empty() { return none }
-  Shot { passes, setup_ms: try @number(:setup), farm: try @farm(now) }
+  Shot {
+    passes,
+    setup_ms: try @number(:setup),
+    farm: try @farm(now),
+    moves_samples: @moves_samples,
+  }
 }
 
 fn Worksheet.pass(self, layer: Layer) -> Pass? {
@@ -273,6 +288,7 @@ fn Worksheet.pass(self, layer: Layer) -> Pass? {
     reach: @reach(layer),
     test_samples: try @number(:samples(layer)),
     test_ms: try @number(:time(layer)),
+    cap: @cap(layer),
   }
 }
 

@@ -38,6 +38,8 @@ type Slip =
   | unmatch(Layer)
   | retype(Field, Text)
   | lose_deadline
+  | flip_switch
+  | set_cap(Layer, Cap)
   | half_type(DateField)
 
 test "there's a shot exactly when there are no gaps, and a worksheet can be saved" (
@@ -50,6 +52,8 @@ test "there's a shot exactly when there are no gaps, and a worksheet can be save
       :unmatch(layer) => _ = sheet.grains.swap_remove(layer)
       :retype(field, text) => sheet.typed[field] = text
       :lose_deadline => sheet.deadline = none
+      :flip_switch => sheet.moves_samples = not sheet.moves_samples
+      :set_cap(layer, cap) => sheet.caps[layer] = cap
       :half_type(field) => sheet.set_date(field, :half_typed)
     }
 
@@ -63,6 +67,19 @@ test "undoing a start over, with nothing changed since, brings back just what wa
   before: Worksheet,
 ) {
   for fresh in [blank(), full()] { expect fresh.undone(before, fresh) == before }
+}
+
+test "undoing a start over keeps a switch or a cap that was set since, and brings back the rest" {
+  var before = full(), since = blank()
+  before.caps[:fog] = :trace
+  before.caps[:skin] = :invisible
+  before.caps[:glass] = :as_tested
+  since.moves_samples = true
+  since.caps[:fog] = :uncapped
+  since.caps[:skin] = :mild
+  sheet = since.undone(before, blank())
+  expect sheet.moves_samples
+  expect [Layer.fog, :skin, :glass].map(it => sheet.cap(it)) == [:uncapped, :mild, :as_tested]
 }
 
 test "a stray key that was rubbed out doesn't keep its field from coming back" {
