@@ -27,7 +27,7 @@ Your answers are saved in the browser. **Start over** can be undone for 20 secon
 - **A cap is the most grain that you'll accept in a layer,** and comes before the frame's grain. As tested keeps the test's samples. The others go by the layer's own estimated grain, unrounded, whatever its reach, and exactly on the cap keeps it. What's copied lists the caps. They're remembered, but do nothing, while the switch is off or their layer is left out.
 - **Caps that don't fit give no plan.** The page names the layers whose caps need more than one sample, and the least hours or deadline that would do. If a cap needs over 100,000 samples, it says that instead. If the deadline isn't after the start, it still says so.
 - **The switch and caps are answers like any other.** They're saved for each shot, end a trial, and are cleared by Start over and restored by Undo.
-- **There's a chart only if the plan is cleaner than the test frame.** With the switch on, its curve passes through the plan. It begins at about the fewest hours that keep the caps and look no worse than the test.
+- **There's a chart only if the plan is cleaner than the test frame.** With the switch on, its curve passes through the plan. It has no points where the caps don't fit, or where the frame would be grainier than the test.
 - **Spare hours don't go on grain that shows only when the layers are added up.** Six faint layers stop at 0.5% each and leave 1.2%, with hours unspent, and the plan's note says so.
 - **Copy gives the plan that's on screen,** and doesn't look at the clock first. For up to five seconds after a device wakes, that plan still starts before the sleep.
 

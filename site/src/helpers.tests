@@ -31,6 +31,23 @@ pub fn small_shot() -> Worksheet {
   sheet
 }
 
+// Every sample takes a second, and 21 farm hours leave 205 s of a frame for them. The best split is
+// 5 to 20 to 16, which are the square roots of each layer's noise at one sample.
+pub fn lopsided_shot(hours: Str = "21", moves_samples: Bool = false) -> Worksheet {
+  var sheet = Worksheet { ..small_shot(), moves_samples }
+  sheet.grains[:bounce] = :faint
+  for (layer, count) in [(Layer.direct, "100"), (:bounce, "100"), (:fog, "4")] {
+    sheet.typed[:samples(layer)] = count
+    sheet.typed[:time(layer)] = count
+  }
+
+  sheet.typed[:setup] = "5"
+  sheet.typed[:frames] = "360"
+  sheet.typed[:machines] = "12"
+  sheet.typed[:hours] = hours
+  sheet
+}
+
 pub fn open_with(
   sheet: Worksheet,
   zone: Str = "UTC",

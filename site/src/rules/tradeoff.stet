@@ -44,18 +44,45 @@ pub fn compare(plan: Plan) -> Comparison? {
   sampling_ms = F64(shot.test_ms() - shot.setup_ms)
   even_frame_ms = F64(shot.setup_ms) + sampling_ms * (shot.grain() / plan.grain()).powi(2)
 
-  // The curves fall fastest at first, so their points are closest there.
-  growth = 1.15 * max(even_frame_ms, F64(plan.frame_ms())) / F64(shot.test_ms())
-  var targeted = List<Point>(), even = List<Point>()
-  for step in 0..=curve_steps {
-    frame_ms = F64(shot.test_ms()) * growth.pow(F64(step) / F64(curve_steps))
-    hours = frame_ms * F64(shot.farm.frames) / F64(hour_ms)
+  last_ms = 1.15 * max(even_frame_ms, F64(plan.frame_ms()))
+  even = spread(shot.test_ms(), last_ms).map(frame_ms => {
     factor = (frame_ms - F64(shot.setup_ms)) / sampling_ms
-    targeted.push(Point { hours, grain: grain_given(shot, frame_ms.round().to_int_clamped()) })
-    even.push(Point { hours, grain: shot.grain() / factor.sqrt() })
+    Point { hours: hours_at(shot, frame_ms), grain: shot.grain() / factor.sqrt() }
+  })
+
+  Comparison {
+    targeted: targeted_curve(plan, last_ms),
+    even,
+    even_ms: shot.farm.frames * even_frame_ms.round().to_int_clamped(),
+  }
+}
+
+fn targeted_curve(plan: Plan, last_ms: F64) -> List<Point> {
+  shot = plan.shot
+  if not shot.moves_samples {
+    return spread(shot.test_ms(), last_ms).map(it => point_at(shot, it))
   }
 
-  Comparison { targeted, even, even_ms: shot.farm.frames * even_frame_ms.round().to_int_clamped() }
+  // The first few samples can leave far more grain than the test, which is the top of the chart.
+  first_ms = shot.capped_ms() else panic("the plan keeps the caps")
+  var points = spread(first_ms, last_ms).map(it => point_at(shot, it))
+  points.retain(it => it.grain <= shot.grain())
+  own = Point { hours: hours_at(shot, F64(plan.frame_ms())), grain: plan.grain() }
+  points.insert(points.partition_point(it => it.hours < own.hours), own)
+  points
+}
+
+// Times for a frame. The curves fall fastest at first, so their points are closest there.
+fn spread(first_ms: Int, last_ms: F64) -> List<F64> {
+  growth = last_ms / F64(first_ms)
+  List.filled_by(curve_steps + 1, step => F64(first_ms) * growth.pow(F64(step) / F64(curve_steps)))
+}
+
+fn hours_at(shot: Shot, frame_ms: F64) -> F64 { frame_ms * F64(shot.farm.frames) / F64(hour_ms) }
+
+fn point_at(shot: Shot, frame_ms: F64) -> Point {
+  grain = grain_given(shot, frame_ms.round().to_int_clamped())
+  Point { hours: hours_at(shot, frame_ms), grain }
 }
 
 // The planned grain if nothing but this limited a frame's time.
@@ -63,7 +90,6 @@ fn grain_given(shot: Shot, frame_ms: Int) -> F64 {
   start = shot.farm.start
   deadline = start + Duration.from_ms(frame_ms)
   one_frame = Farm { frames: 1, machines: 1, budget_ms: frame_ms, reserve: 0, start, deadline }
-  plan =
-    Plan.of(Shot { ..shot, farm: one_frame }) else panic("a frame has at least the test's time")
+  plan = Plan.of(Shot { ..shot, farm: one_frame }) else panic("a curve starts where there's a plan")
   plan.grain()
 }

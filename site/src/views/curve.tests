@@ -1,5 +1,5 @@
 import test_tabs { BrowserTab, css }
-import ../helpers { open_with, small_shot }
+import ../helpers { lopsided_shot, open_with, small_shot }
 
 with test_tabs
 
@@ -32,4 +32,30 @@ test "there's no chart for a plan that only cuts" {
   expect tab.is_visible("What the diagnosis is worth")
   tab.type("Farm hours", "1")
   expect not tab.is_visible("What the diagnosis is worth")
+}
+
+fn targeted_points(tab: BrowserTab) -> List<(F64, F64)> {
+  (tab.attribute(css("polyline.targeted"), "points") else "").words().list().map(point => {
+    [x, y] = point.split(',').list().filter_map(it => it.to_float()) else panic("it's a point")
+    (x, y)
+  })
+}
+
+test "with the switch on, the curve passes through a plan that takes fewer hours than the test" {
+  tab = open_with(lopsided_shot("16.9", moves_samples: true))
+  dot = (number(tab, "circle.targeted", "cx"), number(tab, "circle.targeted", "cy"))
+  points = targeted_points(tab)
+  expect points[1..points.size - 1].has(dot)
+  expect points.all(((x, y)) => 50.0 <= x <= 470.0 and 14.0 <= y <= 214.0)
+}
+
+// The axis starts at 50, and the plan's dot is at 30 hours.
+test "the curve has no point under the 26.3 hours that the caps need" {
+  var sheet = lopsided_shot("30", moves_samples: true)
+  sheet.deadline = sheet.start.map(it => it + 8h)
+  sheet.caps[:fog] = :trace
+  tab = open_with(sheet)
+  hour_width = (number(tab, "circle.targeted", "cx") - 50.0) / 30.0
+  first_hours = ((targeted_points(tab).map(it => it.0).min() else 0.0) - 50.0) / hour_width
+  expect 26.3 <= first_hours < 28.0
 }
