@@ -13,8 +13,8 @@ pub fn share(percent: F64) -> Text {
 }
 
 // Farm time, in hours. It's rounded up, so that typing this many hours is always enough.
-pub fn hours(ms: Int) -> Text {
-  hundredths = ms.ceil_div(hour_ms / 100)
+pub fn hours(ms: i128) -> Text {
+  hundredths = Int((100 * ms + hour_ms - 1) / hour_ms)
   whole = (hundredths / 100).with_commas()
   if hundredths % 100 == 0 { return whole }
   if hundredths % 10 == 0 {
@@ -29,10 +29,10 @@ pub fn rough_hours(ms: Int) -> Text {
 }
 
 // A length of time, in its two largest units.
-pub fn span(ms: Int) -> Text {
+pub fn span(ms: i128) -> Text {
   if ms == 0 { return "no time" }
   if ms < 1000 { return "{ms} ms" }
-  seconds = (ms + 500) / 1000
+  seconds = Int((ms + 500) / 1000)
   if seconds < 60 { return "{seconds} s" }
   if seconds < 3600 { return two_units(seconds, "min", "s") }
   two_units((seconds + 30) / 60, "h", "min")

@@ -72,22 +72,24 @@ pub fn Farm.allowance_by_deadline(self) -> Size { @less_reserve(@window_ms()) / 
 
 fn Farm.less_reserve(self, ms: Int) -> Int { ms * (100 - @reserve) / 100 }
 
-// The smallest budget that would allow frames this long.
-pub fn Farm.budget_needed_ms(self, frame_ms: Size) -> Int {
+// The smallest budget that would allow frames this long. What caps need can be too large for an
+// Int.
+pub fn Farm.budget_needed_ms(self, frame_ms: Size) -> i128 {
   claim every budget_ms: Int {
     (100 * @frames * frame_ms <= (100 - @reserve) * budget_ms) == (budget_ms >= result)
   }
 
-  @plus_reserve(frame_ms * @frames)
+  @plus_reserve(i128(frame_ms) * @frames)
 }
 
 // The shortest time until the deadline that would allow frames this long.
-pub fn Farm.window_needed_ms(self, frame_ms: Size) -> Int {
+pub fn Farm.window_needed_ms(self, frame_ms: Size) -> i128 {
   claim every window_ms: Int {
     (100 * @rounds() * frame_ms <= (100 - @reserve) * window_ms) == (window_ms >= result)
   }
 
-  @plus_reserve(frame_ms * @rounds())
+  @plus_reserve(i128(frame_ms) * @rounds())
 }
 
-fn Farm.plus_reserve(self, ms: Int) -> Int { (ms * 100).ceil_div(100 - @reserve) }
+// It's rounded up.
+fn Farm.plus_reserve(self, ms: i128) -> i128 { (ms * 100 + 99 - @reserve) / (100 - @reserve) }

@@ -185,7 +185,7 @@ pub fn Plan.spare_ms(self) -> Int {
   claim 100 * @farm_ms() <= (100 - farm.reserve) * (farm.budget_ms - result)
   claim 100 * @farm_ms() > (100 - farm.reserve) * (farm.budget_ms - result - 36_000)
 
-  unneeded_ms = @shot.farm.budget_ms - @shot.farm.budget_needed_ms(@frame_ms())
+  unneeded_ms = @shot.farm.budget_ms - Int(@shot.farm.budget_needed_ms(@frame_ms()))
   unneeded_ms - unneeded_ms % (hour_ms / 100)
 }
 

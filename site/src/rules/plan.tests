@@ -123,8 +123,8 @@ test "there's no plan if one sample each is too slow, or the deadline has passed
 
 test "what a farm says that it needs is just enough" (given: Farm, frame_ms: u16) {
   if frame_ms == 0 { return }
-  budget_ms = given.budget_needed_ms(frame_ms)
-  window = Duration.from_ms(given.window_needed_ms(frame_ms))
+  budget_ms = Int(given.budget_needed_ms(frame_ms))
+  window = Duration.from_ms(Int(given.window_needed_ms(frame_ms)))
   enough = Farm { ..given, budget_ms, start: midnight, deadline: midnight + window }
   expect enough.allowance_ms() == frame_ms
   expect Farm { ..enough, deadline: enough.deadline - 1ms }.allowance_ms() < frame_ms
