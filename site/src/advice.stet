@@ -1,12 +1,57 @@
 // What the page says about a plan, or about why there's none.
 import ./rules/farm { Farm }
 import ./rules/plan { Plan, Shot }
+import ./rules/tradeoff
 import ./rules/worksheet { Gap, Worksheet }
 import ./words
 import ./rules/pass { Pass }
 
 // Grain is shown to the nearest tenth of a percent, so less than this is rounded away.
 const half_a_tenth = 0.05
+
+// Two figures for grain that are this close differ only in how their sums were rounded.
+const rounding_error = 1e-12
+
+// All that's said beside a plan.
+pub data Comment { note: Text, is_warning: Bool, suggestion: Text? = none }
+
+pub fn comment_on(plan: Plan, is_trial: Bool = false) -> Comment {
+  note = about(plan, is_trial: is_trial)
+  other = tradeoff.grain_if_switched(plan.shot)
+  if not plan.shot.moves_samples {
+    return Comment { note, is_warning: plan.shot.needs_cuts(), suggestion: suggest(plan, other) }
+  }
+
+  off = other else panic("one sample in each layer fits if the caps do")
+  is_worse = plan.grain() > off * (1.0 + rounding_error)
+  figure = words.percent(off)
+  var sentences: List<Text> = [note]
+  if is_worse {
+    worse = if words.percent(plan.grain()) == figure { "slightly worse" } else { "worse" }
+    sentences.push(
+      "Your caps make the frame's grain {worse} than the {figure} with the switch off."
+    )
+  } else {
+    sentences.push("With the switch off, the frame's grain would be {figure}.")
+  }
+
+  if lowered(plan) is some(sentence) { sentences.push(sentence) }
+  Comment { note: sentences.join(" "), is_warning: is_worse }
+}
+
+// The switch is suggested if it would remove at least a tenth of the plan's grain.
+fn suggest(plan: Plan, moved_grain: F64?) -> Text? {
+  grain = try moved_grain
+  if plan.grain() == 0.0 or grain > 0.9 * plan.grain() * (1.0 + rounding_error) { return none }
+  "Moving samples between layers would leave {words.percent(grain)} grain."
+}
+
+fn lowered(plan: Plan) -> Text? {
+  layers = plan.settings
+    .filter(it => it.samples < it.pass.test_samples)
+    .map(it => "{it.pass.layer.noun} ({words.percent(it.grain())} grain)")
+  if layers.is_empty() { none } else { "Samples are lowered in {words.series(layers)}." }
+}
 
 // Why the plan spends what it does, and what would let it do better.
 pub fn about(plan: Plan, is_trial: Bool = false) -> Text {
@@ -16,6 +61,10 @@ pub fn about(plan: Plan, is_trial: Bool = false) -> Text {
   farm = plan.shot.farm
   if plan.shot.needs_cuts() {
     needs = needs_of(farm, plan.shot.test_ms())
+    if plan.shot.moves_samples {
+      return "The test's own settings don't fit, and would take {needs}."
+    }
+
     return "The test's own settings don't fit, so samples are cut where it will show least. Keeping them would take {needs}."
   }
 
@@ -153,6 +202,13 @@ pub spec fn listed(plan: Plan) -> [u8] {
 
 fn remarks(sheet: Worksheet, plan: Plan) -> Text {
   var lines = List<Text>()
+  if plan.shot.moves_samples {
+    if lowered(plan) is some(sentence) { lines.push(sentence) }
+    for tested in plan.shot.passes {
+      if tested.cap != :uncapped { lines.push("{tested.layer.label} cap: {tested.cap.label}.") }
+    }
+  }
+
   for (layer, diagnosis) in sheet.diagnoses() {
     lines.push("{layer.label}: {diagnosis.title.lower_ascii()}. {diagnosis.remedy(layer)}")
   }

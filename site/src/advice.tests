@@ -163,3 +163,72 @@ test "the hours that caps ask for are enough, and a hundredth less isn't" (
   asked = Hundredths.read(said[said.size - 3].replace(",", ""))?.units else 0
   expect counts_with(shot, asked) is not none and counts_with(shot, asked - 1) is none
 }
+
+fn planned(shot: Shot) -> Plan { Plan.of(shot) else panic("the shot has a plan") }
+
+test "the switch is suggested for exactly a tenth of the grain, and not for less" (
+  answers: Answers,
+  minutes: u8,
+) {
+  plan = plan_for(answers, budget_ms: 6000 + 60_000 * Int(minutes)) else panic("one sample fits")
+  expect (suggest(plan, plan.grain() * 9.0 / 10.0) is not none) == (plan.grain() > 0.0)
+  expect suggest(plan, plan.grain() * 0.900_001) is none
+
+  moved = planned(plan.shot.switched())
+  if comment_on(plan).suggestion is some(said) {
+    expect said == "Moving samples between layers would leave {words.percent(moved.grain())} grain."
+    expect moved.grain() < 0.900_001 * plan.grain()
+  } else {
+    expect moved.grain() >= 0.9 * plan.grain()
+  }
+}
+
+test "the suggestion goes by the caps that are remembered, and there's none if they don't fit" {
+  expect comment_on(
+    planned(capped([:as_tested, :uncapped, :uncapped], "21.3").switched())
+  ).suggestion == "Moving samples between layers would leave 3.5% grain."
+  expect comment_on(planned(capped([:uncapped, :uncapped, :trace]).switched())).suggestion is none
+}
+
+// With the switch off, the fog has 254 samples and the bounce light 318, which leave 1.505%.
+test "caps that make the frame worse are warned of, even if the figures look the same" {
+  var shot = capped([:as_tested, :uncapped, :trace], "67.7")
+  shot.farm.deadline += 9h
+  comment = comment_on(planned(shot))
+  expect comment.is_warning
+  expect comment.note.ends_with("grain slightly worse than the 1.5% with the switch off.")
+}
+
+// Outside a page, a date's text is made up at random.
+fn undated_summary(plan: Plan) -> Text {
+  text = summary(Worksheet {}, plan)
+  text.cut_text("Expected to finish").0
+}
+
+test "with the switch on, the note and what's copied say just what's true of the counts" (
+  caps: [Cap; 3],
+  tenths: u16,
+) {
+  var shot = capped(caps)
+  shot.farm.budget_ms = 360_000 * (8 + Int(tenths) % each(300, 3000))
+  shot.farm.deadline += 99h
+  plan = Plan.of(shot) else return
+  off = planned(shot.switched())
+  Comment { note, is_warning, suggestion } = comment_on(plan)
+  expect suggestion is none and note.contains(words.percent(off.grain()))
+  expect is_warning == (plan.grain() > off.grain() + 1e-9) and note.contains("worse") == is_warning
+  expect not note.contains("are cut") and (plan.is_saturated() or not note.contains("give back"))
+
+  copied = undated_summary(plan)
+  for setting in plan.settings {
+    (layer, cap) = (setting.pass.layer, setting.pass.cap)
+    named = "{layer.noun} ({words.percent(setting.grain())} grain)"
+    is_lowered = setting.samples < setting.pass.test_samples
+    expect note.contains(layer.noun) == is_lowered and note.contains(named) == is_lowered
+    expect copied.contains(named) == is_lowered
+    expect copied.contains("\n{layer.label} cap: {cap.label}.\n") == (cap != :uncapped)
+  }
+
+  copied_off = undated_summary(off)
+  expect not copied_off.contains("cap") and not copied_off.contains("lowered")
+}

@@ -14,9 +14,9 @@ import ./views/verdict { Verdict }
 
 const config = site.Config { wasm: ["site/src/pictures/tracer"] }
 
-// No view can make a plan of its own. The chart tries other budgets, but gives out only their
-// grain.
-claim never uses plan.Plan.of except [planner.plan_for, tradeoff.compare]
+// No view can make a plan of its own. The chart tries other budgets, and the note tries the switch
+// the other way, but they give out only the grain.
+claim never uses plan.Plan.of except [planner.plan_for, tradeoff.compare, tradeoff.grain_if_switched]
 claim never uses planner.plan_for except [desk.current_plan, desk.previewed_plan]
 
 // Looking at a plan changes no answer.
@@ -62,7 +62,11 @@ view Page() {
     </Step>
     <Step id="plan" number={3} title="Send it to the farm">
       view lead() {
-        "Each extra sample goes where a second of rendering removes the most grain. A clean layer gets none."
+        if desk.sheet.moves_samples {
+          "Caps come first. Then each sample goes where a second of rendering removes the most grain. A clean layer gets no more than in its test."
+        } else {
+          "Each extra sample goes where a second of rendering removes the most grain. A clean layer gets none."
+        }
       }
       <Results/>
     </Step>

@@ -31,6 +31,9 @@ pub fn budget_stops(shot: Shot) -> List<Int> {
   stops.sorted()
 }
 
+// The planned grain with the switch the other way. It's none if the caps then wouldn't fit.
+pub fn grain_if_switched(shot: Shot) -> F64? { Plan.of(shot.switched())?.grain() }
+
 pub data Point { hours: F64, grain: F64 }
 
 // `targeted` follows the planner, and `even` raises every layer by the same factor. `even_ms` is

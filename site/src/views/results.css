@@ -1,5 +1,7 @@
 .results { display: grid; grid-template-columns: minmax(0, 1fr); gap: 1.75rem }
-.results > .row > .note { flex: 1 1 20rem }
+.results > .row > .comment { flex: 1 1 20rem }
+.comment { display: grid; gap: 0.3rem }
+.comment > p { margin: 0 }
 .details { display: grid; grid-template-columns: repeat(auto-fit, minmax(min(28rem, 100%), 1fr)); gap: 2rem 3rem; align-items: start }
 
 .obstacle ul { margin: 0.4rem 0 0; padding-inline-start: 1.2rem; color: var(--muted-foreground) }

@@ -44,9 +44,12 @@ view Specks() {
 }
 
 pub view Note(plan: Plan, is_trial: Bool = false) {
-  <p class="note" class.warning={plan.shot.needs_cuts()}>
-    {advice.about(plan, is_trial: is_trial)}
-  </p>
+  live comment = advice.comment_on(plan, is_trial: is_trial)
+
+  <div class="comment">
+    <p class="note" class.warning={@comment.is_warning}>{@comment.note}</p>
+    if @comment.suggestion is some(suggestion) { <p class="suggestion">{suggestion}</p> }
+  </div>
 }
 
 // Why there's no plan.

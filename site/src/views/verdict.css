@@ -23,4 +23,4 @@ h2 { margin: 0; font-size: 1.7rem; line-height: 1.15 }
 .figures.tried dt + dd { color: var(--primary-text) }
 
 .budget { display: grid; gap: 0.2rem }
-.budget :global(.note) { font-size: 0.85rem }
+.budget :global(.comment) { font-size: 0.85rem }
