@@ -7,7 +7,7 @@ import ./advice
 import ./rows { Row }
 import ./rules/example
 import ./rules/fields { Field }
-import ./rules/layers { Grain, Layer, Reach }
+import ./rules/layers { Cap, Grain, Layer, Reach }
 import ./rules/plan { Plan }
 import ./rules/planner
 import ./rules/specks { Amount, Motion, Sighting }
@@ -117,6 +117,9 @@ pub fn set_has(layer: Layer, is_in_shot: Bool) { change(it => it.set_has(layer, 
 
 pub fn set_grain(layer: Layer, grain: Grain) { change(it => it.grains[layer] = grain) }
 pub fn set_reach(layer: Layer, reach: Reach) { change(it => it.reaches[layer] = reach) }
+
+pub fn set_moves_samples(is_on: Bool) { change(it => it.moves_samples = is_on) }
+pub fn set_cap(layer: Layer, cap: Cap) { change(it => it.caps[layer] = cap) }
 
 pub fn set_specks(layer: Layer, amount: Amount) {
   change(it => it.sightings.get_or_insert(layer, Sighting {}).amount = amount)

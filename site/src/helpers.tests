@@ -65,6 +65,17 @@ pub fn figures(tab: BrowserTab) -> List<Text> { tab.texts(css(".figures dd")) }
 pub fn planned(tab: BrowserTab) -> List<Text> { tab.texts(css(".samples")) }
 pub fn shares(tab: BrowserTab) -> List<Text> { tab.texts(css(".shares .amount")) }
 
+// Moves the slider along until it says that it's at these hours.
+pub fn slide_to(tab: BrowserTab, hours: Str) {
+  for position in 0..=21 {
+    tab.type("Try another budget", "{position}")
+    said = tab.attribute("Try another budget", "aria-valuetext") else ""
+    if said.starts_with("{hours} farm hours") { return }
+  }
+
+  panic("the slider has no such stop")
+}
+
 // The standard deviation of the green in a row of pixels, in percent of white. It goes by the steps
 // between neighbors, so that a gradient doesn't count.
 pub fn grain_in(tab: BrowserTab, target: Str, x: F64, y: F64) -> F64 {

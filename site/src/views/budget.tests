@@ -1,18 +1,7 @@
 import test_tabs { BrowserTab, css, open_tab, role, wait }
-import ../helpers { figures, grain_in, open_with, planned, small_shot }
+import ../helpers { figures, grain_in, open_with, planned, slide_to, small_shot }
 
 with test_tabs
-
-// Moves the slider along until it says that it's at these hours.
-fn slide_to(tab: BrowserTab, hours: Str) {
-  for position in 0..=21 {
-    tab.type("Try another budget", "{position}")
-    said = tab.attribute("Try another budget", "aria-valuetext") else ""
-    if said.starts_with("{hours} farm hours") { return }
-  }
-
-  panic("the slider has no such stop")
-}
 
 fn copied_counts(tab: BrowserTab) -> List<Text> {
   tab.click("Copy the settings")

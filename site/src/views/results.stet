@@ -48,7 +48,9 @@ pub view Note(plan: Plan, is_trial: Bool = false) {
 
   <div class="comment">
     <p class="note" class.warning={@comment.is_warning}>{@comment.note}</p>
-    if @comment.suggestion is some(suggestion) { <p class="suggestion">{suggestion}</p> }
+    if @comment.suggestion is some(suggestion) {
+      <p class="suggestion"><span>{suggestion}</span>" "<a href="#moving">"Go to the switch"</a></p>
+    }
   </div>
 }
 

@@ -1,10 +1,11 @@
-// The test frame's timings, and what the farm can offer.
+// The test frame's timings, what the farm can offer, and how its time may be divided.
 import fields as record_fields
 import extra/data_table
 import ../desk
 import ../rules/fields { Field }
 import ../rules/layers { Layer }
 import ../words
+import ./caps { Caps }
 import ./date_entry { DateEntry }
 
 data Row is record_fields.Fields { layer: Layer }
@@ -19,6 +20,7 @@ pub view Timings() {
   <div class="timings">
     <TestFrame/>
     <FarmForm/>
+    <Caps/>
   </div>
 }
 
