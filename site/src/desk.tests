@@ -16,6 +16,8 @@ type Step =
   | light(Layer, Reach)
   | speckle(Layer, Amount)
   | toggle(Layer)
+  | flip_switch
+  | cap(Layer, Cap)
   | start_at(Pick)
   | due_at(Pick)
   | switch_shot
@@ -100,6 +102,14 @@ fn take_step(tab: BrowserTab, edit model: Model, step: Step) {
       was_in = said.has(layer)
       said.left_out = Layer.all.filter(it => if it == layer { was_in } else { not said.has(it) })
     }
+    :flip_switch => {
+      tab.click("Move samples between layers")
+      said.moves_samples = not said.moves_samples
+    }
+    :cap(layer, cap) => if said.moves_samples and said.has(layer) {
+      tab.type("{layer.label} cap", cap.label)
+      said.caps[layer] = cap
+    }
     :start_at(pick) =>
       said.start = type_hour(tab, "Start", [none, some(8), some(11), some(13)][pick])
     :due_at(pick) =>
@@ -118,6 +128,12 @@ fn expect_fields_show(tab: BrowserTab, said: Worksheet) {
     expect tab.value(words.field_name(field)) == said.text(field)
   }
 
+  expect tab.is_checked("Move samples between layers") == said.moves_samples
+  expect tab.count(css(".caps select")) == if said.moves_samples { said.layers().size } else { 0 }
+  for layer in said.layers() {
+    expect not said.moves_samples or tab.value("{layer.label} cap") == said.cap(layer).name
+  }
+
   for (label, moment) in [("Start", said.start), ("Deadline", said.deadline)] {
     expect tab.value(label) == (moment.map(it => "{it}".replace(":00.000Z", "")) else "")
   }
@@ -127,6 +143,20 @@ fn number_in(text: Str) -> Int {
   text.replace(",", "").to_int() else panic("it's a whole number")
 }
 
+// `scale` is the test's samples over the planned ones.
+fn keeps_cap(cap: Str, grain: Grain, scale: F64) -> Bool {
+  if cap == "uncapped" { return true }
+  if cap == "as_tested" { return scale <= 1.0 }
+  most = Grain.from_name(cap).map(it => F64(it.percent)) else 0.5
+  left = if grain == :clean {
+    0.5 * (scale - 1.0).sqrt()
+  } else {
+    F64(grain.percent) * scale.sqrt()
+  }
+
+  left <= most + 1e-9
+}
+
 // This uses none of the program's rules: only the counts in the table, and the fields' text.
 fn expect_counts_keep_the_brief(tab: BrowserTab, said: Worksheet, counts: [Int]) {
   var frame_ms = 1000 * number_in(tab.value("Loading time"))
@@ -134,6 +164,13 @@ fn expect_counts_keep_the_brief(tab: BrowserTab, said: Worksheet, counts: [Int])
     tested = number_in(tab.value("{layer.label} samples"))
     frame_ms += (1000 * number_in(tab.value("{layer.label} time")) * counts[i]).ceil_div(tested)
     expect counts[i] >= 1 and (said.grains[layer] != :clean or counts[i] <= tested)
+    if said.moves_samples {
+      expect keeps_cap(
+        tab.value("{layer.label} cap"),
+        said.grains[layer],
+        F64(tested) / F64(counts[i]),
+      )
+    }
   }
 
   frames = number_in(tab.value("Frames"))
@@ -223,6 +260,20 @@ test "the counts that are shown and copied are those for the answers on screen" 
   expect expect_page_follows(walk(each(1..=6))) > 0
 }
 
+// The same, with the switch on at first, and with it or a cap changed after every third answer.
+test "so are they while samples are moved under caps" {
+  set_time_limit(180s)
+  seed = each(7, 8)
+  var rng = random.new(seed), steps: List<Step> = [:flip_switch]
+  for answers in walk(seed).chunks(3) {
+    steps.extend(answers)
+    (layer, cap) = (Layer.all[rng.below(Layer.all.size)], Cap.all[rng.below(Cap.all.size)])
+    steps.push(if rng.below(5) == 0 { :flip_switch } else { :cap(layer, cap) })
+  }
+
+  expect expect_page_follows(steps) > 0
+}
+
 test "every kind of answer reaches the plan, in each of the two shots" {
   set_time_limit(180s)
   answers: List<Step> = [
@@ -230,6 +281,7 @@ test "every kind of answer reaches the plan, in each of the two shots" {
     :retype(:samples(:fog), 1), :retype(:time(:bounce), 2), :retype(:setup, 1), :retype(:frames, 2),
     :retype(:hours, 3), :retype(:machines, 1), :retype(:reserve, 2), :due_at(2), :start_at(2),
     :start_at(1), :swatch(:fog, :clean), :mistype(:machines), :retype(:machines, 2), :reload,
+    :flip_switch, :cap(:bounce, :as_tested),
   ]
 
   steps = answers + [:switch_shot] + answers + [:switch_shot]
@@ -250,7 +302,7 @@ test "Undo leaves every answer as it would be if the artist had never started ov
   answers: List<Step> = [
     :retype(:frames, 1), :retype(:reserve, 2), :retype(:time(:fog), 3), :mistype(:hours),
     :swatch(:fog, :mild), :light(:bounce, :tenth), :speckle(:fog, :many), :toggle(:bounce),
-    :start_at(2), :due_at(3),
+    :start_at(2), :due_at(3), :flip_switch,
   ]
 
   tab = open_with(before)
