@@ -16,7 +16,12 @@ const config = site.Config { wasm: ["site/src/pictures/tracer"] }
 
 // No view can make a plan of its own. The chart tries other budgets, and the note tries the switch
 // the other way, but they give out only the grain.
-claim never uses plan.Plan.of except [planner.plan_for, tradeoff.compare, tradeoff.grain_if_switched]
+claim never uses plan.Plan.of except [
+  planner.plan_for,
+  tradeoff.compare,
+  tradeoff.grain_if_switched,
+]
+
 claim never uses planner.plan_for except [desk.current_plan, desk.previewed_plan]
 
 // Looking at a plan changes no answer.

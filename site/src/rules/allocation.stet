@@ -28,7 +28,7 @@ pub spec fn is_raised(before: Setting, after: Setting) -> Bool {
 
 // Whether the counts were only raised, at a cost of `extra_ms` at most, and no layer could still be
 // helped with what's left.
-spec fn is_spent(before: [Setting], after: [Setting], extra_ms: Int) -> Bool {
+pub spec fn is_spent(before: [Setting], after: [Setting], extra_ms: Int) -> Bool {
   spare_ms = before.sum(it => it.ms()) + extra_ms - after.sum(it => it.ms())
   spare_ms >= 0
     and after.size == before.size

@@ -98,3 +98,62 @@ pub fn Pass.grain_at(self, samples: Samples) -> F64 {
 pub fn Pass.noise_at(self, samples: Samples) -> F64 {
   @variance_at(samples) * F64(@reach.percent) / 100.0
 }
+
+// This holds of the figures as they're rounded, too.
+pub proof fn more_samples_add_no_noise(pass: Pass, fewer: Samples, more: Samples) {
+  require fewer <= more
+  claim 0.0 <= pass.noise_at(more) <= pass.noise_at(fewer) <= 1e8
+
+  prove 0.0 <= F64(pass.test_samples) / F64(more) <= F64(pass.test_samples) / F64(fewer) <= 2e5
+  prove 0.0 <= pass.variance_at(more) <= pass.variance_at(fewer) <= 5e7
+
+  shares_keep_order(pass.variance_at(more), pass.variance_at(fewer), F64(pass.reach.percent))
+}
+
+proof fn shares_keep_order(less: F64, more: F64, percent: F64) {
+  require 0.0 <= less <= more <= 5e7, 0.0 <= percent <= 100.0
+  claim 0.0 <= less * percent / 100.0 <= more * percent / 100.0 <= 1e8
+}
+
+// The cap's sums in whole numbers agree with the figure that's shown.
+pub proof fn keeping_a_cap_limits_the_grain(pass: Pass, samples: Samples) {
+  require pass.keeps_cap_at(samples)
+  claim if pass.cap.halves is some(halves) { pass.grain_at(samples) <= 0.5 * F64(halves) + 1e-9 }
+
+  halves = pass.cap.halves else return
+  if pass.grain == :clean {
+    ratios_keep_order(1, pass.test_samples, halves * halves + 1, samples)
+  } else {
+    ratios_keep_order(4 * pass.grain.percent.power(2), pass.test_samples, halves * halves, samples)
+  }
+
+  prove 0.0 <= pass.variance_at(samples) <= 0.25 * F64(halves * halves) + 1e-10
+  roots_keep_order(pass.variance_at(samples), halves)
+}
+
+proof fn ratios_keep_order(factor: Int, tested: Samples, limit: Int, samples: Samples) {
+  require 1 <= factor <= 600, 1 <= limit <= 600, factor * tested <= limit * samples
+  claim F64(factor) * (F64(tested) / F64(samples)) <= F64(limit) + 1e-11
+
+  products_are_near(factor, tested)
+  products_are_near(limit, samples)
+  prove F64(factor * tested) <= F64(limit * samples)
+  dividing_keeps_order(F64(factor), F64(tested), F64(limit), F64(samples))
+}
+
+proof fn products_are_near(factor: Int, count: Samples) {
+  require 1 <= factor <= 600
+  claim (F64(factor) * F64(count) - F64(factor * count)).abs() <= 1e-15 * F64(factor * count)
+}
+
+proof fn dividing_keeps_order(factor: F64, tested: F64, limit: F64, samples: F64) {
+  require 1.0 <= factor <= 600.0, 1.0 <= limit <= 600.0
+  require 1.0 <= tested <= 1e5, 1.0 <= samples <= 1e5
+  require factor * tested <= limit * samples * (1.0 + 4e-15)
+  claim factor * (tested / samples) <= limit + 1e-11
+}
+
+proof fn roots_keep_order(variance: F64, halves: Int) {
+  require 1 <= halves <= 24, 0.0 <= variance <= 0.25 * F64(halves * halves) + 1e-10
+  claim variance.sqrt() <= 0.5 * F64(halves) + 1e-9
+}

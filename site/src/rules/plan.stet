@@ -1,9 +1,9 @@
 // Turns a test frame and a farm into sample settings. The brief's rules are the claims on Plan, so
 // the page can't get hold of a plan that breaks one.
-import ./allocation { Setting, has_room }
+import ./allocation { Setting, has_room, is_spent }
 import ./farm { Farm, fits }
 import ./layers { Layer }
-import ./pass { Pass, hour_ms, max_samples, max_test_ms }
+import ./pass { Pass, hour_ms, max_samples, max_test_ms, more_samples_add_no_noise }
 
 // The part of a frame's time that samples don't change, such as loading the scene.
 pub type SetupMs = Int where 0 <= it <= max_test_ms
@@ -21,11 +21,43 @@ pub fn Shot.least_ms(self) -> Int {
   @setup_ms + @passes.sum(pass => pass.ms_at(1))
 }
 
-// A frame's time with the fewest samples that keep each cap. It's none if a cap needs more samples
-// than a layer may have.
-pub fn Shot.capped_ms(self) -> Int? {
-  if @passes.any(pass => pass.samples_for_cap() is none) { return none }
-  @setup_ms + @passes.sum(pass => at_cap(pass).ms())
+// Each layer with the fewest samples that keep its cap. It's none if a cap needs more samples than
+// a layer may have.
+fn Shot.at_caps(self) -> List<Setting>? {
+  claim (result is none) == @passes.any(pass => pass.samples_for_cap() is none)
+  claim if result is some(settings) {
+    settings.size == @passes.size and every i, setting in settings {
+      setting.pass == @passes[i]
+        and setting.pass.samples_for_cap() == setting.samples
+        and setting.most == setting.pass.enough_samples()
+    }
+  }
+
+  claim never panics
+  claim terminates
+
+  var settings = List<Setting>()
+  for pass in @passes {
+    settings.push(Setting {
+      pass,
+      samples: try pass.samples_for_cap(),
+      most: pass.enough_samples(),
+    })
+  }
+
+  settings
+}
+
+pub fn Shot.capped_ms(self) -> Int? { @frame_ms(try @at_caps()) }
+
+fn Shot.frame_ms(self, settings: [Setting]) -> Int {
+  proved require settings.size == @passes.size
+  claim result == @setup_ms + settings.sum(it => it.ms())
+  claim never panics
+  claim terminates
+
+  prove every setting in settings { 1 <= setting.ms() <= max_test_ms * max_samples }
+  @setup_ms + settings.sum(it => it.ms())
 }
 
 // Whether the fewest samples that a plan may have would fit.
@@ -114,24 +146,80 @@ pub fn Plan.of(shot: Shot) -> Plan? {
 }
 
 fn unmoved(shot: Shot) -> Plan? {
+  proved require not shot.moves_samples
+
   if shot.least_ms() > shot.farm.allowance_ms() { return none }
   settings = if shot.needs_cuts() { shot.passes.map(cut) } else { shot.passes.map(as_tested) }
   Plan { shot, settings: topped_up(settings, shot) }
 }
 
 fn moved(shot: Shot) -> Plan? {
-  if (try shot.capped_ms()) > shot.farm.allowance_ms() { return none }
-  plan = Plan { shot, settings: topped_up(shot.passes.map(at_cap), shot) }
+  proved require shot.moves_samples
+  claim never panics
+  claim terminates
+  claim (result is not none) == shot.is_possible()
+  claim if result is some(plan) { plan.shot == shot and is_filled(plan) }
+  claim if unmoved(shot.switched()) is some(off) and keep_caps(off.settings) {
+    result is some(on) and on.noise() <= off.noise()
+  }
+
+  least = try shot.at_caps()
+  unmoved_plan = unmoved(shot.switched())
+  proof if unmoved_plan is some(off) and keep_caps(off.settings) {
+    fewer_leave_room(least, off.settings)
+  }
+
+  if shot.frame_ms(least) > shot.farm.allowance_ms() { return none }
+  plan = raised_from(least, shot)
 
   // The search isn't exact, so starting from the plan with the switch off can come out cleaner.
-  off = unmoved(shot.switched()) else return plan
+  off = unmoved_plan else return plan
   if not keep_caps(off.settings) { return plan }
-  other = Plan { shot, settings: topped_up(off.settings.map(free_to_rise), shot) }
-  if plan.grain() < other.grain() { plan } else { other }
+  other = raised_from(off.settings, shot)
+  if plan.noise() < other.noise() { plan } else { other }
+}
+
+// The plan that starts from these counts, and may raise each layer until its grain has gone.
+fn raised_from(start: [Setting], shot: Shot) -> Plan {
+  proved require start.size == shot.passes.size, keep_caps(start)
+  proved require shot.setup_ms + start.sum(it => it.ms()) <= shot.farm.allowance_ms()
+  proved require every i, setting in start {
+    setting.pass == shot.passes[i] and setting.samples <= setting.pass.enough_samples()
+  }
+
+  claim never panics
+  claim terminates
+  claim result.shot == shot and is_filled(result)
+  claim result.noise() <= start.sum(it => it.noise())
+
+  var settings = List<Setting>()
+  for setting in start {
+    settings.push(Setting { ..setting, most: setting.pass.enough_samples() })
+  }
+
+  proof fewer_leave_room(settings, start)
+  plan = Plan { shot, settings: topped_up(settings, shot) }
+  proof raising_adds_no_noise(start, plan.settings)
+  plan
+}
+
+// Whether each layer was free to rise, and none could with the time that's left.
+spec fn is_filled(plan: Plan) -> Bool {
+  every setting in plan.settings {
+    setting.most == setting.pass.enough_samples()
+      and not has_room(setting, plan.shot.farm.allowance_ms() - plan.frame_ms())
+  }
 }
 
 // Spends the time that these settings leave.
 fn topped_up(take settings: List<Setting>, shot: Shot) -> List<Setting> {
+  proved require settings.size == shot.passes.size
+  proved require settings.sum(it => it.ms()) <= shot.farm.allowance_ms() - shot.setup_ms
+  spec extra_ms = shot.farm.allowance_ms() - shot.setup_ms - (old settings).sum(it => it.ms())
+  claim is_spent(old settings, result, extra_ms)
+  claim never panics
+  claim terminates
+
   spare_ms = shot.farm.allowance_ms() - shot.setup_ms - settings.sum(it => it.ms())
   allocation.spend(edit settings, spare_ms)
   settings
@@ -154,16 +242,7 @@ fn as_tested(pass: Pass) -> Setting {
 
 fn cut(pass: Pass) -> Setting { Setting { pass, samples: 1, most: pass.test_samples } }
 
-fn at_cap(pass: Pass) -> Setting {
-  samples = pass.samples_for_cap() else panic("the cap can be kept")
-  Setting { pass, samples, most: pass.enough_samples() }
-}
-
-fn free_to_rise(setting: Setting) -> Setting {
-  Setting { ..setting, most: setting.pass.enough_samples() }
-}
-
-pub fn Plan.frame_ms(self) -> Int { @shot.setup_ms + @settings.sum(it => it.ms()) }
+pub fn Plan.frame_ms(self) -> Int { @shot.frame_ms(@settings) }
 
 // The time of all the frames added together.
 pub fn Plan.farm_ms(self) -> Int {
@@ -214,11 +293,48 @@ pub fn Plan.is_saturated(self) -> Bool {
   @settings.all(it => it.samples == it.pass.enough_samples())
 }
 
+// The noise is the square of the frame's grain.
+pub proof fn switching_on_never_adds_grain(shot: Shot) {
+  require not shot.moves_samples
+  claim if Plan.of(shot) is some(off) and keep_caps(off.settings) {
+    Plan.of(shot.switched()) is some(on) and on.noise() <= off.noise()
+  }
+}
+
+proof fn raising_adds_no_noise(fewer: [Setting], more: [Setting]) {
+  require fewer.size == more.size, more.size <= Layer.all.size
+  require every i, setting in fewer {
+    setting.pass == more[i].pass and setting.samples <= more[i].samples
+  }
+
+  claim 0.0 <= more.sum(it => it.noise()) <= fewer.sum(it => it.noise())
+  claim fewer.sum(it => it.noise()) <= 2e8 * F64(fewer.size)
+
+  if fewer.is_empty() { return }
+  last = fewer.size - 1
+  raising_adds_no_noise(fewer[..last], more[..last])
+  more_samples_add_no_noise(fewer[last].pass, fewer[last].samples, more[last].samples)
+  prove fewer.sum(it => it.noise()) == fewer[..last].sum(it => it.noise()) + fewer[last].noise()
+  prove more.sum(it => it.noise()) == more[..last].sum(it => it.noise()) + more[last].noise()
+  sums_keep_order(
+    more[..last].sum(it => it.noise()),
+    fewer[..last].sum(it => it.noise()),
+    more[last].noise(),
+    fewer[last].noise(),
+  )
+}
+
+proof fn sums_keep_order(a: F64, larger_a: F64, b: F64, larger_b: F64) {
+  require 0.0 <= a <= larger_a <= 2e9, 0.0 <= b <= larger_b <= 2e9
+  claim 0.0 <= a + b <= larger_a + larger_b
+}
+
 // The notes offer hours back only when a plan is saturated. Planning again without those hours
 // gives the same counts.
 pub proof fn giving_back_changes_no_count(plan: Plan, lowered: Shot) {
   require plan.is_saturated()
   require lowered.passes == plan.shot.passes, lowered.setup_ms == plan.shot.setup_ms
+  require lowered.moves_samples == plan.shot.moves_samples
   require lowered.farm == Farm { ..plan.shot.farm, budget_ms: lowered.farm.budget_ms }
   require lowered.farm.budget_ms >= plan.shot.farm.budget_ms - plan.spare_ms()
   claim Plan.of(lowered) is some(again)
@@ -229,6 +345,10 @@ pub proof fn giving_back_changes_no_count(plan: Plan, lowered: Shot) {
 
   no_cheaper_than_the_test(lowered.passes, plan.settings)
   prove lowered.least_ms() <= lowered.test_ms() <= plan.frame_ms()
+  if lowered.moves_samples and lowered.at_caps() is some(least) {
+    fewer_leave_room(least, plan.settings)
+  }
+
   prove fits(lowered.farm, lowered.test_ms()), fits(lowered.farm, lowered.least_ms())
   again = Plan.of(lowered) else return
 
@@ -276,6 +396,8 @@ proof fn fewer_leave_room(fewer: [Setting], more: [Setting]) {
 }
 
 // The layers' noise is independent, so it's the squares of their grain that add up.
-pub fn Plan.grain(self) -> F64 { @settings.sum(it => it.noise()).sqrt() }
+fn Plan.noise(self) -> F64 { @settings.sum(it => it.noise()) }
+
+pub fn Plan.grain(self) -> F64 { @noise().sqrt() }
 
 pub fn Shot.grain(self) -> F64 { @passes.sum(pass => pass.noise_at(pass.test_samples)).sqrt() }

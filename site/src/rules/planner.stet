@@ -2,7 +2,8 @@
 // what was typed, in sums of their own, so they don't rest on the planner's idea of what fits.
 import ./allocation { Setting }
 import ./farm { fits }
-import ./layers { Layer }
+import ./layers { Cap, Layer }
+import ./pass { keeping_a_cap_limits_the_grain }
 import ./plan { Plan, Shot }
 import ./specks { Sighting }
 import ./worksheet { DateField, Worksheet }
@@ -31,6 +32,13 @@ pub fn plan_for(sheet: Worksheet, now: Moment) -> Plan? {
     }
   }
 
+  // With the switch on, no layer has more grain than the cap that was chosen for it.
+  claim if sheet.moves_samples and result is some(plan) {
+    every setting in plan.settings {
+      is_acceptable(setting, sheet.caps.get(setting.pass.layer) else :uncapped)
+    }
+  }
+
   // So all that `Plan.of` claims is true of this plan too.
   claim if result is some(plan) { Plan.of(plan.shot) == plan }
 
@@ -40,8 +48,34 @@ pub fn plan_for(sheet: Worksheet, now: Moment) -> Plan? {
   plan = try Plan.of(try sheet.shot(now))
   spec each_ms = plan.shot.setup_ms + plan.settings.sum(it => it.ms())
   prove frame_ms(sheet, plan.settings) == each_ms
+  prove every setting in plan.settings {
+    not sheet.moves_samples or is_acceptable(setting, setting.pass.cap)
+  } by {
+    if sheet.moves_samples {
+      keeping_a_cap_limits_the_grain(setting.pass, setting.samples)
+    }
+  }
+
   proof fitting_keeps_to_the_answers(sheet, plan.shot, each_ms, now)
   plan
+}
+
+// This goes by the figure that the page shows, before it's rounded.
+spec fn is_acceptable(setting: Setting, cap: Cap) -> Bool {
+  most = match cap {
+    :uncapped => return true
+    :as_tested => return setting.samples >= setting.pass.test_samples
+    :invisible => 0.5
+    :trace => 1.0
+    :faint => 2.0
+    :mild => 3.0
+    :medium => 4.0
+    :coarse => 6.0
+    :heavy => 8.0
+    :severe => 12.0
+  }
+
+  setting.grain() <= most + 1e-9
 }
 
 // A frame's estimated time, going by the typed times and the planned counts.
