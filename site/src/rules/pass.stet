@@ -135,22 +135,7 @@ proof fn ratios_keep_order(factor: Int, tested: Samples, limit: Int, samples: Sa
   require 1 <= factor <= 600, 1 <= limit <= 600, factor * tested <= limit * samples
   claim F64(factor) * (F64(tested) / F64(samples)) <= F64(limit) + 1e-11
 
-  products_are_near(factor, tested)
-  products_are_near(limit, samples)
   prove F64(factor * tested) <= F64(limit * samples)
-  dividing_keeps_order(F64(factor), F64(tested), F64(limit), F64(samples))
-}
-
-proof fn products_are_near(factor: Int, count: Samples) {
-  require 1 <= factor <= 600
-  claim (F64(factor) * F64(count) - F64(factor * count)).abs() <= 1e-15 * F64(factor * count)
-}
-
-proof fn dividing_keeps_order(factor: F64, tested: F64, limit: F64, samples: F64) {
-  require 1.0 <= factor <= 600.0, 1.0 <= limit <= 600.0
-  require 1.0 <= tested <= 1e5, 1.0 <= samples <= 1e5
-  require factor * tested <= limit * samples * (1.0 + 4e-15)
-  claim factor * (tested / samples) <= limit + 1e-11
 }
 
 proof fn roots_keep_order(variance: F64, halves: Int) {

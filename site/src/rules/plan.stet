@@ -56,7 +56,6 @@ fn Shot.frame_ms(self, settings: [Setting]) -> Int {
   claim never panics
   claim terminates
 
-  prove every setting in settings { 1 <= setting.ms() <= max_test_ms * max_samples }
   @setup_ms + settings.sum(it => it.ms())
 }
 
@@ -355,6 +354,8 @@ pub proof fn giving_back_changes_no_count(plan: Plan, lowered: Shot) {
   // A layer that had fewer samples than before would have room for another.
   prove every i, setting in plan.settings { again.settings[i].most == setting.samples }
   fewer_leave_room(again.settings, plan.settings)
+
+  // No plan leaves such room, so each layer is at its ceiling again.
   prove every setting in again.settings {
     setting.samples == setting.most
       or has_room(setting, lowered.farm.allowance_ms() - again.frame_ms())
