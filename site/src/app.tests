@@ -187,6 +187,35 @@ test "the largest figures and a far deadline still give a plan" {
   expect tab.has_text(css("#plan .obstacle"), "1,000,003,611.12 farm hours")
 }
 
+test "the largest figures still give a plan and a chart with the switch on, or say what caps need" {
+  set_time_limit(120s)
+  var sheet = Worksheet { ..small_shot(), left_out: [], moves_samples: true }
+  sheet.deadline = sheet.start.map(it => it + 60_000_000h)
+  for layer in sheet.layers() {
+    sheet.grains[layer] = :severe
+    sheet.typed[:samples(layer)] = "1"
+    sheet.typed[:time(layer)] = "0.001"
+  }
+
+  sheet.grains[:direct] = :clean
+  sheet.reaches[:direct] = :tenth
+  sheet.typed[:samples(:direct)] = "100000"
+  sheet.typed[:time(:direct)] = "1000h"
+  sheet.typed[:frames] = "1000000"
+  sheet.typed[:hours] = "10000000"
+
+  // A frame has 36,000 s, and the direct light's samples take 36 s each.
+  tab = open_with(sheet)
+  expect tab.texts(css(".samples")) == ["999", "576", "576", "576", "576", "576"]
+  expect tab.is_visible("What the diagnosis is worth")
+
+  // The fog's cap takes 576,000 hours a frame, and the rest a little over 46 s.
+  tab.type("Fog time", "1000h")
+  tab.type("Fog cap", "Invisible (0.5%)")
+  tab.type("Reserve", "90")
+  expect tab.has_text(css("#plan .obstacle"), "would take 5,760,000,127,788.89 farm hours")
+}
+
 test "a shot with every layer left out says so" {
   tab = open_with(small_shot())
   for layer in small_shot().layers() {
