@@ -37,18 +37,20 @@ Your answers are saved in the browser. **Start over** can be undone for 20 secon
 
 These hold for any answers, from the figures that the fields are read as to the plan. The claims are in site/src/rules, and planner.stet is the place to start.
 
-- The plan goes by what was said: which layers are in the shot, each one's swatch, reach, samples and time, and the loading time, frames, machines, hours, reserve, start and deadline.
+- The plan goes by what was said: which layers are in the shot, each one's swatch, reach, samples, time and cap, the switch, and the loading time, frames, machines, hours, reserve, start and deadline.
 - Each layer in the shot gets a whole number of samples, from 1 to 100,000.
 - The estimated time of all the frames fits the farm hours, and the busiest machine finishes by the deadline. Both leave the reserve unspent. The plan's hours and finishing time are exactly those of its counts.
 - A plan starts at the start that was typed, or now if that's blank or has passed, and there's none while either date is marked as half typed. Telling that from the field, and knowing what time it is now, are only tested.
 - A layer that's reported as clean never gets more samples than it had in the test.
-- There's a plan whenever every answer can be read and one sample in each layer would fit. Working it out always ends, and never panics.
-- If the test's own settings fit, no layer loses samples, and otherwise none gains any.
-- If they fit, a layer is left with more than 0.5% of grain only when one more sample wouldn't fit, or it has 100,000. No layer gets another sample once its grain is down to 0.5%. If they don't fit, a layer is left below its test count only when one more sample wouldn't fit.
+- There's a plan just when every answer can be read and the fewest samples would fit. That's one in each layer, or with the switch on, the fewest that keep each cap. Working it out always ends, and never panics.
+- With the switch off, no layer loses samples if the test's own settings fit, and otherwise none gains any.
+- If they fit, or the switch is on, a layer is left with more than 0.5% of grain only when one more sample wouldn't fit, or it has 100,000. No layer is raised any further once its grain is down to 0.5%. A layer is left below its test count only when one more sample wouldn't fit.
+- With the switch on, no layer has more grain than its cap. That's exact in whole numbers, and holds to a billionth of a point for the figure that's shown, before it's rounded. That caps do nothing while the switch is off is only tested.
+- If a shot's plan with the switch off keeps every cap, there's a plan with it on, and the frame has no more noise, which is the square of its grain.
 - Nothing that's said about specks changes the plan. Each layer in the shot that has specks is diagnosed from its own answers, and as fireflies only if they were seen to move. The diagnosis's words are only tested.
 - The layers that are blamed are those with the most weight, which is grain squared times reach, and a clean one never is. The headline and the shares are only tested.
-- When the hours are found to be the limit, no later deadline would give a frame more time, and the other way round. The hours or time that a shot is found to need are the least that would do. Putting these into words is only tested.
-- A plan's spare hours are the most, to a hundredth, that Farm hours could lose with its counts still fitting and the reserve kept. Once every layer has all the samples that it can use, planning again without those hours gives the same counts. That a note offers hours only then, and gives that figure, is only tested.
+- When the hours are found to be the limit, no later deadline would give a frame more time, and the other way round. The hours or time that a shot or its caps are found to need are the least that would do. Putting these into words is only tested.
+- A plan's spare hours are the most, to a hundredth, that Farm hours could lose with its counts still fitting and the reserve kept. Once every layer has all the samples that it can use, planning again without those hours gives the same counts, with the switch on or off. That a note offers hours only then, and gives that figure, is only tested.
 - A count that's typed as plain digits is read as that number, or refused if it's out of range. So are farm hours that are typed with two decimals. Reading times, and hours that are written any other way, is only tested.
 
 ### Proved of the page
@@ -56,17 +58,19 @@ These hold for any answers, from the figures that the fields are read as to the 
 These are in desk.stet, rows.stet and advice.stet. The first two assume that a page's state behaves as Stet's experimental model says.
 
 - The rows that are made for the table have the counts, grain and times of the plan for the current answers.
-- Whatever is copied begins with each layer's count in that same plan, and its test count. The rest of the text is only tested.
+- Whatever is copied begins with each layer's count in that same plan, and its test count. The rest of the text, which has the lowered layers and the caps, is only tested.
 - The plan's note says "No grain is left to see" only if the frame's estimated grain is under 0.55%. That estimate, how it's shown, and which note is given otherwise, are only tested.
 
-The compiler also checks the claims in app.stet: that no view makes a plan of its own, apart from the chart's curve, that nothing else is copied, that the page's code sends nothing over the network, and that it saves only the answers. It checks too that only the preview and the figures beside it ask for a trial's plan, and that the desk's answers are set only from steps 1 and 2, by starting over or by keeping a trial. Renewing the example's deadline is outside that claim.
+The compiler also checks the claims in app.stet: that no view makes a plan of its own, apart from the chart's curve and the grain with the switch the other way, that nothing else is copied, that the page's code sends nothing over the network, and that it saves only the answers. It checks too that only the preview and the figures beside it ask for a trial's plan, and that the desk's answers are set only from steps 1 and 2, by starting over or by keeping a trial. Renewing the example's deadline is outside that claim.
 
 ### Only tested
 
-- **What's drawn, and which answer a control changes.** No claim can say either. desk.tests gives about 200 answers through the controls. After each, it reads back the fields, the counts, the hours, the finishing time and the clipboard, and checks them against the budget and the deadline by sums of its own. A date with a five-digit year isn't taken, and its field is put back when you leave it. date_entry.tests presses keys at random in the dates, and checks that any plan goes by just what their fields show.
+- **What's drawn, and which answer a control changes.** No claim can say either. desk.tests gives about 300 answers through the controls. After each, it reads back the fields, the counts, the hours, the finishing time and the clipboard, and checks them against the budget, the deadline and the caps by sums of its own. A date with a five-digit year isn't taken, and its field is put back when you leave it. date_entry.tests presses keys at random in the dates, and checks that any plan goes by just what their fields show.
 - **The clock.** The page looks at it as each minute turns, and every five seconds. So after a device wakes, or while a browser slows a hidden tab, the start can be out of date until the next look.
-- **That the split is a good one.** On small shots, whether they're raised or cut, a search of every plan finds none that's both cleaner and cheaper by a sample of the dearest layer. If only one layer's samples are dear, it finds none that's cleaner at all. Otherwise the plan isn't always the very best, but on 2,000 small shots its grain is within a twentieth of that.
-- The estimates of grain, apart from which side of 0.5% a layer is on when it isn't cut, and the chart.
+- **That the split is a good one.** On small shots, whether they're raised, cut or moved under caps, a search of every plan finds none that's both cleaner and cheaper by a sample of the dearest layer. If only one layer's samples are dear, it finds none that's cleaner at all. Otherwise the plan isn't always the very best, but on 2,000 small shots its grain is within a twentieth of that.
+- The estimates of grain, apart from which side of 0.5% a layer is on when it isn't cut, and that it's within its cap.
+- The chart.
+- When the switch is suggested, what the note says of it, and which caps are named when they don't fit.
 - Measuring pictures, the swatches and the preview.
 - That a trial's plan is the one that typing its hours would give, and when a trial ends.
 - Saving, Undo, closing the pictures, renewing the example's deadline, and two tabs at once.
@@ -98,8 +102,9 @@ None of this has been checked against a real renderer.
 
 site/src/rules has the planning, and site/src/pictures has the ray tracer, the simulated grain and the measuring. Neither knows about the page. desk.stet holds the answers and their plan, bench.stet holds the layer that's being inspected, restart.stet starts both over, and views/ draws them.
 
-It uses Stet's look, tabs, toasts, icons, uploads, data tables and zoomable picture. Three parts that might have fitted were left:
+It uses Stet's look, tabs, toasts, icons, uploads, data tables and zoomable picture. Four parts that might have fitted were left:
 
 - extra/zoomable isn't used for the layer that's inspected, since the loupe has to stay at the swatches' scale.
 - The divider of extra/panes isn't used in the preview. It reports pixels moved, and the preview needs a percent of a picture that resizes, which a plain slider gives.
+- widgets/combobox isn't used for a cap, which has ten fixed choices. A plain select needs no typing, and gets a phone's own picker.
 - widgets/dialog isn't used for Start over, which offers Undo and so needn't ask.
