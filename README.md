@@ -44,7 +44,7 @@ These hold for any answers, from the figures that the fields are read as to the 
 - A layer that's reported as clean never gets more samples than it had in the test.
 - There's a plan just when every answer can be read and the fewest samples would fit. That's one in each layer, or with the switch on, the fewest that keep each cap. Working it out always ends, and never panics.
 - With the switch off, no layer loses samples if the test's own settings fit, and otherwise none gains any.
-- If they fit, or the switch is on, a layer is left with more than 0.5% of grain only when one more sample wouldn't fit, or it has 100,000. No layer is raised any further once its grain is down to 0.5%. A layer is left below its test count only when one more sample wouldn't fit.
+- If they fit, or the switch is on, a layer is left with more than 0.5% of grain only when one more sample wouldn't fit, or it has 100,000. Beyond its test count, no layer gets another sample once its grain is down to 0.5%. A layer is left below its test count only when one more sample wouldn't fit.
 - With the switch on, no layer has more grain than its cap. That's exact in whole numbers, and holds to a billionth of a point for the figure that's shown, before it's rounded. That caps do nothing while the switch is off is only tested.
 - If a shot's plan with the switch off keeps every cap, there's a plan with it on, and the frame has no more noise, which is the square of its grain.
 - Nothing that's said about specks changes the plan. Each layer in the shot that has specks is diagnosed from its own answers, and as fireflies only if they were seen to move. The diagnosis's words are only tested.
