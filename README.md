@@ -6,7 +6,7 @@ It opens on an example shot. Choose **My shot** to plan your own:
 
 1. **Inspect one layer at a time.** Match its grain to a swatch, and say whether it has specks. If you open a picture of the layer, the loupe measures both. The picture stays on your device, and isn't saved.
 2. **Time a test frame,** and give the farm's hours, its machines and the deadline. You can also let the plan move samples between layers, and cap each layer's grain.
-3. **Read the plan:** samples for each layer, the finishing time, and a remedy for any specks. The preview at the top shows the grain before and after, on a stand-in scene that the page ray traces as it opens.
+3. **Read the plan:** samples for each layer, the finishing time, and a remedy for any specks. If your renderer squares its settings, a passage under the table has their square roots. The preview at the top shows the grain before and after, on a stand-in scene that the page ray traces as it opens.
 
 Your answers are saved in the browser. **Start over** can be undone for 20 seconds, which brings back the old answers and keeps any that were changed since.
 
@@ -29,6 +29,12 @@ Your answers are saved in the browser. **Start over** can be undone for 20 secon
 - **The switch and caps are answers like any other.** They're saved for each shot, end a trial, and are cleared by Start over and restored by Undo.
 - **There's a chart only if the plan is cleaner than the test frame.** With the switch on, its curve passes through the plan. It has no points where the caps don't fit, or where the frame would be grainier than the test.
 - **Spare hours don't go on grain that shows only when the layers are added up.** Six faint layers stop at 0.5% each and leave 1.2%, with hours unspent, and the plan's note says so.
+- **A squared setting is the whole number nearest to the square root of the planned count,** unless that would break one of the rules below. The passage gives the grain, hours and finishing time of the settings that it shows, and **Copy the square roots** copies them with any remedies for specks. Both keep to your own hours during a trial. The test's samples are still typed as real samples.
+- **Squared settings keep the budget, the deadline, the reserve, clean layers and caps,** as the plan does. The passage names each setting that isn't the nearest, and says why.
+  - A clean layer is rounded down if rounding up would give it more samples than its test.
+  - With the switch on, a layer is rounded up if rounding down would break its cap.
+  - If the settings then don't fit, they're rounded down, and back up where there's time, starting where a second removes the most grain. They go lower than that only to pay for a cap.
+  - If no squared settings keep all of these rules, which only a cap can cause, the passage says what stands in the way. It then has no settings and no button.
 - **Copy gives the plan that's on screen,** and doesn't look at the clock first. For up to five seconds after a device wakes, that plan still starts before the sleep.
 
 ## The rules that it keeps
