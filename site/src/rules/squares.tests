@@ -1,0 +1,169 @@
+import random
+import ./farm { Farm }
+import ./layers { Cap, Grain, Layer, Reach }
+
+const midnight = Moment.from_seconds(1_800_057_600)
+
+// Its samples take a second each.
+fn tested(layer: Layer, grain: Grain, test_samples: Int, cap: Cap = :uncapped) -> Pass {
+  Pass { layer, grain, reach: :all_over, test_samples, test_ms: 1000 * test_samples, cap }
+}
+
+// The switch is on if any layer has a cap.
+fn one_frame_of(passes: [Pass], seconds: Int) -> Shot {
+  Shot {
+    passes,
+    setup_ms: 0,
+    farm: Farm {
+      frames: 1,
+      machines: 1,
+      budget_ms: 1000 * seconds,
+      reserve: 0,
+      start: midnight,
+      deadline: midnight + 1000h,
+    },
+    moves_samples: passes.any(it => it.cap != :uncapped),
+  }
+}
+
+fn planned(shot: Shot) -> Plan { Plan.of(shot) else panic("the shot has a plan") }
+fn counts(shot: Shot) -> List<Int> { planned(shot).settings.map(it => it.samples) }
+
+fn roots(shot: Shot) -> List<Int> {
+  squares = Squares.of(planned(shot)) else return []
+  squares.layers.map(it => it.root)
+}
+
+fn plain_nearest(count: Int) -> Int { F64(count).sqrt().round().to_int() else panic("it's small") }
+
+test "every count has its nearest root" {
+  for count in 1..=max_samples {
+    expect Square { pass: tested(:fog, :heavy, 4), planned: count, root: 1 }.nearest()
+      == plain_nearest(count)
+  }
+}
+
+// The fog stops at 32 samples, and its nearest setting takes 36.
+test "a setting is rounded up only if the hours, the deadline and the reserve allow it" {
+  fog = [tested(:fog, :trace, 8)]
+  expect counts(one_frame_of(fog, 35)) == [32]
+  expect roots(one_frame_of(fog, 36)) == [6] and roots(one_frame_of(fog, 35)) == [5]
+  for (reserve, budget_ms, window, root) in [
+    (0, 99_000, 36s, 6),
+    (0, 99_000, 35s, 5),
+    (50, 72_000, 72s, 6),
+    (50, 71_999, 72s, 5),
+    (50, 72_000, 71s, 5),
+  ] {
+    var shot = one_frame_of(fog, 1)
+    shot.farm = Farm { ..shot.farm, reserve, budget_ms, deadline: midnight + window }
+    expect roots(shot) == [root]
+  }
+}
+
+test "if there's time to round up only one layer, it's the one that helps more" {
+  dim = Pass { ..tested(:glass, :trace, 8), reach: :tenth }
+  bright = tested(:fog, :trace, 8)
+  expect counts(one_frame_of([dim, bright], 71)) == [32, 32]
+  expect roots(one_frame_of([dim, bright], 71)) == [5, 6]
+  expect roots(one_frame_of([bright, dim], 71)) == [6, 5]
+  expect roots(one_frame_of([dim, bright], 72)) == [6, 6]
+}
+
+test "a clean layer isn't rounded up past its test" {
+  expect roots(one_frame_of([tested(:direct, :clean, 80)], 999)) == [8]
+  expect roots(one_frame_of([tested(:direct, :clean, 81)], 999)) == [9]
+}
+
+// Mild needs 29 samples, which is nearest to a setting of 5.
+test "a layer is rounded up to keep its cap, even if another has to pay for it" {
+  passes = [Pass { ..tested(:skin, :heavy, 4, cap: :mild), reach: :tenth }, tested(:fog, :heavy, 4)]
+  expect counts(one_frame_of(passes, 45)) == [29, 16]
+  expect roots(one_frame_of(passes, 45)) == [6, 3]
+  expect roots(one_frame_of(passes, 37)) == [6, 1]
+  expect roots(one_frame_of(passes, 36)).is_empty()
+}
+
+test "there are no settings if a cap needs a square that its layer can't have" {
+  for pass in [tested(:direct, :clean, 50), tested(:fog, :heavy, 99_857)] {
+    shot = one_frame_of([Pass { ..pass, cap: :as_tested }], 999_999)
+    expect roots(shot).is_empty() and roots(shot.switched()).size == 1
+  }
+}
+
+test "settings that square to the plan's counts have the plan's figures" {
+  var shot = one_frame_of([tested(:direct, :clean, 9), tested(:fog, :heavy, 4)], 999_999)
+  shot.setup_ms = 1234
+  shot.passes[1] = Pass { ..shot.passes[1], reach: :quarter, test_ms: 4321 }
+  shot.farm = Farm { ..shot.farm, frames: 10, machines: 3 }
+  plan = planned(shot)
+  squares = Squares.of(plan) else panic("it has no caps")
+  expect squares.layers.map(it => it.samples()) == counts(shot)
+  expect (squares.grain(), squares.farm_ms(), squares.finish())
+    == (plan.grain(), plan.farm_ms(), plan.finish())
+}
+
+// The README's rules for a shot of one frame, in sums of their own.
+fn is_allowed(shot: Shot, settings: [Int]) -> Bool {
+  var total_ms = 0
+  for i, pass in shot.passes {
+    samples = settings[i] * settings[i]
+    total_ms += (pass.test_ms * samples).ceil_div(pass.test_samples)
+    if samples > pass.test_samples and pass.grain == :clean { return false }
+    if samples < pass.test_samples and pass.cap == :as_tested { return false }
+    if pass.cap.halves is some(halves) and pass.grain_at(samples) > 0.5 * F64(halves) + 1e-9 {
+      return false
+    }
+  }
+
+  total_ms <= shot.farm.budget_ms
+}
+
+fn small_shot(seed: Int) -> Shot {
+  var rng = random.new(seed), passes = List<Pass>()
+  for layer in Layer.all[..3] {
+    test_samples = 1 + rng.below(12)
+    passes.push(Pass {
+      layer,
+      grain: Grain.all[rng.below(5)],
+      reach: Reach.all[rng.below(Reach.all.size)],
+      test_samples,
+      test_ms: 1000 * test_samples + rng.below(3000),
+      cap: if rng.below(3) == 0 { Cap.all[rng.below(6)] } else { :uncapped },
+    })
+  }
+
+  one_frame_of(passes, 3 + rng.below(78))
+}
+
+// No small shot has time for a setting of 9.
+test "the settings are the nearest if those are allowed, and there are none only if none are" {
+  set_time_limit(120s)
+  every_choice = List.filled_by(512, i => [1 + i % 8, 1 + i / 8 % 8, 1 + i / 64])
+  var nearest_shots = 0, other_shots = 0, refused_shots = 0
+  for seed in 0..2000 {
+    shot = small_shot(seed)
+    if Plan.of(shot) is none { continue }
+    (given, nearest) = (roots(shot), counts(shot).map(plain_nearest))
+    if is_allowed(shot, nearest) {
+      expect given == nearest
+      nearest_shots += 1
+    } else if every_choice.any(it => is_allowed(shot, it)) {
+      expect is_allowed(shot, given)
+
+      // No setting could be a step closer to its nearest.
+      for i, root in given {
+        var closer = copy given
+        closer[i] += (nearest[i] - root).clamp(-1, 1)
+        expect closer == given or not is_allowed(shot, closer)
+      }
+
+      other_shots += 1
+    } else {
+      expect given.is_empty()
+      refused_shots += 1
+    }
+  }
+
+  expect nearest_shots > 50 and other_shots > 50 and refused_shots > 50
+}
