@@ -126,13 +126,13 @@ pub fn shortfall(shot: Shot) -> Text {
   "{caps_on(binding)} {verb} fit. That would take {needs}."
 }
 
-fn caps_on(passes: [Pass]) -> Text {
+pub fn caps_on(passes: [Pass]) -> Text {
   names = words.series(passes.map(it => it.layer.noun))
   if passes.size == 1 { "The cap on {names}" } else { "The caps on {names}" }
 }
 
 // Names only what the farm lacks. The figures include the reserve.
-fn needs_of(farm: Farm, frame_ms: Size) -> Text {
+pub fn needs_of(farm: Farm, frame_ms: Size) -> Text {
   var needs = List<Text>()
   if frame_ms > farm.allowance_by_hours() {
     needs.push("{words.hours(farm.budget_needed_ms(frame_ms))} farm hours")

@@ -1,0 +1,58 @@
+// What the page says to someone whose renderer squares its settings.
+import ./advice
+import ./rules/pass { max_samples }
+import ./rules/plan { Shot }
+import ./rules/squares { Square, Squares, least_root, most_root }
+import ./words
+
+pub fn line(square: Square) -> Text { "{square.pass.layer.label}: {with_samples(square.root)}" }
+
+fn with_samples(root: Int) -> Text { "{root} ({(root * root).with_noun("sample")})" }
+
+// Each figure has its name.
+pub fn figures(given: Squares) -> List<(Text, Text)> {
+  [
+    ("Frame's grain", words.percent(given.grain())),
+    ("Farm hours", words.hours(given.farm_ms())),
+    ("Finishes", words.day_and_time(given.finish())),
+  ]
+}
+
+// Why a setting isn't the nearest square root. It's none if it is.
+pub fn departure(square: Square) -> Text? {
+  nearest = square.nearest()
+  if square.root == nearest { return none }
+  reason = if square.root > nearest {
+    "to keep its cap"
+  } else if square.root == most_root(square.pass) {
+    "since a clean layer gets no more samples than in its test"
+  } else {
+    "so that the frames fit the farm hours and the deadline"
+  }
+
+  "{square.pass.layer.label} is set to {square.root} and not {nearest}, {reason}."
+}
+
+// Why a shot that has a plan has no squared settings.
+pub fn shortfall(shot: Shot) -> Text {
+  var reasons = List<Text>()
+  for tested in shot.passes {
+    least = least_root(tested, shot)
+    if least <= most_root(tested) { continue }
+    limit = if tested.grain == :clean {
+      "a clean layer gets no more samples than in its test"
+    } else {
+      "a layer gets no more than {max_samples.with_commas()} samples"
+    }
+
+    reasons.push(
+      "{advice.caps_on([tested])} needs a setting of {with_samples(least)}, but {limit}."
+    )
+  }
+
+  if not reasons.is_empty() { return reasons.join(" ") }
+  binding = shot.passes.filter(it => least_root(it, shot) > 1)
+  frame_ms = shot.setup_ms + shot.passes.sum(it => it.ms_at(least_root(it, shot).pow(2)))
+  verb = if binding.size == 1 { "doesn't" } else { "don't" }
+  "{advice.caps_on(binding)} {verb} fit with squared settings. That would take {advice.needs_of(shot.farm, frame_ms)}."
+}
