@@ -11,6 +11,7 @@ import ./rules/layers { Cap, Grain, Layer, Reach }
 import ./rules/plan { Plan }
 import ./rules/planner
 import ./rules/specks { Amount, Motion, Sighting }
+import ./rules/squares { Squares }
 import ./rules/worksheet { DateAnswer, DateField, Worksheet }
 import ./words
 
@@ -141,6 +142,13 @@ pub fn table_rows() -> List<Row> {
   }
 
   rows.of(@plan else return [])
+}
+
+pub fn squared_settings() -> Squares? {
+  // They're those of the plan for the answers as they stand, and never a trial's.
+  claim result == if planner.plan_for(@sheet, @now) is some(plan) { Squares.of(plan) } else { none }
+
+  Squares.of(try @plan)
 }
 
 // Returns false if there's no plan, or if the browser refuses.

@@ -8,6 +8,7 @@ import ../words
 import ./curve { Curve }
 import ./settings { Settings }
 import ./speck_check { Remedy }
+import ./square_roots { SquareRoots }
 
 pub view Results() {
   <div class="results">
@@ -19,6 +20,7 @@ pub view Results() {
         </button>
       </div>
       <Settings plan={plan}/>
+      <SquareRoots shot={plan.shot}/>
       <div class="details">
         <div class="results"><Schedule plan={plan}/><Specks/></div>
         <Curve plan={plan}/>

@@ -90,7 +90,7 @@ test "the table's footnote has the loading time, if there is any" {
   tab = open_with(small_shot())
   expect tab.has_text(css(".settings > small"), "Loading adds 10 s to each frame.")
   tab.type("Loading time", "0")
-  expect not tab.has_text(css(".settings > small"), "Loading adds")
+  expect not tab.has_text(css(".settings"), "Loading adds")
 }
 
 test "each layer with specks gets its own diagnosis, on the page and in what's copied" {

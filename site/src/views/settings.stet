@@ -27,12 +27,9 @@ pub view Settings(plan: Plan) {
     <data_table.Table table={@table} label="Sample settings">
       view cell(row, column) { <Cell row={row} column={column}/> }
     </data_table.Table>
-    <small class="muted">
-      if plan.shot.setup_ms > 0 {
-        "Loading adds {words.span(plan.shot.setup_ms)} to each frame. "
-      }
-      "If your renderer squares its sample settings, use the square roots of these, rounded down."
-    </small>
+    if plan.shot.setup_ms > 0 {
+      <small class="muted">"Loading adds {words.span(plan.shot.setup_ms)} to each frame."</small>
+    }
   </div>
 }
 

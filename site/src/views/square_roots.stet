@@ -1,0 +1,35 @@
+// The plan's counts as settings for a renderer that squares them, and what those lead to.
+import ../desk
+import ../roots
+import ../rules/plan { Shot }
+import ../rules/squares { Squares }
+
+pub view SquareRoots(shot: Shot) {
+  live found = desk.squared_settings()
+
+  <div class="stack square-roots">
+    <h3>"If your renderer squares its settings"</h3>
+    if @found is some(given) {
+      <Passage given={given}/>
+    } else {
+      <p class="alert warning">{roots.shortfall(shot)}</p>
+    }
+  </div>
+}
+
+view Passage(given: Squares) {
+  live departures = given.layers.filter_map(roots.departure)
+
+  <p class="muted">"Use these, which are the square roots of the planned samples, rounded."</p>
+  <ul>
+    for square in given.layers key square.pass.layer {
+      <li class="layer-name" data-layer={square.pass.layer.name}>{roots.line(square)}</li>
+    }
+  </ul>
+  if not @departures.is_empty() { <p class="departures muted">{@departures.join(" ")}</p> }
+  <dl>
+    for (name, figure) in roots.figures(given) key name {
+      <div><dt>{name}</dt><dd>{figure}</dd></div>
+    }
+  </dl>
+}

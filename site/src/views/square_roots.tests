@@ -1,0 +1,132 @@
+// The cases of the ticket that brought the square roots, and where they meet the older rules.
+import test_tabs { BrowserTab, css, open_tab }
+import ../helpers { figures, inspect, lopsided_shot, open_with, planned, slide_to }
+
+with test_tabs
+
+const heading = "If your renderer squares its settings"
+const switch = "Move samples between layers"
+
+fn lines(tab: BrowserTab) -> List<Text> { tab.texts(css(".square-roots li")) }
+fn settings(tab: BrowserTab) -> List<Text> { lines(tab).map(setting_in) }
+fn outcome(tab: BrowserTab) -> List<Text> { tab.texts(css(".square-roots dd")) }
+fn departures(tab: BrowserTab) -> Text { tab.texts(css(".departures")).join("") }
+
+fn setting_in(line: Str) -> Text {
+  (_, some(rest)) = line.cut_text(": ") else panic("it names its layer")
+  rest.cut(' ').0
+}
+
+fn set_deadline(tab: BrowserTab, deadline: Str) {
+  tab.type("Deadline", deadline)
+  tab.press("enter")
+}
+
+test "the passage replaces the advice to round down" {
+  tab = open_with(lopsided_shot())
+  expect planned(tab) == ["100", "100", "5"] and figures(tab)[0] == "7.4%"
+  expect tab.is_visible(heading) and departures(tab) == ""
+  expect lines(tab)
+    == ["Direct light: 10 (100 samples)", "Bounce light: 10 (100 samples)", "Fog: 2 (4 samples)"]
+  expect tab.texts(css(".square-roots dt")) == ["Frame's grain", "Farm hours", "Finishes"]
+  expect outcome(tab) == ["8.2%", "20.9", "Mar 1, 2027, 11:45 AM"]
+  expect tab.texts(css(".settings > small")) == ["Loading adds 5 s to each frame."]
+  expect not tab.screen().contains("rounded down")
+}
+
+test "80 samples become 81, and the layers keep their order however the table is sorted" {
+  tab = open_with(lopsided_shot())
+  tab.type("Farm hours", "16.9")
+  tab.click(switch)
+  expect planned(tab) == ["20", "80", "64"] and settings(tab) == ["4", "9", "8"]
+  expect outcome(tab) == ["3.2%", "16.6", "Mar 1, 2027, 11:23 AM"]
+  tab.click("Planned samples")
+  expect planned(tab) == ["20", "64", "80"] and settings(tab) == ["4", "9", "8"]
+}
+
+test "21 samples give a setting of 5, and specks change nothing in the passage" {
+  tab = open_with(lopsided_shot())
+  tab.type("Farm hours", "17.7")
+  tab.click(switch)
+  expect planned(tab) == ["21", "84", "67"] and settings(tab) == ["5", "9", "8"]
+  expect outcome(tab) == ["3.1%", "17.5", "Mar 1, 2027, 11:28 AM"]
+  before = tab.texts(css(".square-roots"))
+  inspect(tab, :fog)
+  tab.click("Many")
+  expect tab.texts(css(".square-roots")) == before
+}
+
+test "counts that are squares already have the plan's own figures" {
+  tab = open_with(lopsided_shot())
+  tab.type("Farm hours", "300")
+  set_deadline(tab, "2027-03-03T10:00")
+  expect planned(tab) == ["100", "1,600", "1,024"] and settings(tab) == ["10", "40", "32"]
+  expect outcome(tab) == ["0.7%", "272.9", "Mar 2, 2027, 8:45 AM"]
+  [grain, _, hours, _, time, day] = figures(tab) else panic("there are six figures")
+  expect outcome(tab) == [grain, hours, "{day}, {time}"]
+}
+
+test "there's no passage until there's a plan" {
+  tab = open_with(lopsided_shot())
+  tab.click(switch)
+  tab.type("Fog cap", "Trace (1%)")
+  expect planned(tab).is_empty() and not tab.is_visible(heading)
+  tab.type("Farm hours", "26.3")
+  set_deadline(tab, "2027-03-01T12:12")
+  expect settings(tab) == ["1", "1", "16"]
+  expect outcome(tab) == ["20.6%", "26.3", "Mar 1, 2027, 12:12 PM"]
+}
+
+test "a trial doesn't reach the passage until its hours are mine" {
+  tab = open_with(lopsided_shot())
+  set_deadline(tab, "2027-03-01T18:00")
+  slide_to(tab, "30")
+  expect settings(tab) == ["10", "10", "2"]
+  expect outcome(tab) == ["8.2%", "20.9", "Mar 1, 2027, 11:45 AM"]
+  tab.click("Make these my hours")
+  expect planned(tab) == ["100", "108", "87"] and settings(tab) == ["10", "10", "9"]
+  expect outcome(tab) == ["2.7%", "28.6", "Mar 1, 2027, 12:23 PM"]
+}
+
+test "the most samples give a setting of 316, and layers that are left out get none" {
+  tab = open_with(lopsided_shot())
+  for layer in lopsided_shot().layers()[..2] {
+    inspect(tab, layer)
+    tab.click("In this shot")
+  }
+
+  tab.type("Fog samples", "1000")
+  tab.type("Farm hours", "300")
+  set_deadline(tab, "2027-03-01T18:00")
+  expect planned(tab) == ["100,000"] and lines(tab) == ["Fog: 316 (99,856 samples)"]
+  expect outcome(tab) == ["0.8%", "40.45", "Mar 1, 2027, 1:23 PM"]
+}
+
+// Nine samples of fog take 21.4 hours, and end at 11:47.
+test "a setting isn't rounded up past the budget or the deadline, and the passage says so" {
+  (hours, deadline) = each(("21.2", "2027-03-01T12:00"), ("99", "2027-03-01T11:46"))
+  tab = open_with(lopsided_shot(hours))
+  set_deadline(tab, deadline)
+  expect planned(tab) == ["100", "100", "7"] and settings(tab) == ["10", "10", "2"]
+  expect outcome(tab) == ["8.2%", "20.9", "Mar 1, 2027, 11:45 AM"]
+  expect departures(tab)
+    == "Fog is set to 2 and not 3, so that the frames fit the farm hours and the deadline."
+}
+
+test "the example's clean glass isn't rounded up from 8 samples to 9" {
+  tab = open_tab("/")
+  expect planned(tab)[3] == "8" and lines(tab)[3] == "Glass: 2 (4 samples)"
+  expect departures(tab).contains("Glass is set to 2 and not 3, since a clean layer")
+}
+
+test "if no squared settings keep a cap, the passage says what they would take" {
+  tab = open_with(lopsided_shot("4.29", moves_samples: true))
+  tab.type("Fog cap", "Mild (3%)")
+  expect not planned(tab).is_empty() and lines(tab).is_empty() and outcome(tab).is_empty()
+  expect tab.texts(css(".square-roots > *")) == [
+    heading,
+    "The cap on the fog doesn't fit with squared settings. That would take 4.3 farm hours.",
+  ]
+  tab.type("Farm hours", "4.3")
+  expect settings(tab) == ["1", "1", "6"]
+}
