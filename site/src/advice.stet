@@ -209,11 +209,18 @@ fn remarks(sheet: Worksheet, plan: Plan) -> Text {
     }
   }
 
-  for (layer, diagnosis) in sheet.diagnoses() {
-    lines.push("{layer.label}: {diagnosis.title.lower_ascii()}. {diagnosis.remedy(layer)}")
-  }
-
+  lines.append(remedies(sheet))
   lines.push(schedule(plan))
   lines.push("Expected to finish {words.day_and_time(plan.finish())}.")
   lines.join("\n")
+}
+
+// A line for each layer that has specks.
+pub fn remedies(sheet: Worksheet) -> List<Text> {
+  sheet.diagnoses().map(
+    ((
+      layer,
+      diagnosis,
+    )) => "{layer.label}: {diagnosis.title.lower_ascii()}. {diagnosis.remedy(layer)}"
+  )
 }

@@ -30,8 +30,8 @@ claim never uses desk.change_sheet except [Inspector, Timings, restart.start_ove
 // A trial's plan stays at the top of the page.
 claim never uses desk.previewed_plan except [Preview, Verdict]
 
-// So the claims of `copy_plan` cover all that the page copies.
-claim never uses Clipboard except [desk.copy_plan]
+// So the claims of these two cover all that the page copies.
+claim never uses Clipboard except [desk.copy_plan, desk.copy_squares]
 
 // An artist's picture is never sent anywhere, and all that's kept is a `Saved`, which has no
 // picture.

@@ -4,6 +4,7 @@ import locale
 import storage
 import time
 import ./advice
+import ./roots
 import ./rows { Row }
 import ./rules/example
 import ./rules/fields { Field }
@@ -165,4 +166,10 @@ pub fn copy_plan() -> Bool {
 
   shown = @plan else return false
   await Clipboard.write(advice.summary(@sheet, shown))
+}
+
+// Returns false if there are no squared settings, or if the browser refuses.
+pub fn copy_squares() -> Bool {
+  shown = squared_settings() else return false
+  await Clipboard.write(roots.summary(@sheet, shown))
 }

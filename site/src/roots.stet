@@ -3,6 +3,7 @@ import ./advice
 import ./rules/pass { max_samples }
 import ./rules/plan { Shot }
 import ./rules/squares { Square, Squares, least_root, most_root }
+import ./rules/worksheet { Worksheet }
 import ./words
 
 pub fn line(square: Square) -> Text { "{square.pass.layer.label}: {with_samples(square.root)}" }
@@ -16,6 +17,14 @@ pub fn figures(given: Squares) -> List<(Text, Text)> {
     ("Farm hours", words.hours(given.farm_ms())),
     ("Finishes", words.day_and_time(given.finish())),
   ]
+}
+
+// The passage as plain text, with any remedies for specks.
+pub fn summary(sheet: Worksheet, given: Squares) -> Text {
+  var text = "Settings for a renderer that squares them\n"
+  for square in given.layers { text.add("{line(square)}\n") }
+  rest = advice.remedies(sheet) + figures(given).map(((name, figure)) => "{name}: {figure}")
+  text + rest.join("\n")
 }
 
 // Why a setting isn't the nearest square root. It's none if it is.

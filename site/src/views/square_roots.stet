@@ -1,4 +1,6 @@
 // The plan's counts as settings for a renderer that squares them, and what those lead to.
+import icons { Icon }
+import widgets/toasts
 import ../desk
 import ../roots
 import ../rules/plan { Shot }
@@ -27,9 +29,24 @@ view Passage(given: Squares) {
     }
   </ul>
   if not @departures.is_empty() { <p class="departures muted">{@departures.join(" ")}</p> }
-  <dl>
-    for (name, figure) in roots.figures(given) key name {
-      <div><dt>{name}</dt><dd>{figure}</dd></div>
-    }
-  </dl>
+  <div class="row">
+    <dl>
+      for (name, figure) in roots.figures(given) key name {
+        <div><dt>{name}</dt><dd>{figure}</dd></div>
+      }
+    </dl>
+    <button class="end" on.click={copy_roots()}>
+      <Icon name={icons.clipboard}/>"Copy the square roots"
+    </button>
+  </div>
+}
+
+action copy_roots() {
+  skip if running
+
+  if await desk.copy_squares() {
+    toasts.show("The square roots are copied.", kind: :success)
+  } else {
+    toasts.show("This browser wouldn't copy them.", kind: :error)
+  }
 }

@@ -1,10 +1,11 @@
 // The cases of the ticket that brought the square roots, and where they meet the older rules.
-import test_tabs { BrowserTab, css, open_tab }
+import test_tabs { BrowserTab, css, open_blank_tab, open_tab }
 import ../helpers { figures, inspect, lopsided_shot, open_with, planned, slide_to }
 
 with test_tabs
 
 const heading = "If your renderer squares its settings"
+const button = "Copy the square roots"
 const switch = "Move samples between layers"
 
 fn lines(tab: BrowserTab) -> List<Text> { tab.texts(css(".square-roots li")) }
@@ -15,6 +16,15 @@ fn departures(tab: BrowserTab) -> Text { tab.texts(css(".departures")).join("") 
 fn setting_in(line: Str) -> Text {
   (_, some(rest)) = line.cut_text(": ") else panic("it names its layer")
   rest.cut(' ').0
+}
+
+fn copied(tab: BrowserTab, label: Str = button) -> Text {
+  tab.click(label)
+  tab.copied() else ""
+}
+
+fn was_copied(tab: BrowserTab) -> Bool {
+  (tab.copied() else "").contains("squares them\n{lines(tab).join("\n")}\n")
 }
 
 fn set_deadline(tab: BrowserTab, deadline: Str) {
@@ -42,9 +52,21 @@ test "80 samples become 81, and the layers keep their order however the table is
   expect outcome(tab) == ["3.2%", "16.6", "Mar 1, 2027, 11:23 AM"]
   tab.click("Planned samples")
   expect planned(tab) == ["20", "64", "80"] and settings(tab) == ["4", "9", "8"]
+  expect copied(tab) == """
+    Settings for a renderer that squares them
+    Direct light: 4 (16 samples)
+    Bounce light: 9 (81 samples)
+    Fog: 8 (64 samples)
+    Frame's grain: 3.2%
+    Farm hours: 16.6
+    Finishes: Mar 1, 2027, 11:23 AM
+    """
+  expect tab.is_visible("The square roots are copied.")
+  expect copied(tab, "Copy the settings").lines()[1..4]
+    == ["  Direct light: 20 (was 100)", "  Bounce light: 80 (was 100)", "  Fog: 64 (was 4)"]
 }
 
-test "21 samples give a setting of 5, and specks change nothing in the passage" {
+test "21 samples give a setting of 5, and specks change only what's copied" {
   tab = open_with(lopsided_shot())
   tab.type("Farm hours", "17.7")
   tab.click(switch)
@@ -54,6 +76,8 @@ test "21 samples give a setting of 5, and specks change nothing in the passage" 
   inspect(tab, :fog)
   tab.click("Many")
   expect tab.texts(css(".square-roots")) == before
+  [remedy] = tab.texts(css(".specks p")) else panic("only the fog has specks")
+  expect copied(tab).lines()[3..6] == ["Fog: 8 (64 samples)", remedy, "Frame's grain: 3.1%"]
 }
 
 test "counts that are squares already have the plan's own figures" {
@@ -70,22 +94,26 @@ test "there's no passage until there's a plan" {
   tab = open_with(lopsided_shot())
   tab.click(switch)
   tab.type("Fog cap", "Trace (1%)")
-  expect planned(tab).is_empty() and not tab.is_visible(heading)
+  expect planned(tab).is_empty() and not tab.is_visible(heading) and not tab.is_visible(button)
   tab.type("Farm hours", "26.3")
   set_deadline(tab, "2027-03-01T12:12")
   expect settings(tab) == ["1", "1", "16"]
   expect outcome(tab) == ["20.6%", "26.3", "Mar 1, 2027, 12:12 PM"]
+  expect copied(tab).lines()[1] == "Direct light: 1 (1 sample)"
 }
 
 test "a trial doesn't reach the passage until its hours are mine" {
   tab = open_with(lopsided_shot())
   set_deadline(tab, "2027-03-01T18:00")
+  before = copied(tab)
   slide_to(tab, "30")
   expect settings(tab) == ["10", "10", "2"]
+  expect copied(tab) == before and was_copied(tab)
   expect outcome(tab) == ["8.2%", "20.9", "Mar 1, 2027, 11:45 AM"]
   tab.click("Make these my hours")
   expect planned(tab) == ["100", "108", "87"] and settings(tab) == ["10", "10", "9"]
   expect outcome(tab) == ["2.7%", "28.6", "Mar 1, 2027, 12:23 PM"]
+  expect copied(tab).lines()[3] == "Fog: 9 (81 samples)"
 }
 
 test "the most samples give a setting of 316, and layers that are left out get none" {
@@ -127,6 +155,30 @@ test "if no squared settings keep a cap, the passage says what they would take" 
     heading,
     "The cap on the fog doesn't fit with squared settings. That would take 4.3 farm hours.",
   ]
+  expect not tab.is_visible(button)
   tab.type("Farm hours", "4.3")
-  expect settings(tab) == ["1", "1", "6"]
+  expect settings(tab) == ["1", "1", "6"] and tab.is_visible(button)
+}
+
+test "the square roots can be copied by keyboard, and nothing is saved" {
+  tab = open_with(lopsided_shot())
+  saved = tab.stored(:local, "shots")
+  tab.focus("Hours in all")
+  tab.press("tab")
+  expect tab.is_focused(button)
+  tab.press("enter")
+  expect was_copied(tab)
+  expect tab.stored(:local, "shots") == saved
+}
+
+test "the passage fits a phone, and its button can be tapped" {
+  set_time_limit(120s)
+  tab = open_blank_tab()
+  tab.add_touch_screen()
+  tab.resize(360, 740)
+  tab.visit("/")
+  tab.tap(button)
+  expect was_copied(tab)
+  expect not tab.overflows_horizontally(css("html"))
+  expect not tab.overflows_horizontally(css(".square-roots"))
 }
