@@ -30,6 +30,9 @@ view TestFrame() {
 
   <div class="stack">
     <h3>"The test frame's samples per pixel, and times"</h3>
+    <small class="muted" id="samples-hint">
+      "Type real samples, even if your renderer squares its settings. A squared setting of 3 is typed as 9."
+    </small>
     <data_table.Table
       table={@table}
       label="The test frame's layers"
@@ -88,6 +91,7 @@ view Entry(field: Field) {
 
   <input
     aria-label={words.field_name(field)}
+    aria-describedby={if field is :samples(_) { "samples-hint" } else { none }}
     aria-invalid={@is_wrong}
     inputmode={if field is :time(_) | :setup { "text" } else { "decimal" }}
     autocomplete="off"

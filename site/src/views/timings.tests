@@ -23,6 +23,13 @@ test "a slower test frame leaves less for samples" {
   expect figures(tab)[0] == "4.9%" and tab.value("Fog time") == "10"
 }
 
+test "the samples' fields say that they take real samples" {
+  tab = open_with(small_shot())
+  expect tab.has_text(css(".timings #samples-hint"), "A squared setting of 3 is typed as 9.")
+  expect tab.attribute("Fog samples", "aria-describedby") == "samples-hint"
+  expect tab.attribute("Fog time", "aria-describedby") is none
+}
+
 test "a mistyped field says what it wants, and there's no plan until it's mended" {
   tab = open_with(small_shot())
   tab.type("Fog samples", "2.5")
