@@ -157,31 +157,27 @@ fn keeps_cap(cap: Str, grain: Grain, scale: F64) -> Bool {
   left <= most + 1e-9
 }
 
-// This uses none of the program's rules: only the counts in the table, and the fields' text.
-fn expect_counts_keep_the_brief(tab: BrowserTab, said: Worksheet, counts: [Int]) {
-  var frame_ms = 1000 * number_in(tab.value("Loading time"))
+// This uses none of the program's rules: only the counts and figures on screen, and the fields'
+// text.
+fn expect_counts_keep_the_brief(said: Worksheet, counts: [Int], hours: Str, finish: Str) {
+  var frame_ms = 1000 * number_in(said.text(:setup))
   for i, layer in said.layers() {
-    tested = number_in(tab.value("{layer.label} samples"))
-    frame_ms += (1000 * number_in(tab.value("{layer.label} time")) * counts[i]).ceil_div(tested)
+    tested = number_in(said.text(:samples(layer)))
+    frame_ms += (1000 * number_in(said.text(:time(layer))) * counts[i]).ceil_div(tested)
     expect counts[i] >= 1 and (said.grains[layer] != :clean or counts[i] <= tested)
     if said.moves_samples {
-      expect keeps_cap(
-        tab.value("{layer.label} cap"),
-        said.grains[layer],
-        F64(tested) / F64(counts[i]),
-      )
+      expect keeps_cap(said.cap(layer).name, said.grains[layer], F64(tested) / F64(counts[i]))
     }
   }
 
-  frames = number_in(tab.value("Frames"))
-  usable_percent = 100 - number_in(tab.value("Reserve"))
-  expect 100 * frames * frame_ms <= usable_percent * number_in(tab.value("Farm hours")) * 3_600_000
+  frames = number_in(said.text(:frames))
+  usable_percent = 100 - number_in(said.text(:reserve))
+  expect 100 * frames * frame_ms <= usable_percent * number_in(said.text(:hours)) * 3_600_000
 
   start = max(said.start else nine, nine + 1m)
-  took = frames.ceil_div(number_in(tab.value("Machines"))) * frame_ms * 1ms
+  took = frames.ceil_div(number_in(said.text(:machines))) * frame_ms * 1ms
   expect said.deadline is some(deadline) and took * 100 <= (deadline - start) * usable_percent
 
-  [_, _, hours, _, finish, _] = figures(tab) else panic("there are six figures")
   hundredths = (100.0 * (hours.replace(",", "").to_float() else 0.0)).round().to_int()
   expect hundredths == (frames * frame_ms).ceil_div(36_000)
   minute = 9 * 60 + (start + took - nine).ms().ceil_div(60_000)
@@ -189,17 +185,58 @@ fn expect_counts_keep_the_brief(tab: BrowserTab, said: Worksheet, counts: [Int])
   expect finish == "{(minute / 60 - 1) % 12 + 1}:{(minute % 60).zero_pad(2)} {half_of_day}"
 }
 
+fn plain_grain(said: Worksheet, counts: [Int]) -> F64 {
+  var noise = 0.0
+  for i, layer in said.layers() {
+    scale = F64(number_in(said.text(:samples(layer)))) / F64(counts[i])
+    percent = F64(said.grains[layer].percent)
+    variance = if percent == 0.0 { 0.25 * max(scale - 1.0, 0.0) } else { percent * percent * scale }
+    noise += variance * F64(said.reach(layer).percent) / 100.0
+  }
+
+  noise.sqrt()
+}
+
+fn expect_squares_show(tab: BrowserTab, said: Worksheet, plan: Plan) {
+  lines = tab.texts(css(".square-roots li"))
+  given = Squares.of(plan) else {
+    expect lines.is_empty() and not tab.is_visible("Copy the square roots")
+    return
+  }
+
+  counts = given.layers.map(it => it.root * it.root)
+  expect lines.size == said.layers().size
+  for i, layer in said.layers() {
+    expect lines[i] == "{layer.label}: {given.layers[i].root} ({counts[i].with_noun("sample")})"
+  }
+
+  [grain, hours, finish] = tab.texts(css(".square-roots dd")) else panic("there are three figures")
+  expect_counts_keep_the_brief(said, counts, hours, finish.replace("Mar 1, 2027, ", ""))
+  expect (grain.replace("%", "").to_float() else -1.0).is_near(
+    plain_grain(said, counts),
+    0.05 + 1e-9,
+  )
+
+  tab.click("Copy the square roots")
+  text = tab.copied() else ""
+  expect text.starts_with("Settings for a renderer that squares them\n{lines.join("\n")}\n")
+  expect text.ends_with("\nFrame's grain: {grain}\nFarm hours: {hours}\nFinishes: {finish}")
+}
+
 fn expect_page_shows(tab: BrowserTab, said: Worksheet) {
   expect_fields_show(tab, said)
   counts = tab.texts(css(".samples")).map(number_in)
   planned = planner.plan_for(said, nine + 1m) else {
     expect counts.is_empty() and figures(tab).is_empty() and not tab.is_visible("Copy the settings")
+    expect tab.count(css(".square-roots")) == 0
     return
   }
 
   expect tab.texts(css(".settings .layer-name")) == said.layers().map(it => "{it.label}")
   expect counts == planned.settings.map(it => it.samples)
-  expect_counts_keep_the_brief(tab, said, counts)
+  [_, _, hours, _, finish, _] = figures(tab) else panic("there are six figures")
+  expect_counts_keep_the_brief(said, counts, hours, finish)
+  expect_squares_show(tab, said, planned)
 
   tab.click("Copy the settings")
   copied = (tab.copied() else "").lines().filter(line => line.starts_with("  "))
