@@ -5,6 +5,7 @@ import ./desk
 import ./restart
 import ./rules/plan
 import ./rules/planner
+import ./rules/squares
 import ./rules/tradeoff
 import ./views/inspector { Inspector }
 import ./views/preview { Preview }
@@ -23,6 +24,7 @@ claim never uses plan.Plan.of except [
 ]
 
 claim never uses planner.plan_for except [desk.current_plan, desk.previewed_plan]
+claim never uses squares.Squares.of except [desk.squared_settings]
 
 // Looking at a plan changes no answer.
 claim never uses desk.change_sheet except [Inspector, Timings, restart.start_over, desk.keep_trial]

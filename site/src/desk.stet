@@ -145,9 +145,13 @@ pub fn table_rows() -> List<Row> {
   rows.of(@plan else return [])
 }
 
+spec fn squares_for(answers: Worksheet, at: Moment) -> Squares? {
+  Squares.of(try planner.plan_for(answers, at))
+}
+
 pub fn squared_settings() -> Squares? {
   // They're those of the plan for the answers as they stand, and never a trial's.
-  claim result == if planner.plan_for(@sheet, @now) is some(plan) { Squares.of(plan) } else { none }
+  claim result == squares_for(@sheet, @now)
 
   Squares.of(try @plan)
 }
@@ -170,6 +174,16 @@ pub fn copy_plan() -> Bool {
 
 // Returns false if there are no squared settings, or if the browser refuses.
 pub fn copy_squares() -> Bool {
+  spec current = squares_for(old @sheet, old @now)
+
+  // What's copied starts with the settings that the passage is given.
+  claim before Clipboard.write(text) {
+    current is some(given) and text.starts_with(roots.listed(given))
+  }
+
+  claim result == Clipboard.write returned true
+  claim current is none or Clipboard.write called
+
   shown = squared_settings() else return false
   await Clipboard.write(roots.summary(@sheet, shown))
 }

@@ -21,10 +21,18 @@ pub fn figures(given: Squares) -> List<(Text, Text)> {
 
 // The passage as plain text, with any remedies for specks.
 pub fn summary(sheet: Worksheet, given: Squares) -> Text {
+  claim result.starts_with(listed(given))
+
   var text = "Settings for a renderer that squares them\n"
   for square in given.layers { text.add("{line(square)}\n") }
   rest = advice.remedies(sheet) + figures(given).map(((name, figure)) => "{name}: {figure}")
   text + rest.join("\n")
+}
+
+// A heading, and then a line for each layer.
+pub spec fn listed(given: Squares) -> [u8] {
+  "Settings for a renderer that squares them\n".bytes
+    + given.layers.flat_map(it => "{line(it)}\n".bytes)
 }
 
 // Why a setting isn't the nearest square root. It's none if it is.

@@ -1,48 +1,136 @@
 // Turns a plan into settings for a renderer that squares them. Each is the nearest square root of
 // its count, unless that would break one of the brief's rules or a cap.
+import ./allocation { Setting }
+import ./farm { fits }
 import ./pass { Pass, Samples, max_samples }
 import ./plan { Plan, Shot }
 
 // The next square is more than `max_samples`.
-pub type Root = Int where 1 <= it <= 316
+const max_root = 316
+
+pub type Root = Int where 1 <= it <= max_root
 
 // A layer's count in the plan, and the setting that's given for it.
 pub data Square { pass: Pass, planned: Samples, root: Root }
 
 pub fn Square.samples(self) -> Samples { @root * @root }
-fn Square.ms(self) -> Int { @pass.ms_at(@samples()) }
 fn Square.noise(self) -> F64 { @pass.noise_at(@samples()) }
+
+fn Square.ms(self) -> Int {
+  claim result == (@pass.test_ms * (@root * @root)).ceil_div(@pass.test_samples)
+
+  @pass.ms_at(@samples())
+}
 
 // A count is never halfway, since the square of a half isn't whole.
 pub fn Square.nearest(self) -> Root {
+  // It's less than a half from the square root. This is that comparison squared, in whole numbers.
+  claim (2 * result - 1) * (2 * result - 1) < 4 * @planned < (2 * result + 1) * (2 * result + 1)
+
   below = @planned.isqrt()
   if @planned > below * below + below { below + 1 } else { below }
 }
 
-// The lowest setting that keeps the layer's cap. It may be more than the layer can have.
+// The lowest setting that keeps the layer's cap. It's one more than the highest if none does.
 pub fn least_root(pass: Pass, shot: Shot) -> Int {
+  claim 1 <= result <= max_root + 1
+  claim every root: Root { keeps_cap(shot, pass, root) == (root >= result) }
+
   if not shot.moves_samples { return 1 }
-  fewest = pass.samples_for_cap() else panic("a shot with a plan can keep its caps")
+  fewest = pass.samples_for_cap() else return max_root + 1
   (fewest - 1).isqrt() + 1
 }
 
 pub fn most_root(pass: Pass) -> Root {
+  claim every root: Root { keeps_clean(pass, root) == (root <= result) }
+
   (if pass.grain == :clean { pass.test_samples } else { max_samples }).isqrt()
 }
 
+spec fn keeps_cap(shot: Shot, pass: Pass, root: Int) -> Bool {
+  not shot.moves_samples or pass.keeps_cap_at(root * root)
+}
+
+spec fn keeps_clean(pass: Pass, root: Int) -> Bool {
+  pass.grain != :clean or root * root <= pass.test_samples
+}
+
+// Whether these have the plan's layers, in its order, and its counts.
+pub spec fn are_for(plan: Plan, layers: [Square]) -> Bool {
+  layers.size == plan.settings.size and every i, square in layers {
+    square.pass == plan.settings[i].pass and square.planned == plan.settings[i].samples
+  }
+}
+
+// A frame's estimated time, with each layer rendering its setting squared.
+spec fn squared_ms(shot: Shot, layers: [Square]) -> Int {
+  shot.setup_ms + layers.sum(it => it.ms())
+}
+
+// The rules that outrank rounding to the nearest.
+spec fn are_allowed(shot: Shot, layers: [Square]) -> Bool {
+  fits(shot.farm, squared_ms(shot, layers)) and every square in layers {
+    keeps_clean(square.pass, square.root) and keeps_cap(shot, square.pass, square.root)
+  }
+}
+
 pub type Squares { pub readonly shot: Shot, pub readonly layers: List<Square> }
+  claim @layers.size == @shot.passes.size
+  claim are_allowed(@shot, @layers)
 
 // Returns none if no squared settings keep the rules, which only a cap can cause.
 pub fn Squares.of(plan: Plan) -> Squares? {
+  claim if result is some(given) { given.shot == plan.shot and are_for(plan, given.layers) }
+  claim (result is not none) == (at_caps(plan) is some(least) and are_allowed(plan.shot, least))
+
+  // Unless rounding down would break a cap, there are settings, and none is lower than that.
+  spec may_round_down = every it in plan.settings {
+    keeps_cap(plan.shot, it.pass, it.samples.isqrt())
+  }
+
+  claim if may_round_down {
+    result is some(given) and every square in given.layers { square.root >= square.planned.isqrt() }
+  }
+
+  // A setting is above the nearest only as far as its cap needs.
+  claim if result is some(given) {
+    every square in given.layers {
+      square.root <= square.nearest() or not keeps_cap(plan.shot, square.pass, square.root - 1)
+    }
+  }
+
+  // It's below the nearest only if the next would be too many for a clean layer, or wouldn't fit.
+  claim if result is some(given) {
+    every square in given.layers {
+      not can_rise(square, plan.shot.farm.allowance_ms() - squared_ms(plan.shot, given.layers))
+    }
+  }
+
+  claim never panics
+  claim terminates
+
   shot = plan.shot
   least = try at_caps(plan)
   allowance_ms = shot.farm.allowance_ms()
-  if frame_ms(shot, least) > allowance_ms { return none }
 
   // Rounding down always fits, unless a cap holds some layer up.
   rounded_down = least.map(it => Square { ..it, root: max(it.root, it.planned.isqrt()) })
+  proof if may_round_down { no_dearer_than_planned(rounded_down, plan.settings) }
+  proof lower_leave_room(least, rounded_down)
+  if frame_ms(shot, least) > allowance_ms { return none }
   var layers = if frame_ms(shot, rounded_down) <= allowance_ms { rounded_down } else { least }
   while best_step(layers, allowance_ms - frame_ms(shot, layers)) is some((index, raised)) {
+    invariant are_for(plan, layers) and are_allowed(shot, layers)
+    invariant every square in layers {
+      square.root <= max(square.nearest(), least_root(square.pass, shot))
+    }
+
+    invariant if may_round_down {
+      every square in layers { square.root >= square.planned.isqrt() }
+    }
+
+    decreases layers.sum(it => max_root - it.root)
+
     layers[index] = raised
   }
 
@@ -51,6 +139,14 @@ pub fn Squares.of(plan: Plan) -> Squares? {
 
 // Each layer at the lowest setting that keeps its cap. It's none if a layer can't have that.
 fn at_caps(plan: Plan) -> List<Square>? {
+  claim (result is not none)
+    == every it in plan.settings { least_root(it.pass, plan.shot) <= most_root(it.pass) }
+  claim if result is some(layers) {
+    are_for(plan, layers) and every square in layers {
+      square.root == least_root(square.pass, plan.shot) and square.root <= most_root(square.pass)
+    }
+  }
+
   var layers = List<Square>()
   for setting in plan.settings {
     root = least_root(setting.pass, plan.shot)
@@ -61,8 +157,24 @@ fn at_caps(plan: Plan) -> List<Square>? {
   layers
 }
 
+spec fn can_rise(square: Square, spare_ms: Int) -> Bool {
+  square.root < square.nearest()
+    and keeps_clean(square.pass, square.root + 1)
+    and Square { ..square, root: square.root + 1 }.ms() - square.ms() <= spare_ms
+}
+
 // The step toward a nearest root at which a second of rendering removes the most noise.
 fn best_step(layers: [Square], spare_ms: Int) -> (Size, Square)? {
+  claim if result is some((index, raised)) {
+    index < layers.size
+      and can_rise(layers[index], spare_ms)
+      and raised == Square { ..layers[index], root: layers[index].root + 1 }
+  }
+
+  claim if result is none {
+    every square in layers { not can_rise(square, spare_ms) }
+  }
+
   var best: (Size, Square)? = none, best_worth = 0.0
   for index, square in layers {
     if square.root >= min(square.nearest(), most_root(square.pass)) { continue }
@@ -78,14 +190,107 @@ fn best_step(layers: [Square], spare_ms: Int) -> (Size, Square)? {
   best
 }
 
-fn frame_ms(shot: Shot, layers: [Square]) -> Int { shot.setup_ms + layers.sum(it => it.ms()) }
+fn frame_ms(shot: Shot, layers: [Square]) -> Size {
+  proved require layers.size == shot.passes.size
+  claim result == squared_ms(shot, layers)
+  claim never panics
+  claim terminates
+
+  shot.setup_ms + layers.sum(it => it.ms())
+}
 
 // The time of all the frames added together.
-pub fn Squares.farm_ms(self) -> Int { @shot.farm.frames * frame_ms(@shot, @layers) }
+pub fn Squares.farm_ms(self) -> Int {
+  claim result == @shot.farm.frames * squared_ms(@shot, @layers)
+
+  // It's within the budget, and the reserve is left unspent.
+  claim 100 * (@shot.farm.budget_ms - result) >= @shot.farm.reserve * @shot.farm.budget_ms
+
+  @shot.farm.frames * frame_ms(@shot, @layers)
+}
 
 // When the busiest machine is done.
 pub fn Squares.finish(self) -> Moment {
+  spec farm = @shot.farm
+  claim result.micros() - farm.start.micros() == 1000 * farm.rounds() * squared_ms(@shot, @layers)
+  claim farm.start < result <= farm.deadline
+
+  // The reserve is left unspent.
+  claim 100 * (farm.deadline.micros() - result.micros())
+    >= farm.reserve * (farm.deadline.micros() - farm.start.micros())
+
   @shot.farm.start + Duration.from_ms(@shot.farm.rounds() * frame_ms(@shot, @layers))
 }
 
 pub fn Squares.grain(self) -> F64 { @layers.sum(it => it.noise()).sqrt() }
+
+// There are settings whenever any would keep the rules.
+pub proof fn refuses_only_if_it_must(plan: Plan, other: [Square]) {
+  require are_for(plan, other), are_allowed(plan.shot, other)
+  claim Squares.of(plan) is not none
+
+  prove every i, setting in plan.settings {
+    least_root(setting.pass, plan.shot) <= other[i].root <= most_root(setting.pass)
+  } by {
+    allowed_is_in_range(plan.shot, setting.pass, other[i].root)
+  }
+
+  least = at_caps(plan) else return
+  lower_leave_room(least, other)
+}
+
+// If the nearest roots keep the rules, they're the settings.
+pub proof fn gives_the_nearest_if_it_may(plan: Plan, nearest: [Square]) {
+  require are_for(plan, nearest), are_allowed(plan.shot, nearest)
+  require every square in nearest { square.root == square.nearest() }
+  claim Squares.of(plan) is some(given) and every i, square in given.layers { square == nearest[i] }
+
+  refuses_only_if_it_must(plan, nearest)
+  given = Squares.of(plan) else return
+  lower_leave_room(given.layers, nearest)
+}
+
+proof fn allowed_is_in_range(shot: Shot, pass: Pass, root: Root) {
+  require keeps_cap(shot, pass, root), keeps_clean(pass, root)
+  claim least_root(pass, shot) <= root <= most_root(pass)
+}
+
+proof fn lower_leave_room(lower: [Square], higher: [Square]) {
+  require lower.size == higher.size
+  require every i, square in lower {
+    square.pass == higher[i].pass and square.root <= higher[i].root
+  }
+
+  spec saved_ms = higher.sum(it => it.ms()) - lower.sum(it => it.ms())
+  claim saved_ms >= 0
+  claim every i, square in lower {
+    if square.root < higher[i].root {
+      Square { ..square, root: square.root + 1 }.ms() - square.ms() <= saved_ms
+    }
+  }
+
+  if lower.is_empty() { return }
+  lower_leave_room(lower[1..], higher[1..])
+  lower_is_cheaper(lower[0], higher[0])
+  if lower[0].root < higher[0].root {
+    lower_is_cheaper(Square { ..lower[0], root: lower[0].root + 1 }, higher[0])
+  }
+}
+
+proof fn lower_is_cheaper(lower: Square, higher: Square) {
+  require lower.pass == higher.pass, lower.root <= higher.root
+  claim lower.ms() <= higher.ms()
+
+  prove lower.samples() <= higher.samples()
+}
+
+proof fn no_dearer_than_planned(layers: [Square], settings: [Setting]) {
+  require layers.size == settings.size
+  require every i, square in layers {
+    square.pass == settings[i].pass and square.samples() <= settings[i].samples
+  }
+
+  claim layers.sum(it => it.ms()) <= settings.sum(it => it.ms())
+
+  if layers.size > 0 { no_dearer_than_planned(layers[1..], settings[1..]) }
+}
