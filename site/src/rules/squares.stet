@@ -56,7 +56,7 @@ spec fn keeps_clean(pass: Pass, root: Int) -> Bool {
 }
 
 // Whether these have the plan's layers, in its order, and its counts.
-pub spec fn are_for(plan: Plan, layers: [Square]) -> Bool {
+spec fn are_for(plan: Plan, layers: [Square]) -> Bool {
   layers.size == plan.settings.size and every i, square in layers {
     square.pass == plan.settings[i].pass and square.planned == plan.settings[i].samples
   }
@@ -131,7 +131,10 @@ pub fn Squares.of(plan: Plan) -> Squares? {
 
     decreases layers.sum(it => max_root - it.root)
 
+    // Each step raises one setting, so the loop ends.
+    spec before = layers
     layers[index] = raised
+    prove layers.sum(it => max_root - it.root) == before.sum(it => max_root - it.root) - 1
   }
 
   Squares { shot, layers }
@@ -146,6 +149,8 @@ fn at_caps(plan: Plan) -> List<Square>? {
       square.root == least_root(square.pass, plan.shot) and square.root <= most_root(square.pass)
     }
   }
+
+  claim terminates
 
   var layers = List<Square>()
   for setting in plan.settings {
@@ -174,6 +179,8 @@ fn best_step(layers: [Square], spare_ms: Int) -> (Size, Square)? {
   claim if result is none {
     every square in layers { not can_rise(square, spare_ms) }
   }
+
+  claim terminates
 
   var best: (Size, Square)? = none, best_worth = 0.0
   for index, square in layers {
@@ -231,8 +238,6 @@ pub proof fn refuses_only_if_it_must(plan: Plan, other: [Square]) {
 
   prove every i, setting in plan.settings {
     least_root(setting.pass, plan.shot) <= other[i].root <= most_root(setting.pass)
-  } by {
-    allowed_is_in_range(plan.shot, setting.pass, other[i].root)
   }
 
   least = at_caps(plan) else return
@@ -248,11 +253,6 @@ pub proof fn gives_the_nearest_if_it_may(plan: Plan, nearest: [Square]) {
   refuses_only_if_it_must(plan, nearest)
   given = Squares.of(plan) else return
   lower_leave_room(given.layers, nearest)
-}
-
-proof fn allowed_is_in_range(shot: Shot, pass: Pass, root: Root) {
-  require keeps_cap(shot, pass, root), keeps_clean(pass, root)
-  claim least_root(pass, shot) <= root <= most_root(pass)
 }
 
 proof fn lower_leave_room(lower: [Square], higher: [Square]) {
@@ -280,8 +280,6 @@ proof fn lower_leave_room(lower: [Square], higher: [Square]) {
 proof fn lower_is_cheaper(lower: Square, higher: Square) {
   require lower.pass == higher.pass, lower.root <= higher.root
   claim lower.ms() <= higher.ms()
-
-  prove lower.samples() <= higher.samples()
 }
 
 proof fn no_dearer_than_planned(layers: [Square], settings: [Setting]) {
