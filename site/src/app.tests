@@ -182,6 +182,9 @@ test "the largest figures and a far deadline still give a plan" {
   // A million frames of 3,230 s take a little over a hundred years.
   expect tab.texts(css(".samples")) == ["10", "640", "2,560"]
   expect figures(tab)[2..] == ["897,222.23", "of 10,000,000", "4:14 PM", "Jul 8, 2129"]
+
+  // The settings are 3, 25 and 51, and a frame takes 3,254 s.
+  expect tab.texts(css(".square-roots dd"))[1] == "903,888.89"
   tab.type("Fog time", "1000h")
   tab.type("Fog samples", "1")
   expect tab.has_text(css("#plan .obstacle"), "1,000,003,611.12 farm hours")

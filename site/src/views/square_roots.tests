@@ -182,3 +182,26 @@ test "the passage fits a phone, and its button can be tapped" {
   expect not tab.overflows_horizontally(css("html"))
   expect not tab.overflows_horizontally(css(".square-roots"))
 }
+
+// The frame has 756 s. The fog's cap takes 290 of them in the plan and 360 when it's squared, so
+// the other layers' settings, whose samples take a millisecond, are worked up all the way from 1.
+test "six layers with nearly the most samples can pay for a cap" {
+  set_time_limit(120s)
+  var sheet = lopsided_shot("0.21", moves_samples: true)
+  sheet.left_out = []
+  for layer in sheet.layers()[..5] {
+    sheet.grains[layer] = :severe
+    sheet.reaches[layer] = :all_over
+    sheet.typed[:samples(layer)] = "1000"
+    sheet.typed[:time(layer)] = "1"
+  }
+
+  sheet.reaches[:fog] = :tenth
+  sheet.caps[:fog] = :mild
+  sheet.typed[:time(:fog)] = "40"
+  sheet.typed[:setup] = "0"
+  sheet.typed[:frames] = "1"
+  tab = open_with(sheet)
+  expect planned(tab)[5] == "29"
+  expect settings(tab) == ["282", "282", "281", "281", "281", "6"] and outcome(tab)[1] == "0.21"
+}
