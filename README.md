@@ -15,6 +15,10 @@ Your answers are saved in the browser. **Start over** can be undone for 20 secon
     stet prove          # proves the claims
     stet release        # writes the site to site/dist
 
+## An open question
+
+Should a squared setting always be the nearest square root, even where that overspends, runs late, gives a clean layer more samples or breaks a cap? The request for square roots doesn't mention those rules, so for now they win, as described below. That's why the example's clean glass, with 8 samples, gets a setting of 2 and not 3.
+
 ## How it behaves
 
 - **A half-typed Start or Deadline gives no plan,** and nothing to copy. That includes a year of under four digits, and a day that doesn't exist. The field is marked, and the list of things to do names it. Finishing the date brings the plan back, and so does clearing Start. A browser doesn't give out the parts that were typed, so after a reload, a change of shot or in another tab the field is blank but still marked. **Start now instead** clears such a start.
@@ -59,19 +63,30 @@ These hold for any answers, from the figures that the fields are read as to the 
 - A plan's spare hours are the most, to a hundredth, that Farm hours could lose with its counts still fitting and the reserve kept. Once every layer has all the samples that it can use, planning again without those hours gives the same counts, with the switch on or off. That a note offers hours only then, and gives that figure, is only tested.
 - A count that's typed as plain digits is read as that number, or refused if it's out of range. So are farm hours that are typed with two decimals. Reading times, and hours that are written any other way, is only tested.
 
+### Proved of the squared settings
+
+These hold for any plan. The claims are in site/src/rules/squares.stet.
+
+- Each of the plan's layers gets one setting, from 1 to 316, in the plan's order. Working them out always ends, and never panics.
+- With each layer rendering its setting squared, the frames fit the farm hours and the deadline, and leave the reserve unspent. A clean layer gets no more samples than in its test, and with the switch on, every cap is kept.
+- If the nearest square roots keep those rules, they're the settings. A setting is above the nearest only as far as its cap needs. It's below only if the next would give a clean layer too many samples, or wouldn't fit.
+- There are settings whenever any would keep those rules. Unless rounding the square roots down would break a cap, there always are, and none is lower than that. Which layers are rounded up, when not all can be, is only tested.
+- Their hours and finishing time are exactly those of the settings. Their grain, and how all three are shown and copied, are only tested.
+
 ### Proved of the page
 
-These are in desk.stet, rows.stet and advice.stet. The first two assume that a page's state behaves as Stet's experimental model says.
+These are in desk.stet, rows.stet, advice.stet and roots.stet. Those in desk.stet assume that a page's state behaves as Stet's experimental model says.
 
 - The rows that are made for the table have the counts, grain and times of the plan for the current answers.
-- Whatever is copied begins with each layer's count in that same plan, and its test count. The rest of the text, which has the lowered layers and the caps, is only tested.
+- What **Copy the settings** copies begins with each layer's count in that same plan, and its test count. The rest of the text, which has the lowered layers and the caps, is only tested.
+- The passage is given the squared settings of that same plan, and never a trial's. What **Copy the square roots** copies begins with its heading and a line for each of those settings. The lines' wording, the rest of the text, and the reasons that the passage gives are only tested.
 - The plan's note says "No grain is left to see" only if the frame's estimated grain is under 0.55%. That estimate, how it's shown, and which note is given otherwise, are only tested.
 
-The compiler also checks the claims in app.stet: that no view makes a plan of its own, apart from the chart's curve and the grain with the switch the other way, that nothing else is copied, that the page's code sends nothing over the network, and that it saves only the answers. It checks too that only the preview and the figures beside it ask for a trial's plan, and that the desk's answers are set only from steps 1 and 2, by starting over or by keeping a trial. Renewing the example's deadline is outside that claim.
+The compiler also checks the claims in app.stet: that no view makes squared settings or a plan of its own, apart from the chart's curve and the grain with the switch the other way, that nothing else is copied, that the page's code sends nothing over the network, and that it saves only the answers. It checks too that only the preview and the figures beside it ask for a trial's plan, and that the desk's answers are set only from steps 1 and 2, by starting over or by keeping a trial. Renewing the example's deadline is outside that claim.
 
 ### Only tested
 
-- **What's drawn, and which answer a control changes.** No claim can say either. desk.tests gives about 300 answers through the controls. After each, it reads back the fields, the counts, the hours, the finishing time and the clipboard, and checks them against the budget, the deadline and the caps by sums of its own. A date with a five-digit year isn't taken, and its field is put back when you leave it. date_entry.tests presses keys at random in the dates, and checks that any plan goes by just what their fields show.
+- **What's drawn, and which answer a control changes.** No claim can say either. desk.tests gives about 300 answers through the controls. After each, it reads back the fields, the counts, the hours, the finishing time and the clipboard, and checks them against the budget, the deadline and the caps by sums of its own. It does the same for the squared settings, and checks their grain too. A date with a five-digit year isn't taken, and its field is put back when you leave it. date_entry.tests presses keys at random in the dates, and checks that any plan goes by just what their fields show.
 - **The clock.** The page looks at it as each minute turns, and every five seconds. So after a device wakes, or while a browser slows a hidden tab, the start can be out of date until the next look.
 - **That the split is a good one.** On small shots, whether they're raised, cut or moved under caps, a search of every plan finds none that's both cleaner and cheaper by a sample of the dearest layer. If only one layer's samples are dear, it finds none that's cleaner at all. Otherwise the plan isn't always the very best, but on 2,000 small shots its grain is within a twentieth of that.
 - The estimates of grain, apart from which side of 0.5% a layer is on when it isn't cut, and that it's within its cap.
@@ -108,8 +123,9 @@ None of this has been checked against a real renderer.
 
 site/src/rules has the planning, and site/src/pictures has the ray tracer, the simulated grain and the measuring. Neither knows about the page. desk.stet holds the answers and their plan, bench.stet holds the layer that's being inspected, restart.stet starts both over, and views/ draws them.
 
-It uses Stet's look, tabs, toasts, icons, uploads, data tables and zoomable picture. Four parts that might have fitted were left:
+It uses Stet's look, tabs, toasts, icons, uploads, data tables and zoomable picture. Five parts that might have fitted were left:
 
+- extra/data_table isn't used for the squared settings. They're a short list in a fixed order, with the same lines that are copied.
 - extra/zoomable isn't used for the layer that's inspected, since the loupe has to stay at the swatches' scale.
 - The divider of extra/panes isn't used in the preview. It reports pixels moved, and the preview needs a percent of a picture that resizes, which a plain slider gives.
 - widgets/combobox isn't used for a cap, which has ten fixed choices. A plain select needs no typing, and gets a phone's own picker.
