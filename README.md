@@ -27,7 +27,7 @@ Should a squared setting always be the nearest square root, even where that over
 - **A deadline that's typed into the example is never moved,** and the page says when it has passed. One that the page chose, at first or at Start over, is renewed if it has passed when the page opens. So is one in an example that was saved before the page told them apart.
 - **Start over on My shot closes its pictures,** even if there were no answers to clear. Undo brings each back, unless another has been opened for that layer since. Start over on the example leaves them alone. Pictures belong to the tab that opened them, so another tab's stay open. A file that's still being read is dropped, which no test covers.
 - **Move samples between layers is off at first,** and in shots that were saved before it came. While it's off and the test's settings fit, a clean layer isn't cut to pay for a grainy one, since that could spoil a layer that looked fine. If turning it on, with the caps that are remembered, would remove at least a tenth of the plan's grain, the page gives the figure beside the plan.
-- **With the switch on,** any layer may go down to one sample, and any that isn't clean may be raised as far as 0.5% of grain or 100,000 samples. The frame is never grainier than with it off, if that plan keeps every cap. The note gives the grain with the switch off, and warns if yours is worse, even by too little to show in the figures. The note and what's copied name each lowered layer with its grain.
+- **With the switch on,** any layer may go down to one sample, and any that isn't clean may be raised as far as 0.5% of grain or 100,000 samples. The plan is never grainier than the one with it off, if that one keeps every cap. The note gives the grain with the switch off, and warns if yours is worse, even by too little to show in the figures. The note and what's copied name each lowered layer with its grain.
 - **A cap is the most grain that you'll accept in a layer,** and comes before the frame's grain. As tested keeps the test's samples. The others go by the layer's own estimated grain, unrounded, whatever its reach, and exactly on the cap keeps it. What's copied lists the caps. They're remembered, but do nothing, while the switch is off or their layer is left out.
 - **Caps that don't fit give no plan.** The page names the layers whose caps need more than one sample, and the least hours or deadline that would do. If a cap needs over 100,000 samples, it says that instead. If the deadline isn't after the start, it still says so.
 - **The switch and caps are answers like any other.** They're saved for each shot, end a trial, and are cleared by Start over and restored by Undo.
@@ -43,46 +43,58 @@ Should a squared setting always be the nearest square root, even where that over
 
 ## The rules that it keeps
 
+The proofs take the page's estimates of time and grain as given. They cover the figures that it works out, and not how those are rounded, put into words or drawn, or what each control is wired to. Those are only tested.
+
 ### Proved of the plan
 
-These hold for any answers, from the figures that the fields are read as to the plan. The claims are in site/src/rules, and planner.stet is the place to start.
+These hold for any answers, once the fields have been read. The claims are in site/src/rules, and planner.stet is the place to start. "The switch" is **Move samples between layers**.
 
 - The plan goes by what was said: which layers are in the shot, each one's swatch, reach, samples, time and cap, the switch, and the loading time, frames, machines, hours, reserve, start and deadline.
 - Each layer in the shot gets a whole number of samples, from 1 to 100,000.
 - The estimated time of all the frames fits the farm hours, and the busiest machine finishes by the deadline. Both leave the reserve unspent. The plan's hours and finishing time are exactly those of its counts.
-- A plan starts at the start that was typed, or now if that's blank or has passed, and there's none while either date is marked as half typed. Telling that from the field, and knowing what time it is now, are only tested.
+- A plan starts at the start that was typed, or now if that's blank or has passed. There's no plan while either date is marked as half typed. Reading the date fields and the clock is only tested.
 - A layer that's reported as clean never gets more samples than it had in the test.
-- There's a plan just when every answer can be read and the fewest samples would fit. That's one in each layer, or with the switch on, the fewest that keep each cap. Working it out always ends, and never panics.
+- There's a plan just when every answer that it needs can be read and the fewest samples would fit. That's one in each layer, or with the switch on, the fewest that keep each cap. Working it out always ends, and never crashes.
 - With the switch off, no layer loses samples if the test's own settings fit, and otherwise none gains any.
-- If they fit, or the switch is on, a layer is left with more than 0.5% of grain only when one more sample wouldn't fit, or it has 100,000. Beyond its test count, no layer gets another sample once its grain is down to 0.5%. A layer is left below its test count only when one more sample wouldn't fit.
-- With the switch on, no layer has more grain than its cap. That's exact in whole numbers, and holds to a billionth of a point for the figure that's shown, before it's rounded. That caps do nothing while the switch is off is only tested.
-- If a shot's plan with the switch off keeps every cap, there's a plan with it on, and the frame has no more noise, which is the square of its grain.
-- Nothing that's said about specks changes the plan. Each layer in the shot that has specks is diagnosed from its own answers, and as fireflies only if they were seen to move. The diagnosis's words are only tested.
-- The layers that are blamed are those with the most weight, which is grain squared times reach, and a clean one never is. The headline and the shares are only tested.
-- When the hours are found to be the limit, no later deadline would give a frame more time, and the other way round. The hours or time that a shot or its caps are found to need are the least that would do. Putting these into words is only tested.
-- A plan's spare hours are the most, to a hundredth, that Farm hours could lose with its counts still fitting and the reserve kept. Once every layer has all the samples that it can use, planning again without those hours gives the same counts, with the switch on or off. That a note offers hours only then, and gives that figure, is only tested.
-- A count that's typed as plain digits is read as that number, or refused if it's out of range. So are farm hours that are typed with two decimals. Reading times, and hours that are written any other way, is only tested.
+- A layer is left below its test count only when one more sample wouldn't fit.
+- If the test's settings fit, or the switch is on, a layer keeps more than 0.5% of grain only when one more sample wouldn't fit, or it has 100,000.
+- Beyond its test count, no layer gets another sample once its grain is down to 0.5%.
+- With the switch on, no layer has more grain than its cap. That caps do nothing while the switch is off is only tested.
+- If the plan with the switch off keeps every cap, there's a plan with it on, and its frame is no grainier.
+- Nothing that's said about specks changes the plan. Each layer in the shot that has specks is diagnosed from its own answers, and as fireflies only if they were seen to move.
+- The blame goes to the layer with the most grain squared times reach, and to any that tie with it, but never to a clean one. Each layer's share is only tested.
+- When the hours are found to be the limit, no later deadline would give a frame more time, and the other way round.
+- When settings don't fit, the hours or deadline that they're said to need are the least that would do. That's proved for a given time per frame. That the page uses the right time, whether the test's, the caps' or the squared settings', is only tested.
+- A plan's spare hours are the most, to a hundredth, that Farm hours could lose with its counts still fitting and the reserve kept. Once every layer has all the samples that it can use, planning again without those hours gives the same counts. That a note offers hours only then is only tested.
+- A count that's typed as plain digits is read as that number, or refused if it's out of range. So are farm hours with two decimals, such as 7.25. Reading times, and other hours such as 120 or 7.5, is only tested.
 
 ### Proved of the squared settings
 
 These hold for any plan. The claims are in site/src/rules/squares.stet.
 
-- Each of the plan's layers gets one setting, from 1 to 316, in the plan's order. Working them out always ends, and never panics.
-- With each layer rendering its setting squared, the frames fit the farm hours and the deadline, and leave the reserve unspent. A clean layer gets no more samples than in its test, and with the switch on, every cap is kept.
-- If the nearest square roots keep those rules, they're the settings. A setting is above the nearest only as far as its cap needs. It's below only if the next would give a clean layer too many samples, or wouldn't fit.
-- There are settings whenever any would keep those rules. Unless rounding the square roots down would break a cap, there always are, and none is lower than that. Which layers are rounded up, when not all can be, is only tested.
-- Their hours and finishing time are exactly those of the settings. Their grain, and how all three are shown and copied, are only tested.
+- With each layer rendering its setting squared, four rules are kept: the frames fit the farm hours and the deadline, the reserve is left unspent, a clean layer gets no more samples than in its test, and with the switch on, every cap is kept.
+- If any settings from 1 to 316 would keep those rules, each of the plan's layers gets one, in the plan's order. Otherwise there are none, which only a cap can cause. Working them out always ends, and never crashes.
+- If the nearest square roots keep those rules, they're the settings. A setting is above the nearest only as far as its cap needs. It's below only if one step up would give a clean layer too many samples, or wouldn't fit beside the other settings.
+- No setting is below its square root rounded down, unless rounding down would break some layer's cap.
+- Their hours and finishing time are exactly those of the settings.
+
+Their estimate of grain is only tested, and so is the choice of layers to round up when not all can be. The plan's other rules don't carry over. Squared settings can be grainier than the test frame, or than they'd be with the switch off or with fewer hours.
 
 ### Proved of the page
 
 These are in desk.stet, rows.stet, advice.stet and roots.stet. Those in desk.stet assume that a page's state behaves as Stet's experimental model says.
 
-- The rows that are made for the table have the counts, grain and times of the plan for the current answers.
-- What **Copy the settings** copies begins with each layer's count in that same plan, and its test count. The rest of the text, which has the lowered layers and the caps, is only tested.
-- The passage is given the squared settings of that same plan, and never a trial's. What **Copy the square roots** copies begins with its heading and a line for each of those settings. The lines' wording, the rest of the text, and the reasons that the passage gives are only tested.
-- The plan's note says "No grain is left to see" only if the frame's estimated grain is under 0.55%. That estimate, how it's shown, and which note is given otherwise, are only tested.
+- The table's counts, grain and times come from the plan for your current answers, and the squared settings come from that same plan. Neither comes from a trial.
+- What **Copy the settings** copies begins with each layer's count in that plan, and its test count. The rest of the text is only tested.
+- What **Copy the square roots** copies begins with its heading, and a line made from each of those squared settings. That a line has the right numbers in it is only tested, and so is the rest of the text.
+- The plan's note says "No grain is left to see" only if the frame's estimated grain is under 0.55%. Which note is given otherwise is only tested.
 
-The compiler also checks the claims in app.stet: that no view makes squared settings or a plan of its own, apart from the chart's curve and the grain with the switch the other way, that nothing else is copied, that the page's code sends nothing over the network, and that it saves only the answers. It checks too that only the preview and the figures beside it ask for a trial's plan, and that the desk's answers are set only from steps 1 and 2, by starting over or by keeping a trial. Renewing the example's deadline is outside that claim.
+The compiler also checks these claims in app.stet:
+
+- The page's code sends nothing over the network, saves only the answers, and copies only those two texts.
+- No other part of the page makes its own plan or squared settings, apart from the chart's curve and the figure for the switch the other way.
+- Only the preview and the figures beside it ask for a trial's plan.
+- Answers are changed only in steps 1 and 2, by Start over and its Undo, or by keeping a trial. Renewing the example's deadline is outside that claim.
 
 ### Only tested
 
