@@ -51,3 +51,12 @@ fn blended(noise: [F64], step: Int, filter: Filter) -> List<F64> {
 pub fn grainy_grey(percent: F64, filter: Filter, seed: Int = 1) -> Picture {
   with_grain(flat(grey(120.0), size: 64), percent, filter, seed)
 }
+
+// Nine white squares, 20 pixels apart.
+pub fn with_squares(picture: Picture, width: Int) -> Picture {
+  painted((x, y) => if x >= 10 and y >= 10 and (x - 10) % 20 < width and (y - 10) % 20 < width {
+    255.0
+  } else {
+    picture.at(x, y).luma()
+  })
+}

@@ -1,6 +1,6 @@
 import random
 import ../rules/specks { Amount }
-import ./helpers { Filter, brown, flat, grainy_grey, grey, painted, with_grain }
+import ./helpers { Filter, brown, flat, grainy_grey, grey, painted, with_grain, with_squares }
 import ./simulate { Flaws }
 import ./tracer
 
@@ -272,4 +272,17 @@ test "the shadows and shading of a traced frame are clean" {
       }
     }
   }
+}
+
+test "nine white squares up to 4 pixels across are nine specks, on grey, in grain and on black" {
+  width = each(1..=4)
+  on_grey = with_squares(painted((_, _) => 90.0), width)
+  expect verdict(on_grey) == (:clean, 9)
+  expect verdict(with_grain(on_grey, 4.0, :sharp, width)) == (:medium, 9)
+  on_black = with_squares(Picture.black(64, 64), width)
+  expect measure(on_black) is none and count_specks(on_black, none) == 9
+}
+
+test "wider squares are neither specks nor grain" {
+  expect verdict(with_squares(painted((_, _) => 90.0), each(5..=8))) == (:clean, 0)
 }
