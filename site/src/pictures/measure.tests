@@ -286,3 +286,95 @@ test "nine white squares up to 4 pixels across are nine specks, on grey, in grai
 test "wider squares are neither specks nor grain" {
   expect verdict(with_squares(painted((_, _) => 90.0), each(5..=8))) == (:clean, 0)
 }
+
+// Scatters up to nine spots, each in a place of its own, and returns how many. `level_in` is given
+// a pixel's place in a spot's square of 4 × 4, and the level that was there.
+fn add_spots(edit patch: Picture, seed: Int, level_in: fn(Int, Int, F64) -> F64) -> Int {
+  var rng = random.new(seed)
+  count = 1 + rng.below(9)
+  for spot in 0..count {
+    (left, top) = (1 + spot % 3 * 22 + rng.below(15), 1 + spot / 3 * 22 + rng.below(15))
+    for i in 0..16 {
+      (x, y) = (left + i % 4, top + i / 4)
+      patch.set(x, y, grey(level_in(i % 4, i / 4, patch.at(x, y).luma())))
+    }
+  }
+
+  count
+}
+
+// Whether the pixel is part of a shape that fits in 4 × 4. Some are round, slanted or bent.
+fn is_in_shape(shape: Int, x: Int, y: Int) -> Bool {
+  match shape {
+    16 => not (x % 3 == 0 and y % 3 == 0)
+    17 => (x - 1).abs() + (y - 1).abs() <= 1
+    18 => x == y
+    19 => x + y == 3
+    20 => x == 3 or y == 3
+    21 => x / 2 != y / 2
+    else => x <= shape % 4 and y <= shape / 4
+  }
+}
+
+test "a bright spot of any shape up to 4 pixels across is one speck, and adds no grain" {
+  set_time_limit(120s)
+  var seed = 0
+  for shape in 0..22 {
+    for backdrop in Backdrop.all {
+      for percent in [0.0, 1.0, 2.0] {
+        seed += 1
+        var patch = with_grain(backdrop.picture(), percent, Filter.all[seed % 2], seed)
+        count = add_spots(edit patch, seed, (x, y, was) => if is_in_shape(shape, x, y) {
+          255.0
+        } else {
+          was
+        })
+
+        expect specks_in(patch) == count and is_close(reading(patch).grain, percent)
+      }
+    }
+
+    for (around, level) in [(0.0, 43.0), (0.0, 255.0), (90.0, 131.0), (210.0, 255.0)] {
+      var patch = painted((_, _) => around)
+      count = add_spots(edit patch, shape, (x, y, was) => if is_in_shape(shape, x, y) {
+        level
+      } else {
+        was
+      })
+
+      expect specks_in(patch) == count and (measure(patch)?.grain else 0.0) == 0.0
+    }
+  }
+}
+
+// The share of a firefly's light that the soft filter gives to each of four pixels in a row, if it
+// fell in one pixel or was split between two.
+const firefly_shares: List<List<F64>> = [[1.0, 5.0, 1.0, 0.0], [0.5, 3.0, 3.0, 0.5]]
+
+test "a firefly that a pixel filter has spread is one speck, however bright" {
+  set_time_limit(120s)
+  var seed = 0
+  for times_white in [3.0, 5.0, 8.0, 9.0, 10.0, 30.0, 100.0, 1e3, 1e6] {
+    for shares in firefly_shares {
+      for (around, percent) in [(0.0, 0.0), (30.0, 0.0), (90.0, 0.0), (90.0, 2.0), (120.0, 6.0)] {
+        seed += 1
+        var patch = with_grain(painted((_, _) => around), percent, :soft, seed)
+        count = add_spots(edit patch, seed, (x, y, was) => {
+          light = (was / 255.0).pow(2.2) + times_white * shares[x] * shares[y] / 49.0
+          255.0 * light.pow(1.0 / 2.2)
+        })
+
+        expect specks_in(patch) == count and is_close(measure(patch)?.grain else 0.0, percent)
+      }
+    }
+  }
+}
+
+test "an edge that cuts off a corner of the loupe isn't a speck, and nor is a wider square's corner" {
+  (across, down, size) = (each(0, 63), each(0, 63), each(2..=8))
+  triangle =
+    painted((x, y) => if (x - across).abs() + (y - down).abs() <= size { 255.0 } else { 90.0 })
+  square =
+    painted((x, y) => if max((x - across).abs(), (y - down).abs()) <= size { 255.0 } else { 90.0 })
+  expect verdict(triangle) == (:clean, 0) and verdict(square) == (:clean, 0)
+}
