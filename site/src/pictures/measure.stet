@@ -17,6 +17,9 @@ const softest_roughness = 0.33
 // A speck has to be this many levels brighter than what's around it, even where there's no grain.
 const least_speck_contrast = 40.0
 
+// A pixel filter spreads a very bright firefly this many pixels across.
+const widest_speck = 4
+
 // A flat area is left out in squares this many pixels wide, which take its edge with them.
 const cell_size = 8
 
@@ -29,18 +32,20 @@ const search_steps = 10
 // `grain` is in percent of white.
 pub data Reading { grain: F64, specks: Int }
 
-// Returns none if too little of the patch is lit.
-pub fn measure(patch: Picture) -> Reading? {
-  (grain, _) = try grain_of(patch)
-  Reading { grain, specks: count_specks(patch, grain) }
+// Reads the patch around `center`. Returns none if too little of it is lit.
+pub fn measure(picture: Picture, center: Spot, patch_size: Size) -> Reading? {
+  (grain, _) = try grain_of(picture.patch(center, patch_size, patch_size))
+  Reading { grain, specks: count_specks(picture, center, patch_size, grain) }
 }
 
-// `grain` is none if the patch is too dark to measure it.
-pub fn count_specks(patch: Picture, grain: F64?) -> Int {
+// `grain` is none if the patch is too dark to measure it. This looks beyond the patch, since the
+// tip of something larger would pass for a speck.
+pub fn count_specks(picture: Picture, center: Spot, patch_size: Size, grain: F64?) -> Int {
+  corner = picture.corner_for(center, patch_size, patch_size)
   var specks = 0
-  for y in 0..patch.height {
-    for x in 0..patch.width {
-      if is_speck(patch, x, y, grain) { specks += 1 }
+  for y in corner.y..corner.y + patch_size {
+    for x in corner.x..corner.x + patch_size {
+      if is_speck(picture, Spot { x, y }, grain) { specks += 1 }
     }
   }
 
@@ -138,17 +143,21 @@ fn quantile(take values: List<F64>, percent: Int) -> F64 {
   values[at]
 }
 
-// A speck is far brighter than the ring two pixels away. Only its first brightest pixel counts.
-fn is_speck(patch: Picture, x: Int, y: Int, grain: F64?) -> Bool {
-  luma = patch.at(x, y).luma()
+// A speck is far brighter than the ring two pixels outside it. Only its first brightest pixel
+// counts.
+fn is_speck(picture: Picture, peak: Spot, grain: F64?) -> Bool {
+  luma = picture.luma_at(peak)
+
+  // Anything wider is a speck only if it comes to a point, as one with a glow round it does.
+  (first, last) = speck_bounds(picture, peak) else (peak, peak)
   var ring = List<F64>()
-  for down in -2..=2 {
-    for right in -2..=2 {
-      if not (0 <= x + right < patch.width and 0 <= y + down < patch.height) { continue }
-      other = patch.at(x + right, y + down).luma()
-      is_in_ring = down.abs() == 2 or right.abs() == 2
+  for y in first.y - 2..=last.y + 2 {
+    for x in first.x - 2..=last.x + 2 {
+      if not picture.has(Spot { x, y }) { continue }
+      other = picture.at(x, y).luma()
+      is_in_ring = max(first.x - x, x - last.x) == 2 or max(first.y - y, y - last.y) == 2
       if is_in_ring and other > luma - least_speck_contrast { return false }
-      if other > luma or (other == luma and (down, right) < (0, 0)) { return false }
+      if other > luma or (other == luma and (y, x) < (peak.y, peak.x)) { return false }
       if is_in_ring { ring.push(other) }
     }
   }
@@ -163,6 +172,43 @@ fn is_speck(patch: Picture, x: Int, y: Int, grain: F64?) -> Bool {
   // across an edge, and above its brightest two pixels, as a thin line may run through them.
   luma - mean(ring[ring.size / 2..]) >= 4.75 * deviation
     and luma - mean(ring[ring.size - 2..]) >= 3.4 * deviation
+}
+
+// The top left and bottom right of the pixels at `peak` that stand more than half as high as it
+// does. It's none if they couldn't be a speck.
+fn speck_bounds(picture: Picture, peak: Spot) -> (Spot, Spot)? {
+  luma = picture.luma_at(peak)
+  outside = picture.around(peak, widest_speck).map(it => picture.luma_at(it))
+  background = try outside.filter(it => it <= luma - least_speck_contrast).max()
+  pixels = try fleck_at(picture, peak, background)
+  (columns, rows) = (pixels.map(it => it.x), pixels.map(it => it.y))
+  first = Spot { x: try columns.min(), y: try rows.min() }
+  last = Spot { x: try columns.max(), y: try rows.max() }
+  if max(last.x - first.x, last.y - first.y) >= widest_speck { return none }
+
+  // What fills a corner of the picture is likely to be part of something larger.
+  is_in_corner =
+    (first.x == 0 or last.x == picture.width - 1) and (first.y == 0 or last.y == picture.height - 1)
+  if is_in_corner { none } else { (first, last) }
+}
+
+// The pixels that are joined to `start`, and differ from the background more than half as much as
+// it does. It's none if they're more than a speck has, as in a line or along an edge.
+fn fleck_at(picture: Picture, start: Spot, background: F64) -> List<Spot>? {
+  height = picture.luma_at(start) - background
+  var pixels: List<Spot> = [start], searched = 0
+  while searched < pixels.size {
+    for near in picture.around(pixels[searched], 1) {
+      if (picture.luma_at(near) - background) / height > 0.5 and not pixels.has(near) {
+        pixels.push(near)
+      }
+    }
+
+    if pixels.size > widest_speck * widest_speck { return none }
+    searched += 1
+  }
+
+  pixels
 }
 
 fn mean(values: [F64]) -> F64 { values.sum() / F64(values.size) }

@@ -8,7 +8,12 @@ fn flawed(grain: Grain, specks: Amount = :no_specks, seed: u32 = 1) -> Picture {
   simulate.swatch(flat(brown, size: 64), Flaws { grain: F64(grain.percent), specks }, seed)
 }
 
-fn reading(patch: Picture) -> Reading { measure(patch) else panic("the patch is lit") }
+// Most pictures here are the loupe's own size.
+const middle = Spot { x: 32, y: 32 }
+
+fn measured(patch: Picture) -> Reading? { measure(patch, middle, 64) }
+fn specks_in_dark(patch: Picture) -> Int { count_specks(patch, middle, 64, none) }
+fn reading(patch: Picture) -> Reading { measured(patch) else panic("the patch is lit") }
 
 test "each swatch measures as itself, and its grain is never taken for specks" {
   for grain in Grain.all {
@@ -22,10 +27,10 @@ test "each swatch measures as itself, and its grain is never taken for specks" {
 test "specks are counted, and aren't taken for grain" {
   expect reading(flawed(:clean, :few, simulate.swatch_seed)) == Reading { grain: 0.0, specks: 2 }
 
-  // Of this swatch's sixteen specks, four are in pairs that touch, and so aren't isolated.
+  // Of this swatch's sixteen specks, four are in pairs that touch, and each pair is one spot.
   for grain in [Grain.clean, :faint, :medium] {
     found = reading(flawed(grain, :many, simulate.swatch_seed))
-    expect found.nearest_swatch() == grain and found.specks == 12
+    expect found.nearest_swatch() == grain and found.specks == 14
   }
 }
 
@@ -46,7 +51,7 @@ test "black doesn't water the grain down, and a patch that's all black has no re
   }
 
   expect reading(patch).nearest_swatch() == :coarse
-  expect measure(Picture.black(64, 64)) is none
+  expect measured(Picture.black(64, 64)) is none
 }
 
 test "heavy grain beside a blown highlight isn't called clean" {
@@ -208,7 +213,7 @@ test "specks in grain up to Heavy, sharp or soft, are all counted and add no gra
   }
 }
 
-fn specks_in(patch: Picture) -> Int { measure(patch)?.specks else count_specks(patch, none) }
+fn specks_in(patch: Picture) -> Int { measured(patch)?.specks else specks_in_dark(patch) }
 
 // The lit strip has grain, and runs from far too narrow to measure to wide enough.
 test "specks in the dark are all counted, however little is lit, and grain isn't taken for one" {
@@ -235,9 +240,9 @@ test "specks in the dark are all counted, however little is lit, and grain isn't
 }
 
 test "on black a dim speck counts, and so does a bright one with a glow round it" {
-  expect count_specks(painted((x, y) => if (x, y) == (9, 9) { 43.0 } else { 0.0 }), none) == 1
+  expect specks_in_dark(painted((x, y) => if (x, y) == (9, 9) { 43.0 } else { 0.0 })) == 1
   glow = painted((x, y) => 255.0 * (-F64((x - 30).pow(2) + (y - 30).pow(2)) / 2.0).exp())
-  expect measure(glow) is none and count_specks(glow, none) == 1
+  expect measured(glow) is none and specks_in_dark(glow) == 1
 }
 
 test "gradients and edges are clean, even when the edges are close together" {
@@ -267,8 +272,8 @@ test "the shadows and shading of a traced frame are clean" {
   for picture in [frame.layer(:direct), frame.whole] {
     for y in 32..picture.height by 32 {
       for x in 32..picture.width by 32 {
-        found = measure(picture.patch(Spot { x, y }, 64, 64)) else continue
-        expect found.nearest_swatch() == :clean
+        found = measure(picture, Spot { x, y }, 64) else continue
+        expect found.nearest_swatch() == :clean and found.specks == 0
       }
     }
   }
@@ -280,7 +285,7 @@ test "nine white squares up to 4 pixels across are nine specks, on grey, in grai
   expect verdict(on_grey) == (:clean, 9)
   expect verdict(with_grain(on_grey, 4.0, :sharp, width)) == (:medium, 9)
   on_black = with_squares(Picture.black(64, 64), width)
-  expect measure(on_black) is none and count_specks(on_black, none) == 9
+  expect measured(on_black) is none and specks_in_dark(on_black) == 9
 }
 
 test "wider squares are neither specks nor grain" {
@@ -324,13 +329,14 @@ test "a bright spot of any shape up to 4 pixels across is one speck, and adds no
       for percent in [0.0, 1.0, 2.0] {
         seed += 1
         var patch = with_grain(backdrop.picture(), percent, Filter.all[seed % 2], seed)
+        before = reading(patch).grain
         count = add_spots(edit patch, seed, (x, y, was) => if is_in_shape(shape, x, y) {
           255.0
         } else {
           was
         })
 
-        expect specks_in(patch) == count and is_close(reading(patch).grain, percent)
+        expect specks_in(patch) == count and is_close(reading(patch).grain, before)
       }
     }
 
@@ -342,7 +348,7 @@ test "a bright spot of any shape up to 4 pixels across is one speck, and adds no
         was
       })
 
-      expect specks_in(patch) == count and (measure(patch)?.grain else 0.0) == 0.0
+      expect specks_in(patch) == count and (measured(patch)?.grain else 0.0) == 0.0
     }
   }
 }
@@ -364,17 +370,33 @@ test "a firefly that a pixel filter has spread is one speck, however bright" {
           255.0 * light.pow(1.0 / 2.2)
         })
 
-        expect specks_in(patch) == count and is_close(measure(patch)?.grain else 0.0, percent)
+        expect specks_in(patch) == count and is_close(measured(patch)?.grain else 0.0, percent)
       }
     }
   }
 }
 
-test "an edge that cuts off a corner of the loupe isn't a speck, and nor is a wider square's corner" {
+test "an edge that cuts off a corner of the picture isn't a speck, and nor is a wider square's corner" {
   (across, down, size) = (each(0, 63), each(0, 63), each(2..=8))
   triangle =
     painted((x, y) => if (x - across).abs() + (y - down).abs() <= size { 255.0 } else { 90.0 })
   square =
     painted((x, y) => if max((x - across).abs(), (y - down).abs()) <= size { 255.0 } else { 90.0 })
   expect verdict(triangle) == (:clean, 0) and verdict(square) == (:clean, 0)
+}
+
+test "a wider shape isn't a speck wherever the loupe cuts it, and a speck counts only inside it" {
+  var picture = flat(grey(90.0), size: 160)
+  for y in 0..160 {
+    for x in 0..160 {
+      if (x - 80).abs() + (y - 80).abs() <= 4 or (x / 3, y / 3) == (20, 30) {
+        picture.set(x, y, grey(255.0))
+      }
+    }
+  }
+
+  for x in 40..=120 {
+    specks = if x - 32 <= 60 { 1 } else { 0 }
+    expect measure(picture, Spot { x, y: 80 }, 64) == Reading { grain: 0.0, specks }
+  }
 }

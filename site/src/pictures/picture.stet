@@ -33,6 +33,15 @@ pub fn Picture.set(edit self, x: Int, y: Int, color: Color) {
 // A pixel's place in a picture.
 pub data Spot { x: Int, y: Int }
 
+pub fn Picture.has(self, spot: Spot) -> Bool { 0 <= spot.x < @width and 0 <= spot.y < @height }
+pub fn Picture.luma_at(self, spot: Spot) -> F64 { @at(spot.x, spot.y).luma() }
+
+// Those that the picture has of a square of nine pixels, which are `step` apart.
+pub fn Picture.around(self, center: Spot, step: Int) -> List<Spot> {
+  List.filled_by(9, i => Spot { x: center.x + step * (i % 3 - 1), y: center.y + step * (i / 3 - 1) })
+    .filter(it => @has(it))
+}
+
 // The top left corner of a patch around `center`, moved if need be to lie within the picture.
 pub fn Picture.corner_for(self, center: Spot, width: Size, height: Size) -> Spot {
   require width <= @width, height <= @height

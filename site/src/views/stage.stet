@@ -57,8 +57,9 @@ view Figure(children: view()) {
 
 // Fine texture measures as grain, so this only suggests a swatch, and the artist decides.
 view Measurement() {
-  live reading = bench.under_loupe.map(it => measure.measure(it)) else none
-  live specks_in_dark = bench.under_loupe.map(it => measure.count_specks(it, none)) else 0
+  live reading = bench.picture.map(it => measure.measure(it, bench.spot, patch_size)) else none
+  live specks_in_dark =
+    bench.picture.map(it => measure.count_specks(it, bench.spot, patch_size, none)) else 0
 
   <span class="reading">
     if @reading is some(found) {
