@@ -120,7 +120,7 @@ Outside the planning, as in the pictures, the chart and the wording, an index or
 - Black is left out. So is a flat area that fills up to two thirds of the loupe, such as a blown highlight, if the grain beside it is Faint or worse. Any other part that has no grain, such as a clean gradient, lowers the figure, and once it fills half of the loupe the reading can be Clean. So keep the whole loupe on the grain.
 - Where it's too dark to measure grain, it says so, and still counts any specks. On black a speck has to be about a sixth of white. On a sliver of light, it has to stand out as it would from Severe grain.
 - An isolated bright spot up to 4 pixels across is one speck, however bright, and a dimmer glow round it doesn't add to its width. A flat spot that's wider isn't counted, even where the loupe has only its tip. In a corner of the picture, where it may be part of something larger, the widest is 2 pixels.
-- A speck has to stand about five and a half times the grain above its surroundings, which grain itself does in about one view in a thousand. So on mid-grey, specks are counted in grain up to Heavy, and from about 10% even a white one is lost. Grain along a thin bright line can still be taken for a speck.
+- A speck has to stand a little over five times the grain above its surroundings, which grain itself does in one or two views in a thousand. So on mid-grey, white specks are counted in grain up to Heavy, where about one in a hundred is missed, and from about 10% nearly all are lost. When the grain's figure is 9.0% or more, the loupe says that specks may be hidden in it. Grain along a thin bright line can still be taken for a speck.
 
 ## What the estimates assume
 

@@ -9,6 +9,13 @@ test "hours are rounded up" {
   expect hours(hour_ms + hour_ms / 2) == "1.5"
 }
 
+test "grain is compared by the figure that's shown" {
+  for hundredths in 0..3000 {
+    grain = F64(hundredths) / 100.0
+    expect percent(grain) == "{tenths(grain) / 10}.{tenths(grain) % 10}%"
+  }
+}
+
 type FarmMs = Int where 1 <= it <= 10_000_000 * hour_ms
 
 test "the hours that are shown are enough, with less than a hundredth over" (ms: FarmMs) {

@@ -169,9 +169,10 @@ fn is_speck(picture: Picture, peak: Spot, grain: F64?) -> Bool {
     grain.map(it => 2.55 * it) else min(2.55 * F64(Grain.severe.percent), ring[ring.size - 1])
 
   // It also has to stand higher than grain does: above the ring's brighter half, as the rest may be
-  // across an edge, and above its brightest two pixels, as a thin line may run through them.
-  luma - mean(ring[ring.size / 2..]) >= 4.75 * deviation
-    and luma - mean(ring[ring.size - 2..]) >= 3.4 * deviation
+  // across an edge, and above its brightest eighth, as a thin line may run through that. A ring
+  // with few pixels may be dark by chance, so it takes more to stand out from one.
+  luma - mean(ring[ring.size / 2..]) >= (4.0 + 2.0 / F64(ring.size).sqrt()) * deviation
+    and luma - mean(ring[ring.size - max(ring.size / 8, 2)..]) >= 3.4 * deviation
 }
 
 // The top left and bottom right of the pixels at `peak` that stand more than half as high as it

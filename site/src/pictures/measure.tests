@@ -400,3 +400,16 @@ test "a wider shape isn't a speck wherever the loupe cuts it, and a speck counts
     expect measure(picture, Spot { x, y: 80 }, 64) == Reading { grain: 0.0, specks }
   }
 }
+
+// White is only 6.2 times this grain above the grey, so the grain round a speck can still hide it.
+test "in Heavy grain on mid-grey, 99 in 100 white specks of each width are counted" {
+  set_time_limit(120s)
+  width = each(1..=4)
+  var specks = 0
+  for seed in 0..100 {
+    grainy = with_grain(painted((_, _) => 128.0), 8.0, Filter.all[seed % 2], seed)
+    specks += reading(with_squares(grainy, width)).specks
+  }
+
+  expect 891 <= specks <= 900
+}

@@ -10,6 +10,9 @@ import ./canvas { Canvas }
 
 const key_step = 8
 
+// From this many tenths of a percent, grain can hide even a white speck.
+const hiding_tenths = 90
+
 pub view Stage() {
   if desk.is_example {
     <Figure>
@@ -65,7 +68,11 @@ view Measurement() {
     if @reading is some(found) {
       "Under the loupe: {words.percent(found.grain)} grain, which is nearest to "
       <b>{found.nearest_swatch().label}</b>
-      ", and {found.specks.with_noun("speck", "specks")}. Fine texture counts as grain, so pick a smooth area."
+      ", and {found.specks.with_noun("speck", "specks")}. "
+      if words.tenths(found.grain) >= hiding_tenths {
+        "The grain is so strong that specks may be hidden in it. "
+      }
+      "Fine texture counts as grain, so pick a smooth area."
     } else if @specks_in_dark > 0 {
       "It's too dark under the loupe to measure grain, but it has {@specks_in_dark.with_noun("speck", "specks")}. For the grain, drag it to a lit area."
     } else {

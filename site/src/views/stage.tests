@@ -1,7 +1,9 @@
 import random
 import test_tabs { BrowserTab, becomes_true, css }
 import ../helpers { figures, inspect, open_with, small_shot }
-import ../pictures/helpers as picture_helpers { brown, flat, grainy_grey, grey }
+import ../pictures/helpers as picture_helpers {
+  brown, flat, grainy_grey, grey, with_grain, with_squares,
+}
 import ../pictures/simulate { Flaws }
 import ../rules/layers { Layer }
 import ../rules/worksheet
@@ -116,6 +118,36 @@ test "specks on black are counted, though it's too dark to measure grain" {
   expect tab.texts(css(".reading")) == [
     "It's too dark under the loupe to measure grain, but it has 3 specks. For the grain, drag it to a lit area.",
   ]
+}
+
+fn reading_of(picture: Picture) -> Text {
+  tab = open_with(small_shot())
+  drop(tab, "layer.bmp", bmp(picture))
+  expect becomes_true(10s, () => has_reading(tab))
+  tab.texts(css(".reading")).join("")
+}
+
+fn mid_grey(percent: F64) -> Picture { with_grain(flat(grey(128.0), size: 64), percent, :sharp, 1) }
+
+test "the brightest fireflies are counted" {
+  set_time_limit(120s)
+  expect reading_of(with_squares(flat(grey(90.0), size: 64), 3))
+    == "Under the loupe: 0.0% grain, which is nearest to Clean, and 9 specks. Fine texture counts as grain, so pick a smooth area."
+}
+
+test "Severe grain may hide specks, and Heavy grain doesn't" {
+  set_time_limit(120s)
+  expect reading_of(mid_grey(12.0)).contains(
+    "nearest to Severe, and 0 specks. The grain is so strong that specks may be hidden in it. Fine"
+  )
+  expect reading_of(with_squares(mid_grey(8.0), 1)).contains("nearest to Heavy, and 9 specks. Fine")
+}
+
+test "specks may be hidden from a figure of 9.0%, as it's shown" {
+  set_time_limit(120s)
+  (percent, figure, is_said) = each((8.65, "8.9%", false), (8.7, "9.0%", true))
+  said = reading_of(mid_grey(percent))
+  expect said.contains(figure) and said.contains("specks may be hidden") == is_said
 }
 
 // A picture is told from the others by how many specks it has.
