@@ -60,3 +60,11 @@ pub fn with_squares(picture: Picture, width: Int) -> Picture {
     picture.at(x, y).luma()
   })
 }
+
+// Makes about `percent` of a grey picture's pixels brighter by `change` levels, or darker.
+pub fn with_scatter(clean: Picture, percent: Int, change: F64, filter: Filter, seed: Int) -> Picture {
+  var rng = random.new(seed)
+  changes = List.filled_by(66 * 66, _ => if rng.below(100) < percent { change } else { 0.0 })
+  both_ways = blended(blended(changes, 1, filter), 66, filter)
+  painted((x, y) => clean.at(x, y).luma() + both_ways[66 * y + x])
+}

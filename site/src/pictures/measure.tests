@@ -1,6 +1,8 @@
 import random
 import ../rules/specks { Amount }
-import ./helpers { Filter, brown, flat, grainy_grey, grey, painted, with_grain, with_squares }
+import ./helpers {
+  Filter, brown, flat, grainy_grey, grey, painted, with_grain, with_scatter, with_squares,
+}
 import ./simulate { Flaws }
 import ./tracer
 
@@ -412,4 +414,34 @@ test "in Heavy grain on mid-grey, 99 in 100 white specks of each width are count
   }
 
   expect 891 <= specks <= 900
+}
+
+// The standard deviation of what was added to `clean`, in percent of white.
+fn true_grain(patch: Picture, clean: Picture) -> F64 {
+  changes =
+    List.filled_by(4096, i => patch.at(i % 64, i / 64).luma() - clean.at(i % 64, i / 64).luma())
+  average = changes.sum() / 4096.0
+  (changes.sum(it => (it - average).powi(2)) / 4096.0).sqrt() / 2.55
+}
+
+test "the sparse grain at a soft shadow's edge is measured, and has no specks" {
+  (level, percent, other, about) =
+    each((160.0, 6, 120.0, 3.7), (100.0, 6, 135.0, 3.3), (160.0, 4, 120.0, 3.1))
+  clean = painted((_, _) => level)
+  for seed in 0..20 {
+    patch = with_scatter(clean, percent, other - level, :sharp, seed)
+    found = reading(patch)
+    expect is_close(found.grain, true_grain(patch, clean)) and is_close(found.grain, about)
+    expect found.specks == 0
+  }
+}
+
+test "a checkerboard of 8-pixel squares is clean, wherever its lines fall" {
+  (right, down) = (each(0..8), each(0, 3, 4))
+  for (dark, light) in [(100.0, 130.0), (60.0, 180.0)] {
+    board =
+      painted((x, y) => if ((x + right) / 8 + (y + down) / 8) % 2 == 0 { light } else { dark })
+    expect reading(board).nearest_swatch() == :clean
+    expect reading(board).specks == 0
+  }
 }
