@@ -115,12 +115,13 @@ Outside the planning, as in the pictures, the chart and the wording, an index or
 ## What the loupe can measure
 
 - It reads grain from 1% to 12% to within 15% of its true figure, or 0.2 of a point if that's more. The grain may be sharp, or slightly soft, as a pixel filter about two pixels wide leaves it.
+- Scattered pixels, darker or brighter, that don't stand out enough to be specks are grain. Once they're 3% of the loupe, they're read to within the same 15%, and fewer may read as Clean. So may pixels that come only in clumps, such as dim squares of 2 × 2.
 - Grain that's much softer, as in a picture that was enlarged or denoised, can't be told from detail. The loupe doesn't guess at it, and reads it too low.
 - Gradients and edges aren't grain, but fine texture counts as grain. So does a sliver of fine detail beside black.
-- Black is left out. So is a flat area that fills up to two thirds of the loupe, such as a blown highlight, if the grain beside it is Faint or worse. Any other part that has no grain, such as a clean gradient, lowers the figure, and once it fills half of the loupe the reading can be Clean. So keep the whole loupe on the grain.
-- Where it's too dark to measure grain, it says so, and still counts any specks. On black a speck has to be about a sixth of white. On a sliver of light, it has to stand out as it would from Severe grain.
+- Black is left out. So is a flat area that fills up to two thirds of the loupe, such as a blown highlight, if the grain beside it is Faint or worse. Any other part that has no grain, such as a clean gradient, can lower the figure, and once it fills half of the loupe the reading can be Clean. So keep the whole loupe on the grain.
+- Where it's too dark to measure grain, it says so, and still counts any specks. On a sliver of light, it has to stand out as it would from Severe grain.
 - An isolated bright spot up to 4 pixels across is one speck, however bright, and a dimmer glow round it doesn't add to its width. A flat spot that's wider isn't counted, even where the loupe has only its tip. In a corner of the picture, where it may be part of something larger, the widest is 2 pixels.
-- A speck has to stand a little over five times the grain above its surroundings, which grain itself does in one or two views in a thousand. So on mid-grey, white specks are counted in grain up to Heavy, where about one in a hundred is missed, and from about 10% nearly all are lost. When the grain's figure is 9.0% or more, the loupe says that specks may be hidden in it. Grain along a thin bright line can still be taken for a speck.
+- A speck has to be about a sixth of white brighter than its surroundings, on black too. It also has to stand a little over five times the grain above them, which grain itself does in one or two views in a thousand. So on mid-grey, white specks are counted in grain up to Heavy, where about one in a hundred is missed, and from about 10% nearly all are lost. When the grain's figure is 9.0% or more, the loupe says that specks may be hidden in it. Grain along a thin bright line can still be taken for a speck.
 
 ## What the estimates assume
 

@@ -20,6 +20,15 @@ const least_speck_contrast = 40.0
 // A pixel filter spreads a very bright firefly this many pixels across.
 const widest_speck = 4
 
+// Rounding and curved shading can leave a clean pixel this many levels from its background.
+const least_scatter_contrast = 3.0
+
+// If 3% of a patch is scattered pixels, about 2% touch no other. Under half that many are detail.
+const least_lone_share = 0.01
+
+// Nearly every pixel then has one of those within this distance.
+const scatter_reach = 5
+
 // A flat area is left out in squares this many pixels wide, which take its edge with them.
 const cell_size = 8
 
@@ -69,10 +78,19 @@ fn grain_of(patch: Picture) -> (F64, Int)? {
 
   if lit.size <= lumas.size / 8 { return none }
 
-  // A flat area, such as a blown highlight, would hide the grain beside it.
-  flat_cells = Set.of(lit.filter(at => is_flat(lumas, at, width)).map(at => cell_of(at, width)))
+  // Each measure reads the other's kind of grain too low.
+  even = even_grain_of(lumas, lit, width)
+  max(even, sparse_grain_of(patch, lumas, 2.55 * even.0) else even)
+}
+
+// This measures grain that's in most of the pixels, and so leaves out the few that differ most.
+fn even_grain_of(lumas: [F64], lit: [Int], width: Int) -> (F64, Int) {
+  // A flat area, such as a blown highlight, would hide the grain beside it. The gaps between
+  // scattered pixels are flat too, but fill little of their cells.
+  flat = lit.filter(at => is_flat(lumas, at, width))
+  flat_cells = Set.of(flat.map(at => cell_of(at, width)))
   rest = lit.filter(at => not flat_cells.has(cell_of(at, width)))
-  if lumas.size / 8 < rest.size < lit.size {
+  if lumas.size / 8 < rest.size and lit.size - rest.size < 4 * flat.size {
     beside = grain_among(lumas, rest, width)
     if beside > most_from_detail { return (beside, rest.size) }
   }
@@ -143,10 +161,122 @@ fn quantile(take values: List<F64>, percent: Int) -> F64 {
   values[at]
 }
 
+// This measures grain that's mostly in scattered pixels, by how far each pixel is from its
+// background. It's none if there are too few. `deviation` is that of the even grain, in levels.
+fn sparse_grain_of(patch: Picture, lumas: [F64], deviation: F64) -> (F64, Int)? {
+  width = patch.width
+  least_change = max(2.0 * deviation, least_scatter_contrast)
+
+  // What's this much brighter isn't grain, even if it's too near to others to count as a speck.
+  speck_change = max(least_speck_contrast + 2.0 * deviation, 5.0 * deviation)
+  var lone = List<(Spot, F64)>()
+  for y in 2..patch.height - 2 {
+    for x in 2..width - 2 {
+      change = lone_change(lumas, y * width + x, width, least_change) else continue
+      if change < speck_change and lumas[y * width + x] - change >= darkest_lit_luma {
+        lone.push((Spot { x, y }, change))
+      }
+    }
+  }
+
+  // Even grain has lone pixels too, but few that are far out, and as many darker as brighter.
+  far_out = lone.count(it => it.1.abs() > 3.0 * deviation)
+  imbalance = (lone.count(it => it.1 > 0.0) - lone.count(it => it.1 < 0.0)).abs()
+  if F64(max(far_out, imbalance)) < least_lone_share * F64(lumas.size) { return none }
+
+  medians = List.filled_by(
+    lumas.size,
+    at => median_around(patch, Plane { spot: Spot { x: at % width, y: at / width } }, 2),
+  )
+
+  // An area that has none of them, such as a blown highlight, would water the grain down.
+  var changes = List<F64>()
+  for spot in near_to(patch, lone.map(it => it.0)) {
+    background = background_at(patch, medians, spot)
+    if background.luma < darkest_lit_luma { continue }
+    change = patch.luma_at(spot) - background.luma
+    if change.abs() <= least_change or is_scattered(patch, background, speck_change) {
+      changes.push(change)
+    }
+  }
+
+  if changes.size <= lumas.size / 8 { return none }
+  average = mean(changes)
+  (mean(changes.map(it => (it - average).powi(2))).sqrt() / 2.55, changes.size)
+}
+
+// How much brighter a pixel is than its neighbors, or darker. It's none unless it stands out from
+// them on every side, which no part of an edge, a corner or a line does.
+fn lone_change(lumas: [F64], at: Int, width: Int, least_change: F64) -> F64? {
+  steps = [1, width - 1, width, width + 1]
+  change = -steps.sum(step => bend(lumas, at, step)) / 8.0
+  if change.abs() <= least_change { return none }
+
+  // On a steep gradient, it may only stand out from the way that the neighbors are heading.
+  is_lone = steps.all(step => 1.5 < -bend(lumas, at, step) / change < 2.5)
+    and [-width, -1, 1, width].all(
+      step => (lumas[at] - lumas[at + step]) / change > 0.25
+        or bend(lumas, at + step, step) / change > 0.5
+    )
+
+  if is_lone { change } else { none }
+}
+
+// Whether a pixel that differs from its background is no part of a line, a corner or a speck.
+fn is_scattered(patch: Picture, background: Plane, speck_change: F64) -> Bool {
+  fleck = fleck_at(patch, background) else return false
+  if patch.luma_at(background.spot) < background.luma { return true }
+  peak = fleck.max_by(it => patch.luma_at(it)) else panic("a fleck has a pixel")
+  patch.luma_at(peak) - median_around(patch, Plane { spot: peak }, widest_speck) < speck_change
+}
+
+// The pixels within reach of any of these, apart from those at the patch's border.
+fn near_to(patch: Picture, spots: [Spot]) -> List<Spot> {
+  var near = List<Spot>(), is_taken = List.filled(patch.width * patch.height, false)
+  for spot in spots {
+    for y in max(spot.y - scatter_reach, 2)..=min(spot.y + scatter_reach, patch.height - 3) {
+      for x in max(spot.x - scatter_reach, 2)..=min(spot.x + scatter_reach, patch.width - 3) {
+        if not is_taken[y * patch.width + x] { near.push(Spot { x, y }) }
+        is_taken[y * patch.width + x] = true
+      }
+    }
+  }
+
+  near
+}
+
+// A background that's `luma` at `spot`, and rises by `across` and `down` with each pixel.
+data Plane { spot: Spot, luma: F64 = 0.0, across: F64 = 0.0, down: F64 = 0.0 }
+
+fn Plane.luma_at(self, other: Spot) -> F64 {
+  @luma + @across * F64(other.x - @spot.x) + @down * F64(other.y - @spot.y)
+}
+
+// `medians` has each pixel's `median_around` for a step of 2, which follows an edge or a gradient.
+fn background_at(patch: Picture, medians: [F64], spot: Spot) -> Plane {
+  at = spot.y * patch.width + spot.x
+  (across, down) = (rise(medians, at, 2) / 2.0, rise(medians, at, 2 * patch.width) / 2.0)
+  if across == 0.0 and down == 0.0 { return Plane { spot, luma: medians[at] } }
+  Plane { spot, luma: median_around(patch, Plane { spot, across, down }, 2), across, down }
+}
+
+// It has to rise on both sides, since an edge isn't a slope.
+fn rise(lumas: [F64], at: Int, step: Int) -> F64 {
+  (before, after) = (lumas[at] - lumas[at - step], lumas[at + step] - lumas[at])
+  before.clamp(min(after, 0.0), max(after, 0.0))
+}
+
+// The median height above `plane` of nine pixels that are `step` apart. A spot that's up to two
+// steps across doesn't sway it.
+fn median_around(patch: Picture, plane: Plane, step: Int) -> F64 {
+  quantile(patch.around(plane.spot, step).map(it => patch.luma_at(it) - plane.luma_at(it)), 50)
+}
+
 // A speck is far brighter than the ring two pixels outside it. Only its first brightest pixel
 // counts.
 fn is_speck(picture: Picture, peak: Spot, grain: F64?) -> Bool {
   luma = picture.luma_at(peak)
+  if picture.around(peak, 1).any(it => picture.luma_at(it) > luma) { return false }
 
   // Anything wider is a speck only if it comes to a point, as one with a glow round it does.
   (first, last) = speck_bounds(picture, peak) else (peak, peak)
@@ -181,7 +311,7 @@ fn speck_bounds(picture: Picture, peak: Spot) -> (Spot, Spot)? {
   luma = picture.luma_at(peak)
   outside = picture.around(peak, widest_speck).map(it => picture.luma_at(it))
   background = try outside.filter(it => it <= luma - least_speck_contrast).max()
-  pixels = try fleck_at(picture, peak, background)
+  pixels = try fleck_at(picture, Plane { spot: peak, luma: background })
   (columns, rows) = (pixels.map(it => it.x), pixels.map(it => it.y))
   first = Spot { x: try columns.min(), y: try rows.min() }
   last = Spot { x: try columns.max(), y: try rows.max() }
@@ -193,14 +323,15 @@ fn speck_bounds(picture: Picture, peak: Spot) -> (Spot, Spot)? {
   if is_in_corner { none } else { (first, last) }
 }
 
-// The pixels that are joined to `start`, and differ from the background more than half as much as
-// it does. It's none if they're more than a speck has, as in a line or along an edge.
-fn fleck_at(picture: Picture, start: Spot, background: F64) -> List<Spot>? {
-  height = picture.luma_at(start) - background
-  var pixels: List<Spot> = [start], searched = 0
+// The pixels that are joined to the background's spot, and differ from the background more than
+// half as much as it does. It's none if they're more than a speck has, as in a line or an edge.
+fn fleck_at(picture: Picture, background: Plane) -> List<Spot>? {
+  height = picture.luma_at(background.spot) - background.luma
+  var pixels: List<Spot> = [background.spot], searched = 0
   while searched < pixels.size {
     for near in picture.around(pixels[searched], 1) {
-      if (picture.luma_at(near) - background) / height > 0.5 and not pixels.has(near) {
+      if (picture.luma_at(near) - background.luma_at(near)) / height > 0.5
+          and not pixels.has(near) {
         pixels.push(near)
       }
     }

@@ -38,8 +38,15 @@ pub fn Picture.luma_at(self, spot: Spot) -> F64 { @at(spot.x, spot.y).luma() }
 
 // Those that the picture has of a square of nine pixels, which are `step` apart.
 pub fn Picture.around(self, center: Spot, step: Int) -> List<Spot> {
-  List.filled_by(9, i => Spot { x: center.x + step * (i % 3 - 1), y: center.y + step * (i / 3 - 1) })
-    .filter(it => @has(it))
+  var spots = List<Spot>()
+  for down in -1..=1 {
+    for right in -1..=1 {
+      spot = Spot { x: center.x + step * right, y: center.y + step * down }
+      if @has(spot) { spots.push(spot) }
+    }
+  }
+
+  spots
 }
 
 // The top left corner of a patch around `center`, moved if need be to lie within the picture.
