@@ -48,6 +48,23 @@ pub fn lopsided_shot(hours: Str = "21", moves_samples: Bool = false) -> Workshee
   sheet
 }
 
+// Each layer has its swatch, and its test's samples and seconds. Only the hours limit the plan.
+pub fn shot_of(frames: Int, hours: Str, layers: [(Layer, Grain, Int, Int)]) -> Worksheet {
+  var sheet = Worksheet { ..small_shot(), left_out: Layer.all }
+  sheet.deadline = sheet.start.map(it => it + 60 * 24h)
+  for (layer, grain, samples, seconds) in layers {
+    sheet.set_has(layer, true)
+    sheet.grains[layer] = grain
+    sheet.typed[:samples(layer)] = "{samples}"
+    sheet.typed[:time(layer)] = "{seconds}"
+  }
+
+  sheet.typed[:setup] = "0"
+  sheet.typed[:frames] = "{frames}"
+  sheet.typed[:machines] = "12"
+  sheet.with_hours(hours)
+}
+
 pub fn open_with(
   sheet: Worksheet,
   zone: Str = "UTC",

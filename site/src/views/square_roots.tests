@@ -1,6 +1,6 @@
 // The cases of the ticket that brought the square roots, and where they meet the older rules.
 import test_tabs { BrowserTab, css, open_blank_tab, open_tab }
-import ../helpers { figures, inspect, lopsided_shot, open_with, planned, slide_to }
+import ../helpers { figures, inspect, lopsided_shot, open_with, planned, shot_of, slide_to }
 
 with test_tabs
 
@@ -204,4 +204,20 @@ test "six layers with nearly the most samples can pay for a cap" {
   tab = open_with(sheet)
   expect planned(tab)[5] == "29"
   expect settings(tab) == ["282", "282", "281", "281", "281", "6"] and outcome(tab)[1] == "0.21"
+}
+
+test "more hours don't trade the settings for far grainier ones" {
+  tab = open_with(shot_of(36, "1.62", [(:bounce, :severe, 4, 120), (:fog, :severe, 4, 30)]))
+  tab.click(switch)
+  expect planned(tab) == ["3", "9"] and settings(tab) == ["2", "2"]
+  expect outcome(tab)[..2] == ["17.0%", "1.5"]
+  expect departures(tab)
+    == "Fog is set to 2 and not 3, so that the frames fit the farm hours and the deadline."
+  tab.type("Farm hours", "1.51")
+  expect settings(tab) == ["2", "2"]
+}
+
+test "with the switch off, no setting goes below its root rounded down to pay for another" {
+  tab = open_with(shot_of(36, "1.2", [(:bounce, :trace, 16, 60), (:fog, :severe, 1, 20)]))
+  expect planned(tab) == ["16", "3"] and settings(tab) == ["4", "1"] and outcome(tab)[0] == "12.0%"
 }
