@@ -74,6 +74,17 @@ spec fn are_allowed(shot: Shot, layers: [Square]) -> Bool {
   }
 }
 
+// Whether these keep the rules with each layer at its nearest root or one lower, or as high as its
+// cap needs. With the switch off, none may be below its root rounded down.
+spec fn are_a_choice(plan: Plan, layers: [Square]) -> Bool {
+  are_for(plan, layers) and are_allowed(plan.shot, layers) and every square in layers {
+    square.root >= square.nearest() - 1
+      and (square.root <= square.nearest()
+        or not keeps_cap(plan.shot, square.pass, square.root - 1))
+      and (plan.shot.moves_samples or square.root >= square.planned.isqrt())
+  }
+}
+
 pub type Squares { pub readonly shot: Shot, pub readonly layers: List<Square> }
   claim @layers.size == @shot.passes.size
   claim are_allowed(@shot, @layers)
@@ -103,6 +114,13 @@ pub fn Squares.of(plan: Plan) -> Squares? {
   claim if result is some(given) {
     every square in given.layers {
       not can_rise(square, plan.shot.farm.allowance_ms() - squared_ms(plan.shot, given.layers))
+    }
+  }
+
+  // No choice of settings near the roots leaves less noise, which is the square of the grain.
+  claim every other: List<Square> {
+    if are_a_choice(plan, other) {
+      result is some(given) and noise(given.layers) <= noise(other)
     }
   }
 
@@ -229,7 +247,9 @@ pub fn Squares.finish(self) -> Moment {
   @shot.farm.start + Duration.from_ms(@shot.farm.rounds() * frame_ms(@shot, @layers))
 }
 
-pub fn Squares.grain(self) -> F64 { @layers.sum(it => it.noise()).sqrt() }
+fn noise(layers: [Square]) -> F64 { layers.sum(it => it.noise()) }
+
+pub fn Squares.grain(self) -> F64 { noise(@layers).sqrt() }
 
 // There are settings whenever any would keep the rules.
 pub proof fn refuses_only_if_it_must(plan: Plan, other: [Square]) {

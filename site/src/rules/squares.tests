@@ -167,3 +167,49 @@ test "the settings are the nearest if those are allowed, and there are none only
 
   expect nearest_shots > 50 and other_shots > 50 and refused_shots > 50
 }
+
+// The frame's grain, by the README's sums.
+fn plain_grain(shot: Shot, settings: [Int]) -> F64 {
+  var squared = 0.0
+  for i, pass in shot.passes {
+    squared += pass.grain_at(settings[i] * settings[i]).powi(2) * F64(pass.reach.percent) / 100.0
+  }
+
+  squared.sqrt()
+}
+
+// Whether a layer is at its nearest root or one lower, or no higher than its cap needs.
+fn is_near(shot: Shot, settings: [Int], i: Int, count: Int) -> Bool {
+  if not shot.moves_samples and (settings[i] + 1).pow(2) <= count { return false }
+  if settings[i] <= plain_nearest(count) { return settings[i] >= plain_nearest(count) - 1 }
+  var lower = settings.list()
+  lower[i] -= 1
+  not is_allowed(shot, lower)
+}
+
+test "no choice of settings near the roots is cleaner, with the switch on or off" {
+  set_time_limit(120s)
+  every_choice = List.filled_by(512, i => [1 + i % 8, 1 + i / 8 % 8, 1 + i / 64])
+  var compared = 0, lowered = 0
+  for seed in 0..2000 {
+    var shot = small_shot(seed)
+    shot.moves_samples = shot.moves_samples or seed % 2 == 0
+    if Plan.of(shot) is none { continue }
+    (given, planned_counts) = (roots(shot), counts(shot))
+    for other in every_choice {
+      if is_allowed(shot, other)
+          and [0, 1, 2].all(i => is_near(shot, other, i, planned_counts[i])) {
+        expect plain_grain(shot, given) <= plain_grain(shot, other) + 1e-9
+        compared += 1
+      }
+    }
+
+    for i, root in given {
+      if (root + 1).pow(2) > planned_counts[i] { continue }
+      expect shot.moves_samples
+      lowered += 1
+    }
+  }
+
+  expect compared > 2000 and lowered > 50
+}
