@@ -15,10 +15,6 @@ Your answers are saved in the browser. **Start over** can be undone for 20 secon
     stet prove          # proves the claims
     stet release        # writes the site to site/dist
 
-## An open question
-
-Should a squared setting always be the nearest square root, even where that overspends, runs late, gives a clean layer more samples or breaks a cap? The request for square roots doesn't mention those rules, so for now they win, as described below. That's why the example's clean glass, with 8 samples, gets a setting of 2 and not 3.
-
 ## How it behaves
 
 - **A half-typed Start or Deadline gives no plan,** and nothing to copy. That includes a year of under four digits, and a day that doesn't exist. The field is marked, and the list of things to do names it. Finishing the date brings the plan back, and so does clearing Start. A browser doesn't give out the parts that were typed, so after a reload, a change of shot or in another tab the field is blank but still marked. **Start now instead** clears such a start.
@@ -34,10 +30,11 @@ Should a squared setting always be the nearest square root, even where that over
 - **There's a chart only if the plan is cleaner than the test frame.** With the switch on, its curve passes through the plan. It has no points where the caps don't fit, or where the frame would be grainier than the test.
 - **Spare hours don't go on grain that shows only when the layers are added up.** Six faint layers stop at 0.5% each and leave 1.2%, with hours unspent, and the plan's note says so.
 - **A squared setting is the whole number nearest to the square root of the planned count,** unless that would break one of the rules below. The passage gives the grain, hours and finishing time of the settings that it shows, and **Copy the square roots** copies them with any remedies for specks. Both keep to your own hours during a trial. The test's samples are still typed as real samples.
-- **Squared settings keep the budget, the deadline, the reserve, clean layers and caps,** as the plan does. The passage names each setting that isn't the nearest, and says why.
-  - A clean layer is rounded down if rounding up would give it more samples than its test.
+- **Squared settings keep the budget, the deadline, the reserve, clean layers and caps,** as the plan does. Those outrank the nearest root. The passage names each setting that isn't the nearest, and says why.
+  - A clean layer is rounded down if rounding up would give it more samples than its test. That's why the example's glass, with 8 samples, gets a setting of 2 and not 3.
   - With the switch on, a layer is rounded up if rounding down would break its cap.
-  - If the settings then don't fit, they're rounded down, and back up where there's time, starting where a second removes the most grain. They go lower than that only to pay for a cap.
+  - If the settings then don't fit, they're no grainier than the best choice that keeps these rules with each layer at its nearest root or one lower, or as high as its cap needs. So with the switch on, a setting may go below its root rounded down, to pay for another. With it off, it may not.
+  - They go lower still only to pay for a cap, if there's no such choice or that comes out no grainier. Each layer then starts from the lowest setting that keeps its cap, and they're raised toward their nearest roots, starting where a second removes the most grain.
   - If no squared settings keep all of these rules, which only a cap can cause, the passage says what stands in the way. It then has no settings and no button.
 - **Copy gives the plan that's on screen,** and doesn't look at the clock first. For up to five seconds after a device wakes, that plan still starts before the sleep.
 
@@ -75,10 +72,11 @@ These hold for any plan. The claims are in site/src/rules/squares.stet.
 - With each layer rendering its setting squared, four rules are kept: the frames fit the farm hours and the deadline, the reserve is left unspent, a clean layer gets no more samples than in its test, and with the switch on, every cap is kept.
 - If any settings from 1 to 316 would keep those rules, each of the plan's layers gets one, in the plan's order. Otherwise there are none, which only a cap can cause. Working them out always ends, and never crashes.
 - If the nearest square roots keep those rules, they're the settings. A setting is above the nearest only as far as its cap needs. It's below only if one step up would give a clean layer too many samples, or wouldn't fit beside the other settings.
-- No setting is below its square root rounded down, unless rounding down would break some layer's cap.
+- They're no grainier than any choice that keeps those rules with each layer at its nearest root or one lower, or as high as its cap needs. With the switch off, that leaves out choices with a setting below its root rounded down.
+- Unless rounding down would break some layer's cap, they're one of those choices. So with the switch off, no setting is below its root rounded down.
 - Their hours and finishing time are exactly those of the settings.
 
-Their estimate of grain is only tested, and so is the choice of layers to round up when not all can be. The plan's other rules don't carry over. Squared settings can be grainier than the test frame, or than they'd be with the switch off or with fewer hours.
+Their estimate of grain is only tested, and so is which layers pay for a cap when the settings go lower than those choices. The plan's other rules don't carry over. Squared settings can be grainier than the test frame, or than they'd be with the switch off or with fewer hours.
 
 ### Proved of the page
 

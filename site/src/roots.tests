@@ -33,16 +33,17 @@ test "so does a clean layer that's rounded down" {
   ]
 }
 
-// The plan is 50, 86 and 69, and 49 samples would leave the direct light just over its cap.
+// The plan is 50, 86 and 69, and 49 samples would leave the direct light just over its cap. The
+// fog pays, which leaves a noise of 400/81 + 256/49, where the bounce light would leave 656/64.
 test "so does a layer that's rounded up for its cap, and one that pays for it" {
   var sheet = lopsided_shot(moves_samples: true)
   sheet.caps[:direct] = :invisible
   expect said_of(sheet) == [
     "Direct light: 8 (64 samples)",
-    "Bounce light: 8 (64 samples)",
-    "Fog: 8 (64 samples)",
+    "Bounce light: 9 (81 samples)",
+    "Fog: 7 (49 samples)",
     "Direct light is set to 8 and not 7, to keep its cap.",
-    "Bounce light is set to 8 and not 9, so that the frames fit the farm hours and the deadline.",
+    "Fog is set to 7 and not 8, so that the frames fit the farm hours and the deadline.",
   ]
 }
 

@@ -62,7 +62,13 @@ pub fn with_squares(picture: Picture, width: Int) -> Picture {
 }
 
 // Makes about `percent` of a grey picture's pixels brighter by `change` levels, or darker.
-pub fn with_scatter(clean: Picture, percent: Int, change: F64, filter: Filter, seed: Int) -> Picture {
+pub fn with_scatter(
+  clean: Picture,
+  percent: Int,
+  change: F64,
+  filter: Filter,
+  seed: Int,
+) -> Picture {
   var rng = random.new(seed)
   changes = List.filled_by(66 * 66, _ => if rng.below(100) < percent { change } else { 0.0 })
   both_ways = blended(blended(changes, 1, filter), 66, filter)

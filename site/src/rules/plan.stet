@@ -323,7 +323,7 @@ proof fn raising_adds_no_noise(fewer: [Setting], more: [Setting]) {
   )
 }
 
-proof fn sums_keep_order(a: F64, larger_a: F64, b: F64, larger_b: F64) {
+pub proof fn sums_keep_order(a: F64, larger_a: F64, b: F64, larger_b: F64) {
   require 0.0 <= a <= larger_a <= 2e9, 0.0 <= b <= larger_b <= 2e9
   claim 0.0 <= a + b <= larger_a + larger_b
 }

@@ -1,9 +1,11 @@
 // Turns a plan into settings for a renderer that squares them. Each is the nearest square root of
-// its count, unless that would break one of the brief's rules or a cap.
+// its count, unless that would break one of the brief's rules or a cap. Then they're no grainier
+// than any choice near those roots that keeps the rules.
 import ./allocation { Setting }
 import ./farm { fits }
-import ./pass { Pass, Samples, max_samples }
-import ./plan { Plan, Shot }
+import ./layers { Layer }
+import ./pass { Pass, Samples, max_samples, more_samples_add_no_noise }
+import ./plan { Plan, Shot, sums_keep_order }
 
 // The next square is more than `max_samples`.
 const max_root = 316
@@ -94,14 +96,13 @@ pub fn Squares.of(plan: Plan) -> Squares? {
   claim if result is some(given) { given.shot == plan.shot and are_for(plan, given.layers) }
   claim (result is not none) == (at_caps(plan) is some(least) and are_allowed(plan.shot, least))
 
-  // Unless rounding down would break a cap, there are settings, and none is lower than that.
+  // Unless rounding down would break a cap, there are settings, and they're near the roots. So with
+  // the switch off, none is lower than rounding down.
   spec may_round_down = every it in plan.settings {
     keeps_cap(plan.shot, it.pass, it.samples.isqrt())
   }
 
-  claim if may_round_down {
-    result is some(given) and every square in given.layers { square.root >= square.planned.isqrt() }
-  }
+  claim if may_round_down { result is some(given) and are_a_choice(plan, given.layers) }
 
   // A setting is above the nearest only as far as its cap needs.
   claim if result is some(given) {
@@ -135,18 +136,133 @@ pub fn Squares.of(plan: Plan) -> Squares? {
   rounded_down = least.map(it => Square { ..it, root: max(it.root, it.planned.isqrt()) })
   proof if may_round_down { no_dearer_than_planned(rounded_down, plan.settings) }
   proof lower_leave_room(least, rounded_down)
+  prove every other: List<Square> {
+    if are_a_choice(plan, other) { frame_ms(shot, least) <= allowance_ms }
+  } by {
+    if are_a_choice(plan, other) { lower_leave_room(least, other) }
+  }
+
   if frame_ms(shot, least) > allowance_ms { return none }
-  var layers = if frame_ms(shot, rounded_down) <= allowance_ms { rounded_down } else { least }
-  while best_step(layers, allowance_ms - frame_ms(shot, layers)) is some((index, raised)) {
-    invariant are_for(plan, layers) and are_allowed(shot, layers)
-    invariant every square in layers {
-      square.root <= max(square.nearest(), least_root(square.pass, shot))
+  stepped =
+    topped_up(shot, if frame_ms(shot, rounded_down) <= allowance_ms { rounded_down } else { least })
+
+  // Raising a step at a time can miss a cleaner choice, and never lowers one layer for another.
+  choice = cleanest_choice(plan, least) else return Squares { shot, layers: stepped }
+  Squares {
+    shot,
+    layers: if noise(choice) < noise(stepped) { topped_up(shot, choice) } else { stepped },
+  }
+}
+
+// A layer has at most two settings to choose from, so this tries every choice.
+fn cleanest_choice(plan: Plan, least: [Square]) -> List<Square>? {
+  proved require are_for(plan, least)
+  proved require every square in least {
+    square.root == least_root(square.pass, plan.shot) and square.root <= most_root(square.pass)
+  }
+
+  claim if result is some(best) { are_a_choice(plan, best) }
+  claim every other: List<Square> {
+    if are_a_choice(plan, other) { result is some(best) and noise(best) <= noise(other) }
+  }
+
+  claim never panics
+  claim terminates
+
+  shot = plan.shot
+  higher =
+    least.map(it => Square { ..it, root: max(it.root, min(it.nearest(), most_root(it.pass))) })
+  lower = least.map(it => Square {
+    ..it,
+    root: max(it.root, if shot.moves_samples { it.nearest() - 1 } else { it.planned.isqrt() }),
+  })
+
+  choices = mixes(higher, lower)
+  prove every other: List<Square> {
+    if are_a_choice(plan, other) { is_mix(other, higher, lower) }
+  }
+
+  var best: List<Square>? = none
+  for at, choice in choices {
+    invariant if best is some(layers) { are_a_choice(plan, layers) and noise(layers) >= 0.0 }
+    invariant every tried in choices[..at] {
+      if are_a_choice(plan, tried) { best is some(layers) and noise(layers) <= noise(tried) }
     }
 
-    invariant if may_round_down {
-      every square in layers { square.root >= square.planned.isqrt() }
+    if frame_ms(shot, choice) > shot.farm.allowance_ms() { continue }
+    prove are_a_choice(plan, choice)
+    proof raising_adds_no_noise(choice, choice)
+    if best is some(layers) and noise(layers) <= noise(choice) { continue }
+    best = choice
+  }
+
+  best
+}
+
+spec fn is_mix(mix: [Square], first: [Square], second: [Square]) -> Bool {
+  mix.size == first.size
+    and mix.size == second.size
+    and every i, square in mix { square == first[i] or square == second[i] }
+}
+
+// Every way to take each layer from one list or the other.
+fn mixes(first: [Square], second: [Square]) -> List<List<Square>> {
+  proved require first.size == second.size
+  claim every mix in result { is_mix(mix, first, second) }
+  claim every mix: List<Square> {
+    if is_mix(mix, first, second) { result.has(mix) }
+  }
+
+  claim never panics
+  claim terminates
+
+  var found: List<List<Square>> = [[]]
+  for i in 0..first.size {
+    invariant every mix in found { is_mix(mix, first[..i], second[..i]) }
+    invariant every mix: List<Square> {
+      if is_mix(mix, first[..i], second[..i]) { found.has(mix) }
     }
 
+    spec shorter = found
+    found = found.map(mix => mix + [first[i]]) + found.map(mix => mix + [second[i]])
+    prove every mix: List<Square> {
+      if is_mix(mix, first[..i + 1], second[..i + 1]) { found.has(mix) }
+    } by {
+      if is_mix(mix, first[..i + 1], second[..i + 1]) {
+        prove is_mix(mix[..i], first[..i], second[..i])
+        prove shorter.has(mix[..i])
+        prove mix == mix[..i] + [mix[i]]
+      }
+    }
+  }
+
+  found
+}
+
+// Whether the settings were only raised, and none beyond its nearest root.
+spec fn are_raised(before: [Square], after: [Square]) -> Bool {
+  after.size == before.size and every i, square in after {
+    square.pass == before[i].pass
+      and square.planned == before[i].planned
+      and before[i].root <= square.root <= max(before[i].root, square.nearest())
+  }
+}
+
+// Spends the time that's left on steps toward the nearest roots.
+fn topped_up(shot: Shot, start: [Square]) -> List<Square> {
+  proved require start.size == shot.passes.size, are_allowed(shot, start)
+  claim are_allowed(shot, result) and are_raised(start, result) and noise(result) <= noise(start)
+  claim every square in result {
+    not can_rise(square, shot.farm.allowance_ms() - squared_ms(shot, result))
+  }
+
+  claim never panics
+  claim terminates
+
+  var layers = start.list()
+  while best_step(layers, shot.farm.allowance_ms() - frame_ms(shot, layers))
+      is some((index, raised)) {
+    invariant are_allowed(shot, layers) and are_raised(start, layers)
     decreases layers.sum(it => max_root - it.root)
 
     // Each step raises one setting, so the loop ends.
@@ -155,7 +271,8 @@ pub fn Squares.of(plan: Plan) -> Squares? {
     prove layers.sum(it => max_root - it.root) == before.sum(it => max_root - it.root) - 1
   }
 
-  Squares { shot, layers }
+  proof raising_adds_no_noise(start, layers)
+  layers
 }
 
 // Each layer at the lowest setting that keeps its cap. It's none if a layer can't have that.
@@ -273,6 +390,28 @@ pub proof fn gives_the_nearest_if_it_may(plan: Plan, nearest: [Square]) {
   refuses_only_if_it_must(plan, nearest)
   given = Squares.of(plan) else return
   lower_leave_room(given.layers, nearest)
+}
+
+proof fn raising_adds_no_noise(lower: [Square], higher: [Square]) {
+  require lower.size == higher.size, higher.size <= Layer.all.size
+  require every i, square in lower {
+    square.pass == higher[i].pass and square.root <= higher[i].root
+  }
+
+  claim 0.0 <= noise(higher) <= noise(lower) <= 2e8 * F64(lower.size)
+
+  if lower.is_empty() { return }
+  last = lower.size - 1
+  raising_adds_no_noise(lower[..last], higher[..last])
+  more_samples_add_no_noise(lower[last].pass, lower[last].samples(), higher[last].samples())
+  prove noise(lower) == noise(lower[..last]) + lower[last].noise()
+  prove noise(higher) == noise(higher[..last]) + higher[last].noise()
+  sums_keep_order(
+    noise(higher[..last]),
+    noise(lower[..last]),
+    higher[last].noise(),
+    lower[last].noise(),
+  )
 }
 
 proof fn lower_leave_room(lower: [Square], higher: [Square]) {
