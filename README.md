@@ -36,6 +36,7 @@ Your answers are saved in the browser. **Start over** can be undone for 20 secon
   - If the settings then don't fit, they're no grainier than the best choice that keeps these rules with each layer at its nearest root or one lower, or as high as its cap needs. So with the switch on, a setting may go below its root rounded down, to pay for another. With it off, it may not.
   - They go lower still only to pay for a cap, if there's no such choice or that comes out no grainier. Each layer then starts from the lowest setting that keeps its cap, and they're raised toward their nearest roots, starting where a second removes the most grain.
   - If no squared settings keep all of these rules, which only a cap can cause, the passage says what stands in the way. It then has no settings and no button.
+- **Squared settings that are grainier than the test frame come with a warning,** which gives the test's figure. It goes by the two figures as they're shown. It's in the passage, and at the end of what its button copies.
 - **Copy gives the plan that's on screen,** and doesn't look at the clock first. For up to five seconds after a device wakes, that plan still starts before the sleep.
 
 ## The rules that it keeps
@@ -96,7 +97,7 @@ The compiler also checks these claims in app.stet:
 
 ### Only tested
 
-- **What's drawn, and which answer a control changes.** No claim can say either. desk.tests gives about 300 answers through the controls. After each, it reads back the fields, the counts, the hours, the finishing time and the clipboard, and checks them against the budget, the deadline and the caps by sums of its own. It does the same for the squared settings, and checks their grain too. A date with a five-digit year isn't taken, and its field is put back when you leave it. date_entry.tests presses keys at random in the dates, and checks that any plan goes by just what their fields show.
+- **What's drawn, and which answer a control changes.** No claim can say either. desk.tests gives about 300 answers through the controls. After each, it reads back the fields, the counts, the hours, the finishing time and the clipboard, and checks them against the budget, the deadline and the caps by sums of its own. It does the same for the squared settings, and checks their grain and its warning too. A date with a five-digit year isn't taken, and its field is put back when you leave it. date_entry.tests presses keys at random in the dates, and checks that any plan goes by just what their fields show.
 - **The clock.** The page looks at it as each minute turns, and every five seconds. So after a device wakes, or while a browser slows a hidden tab, the start can be out of date until the next look.
 - **That the split is a good one.** On small shots, whether they're raised, cut or moved under caps, a search of every plan finds none that's both cleaner and cheaper by a sample of the dearest layer. If only one layer's samples are dear, it finds none that's cleaner at all. Otherwise the plan isn't always the very best, but on 2,000 small shots its grain is within a twentieth of that.
 - The estimates of grain, apart from which side of 0.5% a layer is on when it isn't cut, and that it's within its cap.

@@ -143,6 +143,8 @@ fn number_in(text: Str) -> Int {
   text.replace(",", "").to_int() else panic("it's a whole number")
 }
 
+fn percent_in(text: Str) -> F64 { text.replace("%", "").to_float() else panic("it's a percent") }
+
 // `scale` is the test's samples over the planned ones.
 fn keeps_cap(cap: Str, grain: Grain, scale: F64) -> Bool {
   if cap == "uncapped" { return true }
@@ -212,15 +214,19 @@ fn expect_squares_show(tab: BrowserTab, said: Worksheet, plan: Plan) {
 
   [grain, hours, finish] = tab.texts(css(".square-roots dd")) else panic("there are three figures")
   expect_counts_keep_the_brief(said, counts, hours, finish.replace("Mar 1, 2027, ", ""))
-  expect (grain.replace("%", "").to_float() else -1.0).is_near(
-    plain_grain(said, counts),
-    0.05 + 1e-9,
-  )
+  expect percent_in(grain).is_near(plain_grain(said, counts), 0.05 + 1e-9)
+
+  // The overview has the test frame's figure.
+  tested = figures(tab)[1].replace("from ", "")
+  warnings = tab.texts(css(".square-roots .warning"))
+  expect warnings.size == if percent_in(grain) > percent_in(tested) { 1 } else { 0 }
+  expect warnings.all(it => it.contains("the test frame's {tested}"))
 
   tab.click("Copy the square roots")
   text = tab.copied() else ""
   expect text.starts_with("Settings for a renderer that squares them\n{lines.join("\n")}\n")
-  expect text.ends_with("\nFrame's grain: {grain}\nFarm hours: {hours}\nFinishes: {finish}")
+  ending = warnings.map(it => "\n{it}").join("")
+  expect text.ends_with("\nFrame's grain: {grain}\nFarm hours: {hours}\nFinishes: {finish}{ending}")
 }
 
 fn expect_page_shows(tab: BrowserTab, said: Worksheet) {

@@ -19,13 +19,21 @@ pub fn figures(given: Squares) -> List<(Text, Text)> {
   ]
 }
 
+// It's none unless the settings' figure for grain is higher than the test frame's.
+pub fn warning(given: Squares) -> Text? {
+  tested = given.shot.grain()
+  if words.tenths(given.grain()) <= words.tenths(tested) { return none }
+  "These settings are grainier than the test frame's {words.percent(tested)}."
+}
+
 // The passage as plain text, with any remedies for specks.
 pub fn summary(sheet: Worksheet, given: Squares) -> Text {
   claim result.starts_with(listed(given))
 
   var text = "Settings for a renderer that squares them\n"
   for square in given.layers { text.add("{line(square)}\n") }
-  rest = advice.remedies(sheet) + figures(given).map(((name, figure)) => "{name}: {figure}")
+  var rest = advice.remedies(sheet) + figures(given).map(((name, figure)) => "{name}: {figure}")
+  if warning(given) is some(sentence) { rest.push(sentence) }
   text + rest.join("\n")
 }
 

@@ -29,6 +29,7 @@ view Passage(given: Squares) {
     }
   </ul>
   if not @departures.is_empty() { <p class="departures muted">{@departures.join(" ")}</p> }
+  if roots.warning(given) is some(sentence) { <p class="alert warning">{sentence}</p> }
   <div class="row">
     <dl>
       for (name, figure) in roots.figures(given) key name {

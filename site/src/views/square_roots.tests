@@ -12,6 +12,7 @@ fn lines(tab: BrowserTab) -> List<Text> { tab.texts(css(".square-roots li")) }
 fn settings(tab: BrowserTab) -> List<Text> { lines(tab).map(setting_in) }
 fn outcome(tab: BrowserTab) -> List<Text> { tab.texts(css(".square-roots dd")) }
 fn departures(tab: BrowserTab) -> Text { tab.texts(css(".departures")).join("") }
+fn warning(tab: BrowserTab) -> Text { tab.texts(css(".square-roots .warning")).join("") }
 
 fn setting_in(line: Str) -> Text {
   (_, some(rest)) = line.cut_text(": ") else panic("it names its layer")
@@ -210,7 +211,7 @@ test "more hours don't trade the settings for far grainier ones" {
   tab = open_with(shot_of(36, "1.62", [(:bounce, :severe, 4, 120), (:fog, :severe, 4, 30)]))
   tab.click(switch)
   expect planned(tab) == ["3", "9"] and settings(tab) == ["2", "2"]
-  expect outcome(tab)[..2] == ["17.0%", "1.5"]
+  expect outcome(tab)[..2] == ["17.0%", "1.5"] and warning(tab) == ""
   expect departures(tab)
     == "Fog is set to 2 and not 3, so that the frames fit the farm hours and the deadline."
   tab.type("Farm hours", "1.51")
@@ -220,4 +221,25 @@ test "more hours don't trade the settings for far grainier ones" {
 test "with the switch off, no setting goes below its root rounded down to pay for another" {
   tab = open_with(shot_of(36, "1.2", [(:bounce, :trace, 16, 60), (:fog, :severe, 1, 20)]))
   expect planned(tab) == ["16", "3"] and settings(tab) == ["4", "1"] and outcome(tab)[0] == "12.0%"
+  expect warning(tab) == ""
+}
+
+test "settings that are grainier than the test frame come with a warning, which is copied last" {
+  tab = open_with(shot_of(36, "0.6", [(:bounce, :medium, 8, 60)]))
+  inspect(tab, :bounce)
+  tab.click("A few")
+  expect planned(tab) == ["8"] and settings(tab) == ["2"] and outcome(tab)[0] == "5.7%"
+  expect warning(tab) == "These settings are grainier than the test frame's 4.0%."
+  expect copied(tab).ends_with("\nFinishes: {outcome(tab)[2]}\n{warning(tab)}")
+  tab.type("Farm hours", "0.68")
+  expect planned(tab) == ["9"] and settings(tab) == ["3"] and outcome(tab)[0] == "3.8%"
+  expect warning(tab) == "" and copied(tab).ends_with("\nFinishes: {outcome(tab)[2]}")
+}
+
+// A setting of 10 leaves 4.04% after a test of 102 samples, and 4.06% after one of 103.
+test "the warning goes by the figures as they're shown" {
+  (samples, figure, is_warned) = each((102, "4.0%", false), (103, "4.1%", true))
+  tab = open_with(shot_of(36, "0.6", [(:bounce, :medium, samples, 60)]))
+  expect settings(tab) == ["10"] and outcome(tab)[0] == figure
+  expect (warning(tab) != "") == is_warned
 }
