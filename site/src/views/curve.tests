@@ -1,5 +1,5 @@
-import test_tabs { BrowserTab, css }
-import ../helpers { lopsided_shot, open_with, small_shot }
+import test_tabs { BrowserTab, css, open_tab }
+import ../helpers { lopsided_shot, open_with, planned, shot_of, small_shot }
 
 with test_tabs
 
@@ -58,4 +58,23 @@ test "the curve has no point under the 26.3 hours that the caps need" {
   hour_width = (number(tab, "circle.targeted", "cx") - 50.0) / 30.0
   first_hours = ((targeted_points(tab).map(it => it.0).min() else 0.0) - 50.0) / hour_width
   expect 26.3 <= first_hours < 28.0
+}
+
+fn sentence(tab: BrowserTab) -> Text { tab.texts(css("#plan figcaption")).join("") }
+
+test "fewer hours that would leave the glass grainier aren't said to look as clean" {
+  var sheet = shot_of(240, "3000", [(:bounce, :trace, 16, 20), (:glass, :severe, 16, 60)])
+  sheet.reaches[:glass] = :tenth
+  tab = open_with(sheet)
+  expect planned(tab) == ["64", "9,216"]
+  expect sentence(tab)
+    == "Raising every layer alike would take about 299 farm hours, and this plan takes 2,309.34. But that would match only the frame's grain, and leave the glass at 1.6%, against 0.5% in this plan."
+  tab.type("Farm hours", "300")
+  expect sentence(tab)
+    == "Raising every layer alike would take about 184 farm hours, and this plan takes 299.84. But that would match only the frame's grain, and leave the glass at 2.0%, against 1.4% in this plan."
+}
+
+test "the example would need more hours to look as clean" {
+  expect sentence(open_tab("/"))
+    == "Raising every layer alike would take about 387 farm hours to look this clean. This plan takes 107.97."
 }
