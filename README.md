@@ -28,6 +28,7 @@ Your answers are saved in the browser. **Start over** can be undone for 20 secon
 - **Caps that don't fit give no plan.** The page names the layers whose caps need more than one sample, and the least hours or deadline that would do. If a cap needs over 100,000 samples, it says that instead. If the deadline isn't after the start, it still says so.
 - **The switch and caps are answers like any other.** They're saved for each shot, end a trial, and are cleared by Start over and restored by Undo.
 - **There's a chart only if the plan is cleaner than the test frame.** With the switch on, its curve passes through the plan. It has no points where the caps don't fit, or where the frame would be grainier than the test.
+- **The chart's curves go by the frame's grain, but each layer's matters.** When raising every layer alike takes fewer hours than the plan, and leaves any layer with a higher figure as shown, the sentence above the chart says that it would match only the frame's grain. It gives both amounts of hours, and names the layer whose figure is furthest above the plan's, with both figures. A tie in those figures goes to the first in the layers' usual order.
 - **Spare hours don't go on grain that shows only when the layers are added up.** Six faint layers stop at 0.5% each and leave 1.2%, with hours unspent, and the plan's note says so.
 - **A squared setting is the whole number nearest to the square root of the planned count,** unless that would break one of the rules below. The passage gives the grain, hours and finishing time of the settings that it shows, and **Copy the square roots** copies them with any remedies for specks. Both keep to your own hours during a trial. The test's samples are still typed as real samples.
 - **Squared settings keep the budget, the deadline, the reserve, clean layers and caps,** as the plan does. Those outrank the nearest root. The passage names each setting that isn't the nearest, and says why.
@@ -101,7 +102,7 @@ The compiler also checks these claims in app.stet:
 - **The clock.** The page looks at it as each minute turns, and every five seconds. So after a device wakes, or while a browser slows a hidden tab, the start can be out of date until the next look.
 - **That the split is a good one.** On small shots, whether they're raised, cut or moved under caps, a search of every plan finds none that's both cleaner and cheaper by a sample of the dearest layer. If only one layer's samples are dear, it finds none that's cleaner at all. Otherwise the plan isn't always the very best, but on 2,000 small shots its grain is within a twentieth of that.
 - The estimates of grain, apart from which side of 0.5% a layer is on when it isn't cut, and that it's within its cap.
-- The chart.
+- The chart, and the sentence above it.
 - When the switch is suggested, what the note says of it, and which caps are named when they don't fit.
 - Measuring pictures, the swatches and the preview.
 - That a trial's plan is the one that typing its hours would give, and when a trial ends.

@@ -1,4 +1,5 @@
 // What the page says about a plan, or about why there's none.
+import ./rules/allocation { Setting }
 import ./rules/farm { Farm }
 import ./rules/plan { Plan, Shot }
 import ./rules/tradeoff
@@ -100,6 +101,33 @@ fn offer_back(spare_ms: Int, is_trial: Bool) -> Text? {
   (noun, verb) = if spare_ms == pass.hour_ms { ("hour", "is") } else { ("hours", "are") }
   hours = "{words.hours(spare_ms)} {noun}"
   if is_trial { "the trial has {hours} to spare" } else { "{hours} {verb} yours to give back" }
+}
+
+// How the plan compares with raising every layer alike, which would take `even_ms`.
+pub fn against_even(plan: Plan, even_ms: Int) -> Text {
+  opening = "Raising every layer alike would take about {words.rough_hours(even_ms)} farm hours"
+  hours = words.hours(plan.farm_ms())
+  if even_ms < plan.farm_ms() and left_grainiest(plan) is some((setting, even)) {
+    layer =
+      "{setting.pass.layer.noun} at {words.percent(even)}, against {words.percent(setting.grain())}"
+    return "{opening}, and this plan takes {hours}. But that would match only the frame's grain, and leave {layer} in this plan."
+  }
+
+  "{opening} to look this clean. This plan takes {hours}."
+}
+
+// The first of the layers whose figure would be furthest above the plan's, and its grain then.
+fn left_grainiest(plan: Plan) -> (Setting, F64)? {
+  var worst: (Setting, F64)? = none, worst_tenths = 0
+  for setting in plan.settings {
+    even = tradeoff.even_grain(plan, setting.pass)
+    tenths = words.tenths(even) - words.tenths(setting.grain())
+    if tenths > worst_tenths and even > setting.grain() * (1.0 + rounding_error) {
+      (worst, worst_tenths) = ((setting, even), tenths)
+    }
+  }
+
+  worst
 }
 
 // Why a shot has no plan.

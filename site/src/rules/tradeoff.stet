@@ -1,6 +1,6 @@
 // What other budgets would buy, and what the same result would cost without a diagnosis.
 import ./farm { Farm, max_farm_hours }
-import ./pass { hour_ms }
+import ./pass { Pass, hour_ms }
 import ./plan { Plan, Shot }
 
 const stop_count = 21
@@ -58,6 +58,11 @@ pub fn compare(plan: Plan) -> Comparison? {
     even,
     even_ms: shot.farm.frames * even_frame_ms.round().to_int_clamped(),
   }
+}
+
+// A layer's own grain once every layer has been raised alike, until the frame has the plan's grain.
+pub fn even_grain(plan: Plan, tested: Pass) -> F64 {
+  F64(tested.grain.percent) * plan.grain() / plan.shot.grain()
 }
 
 fn targeted_curve(plan: Plan, last_ms: F64) -> List<Point> {

@@ -1,9 +1,9 @@
 // A chart of grain against farm hours, with a diagnosis and without one.
 import locale
+import ../advice
 import ../rules/pass { hour_ms }
 import ../rules/plan { Plan }
 import ../rules/tradeoff { Comparison, Point }
-import ../words
 
 // The edges of the plot, within the drawing.
 const left = 50.0
@@ -36,9 +36,7 @@ pub view Curve(plan: Plan) {
   if @comparison is some(found) {
     <figure>
       <h3>"What the diagnosis is worth"</h3>
-      <figcaption>
-        "Raising every layer alike would take about {words.rough_hours(found.even_ms)} farm hours to look this clean. This plan takes {words.hours(plan.farm_ms())}."
-      </figcaption>
+      <figcaption>{advice.against_even(plan, found.even_ms)}</figcaption>
       <Chart plan={plan} comparison={found}/>
       <ul class="legend">
         <li class="targeted">"Samples where they help"</li>

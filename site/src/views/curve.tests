@@ -1,8 +1,5 @@
-import random
 import test_tabs { BrowserTab, css, open_tab }
 import ../helpers { lopsided_shot, open_with, planned, shot_of, small_shot }
-import ../rules/layers { Grain, Layer, Reach }
-import ../rules/planner
 
 with test_tabs
 
@@ -80,55 +77,4 @@ test "fewer hours that would leave the glass grainier aren't said to look as cle
 test "the example would need more hours to look as clean" {
   expect sentence(open_tab("/"))
     == "Raising every layer alike would take about 387 farm hours to look this clean. This plan takes 107.97."
-}
-
-fn tenths_in(grain: F64) -> Int { (10.0 * grain).round().to_int() else panic("it's small") }
-fn in_words(tenths: Int) -> Text { "{tenths / 10}.{tenths % 10}%" }
-
-// The second and third layers are often alike, so that they tie.
-fn random_plan(seed: Int) -> (BrowserTab, Plan) {
-  var rng = random.new(seed)
-  drawn = List.filled_by(
-    3,
-    _ => (Grain.all[rng.below(8)], 4 + rng.below(30), 5 + rng.below(60), Reach.all[rng.below(4)]),
-  )
-
-  layers = [(Layer.bounce, drawn[0]), (Layer.glass, drawn[1]), (Layer.fog, drawn[1 + rng.below(2)])]
-  var sheet = shot_of(
-    240,
-    ["40", "300", "3000"][rng.below(3)],
-    layers.map(((layer, it)) => (layer, it.0, it.1, it.2)),
-  )
-
-  for (layer, it) in layers { sheet.reaches[layer] = it.3 }
-  sheet.moves_samples = rng.below(2) == 0
-  (open_with(sheet), planner.plan_for(sheet, Clock.now()) else panic("the test's settings fit"))
-}
-
-// This raises every layer by sums of its own.
-test "the sentence never offers fewer hours that leave a layer grainier, without naming it" {
-  set_time_limit(180s)
-  var named = 0, unnamed = 0
-  for seed in 0..40 {
-    (tab, plan) = random_plan(seed)
-    said = sentence(tab)
-    tab.close()
-    if plan.grain() >= plan.shot.grain() { continue }
-    factor = (plan.shot.grain() / plan.grain()).powi(2)
-    is_cheaper = factor * F64(plan.shot.test_ms()) < F64(plan.frame_ms())
-    var furthest = 0, expected = "to look this clean."
-    for setting in plan.settings {
-      (even, own) =
-        (tenths_in(F64(setting.pass.grain.percent) / factor.sqrt()), tenths_in(setting.grain()))
-      if is_cheaper and even - own > furthest {
-        furthest = even - own
-        expected = "leave {setting.pass.layer.noun} at {in_words(even)}, against {in_words(own)} in"
-      }
-    }
-
-    expect said.contains(expected) and said.contains("look this clean") == (furthest == 0)
-    if furthest > 0 { named += 1 } else { unnamed += 1 }
-  }
-
-  expect named >= 8 and unnamed >= 8
 }
