@@ -32,3 +32,18 @@ test "another seed gives the example another pattern" {
   expect List.filled_by(5, i => tab.color_at(css(".middle canvas"), F64(10 + 9 * i), 20.0))
     != before
 }
+
+test "Undo brings back what the specks do, unless that has been chosen again" {
+  tab = open_with(small_shot())
+  inspect(tab, :fog)
+  tab.click("Many")
+  tab.click("They move")
+  tab.click("Start over")
+  tab.click("A few")
+  (motion, title) =
+    each(("They move", "a few fireflies"), ("They stay put", "specks that are part of the scene"))
+  if motion != "They move" { tab.click(motion) }
+  tab.click("Undo")
+  expect tab.texts(css(".speck-check [aria-pressed=true]")) == ["A few", motion]
+  expect tab.texts(css(".speck-check .remedy b")) == ["Fog: {title}."]
+}
