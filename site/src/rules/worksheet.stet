@@ -109,6 +109,25 @@ pub fn Worksheet.set_has(edit self, layer: Layer, is_in_shot: Bool) {
 // Takes back a start over, which put `fresh` in place of `before`. An answer that has been changed
 // since then stays as it is.
 pub fn Worksheet.undone(self, before: Worksheet, fresh: Worksheet) -> Worksheet {
+  // The specks' amount and what they do are two answers, and neither depends on the other.
+  claim every layer, now in @sightings {
+    result.sighting(layer).amount
+      == if fresh.sightings.get(layer)?.amount == now.amount {
+        before.sighting(layer).amount
+      } else {
+        now.amount
+      }
+  }
+
+  claim every layer, now in @sightings {
+    result.sighting(layer).motion
+      == if fresh.sighting(layer).motion == now.motion {
+        before.sighting(layer).motion
+      } else {
+        now.motion
+      }
+  }
+
   var sheet = before
   for layer in Layer.all {
     if @has(layer) != fresh.has(layer) { sheet.set_has(layer, @has(layer)) }
