@@ -21,6 +21,7 @@ Your answers are saved in the browser. **Start over** can be undone for 20 secon
 - **Try another budget is a trial.** The preview, and the figures and note beside it, show the plan that typing those hours would give, or why there would be none. They give both the tried hours and your own. Farm hours, all of "Send it to the farm" and what's copied keep to your own, until you press **Make these my hours**. A trial isn't saved. It ends with **End the trial** or Start over, at the slider's stop for your own hours, when any answer changes, and when you go to the other shot.
 - **A note that offers hours back gives the figure.** It's the most, to a hundredth, by which Farm hours could be lowered with the same counts and the reserve still kept. If that's zero, it offers nothing. A trial's note gives the figure for the tried hours, as hours that the trial has to spare.
 - **A deadline that's typed into the example is never moved,** and the page says when it has passed. One that the page chose, at first or at Start over, is renewed if it has passed when the page opens. So is one in an example that was saved before the page told them apart.
+- **The specks' amount and what they do are two answers,** and Undo brings back each one that hasn't been changed since. Choosing None counts as a change. What they do counts as changed only if it's no longer as Start over left it.
 - **Start over on My shot closes its pictures,** even if there were no answers to clear. Undo brings each back, unless another has been opened for that layer since. Start over on the example leaves them alone. Pictures belong to the tab that opened them, so another tab's stay open. A file that's still being read is dropped, which no test covers.
 - **Move samples between layers is off at first,** and in shots that were saved before it came. While it's off and the test's settings fit, a clean layer isn't cut to pay for a grainy one, since that could spoil a layer that looked fine. If turning it on, with the caps that are remembered, would remove at least a tenth of the plan's grain, the page gives the figure beside the plan.
 - **With the switch on,** any layer may go down to one sample, and any that isn't clean may be raised as far as 0.5% of grain or 100,000 samples. The plan is never grainier than the one with it off, if that one keeps every cap. The note gives the grain with the switch off, and warns if yours is worse, even by too little to show in the figures. The note and what's copied name each lowered layer with its grain.
@@ -61,6 +62,7 @@ These hold for any answers, once the fields have been read. The claims are in si
 - With the switch on, no layer has more grain than its cap. That caps do nothing while the switch is off is only tested.
 - If the plan with the switch off keeps every cap, there's a plan with it on, and its frame is no grainier.
 - Nothing that's said about specks changes the plan. Each layer in the shot that has specks is diagnosed from its own answers, and as fireflies only if they were seen to move.
+- If a layer's specks were answered again after Start over, Undo keeps whichever of their amount and what they do has changed, and brings back whichever hasn't.
 - The blame goes to the layer with the most grain squared times reach, and to any that tie with it, but never to a clean one. Each layer's share is only tested.
 - When the hours are found to be the limit, no later deadline would give a frame more time, and the other way round.
 - When settings don't fit, the hours or deadline that they're said to need are the least that would do. That's proved for a given time per frame. That the page uses the right time, whether the test's, the caps' or the squared settings', is only tested.
@@ -106,7 +108,7 @@ The compiler also checks these claims in app.stet:
 - When the switch is suggested, what the note says of it, and which caps are named when they don't fit.
 - Measuring pictures, the swatches and the preview.
 - That a trial's plan is the one that typing its hours would give, and when a trial ends.
-- Saving, Undo, closing the pictures, renewing the example's deadline, and two tabs at once.
+- Saving, the rest of Undo, closing the pictures, renewing the example's deadline, and two tabs at once.
 
 ### Checked as it runs
 

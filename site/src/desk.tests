@@ -143,7 +143,9 @@ fn number_in(text: Str) -> Int {
   text.replace(",", "").to_int() else panic("it's a whole number")
 }
 
-fn percent_in(text: Str) -> F64 { text.replace("%", "").to_float() else panic("it's a percent") }
+fn percent_in(text: Str) -> F64 {
+  text.replace("%", "").to_float() else panic("it's a percent")
+}
 
 // `scale` is the test's samples over the planned ones.
 fn keeps_cap(cap: Str, grain: Grain, scale: F64) -> Bool {

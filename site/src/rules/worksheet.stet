@@ -110,22 +110,8 @@ pub fn Worksheet.set_has(edit self, layer: Layer, is_in_shot: Bool) {
 // since then stays as it is.
 pub fn Worksheet.undone(self, before: Worksheet, fresh: Worksheet) -> Worksheet {
   // The specks' amount and what they do are two answers, and neither depends on the other.
-  claim every layer, now in @sightings {
-    result.sighting(layer).amount
-      == if fresh.sightings.get(layer)?.amount == now.amount {
-        before.sighting(layer).amount
-      } else {
-        now.amount
-      }
-  }
-
-  claim every layer, now in @sightings {
-    result.sighting(layer).motion
-      == if fresh.sighting(layer).motion == now.motion {
-        before.sighting(layer).motion
-      } else {
-        now.motion
-      }
+  claim every layer, seen in @sightings {
+    is_undone(result.sighting(layer), seen, before.sighting(layer), fresh.sightings.get(layer))
   }
 
   var sheet = before
@@ -142,7 +128,22 @@ pub fn Worksheet.undone(self, before: Worksheet, fresh: Worksheet) -> Worksheet 
   }
 
   for layer, seen in @sightings {
-    if fresh.sightings.get(layer) != seen { sheet.sightings[layer] = seen }
+    invariant every other, its in @sightings {
+      if _rest.has(other) {
+        sheet.sighting(other) == before.sighting(other)
+      } else {
+        is_undone(sheet.sighting(other), its, before.sighting(other), fresh.sightings.get(other))
+      }
+    }
+
+    // The amount is asked first, so a layer that had no sighting has had that chosen, even as None.
+    if fresh.sightings.get(layer)?.amount != seen.amount {
+      sheet.sightings[layer] = Sighting { ..sheet.sighting(layer), amount: seen.amount }
+    }
+
+    if fresh.sighting(layer).motion != seen.motion {
+      sheet.sightings[layer] = Sighting { ..sheet.sighting(layer), motion: seen.motion }
+    }
   }
 
   if @moves_samples != fresh.moves_samples { sheet.moves_samples = @moves_samples }
@@ -161,6 +162,12 @@ pub fn Worksheet.undone(self, before: Worksheet, fresh: Worksheet) -> Worksheet 
   }
 
   sheet
+}
+
+spec fn is_undone(after: Sighting, since: Sighting, before: Sighting, fresh: Sighting?) -> Bool {
+  after.amount == (if since.amount == fresh?.amount { before.amount } else { since.amount })
+    and after.motion
+      == (if since.motion == (fresh?.motion else :unknown) { before.motion } else { since.motion })
 }
 
 // The layers that have been matched to a swatch so far.

@@ -173,3 +173,9 @@ test "undoing a start over keeps each answer that was changed since, and brings 
     expect shown(since.undone(before, fresh)) == expected
   }
 }
+
+test "specks that were said to be None since a start over stay so" {
+  var since = blank()
+  give(edit since, :amount(:glass, :no_specks))
+  expect since.undone(full(), blank()).diagnoses().is_empty()
+}
