@@ -119,6 +119,8 @@ Outside the planning, as in the pictures, the chart and the wording, an index or
 - It reads grain from 1% to 12% to within 15% of its true figure, or 0.2 of a point if that's more. The grain may be sharp, or slightly soft, as a pixel filter about two pixels wide leaves it.
 - Scattered pixels, darker or brighter, that don't stand out enough to be specks are grain. Once they're 3% of the loupe, they're read to within the same 15%, and fewer may read as Clean. So may pixels that come only in clumps, such as dim squares of 2 × 2.
 - Grain that's much softer, as in a picture that was enlarged or denoised, can't be told from detail. The loupe doesn't guess at it, and reads it too low.
+- It goes by brightness alone, for specks too. So grain that's mostly in one color reads too low, and a colored speck counts only if it's bright enough beside what's around it.
+- A JPEG reads too low, since its compression smooths grain away. Use a PNG.
 - Gradients and edges aren't grain, but fine texture counts as grain. So does a sliver of fine detail beside black.
 - Black is left out. So is a flat area that fills up to two thirds of the loupe, such as a blown highlight, if the grain beside it is Faint or worse. Any other part that has no grain, such as a clean gradient, can lower the figure, and once it fills half of the loupe the reading can be Clean. So keep the whole loupe on the grain.
 - Where it's too dark to measure grain, it says so, and still counts any specks. On a sliver of light, it has to stand out as it would from Severe grain.
@@ -131,6 +133,7 @@ None of this has been checked against a real renderer.
 
 - A layer's time grows in step with its samples, and every frame is like the test frame. The reserve is for those that aren't. Machines are alike, and each renders one frame at a time.
 - Grain is a standard deviation, in percent of white on the screen. It falls with the square root of the samples, and under half a percent it can't be seen.
+- Grain that's worse than Severe is planned as Severe. Such a layer comes out grainier than its figure, and may not keep its cap.
 - The frame's noise is the sum of each layer's grain squared, times how much of the frame it lights. A layer's share of the blame is its share of that sum. This ignores the screen's gamma, and any denoiser or adaptive sampling.
 - A clean layer may have been only just clean, so cutting its samples is assumed to show.
 - The preview puts each layer's grain wherever the stand-in scene has that light, whatever your frame has.
