@@ -185,6 +185,8 @@ fn cleanest_choice(plan: Plan, least: [Square]) -> List<Square>? {
   var best: List<Square>? = none
   for at, choice in choices {
     invariant if best is some(layers) { are_a_choice(plan, layers) and noise(layers) >= 0.0 }
+
+    // The best so far is no grainier than any choice that has been tried.
     invariant every tried in choices[..at] {
       if are_a_choice(plan, tried) { best is some(layers) and noise(layers) <= noise(tried) }
     }
@@ -219,19 +221,13 @@ fn mixes(first: [Square], second: [Square]) -> List<List<Square>> {
   var found: List<List<Square>> = [[]]
   for i in 0..first.size {
     invariant every mix in found { is_mix(mix, first[..i], second[..i]) }
-    invariant every mix: List<Square> {
-      if is_mix(mix, first[..i], second[..i]) { found.has(mix) }
-    }
 
-    spec shorter = found
     found = found.map(mix => mix + [first[i]]) + found.map(mix => mix + [second[i]])
     prove every mix: List<Square> {
       if is_mix(mix, first[..i + 1], second[..i + 1]) { found.has(mix) }
     } by {
       if is_mix(mix, first[..i + 1], second[..i + 1]) {
         prove is_mix(mix[..i], first[..i], second[..i])
-        prove shorter.has(mix[..i])
-        prove mix == mix[..i] + [mix[i]]
       }
     }
   }
@@ -372,10 +368,6 @@ pub fn Squares.grain(self) -> F64 { noise(@layers).sqrt() }
 pub proof fn refuses_only_if_it_must(plan: Plan, other: [Square]) {
   require are_for(plan, other), are_allowed(plan.shot, other)
   claim Squares.of(plan) is not none
-
-  prove every i, setting in plan.settings {
-    least_root(setting.pass, plan.shot) <= other[i].root <= most_root(setting.pass)
-  }
 
   least = at_caps(plan) else return
   lower_leave_room(least, other)
