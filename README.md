@@ -21,7 +21,7 @@ Your answers are saved in the browser. **Start over** can be undone for 20 secon
 - **Try another budget is a trial.** The preview, and the figures and note beside it, show the plan that typing those hours would give, or why there would be none. They give both the tried hours and your own. Farm hours, all of "Send it to the farm" and what's copied keep to your own, until you press **Make these my hours**. A trial isn't saved. It ends with **End the trial** or Start over, at the slider's stop for your own hours, when any answer changes, and when you go to the other shot.
 - **A note that offers hours back gives the figure.** It's the most, to a hundredth, by which Farm hours could be lowered with the same counts and the reserve still kept. If that's zero, it offers nothing. A trial's note gives the figure for the tried hours, as hours that the trial has to spare.
 - **A deadline that's typed into the example is never moved,** and the page says when it has passed. One that the page chose, at first or at Start over, is renewed if it has passed when the page opens. So is one in an example that was saved before the page told them apart.
-- **The specks' amount and what they do are two answers,** and Undo brings back each one that hasn't been changed since. Choosing None counts as a change. What they do counts as changed only if it's no longer as Start over left it.
+- **The specks' amount and what they do are two answers,** and Undo brings back each one that hasn't been changed since. Choosing None for the amount counts as a change. What they do counts as changed only if it's no longer as Start over left it.
 - **Start over on My shot closes its pictures,** even if there were no answers to clear. Undo brings each back, unless another has been opened for that layer since. Start over on the example leaves them alone. Pictures belong to the tab that opened them, so another tab's stay open. A file that's still being read is dropped, which no test covers.
 - **Move samples between layers is off at first,** and in shots that were saved before it came. While it's off and the test's settings fit, a clean layer isn't cut to pay for a grainy one, since that could spoil a layer that looked fine. If turning it on, with the caps that are remembered, would remove at least a tenth of the plan's grain, the page gives the figure beside the plan.
 - **With the switch on,** any layer may go down to one sample, and any that isn't clean may be raised as far as 0.5% of grain or 100,000 samples. The plan is never grainier than the one with it off, if that one keeps every cap. The note gives the grain with the switch off, and warns if yours is worse, even by too little to show in the figures. The note and what's copied name each lowered layer with its grain.
@@ -123,7 +123,7 @@ Outside the planning, as in the pictures, the chart and the wording, an index or
 - A JPEG reads too low, since its compression smooths grain away. Use a PNG.
 - Gradients and edges aren't grain, but fine texture counts as grain. So does a sliver of fine detail beside black.
 - Black is left out. So is a flat area that fills up to two thirds of the loupe, such as a blown highlight, if the grain beside it is Faint or worse. Any other part that has no grain, such as a clean gradient, can lower the figure, and once it fills half of the loupe the reading can be Clean. So keep the whole loupe on the grain.
-- Where it's too dark to measure grain, it says so, and still counts any specks. On a sliver of light, it has to stand out as it would from Severe grain.
+- Where it's too dark to measure grain, it says so, and still counts any specks. On a sliver of light, a speck has to stand out as it would from Severe grain.
 - An isolated bright spot up to 4 pixels across is one speck, however bright, and a dimmer glow round it doesn't add to its width. A flat spot that's wider isn't counted, even where the loupe has only its tip. In a corner of the picture, where it may be part of something larger, the widest is 2 pixels.
 - A speck has to be about a sixth of white brighter than its surroundings, on black too. It also has to stand a little over five times the grain above them, which grain itself does in one or two views in a thousand. So on mid-grey, white specks are counted in grain up to Heavy, where about one in a hundred is missed, and from about 10% nearly all are lost. When the grain's figure is 9.0% or more, the loupe says that specks may be hidden in it. Grain along a thin bright line can still be taken for a speck.
 
