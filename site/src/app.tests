@@ -114,6 +114,26 @@ test "starting over can be undone, even after a second press and a look at the e
   expect tab.value("Frames") == "100"
 }
 
+test "Start over says that the answers were cleared, and offers Undo for 20 seconds" {
+  set_time_limit(120s)
+  tab = open_with(small_shot())
+  tab.click("Start over")
+  expect tab.is_visible("Your answers were cleared.")
+  wait(19s)
+  expect tab.is_visible("Undo")
+  wait(2s)
+  expect not tab.is_visible("Undo")
+}
+
+test "Start over puts the example back as it was, and Undo changes it again" {
+  tab = open_tab("/")
+  tab.type("Frames", "7")
+  tab.click("Start over")
+  expect tab.is_visible("The example is as it was.") and tab.value("Frames") == "240"
+  tab.click("Undo")
+  expect tab.value("Frames") == "7"
+}
+
 test "undoing a start over keeps what has been typed since, in this tab or another" {
   tab = open_with(small_shot())
   other = open_tab("/")

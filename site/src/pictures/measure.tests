@@ -387,6 +387,13 @@ test "an edge that cuts off a corner of the picture isn't a speck, and nor is a 
   expect verdict(triangle) == (:clean, 0) and verdict(square) == (:clean, 0)
 }
 
+test "a speck is up to 2 pixels across in a corner of the picture, and up to 4 on its edge" {
+  for (left, width, specks) in [(0, 2, 1), (0, 3, 0), (30, 4, 1)] {
+    patch = painted((x, y) => if left <= x < left + width and y < width { 255.0 } else { 90.0 })
+    expect verdict(patch) == (:clean, specks)
+  }
+}
+
 test "a wider shape isn't a speck wherever the loupe cuts it, and a speck counts only inside it" {
   var picture = flat(grey(90.0), size: 160)
   for y in 0..160 {

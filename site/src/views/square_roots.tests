@@ -1,6 +1,7 @@
 // The cases of the ticket that brought the square roots, and where they meet the older rules.
 import test_tabs { BrowserTab, css, open_blank_tab, open_tab }
 import ../helpers { figures, inspect, lopsided_shot, open_with, planned, shot_of, slide_to }
+import ../rules/layers { Grain, Layer }
 
 with test_tabs
 
@@ -138,6 +139,32 @@ test "a setting isn't rounded up past the budget or the deadline, and the passag
   set_deadline(tab, deadline)
   expect planned(tab) == ["100", "100", "7"] and settings(tab) == ["10", "10", "2"]
   expect outcome(tab) == ["8.2%", "20.9", "Mar 1, 2027, 11:45 AM"]
+  expect departures(tab)
+    == "Fog is set to 2 and not 3, so that the frames fit the farm hours and the deadline."
+}
+
+test "the example has its own settings with the switch off and on" {
+  tab = open_tab("/")
+  expect planned(tab) == ["16", "104", "76", "8", "63", "171"]
+  expect settings(tab) == ["4", "10", "9", "2", "8", "13"]
+    and outcome(tab)[..2] == ["2.1%", "105.92"]
+  tab.click(switch)
+  expect planned(tab) == ["8", "110", "81", "3", "67", "180"]
+  expect settings(tab) == ["3", "10", "9", "2", "8", "13"]
+    and outcome(tab)[..2] == ["2.1%", "103.15"]
+}
+
+test "of two layers that are alike, the first gets the odd sample and the higher setting" {
+  tab = open_with(shot_of(36, "0.41", [(:bounce, :medium, 4, 4), (:fog, :medium, 4, 4)]))
+  expect planned(tab) == ["21", "20"] and settings(tab) == ["5", "4"] and outcome(tab)[0] == "2.6%"
+}
+
+test "of two layers that are alike, the last is lowered to pay for another" {
+  layers = [(Layer.bounce, Grain.severe, 4, 120), (:glass, :severe, 4, 30), (:fog, :severe, 4, 30)]
+  tab = open_with(shot_of(36, "2.3", layers))
+  tab.click(switch)
+  expect planned(tab) == ["4", "7", "7"] and settings(tab) == ["2", "3", "2"]
+  expect outcome(tab)[..2] == ["18.8%", "2.18"]
   expect departures(tab)
     == "Fog is set to 2 and not 3, so that the frames fit the farm hours and the deadline."
 }

@@ -4,42 +4,36 @@ import ../helpers { figures, inspect, open_with, small_shot }
 import ../pictures/helpers as picture_helpers {
   brown, flat, grainy_grey, grey, with_grain, with_squares,
 }
+import ../pictures/picture { Color }
 import ../pictures/simulate { Flaws }
 import ../rules/layers { Layer }
 import ../rules/worksheet
 
 with test_tabs
 
-// A BMP file with three bytes for each pixel. The width has to be a multiple of four.
-fn bmp(picture: Picture) -> List<u8> {
+// The masks say that a pixel's four bytes are in the order of a `Picture`'s.
+fn bmp_header(width: u32, height: u32, bits: u32, compression: u32) -> List<u8> {
   var file = concat(["BM"])
-  for word in [
-    54 + 3 * picture.width * picture.height,
-    0,
-    54,
-    40,
-    picture.width,
-    picture.height,
-    0x18_0001,
-    0,
-    0,
-    0,
-    0,
-    0,
-    0,
-  ] {
-    file.put_le32(u32(word))
+  for word in [0, 0, 126, 108, width, height, (bits << 16) | 1, compression, 0, 0, 0, 1, 0] {
+    file.put_le32(word)
   }
 
+  for mask in [u32(0xff), 0xff00, 0xff_0000, 0xff00_0000] { file.put_le32(mask) }
+  file.grow_by(126 - file.size, 0)
+  file
+}
+
+fn bmp(picture: Picture) -> List<u8> {
+  var file = bmp_header(u32(picture.width), u32(picture.height), 32, 3)
   for y in reverse 0..picture.height {
-    for x in 0..picture.width {
-      color = picture.at(x, y)
-      file.extend([color.blue, color.green, color.red])
-    }
+    file.extend(picture.bytes[4 * y * picture.width..4 * (y + 1) * picture.width])
   }
 
   file
 }
+
+// It's stored in runs, and these two bytes end it at once, so it's a small file at any size.
+fn empty_bmp(width: u32, height: u32) -> List<u8> { bmp_header(width, height, 8, 1) + [0, 1] }
 
 fn drop(tab: BrowserTab, name: Str, contents: [u8]) {
   tab.add_file(name, "image/bmp", contents)
@@ -108,6 +102,20 @@ test "a file that won't do is explained, and leaves the last picture in place" {
   expect tab.is_visible("It's too dark under the loupe to measure. Drag it to a lit area.")
 }
 
+test "a picture of over 36 million pixels is refused, and the stand-in stays" {
+  set_time_limit(120s)
+  tab = open_with(small_shot())
+  drop(tab, "huge.bmp", empty_bmp(6001, 6000))
+  expect becomes_true(
+    10s,
+    () => tab.has_text(
+      css(".toasts"),
+      "That picture is too large. Crop it, since scaling it down would hide its grain.",
+    ),
+  )
+  expect not has_reading(tab) and tab.is_visible("Stand-in")
+}
+
 test "specks on black are counted, though it's too dark to measure grain" {
   set_time_limit(120s)
   var caustics = Picture.black(64, 64)
@@ -125,6 +133,31 @@ fn reading_of(picture: Picture) -> Text {
   drop(tab, "layer.bmp", bmp(picture))
   expect becomes_true(10s, () => has_reading(tab))
   tab.texts(css(".reading")).join("")
+}
+
+const nine_in_the_dark = "It's too dark under the loupe to measure grain, but it has 9 specks. For the grain, drag it to a lit area."
+
+fn nine_pixels_of(color: Color) -> Picture {
+  var picture = Picture.black(64, 64)
+  for i in 0..9 { picture.set(10 + i % 3 * 20, 10 + i / 3 * 20, color) }
+  picture
+}
+
+test "on black, pure green is bright enough for a speck, and pure blue isn't" {
+  set_time_limit(120s)
+  expect reading_of(nine_pixels_of(Color { red: 0, green: 255, blue: 0 })) == nine_in_the_dark
+  expect reading_of(nine_pixels_of(Color { red: 0, green: 0, blue: 255 }))
+    == "It's too dark under the loupe to measure. Drag it to a lit area."
+}
+
+test "what's transparent is read as black" {
+  set_time_limit(120s)
+  var picture = flat(grey(255.0), size: 64)
+  for i in 0..64 * 64 {
+    if i % 64 % 20 != 10 or i / 64 % 20 != 10 { picture.bytes[4 * i + 3] = 0 }
+  }
+
+  expect reading_of(picture) == nine_in_the_dark
 }
 
 fn mid_grey(percent: F64) -> Picture { with_grain(flat(grey(128.0), size: 64), percent, :sharp, 1) }
@@ -186,6 +219,14 @@ test "Start over closes the pictures, and Undo brings back those that haven't be
   open_numbered(tab, :fog, 3)
   tab.click("Undo")
   expect numbers_in(tab, [:direct, :fog]) == [some(1), some(3)] and tab.value("Frames") == "100"
+}
+
+test "Start over says so if there were only pictures to close" {
+  set_time_limit(120s)
+  tab = open_with(worksheet.blank())
+  open_numbered(tab, :direct, 1)
+  tab.click("Start over")
+  expect tab.is_visible("Your pictures were closed.")
 }
 
 // `place` counts from the oldest toast, which comes last.
