@@ -2,13 +2,11 @@
 import ./rules/allocation { Setting }
 import ./rules/farm { Farm }
 import ./rules/plan { Plan, Shot }
+import ./rules/shown
 import ./rules/tradeoff
 import ./rules/worksheet { Gap, Worksheet }
 import ./words
 import ./rules/pass { Pass }
-
-// Grain is shown to the nearest tenth of a percent, so less than this is rounded away.
-const half_a_tenth = 0.05
 
 // Two figures for grain that are this close differ only in how their sums were rounded.
 const rounding_error = 1e-12
@@ -28,7 +26,7 @@ pub fn comment_on(plan: Plan, is_trial: Bool = false) -> Comment {
   figure = words.percent(off)
   var sentences: List<Text> = [note]
   if is_worse {
-    worse = if words.percent(plan.grain()) == figure { "slightly worse" } else { "worse" }
+    worse = if shown.tenths(plan.grain()) == shown.tenths(off) { "slightly worse" } else { "worse" }
     sentences.push(
       "Your caps make the frame's grain {worse} than the {figure} with the switch off."
     )
@@ -80,7 +78,7 @@ pub fn about(plan: Plan, is_trial: Bool = false) -> Text {
     }
 
     // Each layer stops where its own grain can't be seen, but the layers' grain adds up.
-    if plan.grain() < pass.invisible_percent + half_a_tenth {
+    if shown.tenths(plan.grain()) <= shown.tenths(pass.invisible_percent) {
       return "No grain is left to see{offer.map(it => ", so {it}") else ""}."
     }
 
@@ -121,7 +119,7 @@ fn left_grainiest(plan: Plan) -> (Setting, F64)? {
   var worst: (Setting, F64)? = none, worst_tenths = 0
   for setting in plan.settings {
     even = tradeoff.even_grain(plan, setting.pass)
-    tenths = words.tenths(even) - words.tenths(setting.grain())
+    tenths = shown.tenths(even) - shown.tenths(setting.grain())
     if tenths > worst_tenths and even > setting.grain() * (1.0 + rounding_error) {
       (worst, worst_tenths) = ((setting, even), tenths)
     }

@@ -2,6 +2,7 @@
 import ./advice
 import ./rules/pass { max_samples }
 import ./rules/plan { Shot }
+import ./rules/shown
 import ./rules/squares { Square, Squares, least_root, most_root }
 import ./rules/worksheet { Worksheet }
 import ./words
@@ -22,7 +23,7 @@ pub fn figures(given: Squares) -> List<(Text, Text)> {
 // It's none unless the settings' figure for grain is higher than the test frame's.
 pub fn warning(given: Squares) -> Text? {
   tested = given.shot.grain()
-  if words.tenths(given.grain()) <= words.tenths(tested) { return none }
+  if shown.tenths(given.grain()) <= shown.tenths(tested) { return none }
   "These settings are grainier than the test frame's {words.percent(tested)}."
 }
 

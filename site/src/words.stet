@@ -6,11 +6,6 @@ import ./rules/pass { hour_ms }
 
 pub fn percent(grain: F64) -> Text { "{grain.to_fixed(1)}%" }
 
-// The figure that `percent` shows, in tenths, so that figures are compared as a reader sees them.
-pub fn tenths(grain: F64) -> Int {
-  grain.to_fixed(1).replace(".", "").to_int() else panic("grain is a finite number")
-}
-
 // A share that's tiny isn't rounded to nothing, and one that's nearly all isn't rounded to all.
 pub fn share(percent: F64) -> Text {
   if 0.0 < percent < 1.0 { return "<1%" }

@@ -1,4 +1,5 @@
 import ./rules/layers { Grain, Layer }
+import ./rules/shown { tenths }
 
 test "hours are rounded up" {
   expect hours(180 * hour_ms) == "180"
@@ -9,10 +10,13 @@ test "hours are rounded up" {
   expect hours(hour_ms + hour_ms / 2) == "1.5"
 }
 
-test "grain is compared by the figure that's shown" {
-  for hundredths in 0..3000 {
-    grain = F64(hundredths) / 100.0
-    expect percent(grain) == "{tenths(grain) / 10}.{tenths(grain) % 10}%"
+// No layer can have 4,000% of grain, and no frame 10,000%.
+test "grain is compared by the figure that's shown, even a hair from where that turns" {
+  for hundredths in List.filled_by(3000, i => i) + List.filled_by(100_000, i => 10 * i + 5) {
+    middle = F64(hundredths) / 100.0
+    for grain in [middle * (1.0 - 1.2e-16), middle, middle * (1.0 + 2.3e-16)] {
+      expect percent(grain) == "{tenths(grain) / 10}.{tenths(grain) % 10}%"
+    }
   }
 }
 

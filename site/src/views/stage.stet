@@ -5,6 +5,7 @@ import ../bench { patch_size }
 import ../desk
 import ../pictures/measure
 import ../pictures/picture { Picture, Spot }
+import ../rules/shown
 import ../words
 import ./canvas { Canvas }
 
@@ -69,7 +70,7 @@ view Measurement() {
       "Under the loupe: {words.percent(found.grain)} grain, which is nearest to "
       <b>{found.nearest_swatch().label}</b>
       ", and {found.specks.with_noun("speck", "specks")}. "
-      if words.tenths(found.grain) >= hiding_tenths {
+      if shown.tenths(found.grain) >= hiding_tenths {
         "The grain is so strong that specks may be hidden in it. "
       }
       "Fine texture counts as grain, so pick a smooth area."
