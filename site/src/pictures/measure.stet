@@ -2,6 +2,7 @@
 // built to ignore the other.
 import sorted
 import ../rules/layers { Grain }
+import ../rules/shown
 import ./picture { Color, Picture, Spot }
 
 // A layer is black wherever it has no light, which says nothing about its grain.
@@ -38,18 +39,27 @@ const most_from_detail = 1.5
 // How many places are tried along each side of a picture, in the search for its worst grain.
 const search_steps = 10
 
-// `grain` is in percent of white.
-pub data Reading { grain: F64, specks: Int }
+// From this many tenths of a percent, grain can hide even a white speck.
+const hiding_tenths = 90
 
-// Reads the patch around `center`. Returns none if too little of it is lit.
-pub fn measure(picture: Picture, center: Spot, patch_size: Size) -> Reading? {
-  (grain, _) = try grain_of(picture.patch(center, patch_size, patch_size))
+// `grain` is in percent of white. It's none if too little of the patch is lit to measure it.
+pub data Reading { grain: F64?, specks: Int }
+
+// Reads the patch around `center`.
+pub fn measure(picture: Picture, center: Spot, patch_size: Size) -> Reading {
+  grain = grain_of(picture.patch(center, patch_size, patch_size)).map(it => it.0)
   Reading { grain, specks: count_specks(picture, center, patch_size, grain) }
 }
 
+pub fn nearest_swatch(grain: F64) -> Grain {
+  Grain.all.min_by(it => (F64(it.percent) - grain).abs()) else panic("there are swatches")
+}
+
+pub fn may_hide_specks(grain: F64) -> Bool { shown.tenths(grain) >= hiding_tenths }
+
 // `grain` is none if the patch is too dark to measure it. This looks beyond the patch, since the
 // tip of something larger would pass for a speck.
-pub fn count_specks(picture: Picture, center: Spot, patch_size: Size, grain: F64?) -> Int {
+fn count_specks(picture: Picture, center: Spot, patch_size: Size, grain: F64?) -> Int {
   corner = picture.corner_for(center, patch_size, patch_size)
   var specks = 0
   for y in corner.y..corner.y + patch_size {
@@ -59,10 +69,6 @@ pub fn count_specks(picture: Picture, center: Spot, patch_size: Size, grain: F64
   }
 
   specks
-}
-
-pub fn Reading.nearest_swatch(self) -> Grain {
-  Grain.all.min_by(it => (F64(it.percent) - @grain).abs()) else panic("there are swatches")
 }
 
 // Returns the grain, and how many pixels it was measured on.

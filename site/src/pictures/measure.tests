@@ -6,22 +6,24 @@ import ./helpers {
 import ./simulate { Flaws }
 import ./tracer
 
+// The picture is the loupe's own size.
+fn reading(picture: Picture) -> Reading { measure(picture, Spot { x: 32, y: 32 }, 64) }
+
+fn Reading.swatch(self) -> Grain? { @grain.map(nearest_swatch) }
+
+fn Reading.shows(self, swatch: Grain, specks: Int) -> Bool {
+  @swatch() == swatch and @specks == specks
+}
+
 fn flawed(grain: Grain, specks: Amount = :no_specks, seed: u32 = 1) -> Picture {
   simulate.swatch(flat(brown, size: 64), Flaws { grain: F64(grain.percent), specks }, seed)
 }
-
-// Most pictures here are the loupe's own size.
-const middle = Spot { x: 32, y: 32 }
-
-fn measured(patch: Picture) -> Reading? { measure(patch, middle, 64) }
-fn specks_in_dark(patch: Picture) -> Int { count_specks(patch, middle, 64, none) }
-fn reading(patch: Picture) -> Reading { measured(patch) else panic("the patch is lit") }
 
 test "each swatch measures as itself, and its grain is never taken for specks" {
   for grain in Grain.all {
     for seed in 0..8 {
       found = reading(flawed(grain, seed: u32(seed)))
-      expect found.nearest_swatch() == grain and found.specks == 0
+      expect found.shows(grain, 0)
     }
   }
 }
@@ -32,7 +34,7 @@ test "specks are counted, and aren't taken for grain" {
   // Of this swatch's sixteen specks, four are in pairs that touch, and each pair is one spot.
   for grain in [Grain.clean, :faint, :medium] {
     found = reading(flawed(grain, :many, simulate.swatch_seed))
-    expect found.nearest_swatch() == grain and found.specks == 14
+    expect found.shows(grain, 14)
   }
 }
 
@@ -46,14 +48,14 @@ test "a slanted edge and a bright line are neither grain nor specks" {
   expect reading(patch) == Reading { grain: 0.0, specks: 0 }
 }
 
-test "black doesn't water the grain down, and a patch that's all black has no reading" {
+test "black doesn't water the grain down, and a patch that's all black has no figure for it" {
   var patch = flawed(:coarse)
   for y in 0..40 {
     for x in 0..64 { patch.set(x, y, Color { red: 0, green: 0, blue: 0 }) }
   }
 
-  expect reading(patch).nearest_swatch() == :coarse
-  expect measured(Picture.black(64, 64)) is none
+  expect reading(patch).swatch() == :coarse
+  expect reading(Picture.black(64, 64)).grain is none
 }
 
 test "heavy grain beside a blown highlight isn't called clean" {
@@ -62,7 +64,7 @@ test "heavy grain beside a blown highlight isn't called clean" {
     for x in 0..64 { patch.set(x, y, grey(255.0)) }
   }
 
-  expect reading(patch).nearest_swatch() == :heavy
+  expect reading(patch).swatch() == :heavy
 }
 
 test "the search finds the one grainy part of a picture" {
@@ -99,35 +101,31 @@ test "the search ends inside a grainy ball, and not on its edge" {
 }
 
 test "a smoothed patch is clean" {
-  expect reading(smoothed(flawed(:severe, :many))).nearest_swatch() == :clean
-}
-
-fn verdict(patch: Picture) -> (Grain, Int) {
-  found = reading(patch)
-  (found.nearest_swatch(), found.specks)
+  expect reading(smoothed(flawed(:severe, :many))).swatch() == :clean
 }
 
 test "soft grain is measured in full" {
-  expect 3.4 <= reading(grainy_grey(4.0, :soft)).grain <= 4.6
-  expect 0.8 <= reading(grainy_grey(1.0, :soft)).grain <= 1.2
+  expect reading(grainy_grey(4.0, :soft)).grain is some(medium) and 3.4 <= medium <= 4.6
+  expect reading(grainy_grey(1.0, :soft)).grain is some(trace) and 0.8 <= trace <= 1.2
 }
 
 test "sharp and soft grain are nearest to their own swatch, with no specks" {
   for filter in Filter.all {
-    found = [1.0, 4.0, 8.0, 12.0].map(percent => verdict(grainy_grey(percent, filter)))
-    expect found == [(:trace, 0), (:medium, 0), (:heavy, 0), (:severe, 0)]
+    for grain in [Grain.trace, :medium, :heavy, :severe] {
+      expect reading(grainy_grey(F64(grain.percent), filter)).shows(grain, 0)
+    }
   }
 }
 
 test "white pixels in soft grain are specks" {
   var patch = grainy_grey(4.0, :soft)
   for (x, y) in [(10, 12), (45, 20), (30, 50)] { patch.set(x, y, grey(255.0)) }
-  expect verdict(patch) == (:medium, 3)
+  expect reading(patch).shows(:medium, 3)
 }
 
 test "a ramp and a diagonal edge are clean" {
-  expect verdict(painted((x, _) => F64(60 + 2 * x))) == (:clean, 0)
-  expect verdict(painted((x, y) => if x > y { 180.0 } else { 60.0 })) == (:clean, 0)
+  expect reading(painted((x, _) => F64(60 + 2 * x))).shows(:clean, 0)
+  expect reading(painted((x, y) => if x > y { 180.0 } else { 60.0 })).shows(:clean, 0)
 }
 
 // What may lie under the grain, and mustn't change the reading.
@@ -145,7 +143,10 @@ fn Backdrop.picture(self) -> Picture {
   })
 }
 
-fn is_close(found: F64, percent: F64) -> Bool { found.is_near(percent, max(0.15 * percent, 0.2)) }
+// Whether there's a figure, and it's as near to the true one as the README promises.
+fn is_close(found: F64?, percent: F64) -> Bool {
+  found is some(grain) and grain.is_near(percent, max(0.15 * percent, 0.2))
+}
 
 // Any measure of random grain is wrong once in a long while, so these tests fix their seeds.
 test "grain from 1% to 12%, sharp or soft and on any backdrop, reads as itself" {
@@ -192,7 +193,8 @@ test "the brightest pixels of real grain aren't specks" {
   set_time_limit(120s)
   for filter in Filter.all {
     for seed in 0..100 {
-      expect reading(grainy_grey(F64(5 + seed % 8), filter, seed)).specks == 0
+      found = reading(grainy_grey(F64(5 + seed % 8), filter, seed))
+      expect found.grain is not none and found.specks == 0
     }
   }
 }
@@ -215,8 +217,6 @@ test "specks in grain up to Heavy, sharp or soft, are all counted and add no gra
   }
 }
 
-fn specks_in(patch: Picture) -> Int { measured(patch)?.specks else specks_in_dark(patch) }
-
 // The lit strip has grain, and runs from far too narrow to measure to wide enough.
 test "specks in the dark are all counted, however little is lit, and grain isn't taken for one" {
   set_time_limit(120s)
@@ -227,7 +227,7 @@ test "specks in the dark are all counted, however little is lit, and grain isn't
         grainy = grainy_grey(percent, filter, rng.below(1000))
         dark = F64(rng.below(6))
         var patch = painted((x, y) => if y < lit_rows { grainy.at(x, y).luma() } else { dark })
-        expect specks_in(patch) == 0
+        expect reading(patch).specks == 0
 
         count = 1 + rng.below(8)
         for speck in 0..count {
@@ -235,23 +235,24 @@ test "specks in the dark are all counted, however little is lit, and grain isn't
           for i in 0..width * width { patch.set(left + i % width, top + i / width, grey(255.0)) }
         }
 
-        expect specks_in(patch) == count
+        expect reading(patch).specks == count
       }
     }
   }
 }
 
 test "on black a dim speck counts, and so does a bright one with a glow round it" {
-  expect specks_in_dark(painted((x, y) => if (x, y) == (9, 9) { 43.0 } else { 0.0 })) == 1
+  dim = painted((x, y) => if (x, y) == (9, 9) { 43.0 } else { 0.0 })
+  expect reading(dim) == Reading { grain: none, specks: 1 }
   glow = painted((x, y) => 255.0 * (-F64((x - 30).pow(2) + (y - 30).pow(2)) / 2.0).exp())
-  expect measured(glow) is none and specks_in_dark(glow) == 1
+  expect reading(glow) == Reading { grain: none, specks: 1 }
 }
 
 test "gradients and edges are clean, even when the edges are close together" {
-  for backdrop in Backdrop.all { expect verdict(backdrop.picture()) == (:clean, 0) }
+  for backdrop in Backdrop.all { expect reading(backdrop.picture()).shows(:clean, 0) }
   for width in 9..32 {
     stripes = painted((x, y) => if (x + y) / width % 2 == 0 { 170.0 } else { 80.0 })
-    expect reading(stripes).nearest_swatch() == :clean
+    expect reading(stripes).swatch() == :clean
   }
 }
 
@@ -274,8 +275,8 @@ test "the shadows and shading of a traced frame are clean" {
   for picture in [frame.layer(:direct), frame.whole] {
     for y in 32..picture.height by 32 {
       for x in 32..picture.width by 32 {
-        found = measure(picture, Spot { x, y }, 64) else continue
-        expect found.nearest_swatch() == :clean and found.specks == 0
+        found = measure(picture, Spot { x, y }, 64)
+        expect found.grain is none or found.shows(:clean, 0)
       }
     }
   }
@@ -284,14 +285,14 @@ test "the shadows and shading of a traced frame are clean" {
 test "nine white squares up to 4 pixels across are nine specks, on grey, in grain and on black" {
   width = each(1..=4)
   on_grey = with_squares(painted((_, _) => 90.0), width)
-  expect verdict(on_grey) == (:clean, 9)
-  expect verdict(with_grain(on_grey, 4.0, :sharp, width)) == (:medium, 9)
+  expect reading(on_grey).shows(:clean, 9)
+  expect reading(with_grain(on_grey, 4.0, :sharp, width)).shows(:medium, 9)
   on_black = with_squares(Picture.black(64, 64), width)
-  expect measured(on_black) is none and specks_in_dark(on_black) == 9
+  expect reading(on_black) == Reading { grain: none, specks: 9 }
 }
 
 test "wider squares are neither specks nor grain" {
-  expect verdict(with_squares(painted((_, _) => 90.0), each(5..=8))) == (:clean, 0)
+  expect reading(with_squares(painted((_, _) => 90.0), each(5..=8))).shows(:clean, 0)
 }
 
 // Scatters up to nine spots, each in a place of its own, and returns how many. `level_in` is given
@@ -331,14 +332,15 @@ test "a bright spot of any shape up to 4 pixels across is one speck, and adds no
       for percent in [0.0, 1.0, 2.0] {
         seed += 1
         var patch = with_grain(backdrop.picture(), percent, Filter.all[seed % 2], seed)
-        before = reading(patch).grain
+        before = reading(patch).grain else panic("the backdrop is lit")
         count = add_spots(edit patch, seed, (x, y, was) => if is_in_shape(shape, x, y) {
           255.0
         } else {
           was
         })
 
-        expect specks_in(patch) == count and is_close(reading(patch).grain, before)
+        found = reading(patch)
+        expect found.specks == count and is_close(found.grain, before)
       }
     }
 
@@ -350,7 +352,8 @@ test "a bright spot of any shape up to 4 pixels across is one speck, and adds no
         was
       })
 
-      expect specks_in(patch) == count and (measured(patch)?.grain else 0.0) == 0.0
+      found = reading(patch)
+      expect found.specks == count and (found.grain else 0.0) == 0.0
     }
   }
 }
@@ -372,7 +375,8 @@ test "a firefly that a pixel filter has spread is one speck, however bright" {
           255.0 * light.pow(1.0 / 2.2)
         })
 
-        expect specks_in(patch) == count and is_close(measured(patch)?.grain else 0.0, percent)
+        found = reading(patch)
+        expect found.specks == count and is_close(found.grain else 0.0, percent)
       }
     }
   }
@@ -384,13 +388,13 @@ test "an edge that cuts off a corner of the picture isn't a speck, and nor is a 
     painted((x, y) => if (x - across).abs() + (y - down).abs() <= size { 255.0 } else { 90.0 })
   square =
     painted((x, y) => if max((x - across).abs(), (y - down).abs()) <= size { 255.0 } else { 90.0 })
-  expect verdict(triangle) == (:clean, 0) and verdict(square) == (:clean, 0)
+  expect reading(triangle).shows(:clean, 0) and reading(square).shows(:clean, 0)
 }
 
 test "a speck is up to 2 pixels across in a corner of the picture, and up to 4 on its edge" {
   for (left, width, specks) in [(0, 2, 1), (0, 3, 0), (30, 4, 1)] {
     patch = painted((x, y) => if left <= x < left + width and y < width { 255.0 } else { 90.0 })
-    expect verdict(patch) == (:clean, specks)
+    expect reading(patch).shows(:clean, specks)
   }
 }
 
@@ -417,7 +421,9 @@ test "in Heavy grain on mid-grey, 99 in 100 white specks of each width are count
   var specks = 0
   for seed in 0..100 {
     grainy = with_grain(painted((_, _) => 128.0), 8.0, Filter.all[seed % 2], seed)
-    specks += reading(with_squares(grainy, width)).specks
+    found = reading(with_squares(grainy, width))
+    expect found.grain is not none
+    specks += found.specks
   }
 
   expect 891 <= specks <= 900
@@ -448,8 +454,7 @@ test "a checkerboard of 8-pixel squares is clean, wherever its lines fall" {
   for (dark, light) in [(100.0, 130.0), (60.0, 180.0)] {
     board =
       painted((x, y) => if ((x + right) / 8 + (y + down) / 8) % 2 == 0 { light } else { dark })
-    expect reading(board).nearest_swatch() == :clean
-    expect reading(board).specks == 0
+    expect reading(board).shows(:clean, 0)
   }
 }
 
@@ -469,7 +474,8 @@ test "scattered pixels, darker or brighter, from 3% of the loupe to half of it, 
         seed += 1
         patch = with_scatter(backdrop.picture(), percent, change, filter, seed)
         expect_reads_truly(patch, backdrop.picture())
-        expect change > 20.0 or reading(patch).specks == 0
+        found = reading(patch)
+        expect found.grain is not none and (change > 20.0 or found.specks == 0)
       }
     }
   }
@@ -538,12 +544,12 @@ test "thin lines, corners and small squares aren't scattered pixels" {
   for level in [60.0, 90.0, 150.0] {
     for (across, down) in [(1, 0), (0, 1), (1, 1), (1, -1)] {
       lines = painted((x, y) => if (across * x + down * y + 64) % 24 == 0 { level } else { 120.0 })
-      expect verdict(lines) == (:clean, 0)
+      expect reading(lines).shows(:clean, 0)
     }
 
     for width in 5..=8 {
       tiles = painted((x, y) => if x % 16 < width and y % 16 < width { level } else { 120.0 })
-      expect verdict(tiles) == (:clean, 0)
+      expect reading(tiles).shows(:clean, 0)
     }
   }
 }

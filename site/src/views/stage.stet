@@ -5,14 +5,10 @@ import ../bench { patch_size }
 import ../desk
 import ../pictures/measure
 import ../pictures/picture { Picture, Spot }
-import ../rules/shown
 import ../words
 import ./canvas { Canvas }
 
 const key_step = 8
-
-// From this many tenths of a percent, grain can hide even a white speck.
-const hiding_tenths = 90
 
 pub view Stage() {
   if desk.is_example {
@@ -61,21 +57,22 @@ view Figure(children: view()) {
 
 // Fine texture measures as grain, so this only suggests a swatch, and the artist decides.
 view Measurement() {
-  live reading = bench.picture.map(it => measure.measure(it, bench.spot, patch_size)) else none
-  live specks_in_dark =
-    bench.picture.map(it => measure.count_specks(it, bench.spot, patch_size, none)) else 0
+  live reading = bench.picture.map(it => measure.measure(it, bench.spot, patch_size))
+
+  found = @reading else return
+  specks = found.specks.with_noun("speck", "specks")
 
   <span class="reading">
-    if @reading is some(found) {
-      "Under the loupe: {words.percent(found.grain)} grain, which is nearest to "
-      <b>{found.nearest_swatch().label}</b>
-      ", and {found.specks.with_noun("speck", "specks")}. "
-      if shown.tenths(found.grain) >= hiding_tenths {
+    if found.grain is some(grain) {
+      "Under the loupe: {words.percent(grain)} grain, which is nearest to "
+      <b>{measure.nearest_swatch(grain).label}</b>
+      ", and {specks}. "
+      if measure.may_hide_specks(grain) {
         "The grain is so strong that specks may be hidden in it. "
       }
       "Fine texture counts as grain, so pick a smooth area."
-    } else if @specks_in_dark > 0 {
-      "It's too dark under the loupe to measure grain, but it has {@specks_in_dark.with_noun("speck", "specks")}. For the grain, drag it to a lit area."
+    } else if found.specks > 0 {
+      "It's too dark under the loupe to measure grain, but it has {specks}. For the grain, drag it to a lit area."
     } else {
       "It's too dark under the loupe to measure. Drag it to a lit area."
     }
