@@ -3,12 +3,13 @@ import widgets/toasts
 import ./decode
 import ./desk
 import ./pictures/forecast
-import ./pictures/measure
 import ./pictures/picture { Picture, Spot }
 import ./pictures/simulate { Flaws }
 import ./rules/example
 import ./rules/layers { Layer }
 import ./scene
+import ./pictures/blur
+import ./pictures/search
 
 // The width and height of what the loupe and the swatches show, in the picture's pixels.
 pub const patch_size = 64
@@ -52,7 +53,7 @@ pub live under_loupe = @picture.map(it => it.patch(@spot, patch_size, patch_size
 
 // The same patch with no flaws, which the swatches are made from.
 pub live clean_patch = if @is_from_file {
-  @under_loupe.map(it => measure.smoothed(it))
+  @under_loupe.map(it => blur.smoothed(it))
 } else {
   scene.frame.map(frame => frame.layer(@layer).patch(@spot, patch_size, patch_size))
 }
@@ -77,7 +78,7 @@ pub action open_file(into: Layer, file: File) {
     return
   }
 
-  @opened[into] = Opened { spot: measure.grainiest_spot(found, patch_size), picture: found }
+  @opened[into] = Opened { spot: search.grainiest_spot(found, patch_size), picture: found }
   @openings.get_or_insert(into, 0) += 1
 }
 

@@ -1,5 +1,9 @@
 import random
-import ./picture { Color, Picture }
+import ../rules/layers { Grain }
+import ../rules/specks { Amount }
+import ./measure { Reading, nearest_swatch }
+import ./picture { Color, Picture, Spot }
+import ./simulate { Flaws }
 
 pub fn flat(color: Color, size: Size = 128) -> Picture {
   var filled = Picture.black(size, size)
@@ -73,4 +77,38 @@ pub fn with_scatter(
   changes = List.filled_by(66 * 66, _ => if rng.below(100) < percent { change } else { 0.0 })
   both_ways = blended(blended(changes, 1, filter), 66, filter)
   painted((x, y) => clean.at(x, y).luma() + both_ways[66 * y + x])
+}
+
+// A swatch of the loupe's size.
+pub fn flawed(grain: Grain, specks: Amount = :no_specks, seed: u32 = 1) -> Picture {
+  simulate.swatch(flat(brown, size: 64), Flaws { grain: F64(grain.percent), specks }, seed)
+}
+
+// What may lie under the grain, and mustn't change the reading.
+pub type Backdrop = plain | ramp | waves | edge | soft_edge | band | disk
+
+pub fn Backdrop.picture(self) -> Picture {
+  painted((x, y) => match self {
+    :plain => 120.0
+    :ramp => F64(90 + x)
+    :waves => 120.0 + 40.0 * (F64(x + y) / 6.0).sin()
+    :edge => if x > y { 180.0 } else { 60.0 }
+    :soft_edge => 120.0 + 50.0 * (F64(x - y) / 4.0).tanh()
+    :band => if (x - y).abs() < 14 { 170.0 } else { 80.0 }
+    :disk => if (x - 32).pow(2) + (y - 32).pow(2) < 22 * 22 { 170.0 } else { 80.0 }
+  })
+}
+
+// Whether there's a figure, and it's as near to the true one as the README promises.
+pub fn is_close(found: F64?, percent: F64) -> Bool {
+  found is some(grain) and grain.is_near(percent, max(0.15 * percent, 0.2))
+}
+
+// The picture is the loupe's own size.
+pub fn reading(picture: Picture) -> Reading { measure.measure(picture, Spot { x: 32, y: 32 }, 64) }
+
+// The nearest swatch, unless it's too dark to tell, and the specks.
+pub fn verdict(picture: Picture) -> (Grain?, Int) {
+  found = reading(picture)
+  (found.grain.map(nearest_swatch), found.specks)
 }
