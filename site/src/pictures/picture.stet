@@ -1,5 +1,8 @@
 // A picture as a canvas holds it, with four bytes for each pixel: red, green, blue and opacity.
 
+// Grain is in percent of white, and white is 255 levels.
+pub const levels_per_percent = 2.55
+
 pub data Color { red: u8, green: u8, blue: u8 }
 
 pub fn Color.nearest(red: F64, green: F64, blue: F64) -> Color {
@@ -33,20 +36,8 @@ pub fn Picture.set(edit self, x: Int, y: Int, color: Color) {
 // A pixel's place in a picture.
 pub data Spot { x: Int, y: Int }
 
-pub fn Picture.has(self, spot: Spot) -> Bool { 0 <= spot.x < @width and 0 <= spot.y < @height }
-pub fn Picture.luma_at(self, spot: Spot) -> F64 { @at(spot.x, spot.y).luma() }
-
-// Those that the picture has of a square of nine pixels, which are `step` apart.
-pub fn Picture.around(self, center: Spot, step: Int) -> List<Spot> {
-  var spots = List<Spot>()
-  for down in -1..=1 {
-    for right in -1..=1 {
-      spot = Spot { x: center.x + step * right, y: center.y + step * down }
-      if @has(spot) { spots.push(spot) }
-    }
-  }
-
-  spots
+pub inline fn Spot.moved(self, right: Int, down: Int) -> Spot {
+  Spot { x: @x + right, y: @y + down }
 }
 
 // The top left corner of a patch around `center`, moved if need be to lie within the picture.

@@ -16,8 +16,8 @@ pub fn grainiest_spot(picture: Picture, patch_size: Size) -> Spot {
         y: row * picture.height / search_steps,
       }
 
-      (grain, pixels) = measure.grain_of(picture.patch(spot, patch_size, patch_size)) else continue
-      score = grain * F64(pixels)
+      found = measure.estimate_grain(picture, spot, patch_size) else continue
+      score = found.grain * F64(found.pixels)
       if score > worst_score { (worst, worst_score) = (spot, score) }
     }
   }

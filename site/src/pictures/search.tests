@@ -1,5 +1,5 @@
+import ./grey_patch { darkest_lit_luma }
 import ./helpers { brown, flat, flawed, grainy_grey, grey, with_scatter }
-import ./measure { darkest_lit_luma }
 import ./simulate { Flaws }
 
 fn paste(edit picture: Picture, patch: Picture, center: Spot) {

@@ -1,6 +1,6 @@
 // Adds grain and specks to clean pictures, for the swatches and the preview.
 import ../rules/specks { Amount }
-import ./picture { Color, Picture }
+import ./picture { Color, Picture, levels_per_percent }
 import ./tracer { Frame }
 
 // Where a layer is dimmer than this, its grain fades with it.
@@ -77,7 +77,7 @@ fn spoiled(color: Color, x: Int, y: Int, seed: u32, grain: F64, speck_chance: F6
   if F64(hash(x / 2, y / 2, ~seed)) < speck_chance * F64(u32.max_value()) { return speck_color }
 
   // The grain takes on some of the light's color, and changes its luma by exactly this much.
-  change = 2.55 * grain * bell_curve(hash(x, y, seed))
+  change = levels_per_percent * grain * bell_curve(hash(x, y, seed))
   gain = change / (color.luma() + 128.0)
   Color.nearest(
     F64(color.red) + gain * (F64(color.red) + 128.0),

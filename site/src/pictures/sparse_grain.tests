@@ -1,6 +1,7 @@
 import ./helpers {
   Backdrop, Filter, is_close, painted, reading, verdict, with_grain, with_scatter, with_squares,
 }
+import ./picture { Picture }
 
 // The standard deviation of what was added to `clean`, in percent of white.
 fn true_grain(patch: Picture, clean: Picture) -> F64 {

@@ -1,5 +1,4 @@
 // Averages of figures that were measured. There has to be at least one.
-
 import sorted
 
 pub fn quantile(take values: List<F64>, percent: Int) -> F64 {
