@@ -1,5 +1,5 @@
 // What the page says about a plan, or about why there's none.
-import ./rules/allocation { Setting }
+import ./rules/allocation { Count }
 import ./rules/farm { Farm }
 import ./rules/plan { Plan, Shot }
 import ./rules/shown
@@ -46,7 +46,7 @@ fn suggest(plan: Plan, moved_grain: F64?) -> Text? {
 }
 
 fn lowered(plan: Plan) -> Text? {
-  layers = plan.settings
+  layers = plan.counts
     .filter(it => it.samples < it.pass.test_samples)
     .map(it => "{it.pass.layer.noun} ({words.percent(it.grain())} grain)")
   if layers.is_empty() { none } else { "Samples are lowered in {words.series(layers)}." }
@@ -73,7 +73,7 @@ pub fn about(plan: Plan, is_trial: Bool = false) -> Text {
 
   if plan.is_saturated() {
     offer = offer_back(plan.spare_ms(), is_trial)
-    if plan.settings.any(it => it.samples == pass.max_samples) {
+    if plan.counts.any(it => it.samples == pass.max_samples) {
       return "No layer can be raised any further{offer.map(it => ", so {it}") else ""}."
     }
 
@@ -105,9 +105,9 @@ fn offer_back(spare_ms: Int, is_trial: Bool) -> Text? {
 pub fn against_even(plan: Plan, even_ms: Int) -> Text {
   opening = "Raising every layer alike would take about {words.rough_hours(even_ms)} farm hours"
   hours = words.hours(plan.farm_ms())
-  if even_ms < plan.farm_ms() and left_grainiest(plan) is some((setting, even)) {
+  if even_ms < plan.farm_ms() and left_grainiest(plan) is some((count, even)) {
     layer =
-      "{setting.pass.layer.noun} at {words.percent(even)}, against {words.percent(setting.grain())}"
+      "{count.pass.layer.noun} at {words.percent(even)}, against {words.percent(count.grain())}"
     return "{opening}, and this plan takes {hours}. But that would match only the frame's grain, and leave {layer} in this plan."
   }
 
@@ -115,13 +115,13 @@ pub fn against_even(plan: Plan, even_ms: Int) -> Text {
 }
 
 // The first of the layers whose figure would be furthest above the plan's, and its grain then.
-fn left_grainiest(plan: Plan) -> (Setting, F64)? {
-  var worst: (Setting, F64)? = none, worst_tenths = 0
-  for setting in plan.settings {
-    even = tradeoff.even_grain(plan, setting.pass)
-    tenths = shown.tenths(even) - shown.tenths(setting.grain())
-    if tenths > worst_tenths and even > setting.grain() * (1.0 + rounding_error) {
-      (worst, worst_tenths) = ((setting, even), tenths)
+fn left_grainiest(plan: Plan) -> (Count, F64)? {
+  var worst: (Count, F64)? = none, worst_tenths = 0
+  for count in plan.counts {
+    even = tradeoff.even_grain(plan, count.pass)
+    tenths = shown.tenths(even) - shown.tenths(count.grain())
+    if tenths > worst_tenths and even > count.grain() * (1.0 + rounding_error) {
+      (worst, worst_tenths) = ((count, even), tenths)
     }
   }
 
@@ -212,8 +212,8 @@ pub fn summary(sheet: Worksheet, plan: Plan) -> Text {
   claim result.starts_with(listed(plan))
 
   var text = "Samples per pixel\n"
-  for setting in plan.settings {
-    text.add("  {setting.pass.layer.label}: {setting.samples} (was {setting.pass.test_samples})\n")
+  for count in plan.counts {
+    text.add("  {count.pass.layer.label}: {count.samples} (was {count.pass.test_samples})\n")
   }
 
   text + remarks(sheet, plan)
@@ -221,7 +221,7 @@ pub fn summary(sheet: Worksheet, plan: Plan) -> Text {
 
 // A heading, and then a line for each of the plan's layers.
 pub spec fn listed(plan: Plan) -> [u8] {
-  "Samples per pixel\n".bytes + plan.settings.flat_map(
+  "Samples per pixel\n".bytes + plan.counts.flat_map(
     it => "  {it.pass.layer.label}: {it.samples} (was {it.pass.test_samples})\n".bytes
   )
 }

@@ -85,7 +85,7 @@ fn offered_by(note: Str) -> Int {
 fn counts_with(shot: Shot, hundredths: Int) -> List<Int>? {
   if hundredths == 0 { return none }
   plan = try Plan.of(Shot { ..shot, farm: Farm { ..shot.farm, budget_ms: 36_000 * hundredths } })
-  plan.settings.map(it => it.samples)
+  plan.counts.map(it => it.samples)
 }
 
 // The budgets are near what the ceilings cost, where the reserve is most of what's left over.
@@ -222,10 +222,10 @@ test "with the switch on, the note and what's copied say just what's true of the
   expect not note.contains("are cut") and (plan.is_saturated() or not note.contains("give back"))
 
   copied = undated_summary(plan)
-  for setting in plan.settings {
-    (layer, cap) = (setting.pass.layer, setting.pass.cap)
-    named = "{layer.noun} ({words.percent(setting.grain())} grain)"
-    is_lowered = setting.samples < setting.pass.test_samples
+  for count in plan.counts {
+    (layer, cap) = (count.pass.layer, count.pass.cap)
+    named = "{layer.noun} ({words.percent(count.grain())} grain)"
+    is_lowered = count.samples < count.pass.test_samples
     expect note.contains(layer.noun) == is_lowered and note.contains(named) == is_lowered
     expect copied.contains(named) == is_lowered
     expect copied.contains("\n{layer.label} cap: {cap.label}.\n") == (cap != :uncapped)
@@ -268,12 +268,12 @@ test "the chart's sentence never offers fewer hours that leave a layer grainier,
     factor = (plan.shot.grain() / plan.grain()).powi(2)
     is_cheaper = factor * F64(plan.shot.test_ms()) < F64(plan.frame_ms())
     var furthest = 0, expected = "to look this clean."
-    for setting in plan.settings {
+    for count in plan.counts {
       (even, own) =
-        (tenths_in(F64(setting.pass.grain.percent) / factor.sqrt()), tenths_in(setting.grain()))
+        (tenths_in(F64(count.pass.grain.percent) / factor.sqrt()), tenths_in(count.grain()))
       if is_cheaper and even - own > furthest {
         furthest = even - own
-        expected = "leave {setting.pass.layer.noun} at {in_words(even)}, against {in_words(own)} in"
+        expected = "leave {count.pass.layer.noun} at {in_words(even)}, against {in_words(own)} in"
       }
     }
 

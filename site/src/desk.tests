@@ -241,7 +241,7 @@ fn expect_page_shows(tab: BrowserTab, said: Worksheet) {
   }
 
   expect tab.texts(css(".settings .layer-name")) == said.layers().map(it => "{it.label}")
-  expect counts == planned.settings.map(it => it.samples)
+  expect counts == planned.counts.map(it => it.samples)
   [_, _, hours, _, finish, _] = figures(tab) else panic("there are six figures")
   expect_counts_keep_the_brief(said, counts, hours, finish)
   expect_squares_show(tab, said, planned)

@@ -1,6 +1,6 @@
 // The figures in the table of sample settings.
 import fields
-import ./rules/allocation { Setting }
+import ./rules/allocation { Count }
 import ./rules/layers { Layer }
 import ./rules/plan { Plan }
 
@@ -16,32 +16,32 @@ pub data Row is fields.Fields {
 
 // Whether there's a row for each of the plan's layers, with that layer's counts, grain and time.
 pub spec fn show(rows: [Row], plan: Plan) -> Bool {
-  rows.size == plan.settings.size and every i, setting in plan.settings {
-    rows[i].layer == setting.pass.layer
-      and rows[i].samples == setting.samples
-      and rows[i].test_samples == setting.pass.test_samples
-      and identical(rows[i].grain, setting.grain())
-      and rows[i].test_grain == F64(setting.pass.grain.percent)
-      and rows[i].frame_ms == setting.ms()
-      and rows[i].farm_ms == plan.shot.farm.frames * setting.ms()
+  rows.size == plan.counts.size and every i, count in plan.counts {
+    rows[i].layer == count.pass.layer
+      and rows[i].samples == count.samples
+      and rows[i].test_samples == count.pass.test_samples
+      and identical(rows[i].grain, count.grain())
+      and rows[i].test_grain == F64(count.pass.grain.percent)
+      and rows[i].frame_ms == count.ms()
+      and rows[i].farm_ms == plan.shot.farm.frames * count.ms()
   }
 }
 
 pub fn of(plan: Plan) -> List<Row> {
   claim show(result, plan)
 
-  plan.settings.map(it => row_for(it, plan.shot.farm.frames))
+  plan.counts.map(it => row_for(it, plan.shot.farm.frames))
 }
 
-fn row_for(setting: Setting, frames: Int) -> Row {
-  pass = setting.pass
+fn row_for(count: Count, frames: Int) -> Row {
+  pass = count.pass
   Row {
     layer: pass.layer,
-    samples: setting.samples,
+    samples: count.samples,
     test_samples: pass.test_samples,
-    grain: setting.grain(),
+    grain: count.grain(),
     test_grain: F64(pass.grain.percent),
-    frame_ms: setting.ms(),
-    farm_ms: frames * setting.ms(),
+    frame_ms: count.ms(),
+    farm_ms: frames * count.ms(),
   }
 }

@@ -14,7 +14,7 @@ pub fn before(sheet: Worksheet) -> List<Flaws> { Layer.all.map(layer => as_repor
 // Samples change only the grain. Specks stay unless they're fireflies and those are fixed.
 pub fn after(sheet: Worksheet, plan: Plan, fixes_fireflies: Bool) -> List<Flaws> {
   var flaws = before(sheet)
-  for setting in plan.settings { flaws[Int(setting.pass.layer)].grain = setting.grain() }
+  for count in plan.counts { flaws[Int(count.pass.layer)].grain = count.grain() }
   for (layer, diagnosis) in sheet.diagnoses() {
     if fixes_fireflies and diagnosis.is_fireflies() { flaws[Int(layer)].specks = :no_specks }
   }

@@ -1,40 +1,43 @@
 import ./layers { Grain, Reach }
 
-fn setting(
+fn one_sample(
   grain: Grain,
   sample_ms: Int,
   reach: Reach = :all_over,
   most: Samples = 9999,
-) -> Setting {
+) -> Count {
   pass = Pass { layer: :fog, grain, reach, test_samples: 1, test_ms: sample_ms }
-  Setting { pass, samples: 1, most }
+  Count { pass, samples: 1, most }
 }
 
-fn counts(take settings: List<Setting>, extra_ms: Size) -> List<Int> {
-  spend(edit settings, extra_ms)
-  settings.map(it => it.samples)
+fn samples_after(take counts: List<Count>, extra_ms: Size) -> List<Int> {
+  spend(edit counts, extra_ms)
+  counts.map(it => it.samples)
 }
 
 test "twice the grain earns twice the samples" {
-  expect counts([setting(:heavy, 1000), setting(:medium, 1000)], 28_000) == [20, 10]
+  expect samples_after([one_sample(:heavy, 1000), one_sample(:medium, 1000)], 28_000) == [20, 10]
 }
 
 test "samples that cost four times as much are bought half as often" {
-  expect counts([setting(:medium, 4000), setting(:medium, 1000)], 55_000) == [10, 20]
+  expect samples_after([one_sample(:medium, 4000), one_sample(:medium, 1000)], 55_000) == [10, 20]
 }
 
 test "a layer that lights a quarter of the frame gets half the samples" {
-  expect counts([setting(:medium, 1000, reach: :quarter), setting(:medium, 1000)], 28_000)
-    == [10, 20]
+  expect samples_after(
+    [one_sample(:medium, 1000, reach: :quarter), one_sample(:medium, 1000)],
+    28_000,
+  ) == [10, 20]
 }
 
 test "time that one layer can't use goes to another" {
-  expect counts([setting(:severe, 1000, most: 3), setting(:trace, 1000)], 10_000) == [3, 9]
+  expect samples_after([one_sample(:severe, 1000, most: 3), one_sample(:trace, 1000)], 10_000)
+    == [3, 9]
 }
 
 test "large counts keep the best proportions, to a hundredth" {
-  [heavy, medium] =
-    counts([setting(:heavy, 10), setting(:medium, 10)], 89_980) else panic("two layers")
+  [heavy, medium] = samples_after([one_sample(:heavy, 10), one_sample(:medium, 10)], 89_980)
+    else panic("two layers")
   expect heavy + medium == 9000 and 5940 <= heavy <= 6060
 }
 
@@ -50,9 +53,9 @@ test "trying every plan finds none that's both cheaper and cleaner" (
   c: Drawn,
   extra_ms: ExtraMs,
 ) {
-  var settings = [a, b, c].map(it => setting(it.grain, it.sample_ms, reach: it.reach, most: 20))
-  spend(edit settings, extra_ms)
-  noise = settings.sum(it => it.noise())
+  var counts = [a, b, c].map(it => one_sample(it.grain, it.sample_ms, reach: it.reach, most: 20))
+  spend(edit counts, extra_ms)
+  noise = counts.sum(it => it.noise())
   limit_ms = extra_ms - max(a.sample_ms, max(b.sample_ms, c.sample_ms))
   for i in 0..20 {
     for j in 0..20 {

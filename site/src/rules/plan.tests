@@ -29,7 +29,7 @@ fn shot_with(hours: Int, machines: Int = 10, window: Duration = 1000h, reserve: 
 
 fn planned(shot: Shot) -> Plan { Plan.of(shot) else panic("the shot has a plan") }
 
-fn counts(shot: Shot) -> List<Int> { planned(shot).settings.map(it => it.samples) }
+fn counts(shot: Shot) -> List<Int> { planned(shot).counts.map(it => it.samples) }
 
 test "the hours go to the grainy layers, and not to the clean one" {
   plan = planned(shot_with(5))
@@ -233,11 +233,11 @@ fn noise_of(layers: [Drawn; 3], frame_ms: Int, moves: Bool) -> F64? {
     return none
   }
 
-  for i, setting in plan.settings {
-    expect not moves or plainly_keeps_cap(layers[i], setting.samples)
+  for i, count in plan.counts {
+    expect not moves or plainly_keeps_cap(layers[i], count.samples)
   }
 
-  noise = List.filled_by(3, i => plain_noise(layers[i], plan.settings[i].samples)).sum()
+  noise = List.filled_by(3, i => plain_noise(layers[i], plan.counts[i].samples)).sum()
   expect plan.grain().is_near(noise.sqrt(), 1e-9)
   noise
 }
@@ -326,8 +326,8 @@ test "turning the switch on never adds grain, if the plan with it off keeps ever
 ) {
   off = plan_of(layers, frame_ms, false) else panic("one sample each fits")
   var kept = copy layers
-  for i, setting in off.settings {
-    if not plainly_keeps_cap(layers[i], setting.samples) { kept[i].cap = :uncapped }
+  for i, count in off.counts {
+    if not plainly_keeps_cap(layers[i], count.samples) { kept[i].cap = :uncapped }
   }
 
   expect plan_of(kept, frame_ms, true) is some(on) and on.grain() <= off.grain()

@@ -1,6 +1,6 @@
 // The whole way from the answers to a plan. The harms that the brief rules out are claimed here of
 // what was typed, in sums of their own, so they don't rest on the planner's idea of what fits.
-import ./allocation { Setting }
+import ./allocation { Count }
 import ./farm { fits }
 import ./layers { Cap, Layer }
 import ./pass { keeping_a_cap_limits_the_grain }
@@ -12,8 +12,8 @@ import ./worksheet { DateField, Worksheet }
 pub fn plan_for(sheet: Worksheet, now: Moment) -> Plan? {
   claim (result is not none) == (sheet.shot(now) is some(shot) and shot.is_possible())
   claim if result is some(plan) { sheet.describes(plan.shot, now) }
-  claim if result is some(plan) { keeps_budget(sheet, frame_ms(sheet, plan.settings)) }
-  claim if result is some(plan) { keeps_deadline(sheet, frame_ms(sheet, plan.settings), now) }
+  claim if result is some(plan) { keeps_budget(sheet, frame_ms(sheet, plan.counts)) }
+  claim if result is some(plan) { keeps_deadline(sheet, frame_ms(sheet, plan.counts), now) }
 
   // A date that's half typed is never taken for a blank, or for the date that it used to be.
   claim every field: DateField {
@@ -21,21 +21,21 @@ pub fn plan_for(sheet: Worksheet, now: Moment) -> Plan? {
   }
 
   // Each layer in the shot gets one count, and a layer that was left out gets none.
-  claim if result is some(plan) { plan.settings.map(it => it.pass.layer) == sheet.layers() }
+  claim if result is some(plan) { plan.counts.map(it => it.pass.layer) == sheet.layers() }
 
   // A layer that was matched to Clean gets no more samples than were typed for it.
   claim if result is some(plan) {
-    every setting in plan.settings {
-      if sheet.grains.get(setting.pass.layer) == :clean {
-        sheet.typed_in(:samples(setting.pass.layer)) is some(tested) and setting.samples <= tested
+    every count in plan.counts {
+      if sheet.grains.get(count.pass.layer) == :clean {
+        sheet.typed_in(:samples(count.pass.layer)) is some(tested) and count.samples <= tested
       }
     }
   }
 
   // With the switch on, no layer has more grain than the cap that was chosen for it.
   claim if sheet.moves_samples and result is some(plan) {
-    every setting in plan.settings {
-      is_acceptable(setting, sheet.caps.get(setting.pass.layer) else :uncapped)
+    every count in plan.counts {
+      is_acceptable(count, sheet.caps.get(count.pass.layer) else :uncapped)
     }
   }
 
@@ -46,14 +46,12 @@ pub fn plan_for(sheet: Worksheet, now: Moment) -> Plan? {
   claim terminates
 
   plan = try Plan.of(try sheet.shot(now))
-  spec each_ms = plan.shot.setup_ms + plan.settings.sum(it => it.ms())
-  prove frame_ms(sheet, plan.settings) == each_ms
-  prove every setting in plan.settings {
-    not sheet.moves_samples or is_acceptable(setting, setting.pass.cap)
+  spec each_ms = plan.shot.setup_ms + plan.counts.sum(it => it.ms())
+  prove frame_ms(sheet, plan.counts) == each_ms
+  prove every count in plan.counts {
+    not sheet.moves_samples or is_acceptable(count, count.pass.cap)
   } by {
-    if sheet.moves_samples {
-      keeping_a_cap_limits_the_grain(setting.pass, setting.samples)
-    }
+    if sheet.moves_samples { keeping_a_cap_limits_the_grain(count.pass, count.samples) }
   }
 
   proof fitting_keeps_to_the_answers(sheet, plan.shot, each_ms, now)
@@ -61,10 +59,10 @@ pub fn plan_for(sheet: Worksheet, now: Moment) -> Plan? {
 }
 
 // This goes by the figure that the page shows, before it's rounded.
-spec fn is_acceptable(setting: Setting, cap: Cap) -> Bool {
+spec fn is_acceptable(count: Count, cap: Cap) -> Bool {
   most = match cap {
     :uncapped => return true
-    :as_tested => return setting.samples >= setting.pass.test_samples
+    :as_tested => return count.samples >= count.pass.test_samples
     :invisible => 0.5
     :trace => 1.0
     :faint => 2.0
@@ -75,12 +73,12 @@ spec fn is_acceptable(setting: Setting, cap: Cap) -> Bool {
     :severe => 12.0
   }
 
-  setting.grain() <= most + 1e-9
+  count.grain() <= most + 1e-9
 }
 
 // A frame's estimated time, going by the typed times and the planned counts.
-spec fn frame_ms(sheet: Worksheet, settings: [Setting]) -> Int {
-  (sheet.typed_in(:setup) else 0) + settings.sum(it => layer_ms(sheet, it.pass.layer, it.samples))
+spec fn frame_ms(sheet: Worksheet, counts: [Count]) -> Int {
+  (sheet.typed_in(:setup) else 0) + counts.sum(it => layer_ms(sheet, it.pass.layer, it.samples))
 }
 
 spec fn layer_ms(sheet: Worksheet, layer: Layer, samples: Int) -> Int {

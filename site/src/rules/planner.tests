@@ -16,7 +16,7 @@ fn fog_alone(grain: Grain) -> Worksheet {
 
 fn counts(sheet: Worksheet) -> List<Int> {
   plan = plan_for(sheet, now) else return []
-  plan.settings.map(it => it.samples)
+  plan.counts.map(it => it.samples)
 }
 
 test "a later start leaves less time, and one that has passed gives none back" {

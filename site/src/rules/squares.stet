@@ -1,7 +1,7 @@
 // Turns a plan into settings for a renderer that squares them. Each is the nearest square root of
 // its count, unless that would break one of the brief's rules or a cap. Then they're no grainier
 // than any choice near those roots that keeps the rules.
-import ./allocation { Setting }
+import ./allocation { Count }
 import ./farm { fits }
 import ./layers { Layer }
 import ./pass { Pass, Samples, max_samples, more_samples_add_no_noise }
@@ -59,8 +59,8 @@ spec fn keeps_clean(pass: Pass, root: Int) -> Bool {
 
 // Whether these have the plan's layers, in its order, and its counts.
 spec fn are_for(plan: Plan, layers: [Square]) -> Bool {
-  layers.size == plan.settings.size and every i, square in layers {
-    square.pass == plan.settings[i].pass and square.planned == plan.settings[i].samples
+  layers.size == plan.counts.size and every i, square in layers {
+    square.pass == plan.counts[i].pass and square.planned == plan.counts[i].samples
   }
 }
 
@@ -98,7 +98,7 @@ pub fn Squares.of(plan: Plan) -> Squares? {
 
   // Unless rounding down would break a cap, there are settings, and they're near the roots. So with
   // the switch off, none is lower than rounding down.
-  spec may_round_down = every it in plan.settings {
+  spec may_round_down = every it in plan.counts {
     keeps_cap(plan.shot, it.pass, it.samples.isqrt())
   }
 
@@ -134,7 +134,7 @@ pub fn Squares.of(plan: Plan) -> Squares? {
 
   // Rounding down always fits, unless a cap holds some layer up.
   rounded_down = least.map(it => Square { ..it, root: max(it.root, it.planned.isqrt()) })
-  proof if may_round_down { no_dearer_than_planned(rounded_down, plan.settings) }
+  proof if may_round_down { no_dearer_than_planned(rounded_down, plan.counts) }
   proof lower_leave_room(least, rounded_down)
   prove every other: List<Square> {
     if are_a_choice(plan, other) { frame_ms(shot, least) <= allowance_ms }
@@ -274,7 +274,7 @@ fn topped_up(shot: Shot, start: [Square]) -> List<Square> {
 // Each layer at the lowest setting that keeps its cap. It's none if a layer can't have that.
 fn at_caps(plan: Plan) -> List<Square>? {
   claim (result is not none)
-    == every it in plan.settings { least_root(it.pass, plan.shot) <= most_root(it.pass) }
+    == every it in plan.counts { least_root(it.pass, plan.shot) <= most_root(it.pass) }
   claim if result is some(layers) {
     are_for(plan, layers) and every square in layers {
       square.root == least_root(square.pass, plan.shot) and square.root <= most_root(square.pass)
@@ -284,10 +284,10 @@ fn at_caps(plan: Plan) -> List<Square>? {
   claim terminates
 
   var layers = List<Square>()
-  for setting in plan.settings {
-    root = least_root(setting.pass, plan.shot)
-    if root > most_root(setting.pass) { return none }
-    layers.push(Square { pass: setting.pass, planned: setting.samples, root })
+  for count in plan.counts {
+    root = least_root(count.pass, plan.shot)
+    if root > most_root(count.pass) { return none }
+    layers.push(Square { pass: count.pass, planned: count.samples, root })
   }
 
   layers
@@ -433,13 +433,13 @@ proof fn lower_is_cheaper(lower: Square, higher: Square) {
   claim lower.ms() <= higher.ms()
 }
 
-proof fn no_dearer_than_planned(layers: [Square], settings: [Setting]) {
-  require layers.size == settings.size
+proof fn no_dearer_than_planned(layers: [Square], counts: [Count]) {
+  require layers.size == counts.size
   require every i, square in layers {
-    square.pass == settings[i].pass and square.samples() <= settings[i].samples
+    square.pass == counts[i].pass and square.samples() <= counts[i].samples
   }
 
-  claim layers.sum(it => it.ms()) <= settings.sum(it => it.ms())
+  claim layers.sum(it => it.ms()) <= counts.sum(it => it.ms())
 
-  if layers.size > 0 { no_dearer_than_planned(layers[1..], settings[1..]) }
+  if layers.size > 0 { no_dearer_than_planned(layers[1..], counts[1..]) }
 }

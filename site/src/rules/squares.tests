@@ -27,7 +27,7 @@ fn one_frame_of(passes: [Pass], seconds: Int) -> Shot {
 }
 
 fn planned(shot: Shot) -> Plan { Plan.of(shot) else panic("the shot has a plan") }
-fn counts(shot: Shot) -> List<Int> { planned(shot).settings.map(it => it.samples) }
+fn counts(shot: Shot) -> List<Int> { planned(shot).counts.map(it => it.samples) }
 
 fn roots(shot: Shot) -> List<Int> {
   squares = Squares.of(planned(shot)) else return []

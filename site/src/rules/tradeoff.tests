@@ -44,7 +44,7 @@ test "any shot has stops, and a comparison if its plan helps" (
   expect budget_stops(shot)
     == (round.filter(it => it != given.budget_ms) + [given.budget_ms]).sorted()
   plan = Plan.of(shot) else return
-  expect (compare(plan) is not none) == plan.settings.any(it => it.samples > it.pass.test_samples)
+  expect (compare(plan) is not none) == plan.counts.any(it => it.samples > it.pass.test_samples)
 }
 
 test "with the switch on, the curve has the plan, and no point that's short of the caps" (

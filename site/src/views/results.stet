@@ -85,11 +85,11 @@ view Schedule(plan: Plan) {
     >
       <div class="render" style.width="{@used.round_to(2)}%">
         <span style.flex-grow={plan.shot.setup_ms} title="Loading"></span>
-        for setting in plan.settings key setting.pass.layer {
+        for count in plan.counts key count.pass.layer {
           <span
-            data-layer={setting.pass.layer.name}
-            style.flex-grow={setting.ms()}
-            title={setting.pass.layer.label}
+            data-layer={count.pass.layer.name}
+            style.flex-grow={count.ms()}
+            title={count.pass.layer.label}
           ></span>
         }
       </div>
