@@ -1,7 +1,8 @@
 // What the page says about a plan, or about why there's none.
-import ./rules/allocation { Count }
+import ./rules/count { Count }
 import ./rules/farm { Farm }
-import ./rules/plan { Plan, Shot }
+import ./rules/plan { Plan }
+import ./rules/shot { Shot }
 import ./rules/shown
 import ./rules/tradeoff
 import ./rules/worksheet { Gap, Worksheet }

@@ -1,7 +1,7 @@
 // What the page says to someone whose renderer squares its settings.
 import ./advice
 import ./rules/pass { max_samples }
-import ./rules/plan { Shot }
+import ./rules/shot { Shot }
 import ./rules/shown
 import ./rules/squares { Square, Squares, least_root, most_root }
 import ./rules/worksheet { Worksheet }

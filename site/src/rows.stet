@@ -1,6 +1,6 @@
 // The figures in the table of sample settings.
 import fields
-import ./rules/allocation { Count }
+import ./rules/count { Count }
 import ./rules/layers { Layer }
 import ./rules/plan { Plan }
 

@@ -1,20 +1,9 @@
 // Divides one frame's time among its layers.
-import ./pass { Pass, Samples }
+import ./count { Count, frame_noise }
+import ./pass { Samples }
 
 // From this count up, a single sample makes little difference to a layer's grain.
 const large_count = 100
-
-// A layer's sample count, and the most that it may be raised to.
-pub data Count { pass: Pass, samples: Samples, most: Samples } where samples <= most
-
-pub fn Count.ms(self) -> Int {
-  claim result == (@pass.test_ms * @samples).ceil_div(@pass.test_samples)
-
-  @pass.ms_at(@samples)
-}
-
-pub fn Count.grain(self) -> F64 { @pass.grain_at(@samples) }
-pub fn Count.noise(self) -> F64 { @pass.noise_at(@samples) }
 
 // Whether the layer has a use for one more sample, and there's time for it.
 pub spec fn has_room(count: Count, spare_ms: Int) -> Bool {
@@ -56,7 +45,7 @@ pub fn spend(edit counts: List<Count>, extra_ms: Size) {
     var other = copy start
     other[index] = raised
     fill(edit other, extra_ms - cost_ms)
-    if other.sum(it => it.noise()) < counts.sum(it => it.noise()) { counts = other }
+    if frame_noise(other) < frame_noise(counts) { counts = other }
   }
 }
 
@@ -97,8 +86,8 @@ fn best_step(counts: [Count], spare_ms: Size) -> (Size, Count)? {
 
   var best: (Size, Count)? = none, best_worth = 0.0
   for index, count in counts {
-    raised = count.step_up(spare_ms) else continue
-    worth = count.worth_of(raised)
+    raised = step_up(count, spare_ms) else continue
+    worth = worth_of(count, raised)
     if best is none or worth > best_worth { (best, best_worth) = ((index, raised), worth) }
   }
 
@@ -106,16 +95,16 @@ fn best_step(counts: [Count], spare_ms: Size) -> (Size, Count)? {
 }
 
 // Large counts go up by a hundredth at a time, which keeps the search short and loses very little.
-fn Count.step_up(self, spare_ms: Size) -> Count? {
-  if @samples == @most { return none }
-  stride = min(@samples + max(@samples / large_count, 1), @most)
-  if @pass.ms_at(stride) - @ms() <= spare_ms { return Count { ..self, samples: stride } }
-  if @pass.ms_at(@samples + 1) - @ms() > spare_ms { return none }
-  Count { ..self, samples: @samples + 1 }
+fn step_up(count: Count, spare_ms: Size) -> Count? {
+  if count.samples == count.most { return none }
+  stride = min(count.samples + max(count.samples / large_count, 1), count.most)
+  if count.pass.ms_at(stride) - count.ms() <= spare_ms { return Count { ..count, samples: stride } }
+  if count.pass.ms_at(count.samples + 1) - count.ms() > spare_ms { return none }
+  Count { ..count, samples: count.samples + 1 }
 }
 
 // The noise that's removed for each millisecond.
-fn Count.worth_of(self, raised: Count) -> F64 {
-  sample_ms = F64(@pass.test_ms) / F64(@pass.test_samples)
-  (@noise() - raised.noise()) / (F64(raised.samples - @samples) * sample_ms)
+fn worth_of(count: Count, raised: Count) -> F64 {
+  sample_ms = F64(count.pass.test_ms) / F64(count.pass.test_samples)
+  (count.noise() - raised.noise()) / (F64(raised.samples - count.samples) * sample_ms)
 }

@@ -1,4 +1,5 @@
 import ./layers { Grain, Reach }
+import ./pass { Pass }
 
 fn one_sample(
   grain: Grain,

@@ -1,73 +1,12 @@
 // Turns a test frame and a farm into sample counts. The brief's rules are the claims on Plan, so
 // the page can't get hold of a plan that breaks one.
-import ./allocation { Count, has_room, is_spent }
+import ./allocation { has_room, is_spent }
+import ./count { Count, fewer_leave_room, frame_noise, raising_adds_no_noise }
 import ./farm { Farm, fits }
-import ./layers { Layer }
-import ./pass { Pass, hour_ms, max_samples, max_test_ms, more_samples_add_no_noise }
+import ./pass { Pass, hour_ms, max_samples }
+import ./shot { Shot }
 
-// The part of a frame's time that samples don't change, such as loading the scene.
-pub type SetupMs = Int where 0 <= it <= max_test_ms
-
-// The layers' caps count only if `moves_samples` is on.
-pub data Shot { passes: List<Pass>, setup_ms: SetupMs, farm: Farm, moves_samples: Bool = false }
-  where 1 <= passes.size <= Layer.all.size
-
-pub fn Shot.test_ms(self) -> Int { @setup_ms + @passes.sum(pass => pass.test_ms) }
-
-// A frame's time with one sample in each layer.
-pub fn Shot.least_ms(self) -> Int {
-  claim result == @setup_ms + @passes.sum(pass => pass.test_ms.ceil_div(pass.test_samples))
-
-  @setup_ms + @passes.sum(pass => pass.ms_at(1))
-}
-
-// Each layer with the fewest samples that keep its cap. It's none if a cap needs more samples than
-// a layer may have.
-fn Shot.at_caps(self) -> List<Count>? {
-  claim (result is none) == @passes.any(pass => pass.samples_for_cap() is none)
-  claim if result is some(counts) {
-    counts.size == @passes.size and every i, count in counts {
-      count.pass == @passes[i]
-        and count.pass.samples_for_cap() == count.samples
-        and count.most == count.pass.enough_samples()
-    }
-  }
-
-  claim never panics
-  claim terminates
-
-  var counts = List<Count>()
-  for pass in @passes {
-    counts.push(Count { pass, samples: try pass.samples_for_cap(), most: pass.enough_samples() })
-  }
-
-  counts
-}
-
-pub fn Shot.capped_ms(self) -> Int? { @frame_ms(try @at_caps()) }
-
-fn Shot.frame_ms(self, counts: [Count]) -> Int {
-  proved require counts.size == @passes.size
-  claim result == @setup_ms + counts.sum(it => it.ms())
-  claim never panics
-  claim terminates
-
-  @setup_ms + counts.sum(it => it.ms())
-}
-
-// Whether the fewest samples that a plan may have would fit.
-pub spec fn Shot.is_possible(self) -> Bool {
-  if not @moves_samples { return fits(@farm, @least_ms()) }
-  @capped_ms() is some(frame_ms) and fits(@farm, frame_ms)
-}
-
-pub fn Shot.switched(self) -> Shot { Shot { ..self, moves_samples: not @moves_samples } }
-
-pub fn Shot.needs_cuts(self) -> Bool {
-  claim result == not fits(@farm, @setup_ms + @passes.sum(pass => pass.test_ms))
-
-  @test_ms() > @farm.allowance_ms()
-}
+part plan_proofs
 
 pub type Plan { pub readonly shot: Shot, pub readonly counts: List<Count> }
   // There's a count for each layer of the shot.
@@ -179,7 +118,7 @@ fn raised_from(start: [Count], shot: Shot) -> Plan {
   claim never panics
   claim terminates
   claim result.shot == shot and is_filled(result)
-  claim result.noise() <= start.sum(it => it.noise())
+  claim result.noise() <= frame_noise(start)
 
   var counts = List<Count>()
   for count in start {
@@ -231,18 +170,22 @@ fn as_tested(pass: Pass) -> Count {
 
 fn cut(pass: Pass) -> Count { Count { pass, samples: 1, most: pass.test_samples } }
 
+fn Plan.noise(self) -> F64 { frame_noise(@counts) }
+pub fn Plan.grain(self) -> F64 { @noise().sqrt() }
 pub fn Plan.frame_ms(self) -> Int { @shot.frame_ms(@counts) }
 
-// The time of all the frames added together.
 pub fn Plan.farm_ms(self) -> Int {
-  claim result == @shot.farm.frames * (@shot.setup_ms + @counts.sum(it => it.ms()))
-  claim result <= @shot.farm.budget_ms
+  claim result == @shot.farm_ms(@counts)
   claim never panics
 
-  // The reserve is left unspent.
-  claim 100 * (@shot.farm.budget_ms - result) >= @shot.farm.reserve * @shot.farm.budget_ms
+  @shot.farm_ms(@counts)
+}
 
-  @shot.farm.frames * @frame_ms()
+pub fn Plan.finish(self) -> Moment {
+  claim result == @shot.finish(@counts)
+  claim never panics
+
+  @shot.finish(@counts)
 }
 
 // The most that the budget could be lowered by, in whole hundredths of an hour, with these counts
@@ -257,21 +200,6 @@ pub fn Plan.spare_ms(self) -> Int {
   unneeded_ms - unneeded_ms % (hour_ms / 100)
 }
 
-// When the busiest machine is done.
-pub fn Plan.finish(self) -> Moment {
-  spec farm = @shot.farm
-  claim result.micros() - farm.start.micros()
-    == 1000 * farm.rounds() * (@shot.setup_ms + @counts.sum(it => it.ms()))
-  claim farm.start < result <= farm.deadline
-  claim never panics
-
-  // The reserve is left unspent.
-  claim 100 * (farm.deadline.micros() - result.micros())
-    >= farm.reserve * (farm.deadline.micros() - farm.start.micros())
-
-  @shot.farm.start + Duration.from_ms(@shot.farm.rounds() * @frame_ms())
-}
-
 // Whether every layer has all the samples that it can use.
 pub fn Plan.is_saturated(self) -> Bool {
   claim result == @counts.all(
@@ -281,113 +209,3 @@ pub fn Plan.is_saturated(self) -> Bool {
 
   @counts.all(it => it.samples == it.pass.enough_samples())
 }
-
-// The noise is the square of the frame's grain.
-pub proof fn switching_on_never_adds_grain(shot: Shot) {
-  require not shot.moves_samples
-  claim if Plan.of(shot) is some(off) and keep_caps(off.counts) {
-    Plan.of(shot.switched()) is some(on) and on.noise() <= off.noise()
-  }
-}
-
-proof fn raising_adds_no_noise(fewer: [Count], more: [Count]) {
-  require fewer.size == more.size, more.size <= Layer.all.size
-  require every i, count in fewer {
-    count.pass == more[i].pass and count.samples <= more[i].samples
-  }
-
-  claim 0.0 <= more.sum(it => it.noise()) <= fewer.sum(it => it.noise())
-  claim fewer.sum(it => it.noise()) <= 2e8 * F64(fewer.size)
-
-  if fewer.is_empty() { return }
-  last = fewer.size - 1
-  raising_adds_no_noise(fewer[..last], more[..last])
-  more_samples_add_no_noise(fewer[last].pass, fewer[last].samples, more[last].samples)
-  prove fewer.sum(it => it.noise()) == fewer[..last].sum(it => it.noise()) + fewer[last].noise()
-  prove more.sum(it => it.noise()) == more[..last].sum(it => it.noise()) + more[last].noise()
-  sums_keep_order(
-    more[..last].sum(it => it.noise()),
-    fewer[..last].sum(it => it.noise()),
-    more[last].noise(),
-    fewer[last].noise(),
-  )
-}
-
-pub proof fn sums_keep_order(a: F64, larger_a: F64, b: F64, larger_b: F64) {
-  require 0.0 <= a <= larger_a <= 2e9, 0.0 <= b <= larger_b <= 2e9
-  claim 0.0 <= a + b <= larger_a + larger_b
-}
-
-// The notes offer hours back only when a plan is saturated. Planning again without those hours
-// gives the same counts.
-pub proof fn giving_back_changes_no_count(plan: Plan, lowered: Shot) {
-  require plan.is_saturated()
-  require lowered.passes == plan.shot.passes, lowered.setup_ms == plan.shot.setup_ms
-  require lowered.moves_samples == plan.shot.moves_samples
-  require lowered.farm == Farm { ..plan.shot.farm, budget_ms: lowered.farm.budget_ms }
-  require lowered.farm.budget_ms >= plan.shot.farm.budget_ms - plan.spare_ms()
-  claim Plan.of(lowered) is some(again)
-    and every i, count in plan.counts { again.counts[i].samples == count.samples }
-
-  // The old counts still fit, and so the test's do, and no layer is cut.
-  prove fits(lowered.farm, plan.frame_ms())
-
-  no_cheaper_than_the_test(lowered.passes, plan.counts)
-  prove lowered.least_ms() <= lowered.test_ms() <= plan.frame_ms()
-  if lowered.moves_samples and lowered.at_caps() is some(least) {
-    fewer_leave_room(least, plan.counts)
-  }
-
-  prove fits(lowered.farm, lowered.test_ms()), fits(lowered.farm, lowered.least_ms())
-  again = Plan.of(lowered) else return
-
-  // A layer that had fewer samples than before would have room for another.
-  prove every i, count in plan.counts { again.counts[i].most == count.samples }
-  fewer_leave_room(again.counts, plan.counts)
-
-  // No plan leaves such room, so each layer is at its ceiling again.
-  prove every count in again.counts {
-    count.samples == count.most or has_room(count, lowered.farm.allowance_ms() - again.frame_ms())
-  }
-}
-
-proof fn no_cheaper_than_the_test(passes: [Pass], counts: [Count]) {
-  require passes.size == counts.size
-  require every i, count in counts {
-    count.pass == passes[i] and count.samples >= count.pass.test_samples
-  }
-
-  claim passes.sum(pass => pass.test_ms.ceil_div(pass.test_samples))
-    <= passes.sum(pass => pass.test_ms)
-  claim passes.sum(pass => pass.test_ms) <= counts.sum(it => it.ms())
-
-  if passes.size > 0 { no_cheaper_than_the_test(passes[1..], counts[1..]) }
-}
-
-proof fn fewer_leave_room(fewer: [Count], more: [Count]) {
-  require fewer.size == more.size
-  require every i, count in fewer {
-    count.pass == more[i].pass and count.samples <= more[i].samples
-  }
-
-  spec saved_ms = more.sum(it => it.ms()) - fewer.sum(it => it.ms())
-  claim saved_ms >= 0
-  claim every i, count in fewer {
-    if count.samples < more[i].samples {
-      count.pass.ms_at(count.samples + 1) - count.ms() <= saved_ms
-    }
-  }
-
-  if fewer.is_empty() { return }
-  fewer_leave_room(fewer[1..], more[1..])
-  prove if fewer[0].samples < more[0].samples {
-    fewer[0].pass.ms_at(fewer[0].samples + 1) <= more[0].ms()
-  }
-}
-
-// The layers' noise is independent, so it's the squares of their grain that add up.
-fn Plan.noise(self) -> F64 { @counts.sum(it => it.noise()) }
-
-pub fn Plan.grain(self) -> F64 { @noise().sqrt() }
-
-pub fn Shot.grain(self) -> F64 { @passes.sum(pass => pass.noise_at(pass.test_samples)).sqrt() }

@@ -1,6 +1,6 @@
 import random
 import ./layers { Cap, Grain, Layer, Reach }
-import ./pass { hour_ms, max_samples }
+import ./pass { hour_ms, max_samples, max_test_ms }
 
 const midnight = Moment.from_seconds(1_800_057_600)
 

@@ -1,10 +1,11 @@
 // The whole way from the answers to a plan. The harms that the brief rules out are claimed here of
 // what was typed, in sums of their own, so they don't rest on the planner's idea of what fits.
-import ./allocation { Count }
+import ./count { Count }
 import ./farm { fits }
 import ./layers { Cap, Layer }
 import ./pass { keeping_a_cap_limits_the_grain }
-import ./plan { Plan, Shot }
+import ./plan { Plan }
+import ./shot { Shot }
 import ./specks { Sighting }
 import ./worksheet { DateField, Worksheet }
 

@@ -1,11 +1,11 @@
 // Turns a plan into settings for a renderer that squares them. Each is the nearest square root of
 // its count, unless that would break one of the brief's rules or a cap. Then they're no grainier
 // than any choice near those roots that keeps the rules.
-import ./allocation { Count }
+import ./count { Count, fewer_leave_room, frame_noise, raising_adds_no_noise }
 import ./farm { fits }
-import ./layers { Layer }
-import ./pass { Pass, Samples, max_samples, more_samples_add_no_noise }
-import ./plan { Plan, Shot, sums_keep_order }
+import ./pass { Pass, Samples, max_samples }
+import ./plan { Plan }
+import ./shot { Shot }
 
 // The next square is more than `max_samples`.
 const max_root = 316
@@ -16,13 +16,15 @@ pub type Root = Int where 1 <= it <= max_root
 pub data Square { pass: Pass, planned: Samples, root: Root }
 
 pub fn Square.samples(self) -> Samples { @root * @root }
-fn Square.noise(self) -> F64 { @pass.noise_at(@samples()) }
 
-fn Square.ms(self) -> Int {
-  claim result == (@pass.test_ms * (@root * @root)).ceil_div(@pass.test_samples)
+// What the layer renders with this setting.
+fn Square.count(self) -> Count {
+  claim result.pass == @pass and result.samples == @root * @root
 
-  @pass.ms_at(@samples())
+  Count { pass: @pass, samples: @samples(), most: @samples() }
 }
+
+fn counts_of(layers: [Square]) -> List<Count> { layers.map(it => it.count()) }
 
 // A count is never halfway, since the square of a half isn't whole.
 pub fn Square.nearest(self) -> Root {
@@ -66,7 +68,7 @@ spec fn are_for(plan: Plan, layers: [Square]) -> Bool {
 
 // A frame's estimated time, with each layer rendering its setting squared.
 spec fn squared_ms(shot: Shot, layers: [Square]) -> Int {
-  shot.setup_ms + layers.sum(it => it.ms())
+  shot.setup_ms + layers.sum(it => it.count().ms())
 }
 
 // The rules that outrank rounding to the nearest.
@@ -134,17 +136,19 @@ pub fn Squares.of(plan: Plan) -> Squares? {
 
   // Rounding down always fits, unless a cap holds some layer up.
   rounded_down = least.map(it => Square { ..it, root: max(it.root, it.planned.isqrt()) })
-  proof if may_round_down { no_dearer_than_planned(rounded_down, plan.counts) }
-  proof lower_leave_room(least, rounded_down)
+  proof if may_round_down { fewer_leave_room(counts_of(rounded_down), plan.counts) }
+  proof fewer_leave_room(counts_of(least), counts_of(rounded_down))
   prove every other: List<Square> {
-    if are_a_choice(plan, other) { frame_ms(shot, least) <= allowance_ms }
+    if are_a_choice(plan, other) { shot.frame_ms(counts_of(least)) <= allowance_ms }
   } by {
-    if are_a_choice(plan, other) { lower_leave_room(least, other) }
+    if are_a_choice(plan, other) { fewer_leave_room(counts_of(least), counts_of(other)) }
   }
 
-  if frame_ms(shot, least) > allowance_ms { return none }
-  stepped =
-    topped_up(shot, if frame_ms(shot, rounded_down) <= allowance_ms { rounded_down } else { least })
+  if shot.frame_ms(counts_of(least)) > allowance_ms { return none }
+  stepped = topped_up(
+    shot,
+    if shot.frame_ms(counts_of(rounded_down)) <= allowance_ms { rounded_down } else { least },
+  )
 
   // Raising a step at a time can miss a cleaner choice, and never lowers one layer for another.
   choice = cleanest_choice(plan, least) else return Squares { shot, layers: stepped }
@@ -191,9 +195,9 @@ fn cleanest_choice(plan: Plan, least: [Square]) -> List<Square>? {
       if are_a_choice(plan, tried) { best is some(layers) and noise(layers) <= noise(tried) }
     }
 
-    if frame_ms(shot, choice) > shot.farm.allowance_ms() { continue }
+    if shot.frame_ms(counts_of(choice)) > shot.farm.allowance_ms() { continue }
     prove are_a_choice(plan, choice)
-    proof raising_adds_no_noise(choice, choice)
+    proof raising_adds_no_noise(counts_of(choice), counts_of(choice))
     if best is some(layers) and noise(layers) <= noise(choice) { continue }
     best = choice
   }
@@ -256,7 +260,7 @@ fn topped_up(shot: Shot, start: [Square]) -> List<Square> {
   claim terminates
 
   var layers = start.list()
-  while best_step(layers, shot.farm.allowance_ms() - frame_ms(shot, layers))
+  while best_step(layers, shot.farm.allowance_ms() - shot.frame_ms(counts_of(layers)))
       is some((index, raised)) {
     invariant are_allowed(shot, layers) and are_raised(start, layers)
     decreases layers.sum(it => max_root - it.root)
@@ -267,7 +271,7 @@ fn topped_up(shot: Shot, start: [Square]) -> List<Square> {
     prove layers.sum(it => max_root - it.root) == before.sum(it => max_root - it.root) - 1
   }
 
-  proof raising_adds_no_noise(start, layers)
+  proof raising_adds_no_noise(counts_of(start), counts_of(layers))
   layers
 }
 
@@ -296,7 +300,7 @@ fn at_caps(plan: Plan) -> List<Square>? {
 spec fn can_rise(square: Square, spare_ms: Int) -> Bool {
   square.root < square.nearest()
     and keeps_clean(square.pass, square.root + 1)
-    and Square { ..square, root: square.root + 1 }.ms() - square.ms() <= spare_ms
+    and Square { ..square, root: square.root + 1 }.count().ms() - square.count().ms() <= spare_ms
 }
 
 // The step toward a nearest root at which a second of rendering removes the most noise.
@@ -317,52 +321,32 @@ fn best_step(layers: [Square], spare_ms: Int) -> (Size, Square)? {
   for index, square in layers {
     if square.root >= min(square.nearest(), most_root(square.pass)) { continue }
     raised = Square { ..square, root: square.root + 1 }
-    cost_ms = raised.ms() - square.ms()
+    cost_ms = raised.count().ms() - square.count().ms()
     if cost_ms > spare_ms { continue }
 
     // The times are rounded, so a step may cost nothing.
-    worth = (square.noise() - raised.noise()) / F64(max(cost_ms, 1))
+    worth = (square.count().noise() - raised.count().noise()) / F64(max(cost_ms, 1))
     if best is none or worth > best_worth { (best, best_worth) = ((index, raised), worth) }
   }
 
   best
 }
 
-fn frame_ms(shot: Shot, layers: [Square]) -> Size {
-  proved require layers.size == shot.passes.size
-  claim result == squared_ms(shot, layers)
-  claim never panics
-  claim terminates
-
-  shot.setup_ms + layers.sum(it => it.ms())
-}
-
-// The time of all the frames added together.
-pub fn Squares.farm_ms(self) -> Int {
-  claim result == @shot.farm.frames * squared_ms(@shot, @layers)
-
-  // It's within the budget, and the reserve is left unspent.
-  claim 100 * (@shot.farm.budget_ms - result) >= @shot.farm.reserve * @shot.farm.budget_ms
-
-  @shot.farm.frames * frame_ms(@shot, @layers)
-}
-
-// When the busiest machine is done.
-pub fn Squares.finish(self) -> Moment {
-  spec farm = @shot.farm
-  claim result.micros() - farm.start.micros() == 1000 * farm.rounds() * squared_ms(@shot, @layers)
-  claim farm.start < result <= farm.deadline
-
-  // The reserve is left unspent.
-  claim 100 * (farm.deadline.micros() - result.micros())
-    >= farm.reserve * (farm.deadline.micros() - farm.start.micros())
-
-  @shot.farm.start + Duration.from_ms(@shot.farm.rounds() * frame_ms(@shot, @layers))
-}
-
-fn noise(layers: [Square]) -> F64 { layers.sum(it => it.noise()) }
-
 pub fn Squares.grain(self) -> F64 { noise(@layers).sqrt() }
+
+pub fn Squares.farm_ms(self) -> Int {
+  claim result == @shot.farm_ms(counts_of(@layers))
+
+  @shot.farm_ms(counts_of(@layers))
+}
+
+pub fn Squares.finish(self) -> Moment {
+  claim result == @shot.finish(counts_of(@layers))
+
+  @shot.finish(counts_of(@layers))
+}
+
+fn noise(layers: [Square]) -> F64 { frame_noise(counts_of(layers)) }
 
 // There are settings whenever any would keep the rules.
 pub proof fn refuses_only_if_it_must(plan: Plan, other: [Square]) {
@@ -370,7 +354,7 @@ pub proof fn refuses_only_if_it_must(plan: Plan, other: [Square]) {
   claim Squares.of(plan) is not none
 
   least = at_caps(plan) else return
-  lower_leave_room(least, other)
+  fewer_leave_room(counts_of(least), counts_of(other))
 }
 
 // If the nearest roots keep the rules, they're the settings.
@@ -381,65 +365,5 @@ pub proof fn gives_the_nearest_if_it_may(plan: Plan, nearest: [Square]) {
 
   refuses_only_if_it_must(plan, nearest)
   given = Squares.of(plan) else return
-  lower_leave_room(given.layers, nearest)
-}
-
-proof fn raising_adds_no_noise(lower: [Square], higher: [Square]) {
-  require lower.size == higher.size, higher.size <= Layer.all.size
-  require every i, square in lower {
-    square.pass == higher[i].pass and square.root <= higher[i].root
-  }
-
-  claim 0.0 <= noise(higher) <= noise(lower) <= 2e8 * F64(lower.size)
-
-  if lower.is_empty() { return }
-  last = lower.size - 1
-  raising_adds_no_noise(lower[..last], higher[..last])
-  more_samples_add_no_noise(lower[last].pass, lower[last].samples(), higher[last].samples())
-  prove noise(lower) == noise(lower[..last]) + lower[last].noise()
-  prove noise(higher) == noise(higher[..last]) + higher[last].noise()
-  sums_keep_order(
-    noise(higher[..last]),
-    noise(lower[..last]),
-    higher[last].noise(),
-    lower[last].noise(),
-  )
-}
-
-proof fn lower_leave_room(lower: [Square], higher: [Square]) {
-  require lower.size == higher.size
-  require every i, square in lower {
-    square.pass == higher[i].pass and square.root <= higher[i].root
-  }
-
-  spec saved_ms = higher.sum(it => it.ms()) - lower.sum(it => it.ms())
-  claim saved_ms >= 0
-  claim every i, square in lower {
-    if square.root < higher[i].root {
-      Square { ..square, root: square.root + 1 }.ms() - square.ms() <= saved_ms
-    }
-  }
-
-  if lower.is_empty() { return }
-  lower_leave_room(lower[1..], higher[1..])
-  lower_is_cheaper(lower[0], higher[0])
-  if lower[0].root < higher[0].root {
-    lower_is_cheaper(Square { ..lower[0], root: lower[0].root + 1 }, higher[0])
-  }
-}
-
-proof fn lower_is_cheaper(lower: Square, higher: Square) {
-  require lower.pass == higher.pass, lower.root <= higher.root
-  claim lower.ms() <= higher.ms()
-}
-
-proof fn no_dearer_than_planned(layers: [Square], counts: [Count]) {
-  require layers.size == counts.size
-  require every i, square in layers {
-    square.pass == counts[i].pass and square.samples() <= counts[i].samples
-  }
-
-  claim layers.sum(it => it.ms()) <= counts.sum(it => it.ms())
-
-  if layers.size > 0 { no_dearer_than_planned(layers[1..], counts[1..]) }
+  fewer_leave_room(counts_of(given.layers), counts_of(nearest))
 }

@@ -1,7 +1,8 @@
 // What other budgets would buy, and what the same result would cost without a diagnosis.
 import ./farm { Farm, max_farm_hours }
 import ./pass { Pass, hour_ms }
-import ./plan { Plan, Shot }
+import ./plan { Plan }
+import ./shot { Shot }
 
 const stop_count = 21
 const curve_steps = 32

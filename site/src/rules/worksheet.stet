@@ -5,7 +5,7 @@ import ./farm { Farm }
 import ./fields { Field }
 import ./layers { Cap, Grain, Layer, Reach }
 import ./pass { Pass }
-import ./plan { Shot }
+import ./shot { Shot }
 import ./specks { Diagnosis, Sighting }
 
 // With no `start`, the render starts now, unless that's because it's half typed.

@@ -1,6 +1,6 @@
 // A slider for trying other budgets while watching the preview.
 import ../desk
-import ../rules/plan { Shot }
+import ../rules/shot { Shot }
 import ../rules/tradeoff
 import ../words
 

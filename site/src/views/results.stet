@@ -3,7 +3,8 @@ import icons { Icon }
 import widgets/toasts
 import ../advice
 import ../desk
-import ../rules/plan { Plan, Shot }
+import ../rules/plan { Plan }
+import ../rules/shot { Shot }
 import ../words
 import ./curve { Curve }
 import ./settings { Settings }

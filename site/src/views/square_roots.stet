@@ -3,7 +3,7 @@ import icons { Icon }
 import widgets/toasts
 import ../desk
 import ../roots
-import ../rules/plan { Shot }
+import ../rules/shot { Shot }
 import ../rules/squares { Squares }
 
 pub view SquareRoots(shot: Shot) {
