@@ -1,9 +1,9 @@
 // What the page says to someone whose renderer squares its settings.
 import ./advice
 import ./rules/pass { max_samples }
-import ./rules/shot { Shot }
+import ./rules/plan { Plan }
 import ./rules/shown
-import ./rules/squares { Square, Squares, least_root, most_root }
+import ./rules/squares { Square, Squares, least_frame_ms, least_root, most_root }
 import ./rules/worksheet { Worksheet }
 import ./words
 
@@ -59,8 +59,9 @@ pub fn departure(square: Square) -> Text? {
   "{square.pass.layer.label} is set to {square.root} and not {nearest}, {reason}."
 }
 
-// Why a shot that has a plan has no squared settings.
-pub fn shortfall(shot: Shot) -> Text {
+// Why a plan has no squared settings.
+pub fn shortfall(plan: Plan) -> Text {
+  shot = plan.shot
   var reasons = List<Text>()
   for tested in shot.passes {
     least = least_root(tested, shot)
@@ -78,7 +79,7 @@ pub fn shortfall(shot: Shot) -> Text {
 
   if not reasons.is_empty() { return reasons.join(" ") }
   binding = shot.passes.filter(it => least_root(it, shot) > 1)
-  frame_ms = shot.setup_ms + shot.passes.sum(it => it.ms_at(least_root(it, shot).pow(2)))
+  frame_ms = least_frame_ms(plan) else panic("each layer can have the setting that its cap needs")
   verb = if binding.size == 1 { "doesn't" } else { "don't" }
   "{advice.caps_on(binding)} {verb} fit with squared settings. That would take {advice.needs_of(shot.farm, frame_ms)}."
 }

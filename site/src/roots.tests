@@ -8,7 +8,7 @@ const nine = Moment.from_seconds(1_803_891_600)
 // All that's said of the sheet's squared settings, apart from their figures.
 fn said_of(sheet: Worksheet) -> List<Text> {
   plan = planner.plan_for(sheet, nine) else panic("the shot has a plan")
-  given = Squares.of(plan) else return [shortfall(plan.shot)]
+  given = Squares.of(plan) else return [shortfall(plan)]
   given.layers.map(line) + given.layers.filter_map(departure)
 }
 

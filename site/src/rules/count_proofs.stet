@@ -37,17 +37,16 @@ pub proof fn fewer_leave_room(fewer: [Count], more: [Count]) {
 
   spec saved_ms = more.sum(it => it.ms()) - fewer.sum(it => it.ms())
   claim saved_ms >= 0
-
-  // The time that's saved would pay for any step that one layer takes between the two.
+  claim every i, count in fewer { more[i].ms() - count.ms() <= saved_ms }
   claim every i, count in fewer {
-    every samples: Samples {
-      if samples <= more[i].samples { count.pass.ms_at(samples) - count.ms() <= saved_ms }
+    if count.samples < more[i].samples {
+      count.pass.ms_at(count.samples + 1) - count.ms() <= saved_ms
     }
   }
 
   if fewer.is_empty() { return }
   fewer_leave_room(fewer[1..], more[1..])
-  prove every samples: Samples {
-    if samples <= more[0].samples { fewer[0].pass.ms_at(samples) <= more[0].ms() }
+  prove if fewer[0].samples < more[0].samples {
+    fewer[0].pass.ms_at(fewer[0].samples + 1) <= more[0].ms()
   }
 }

@@ -84,6 +84,29 @@ test "a layer is rounded up to keep its cap, even if another has to pay for it" 
   expect roots(one_frame_of(passes, 36)).is_empty()
 }
 
+fn beside_skin(fog: Grain, cap: Cap, seconds: Int) -> Shot {
+  passes = [tested(:bounce, :faint, 4), tested(:skin, :heavy, 4, cap: cap), tested(:fog, fog, 4)]
+  Shot { ..one_frame_of(passes, seconds), moves_samples: true }
+}
+
+// The only choice that fits is 1, 6 and 3, whose noise is 30.2, where these have 27.1.
+test "stepping up can pay for a cap more cleanly than any choice near the roots" {
+  shot = beside_skin(:medium, :mild, 48)
+  expect counts(shot) == [6, 29, 13] and roots(shot) == [2, 6, 2]
+}
+
+// Stepping up gives 2, 3 and 2, whose noise is 36.4, where these have 36.
+test "a choice near the roots can be cleaner than stepping up" {
+  shot = beside_skin(:faint, :uncapped, 21)
+  expect counts(shot) == [4, 14, 3] and roots(shot) == [1, 4, 2]
+}
+
+// The first of the cleanest choices is 1, 3 and 2.
+test "if the two searches tie, the settings are those from stepping up" {
+  shot = beside_skin(:faint, :uncapped, 16)
+  expect counts(shot) == [3, 10, 3] and roots(shot) == [2, 3, 1]
+}
+
 test "there are no settings if a cap needs a square that its layer can't have" {
   for pass in [tested(:direct, :clean, 50), tested(:fog, :heavy, 99_857)] {
     shot = one_frame_of([Pass { ..pass, cap: :as_tested }], 999_999)

@@ -21,7 +21,7 @@ pub view Results() {
         </button>
       </div>
       <Settings plan={plan}/>
-      <SquareRoots shot={plan.shot}/>
+      <SquareRoots plan={plan}/>
       <div class="details">
         <div class="results"><Schedule plan={plan}/><Specks/></div>
         <Curve plan={plan}/>

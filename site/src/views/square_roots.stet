@@ -3,10 +3,10 @@ import icons { Icon }
 import widgets/toasts
 import ../desk
 import ../roots
-import ../rules/shot { Shot }
+import ../rules/plan { Plan }
 import ../rules/squares { Squares }
 
-pub view SquareRoots(shot: Shot) {
+pub view SquareRoots(plan: Plan) {
   live found = desk.squared_settings()
 
   <div class="stack square-roots">
@@ -14,7 +14,7 @@ pub view SquareRoots(shot: Shot) {
     if @found is some(given) {
       <Passage given={given}/>
     } else {
-      <p class="alert warning">{roots.shortfall(shot)}</p>
+      <p class="alert warning">{roots.shortfall(plan)}</p>
     }
   </div>
 }
