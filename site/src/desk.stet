@@ -3,8 +3,6 @@ import json { Json }
 import locale
 import storage
 import time
-import ./advice
-import ./roots
 import ./rows { Row }
 import ./rules/example
 import ./rules/fields { Field }
@@ -14,6 +12,8 @@ import ./rules/planner
 import ./rules/specks { Amount, Motion, Sighting }
 import ./rules/squares { Squares }
 import ./rules/worksheet { DateAnswer, DateField, Worksheet }
+import ./sentences/roots
+import ./sentences/summary
 import ./words
 
 // The earliest that a render could start, which is the next whole minute.
@@ -162,14 +162,14 @@ pub fn copy_plan() -> Bool {
 
   // What's copied starts with the counts of the plan for the answers as they stand.
   claim before Clipboard.write(text) {
-    current is some(plan) and text.starts_with(advice.listed(plan))
+    current is some(plan) and text.starts_with(summary.listed(plan))
   }
 
   claim result == Clipboard.write returned true
   claim current is none or Clipboard.write called
 
   shown = @plan else return false
-  await Clipboard.write(advice.summary(@sheet, shown))
+  await Clipboard.write(summary.copied_text(@sheet, shown))
 }
 
 // Returns false if there are no squared settings, or if the browser refuses.
@@ -185,5 +185,5 @@ pub fn copy_squares() -> Bool {
   claim current is none or Clipboard.write called
 
   shown = squared_settings() else return false
-  await Clipboard.write(roots.summary(@sheet, shown))
+  await Clipboard.write(roots.copied_text(@sheet, shown))
 }

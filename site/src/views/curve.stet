@@ -1,9 +1,9 @@
 // A chart of grain against farm hours, with a diagnosis and without one.
 import locale
-import ../advice
 import ../rules/pass { hour_ms }
 import ../rules/plan { Plan }
 import ../rules/tradeoff { Comparison, Point }
+import ../sentences/chart
 
 // The edges of the plot, within the drawing.
 const left = 50.0
@@ -36,7 +36,7 @@ pub view Curve(plan: Plan) {
   if @comparison is some(found) {
     <figure>
       <h3>"What the diagnosis is worth"</h3>
-      <figcaption>{advice.against_even(plan, found.even_ms)}</figcaption>
+      <figcaption>{chart.against_even(plan, found.even_ms)}</figcaption>
       <Chart plan={plan} comparison={found}/>
       <ul class="legend">
         <li class="targeted">"Samples where they help"</li>

@@ -1,10 +1,13 @@
 // The plan: its sample settings, its schedule and what to do about specks.
 import icons { Icon }
 import widgets/toasts
-import ../advice
 import ../desk
 import ../rules/plan { Plan }
 import ../rules/shot { Shot }
+import ../sentences/note
+import ../sentences/shortfall
+import ../sentences/summary
+import ../sentences/to_do
 import ../words
 import ./curve { Curve }
 import ./settings { Settings }
@@ -47,11 +50,11 @@ view Specks() {
 }
 
 pub view Note(plan: Plan, is_trial: Bool = false) {
-  live comment = advice.comment_on(plan, is_trial: is_trial)
+  live said = note.beside(plan, is_trial: is_trial)
 
   <div class="comment">
-    <p class="note" class.warning={@comment.is_warning}>{@comment.note}</p>
-    if @comment.suggestion is some(suggestion) {
+    <p class="note" class.warning={@said.is_warning}>{@said.text}</p>
+    if @said.suggestion is some(suggestion) {
       <p class="suggestion"><span>{suggestion}</span>" "<a href="#moving">"Go to the switch"</a></p>
     }
   </div>
@@ -60,12 +63,12 @@ pub view Note(plan: Plan, is_trial: Bool = false) {
 // Why there's no plan.
 pub view Obstacle(shot: Shot?) {
   if shot is some(complete) {
-    <p class="obstacle alert danger">{advice.shortfall(complete)}</p>
+    <p class="obstacle alert danger">{shortfall.why_no_plan(complete)}</p>
   } else {
     <div class="obstacle">
       <b>"Before there can be a plan:"</b>
       <ul>
-        for item in advice.to_do(desk.sheet.gaps()) { <li>{item}</li> }
+        for item in to_do.list(desk.sheet.gaps()) { <li>{item}</li> }
       </ul>
     </div>
   }
@@ -78,7 +81,7 @@ view Schedule(plan: Plan) {
 
   <div class="schedule">
     <h3>"Finishes {words.day_and_time(plan.finish())}, with {words.span(@spare_ms)} to spare"</h3>
-    <p class="muted">{advice.schedule(plan)}</p>
+    <p class="muted">{summary.schedule(plan)}</p>
     <div
       class="window"
       role="img"

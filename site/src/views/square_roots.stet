@@ -2,9 +2,9 @@
 import icons { Icon }
 import widgets/toasts
 import ../desk
-import ../roots
 import ../rules/plan { Plan }
 import ../rules/squares { Squares }
+import ../sentences/roots
 
 pub view SquareRoots(plan: Plan) {
   live found = desk.squared_settings()
@@ -14,7 +14,7 @@ pub view SquareRoots(plan: Plan) {
     if @found is some(given) {
       <Passage given={given}/>
     } else {
-      <p class="alert warning">{roots.shortfall(plan)}</p>
+      <p class="alert warning">{roots.why_no_settings(plan)}</p>
     }
   </div>
 }

@@ -1,9 +1,10 @@
-import random
-import ./helpers { lopsided_shot, shot_of }
-import ./rules/farm { Reserve, max_farm_hours }
-import ./rules/layers { Cap, Grain, Layer, Reach }
-import ./rules/pass { Pass, hour_ms, max_test_ms }
-import ./rules/planner
+import ../rules/farm { Farm, Reserve, max_farm_hours }
+import ../rules/layers { Cap, Grain, Layer, Reach }
+import ../rules/pass { Pass, hour_ms }
+import ../rules/shot { Shot }
+import ../rules/worksheet { Worksheet }
+import ./helpers { FewFrames, Hundredths, capped, counts_with }
+import ./summary
 
 // Few enough that no layer needs more samples than it may have.
 type FewSamples = Int where 1 <= it <= 128
@@ -33,7 +34,7 @@ fn shown_grain(plan: Plan) -> F64 {
 
 test "no note denies grain that the figure beside it shows" (answers: Answers, minutes: u16) {
   plan = plan_for(answers, budget_ms: 1 + 60_000 * Int(minutes)) else return
-  expect shown_grain(plan) <= 0.5 or not about(plan).lower_ascii().contains("no grain")
+  expect shown_grain(plan) <= 0.5 or not why_it_stops(plan).lower_ascii().contains("no grain")
 }
 
 // Each layer ends at 0.5%, so the frame shows 0.5% while they light up to 1.2 frames between them.
@@ -41,7 +42,7 @@ fn expect_note_for(answers: Answers) {
   plan = plan_for(answers) else panic("there are hours to spare")
   lit_percent = answers.sum(((grain, reach, _)) => if grain == :clean { 0 } else { reach.percent })
   spare = words.hours((max_farm_hours * hour_ms - plan.frame_ms()) / 36_000 * 36_000)
-  expect about(plan) == match lit_percent {
+  expect why_it_stops(plan) == match lit_percent {
     0 => "There's no grain to remove, so the test's settings stay."
     1..=120 => "No grain is left to see, so {spare} hours are yours to give back."
     else => "No layer has visible grain by itself, but together they leave {words.percent(plan.grain())}. The plan stops there, and {spare} hours are yours to give back."
@@ -63,12 +64,9 @@ test "a layer that runs out of samples isn't said to have no visible grain" {
   shot.passes[0].test_samples = 1000
 
   // The 100,000 samples take 3.56 hours.
-  expect Plan.of(shot).map(it => about(it))
+  expect Plan.of(shot).map(it => why_it_stops(it))
     == "No layer can be raised any further, so 9,999,996.44 hours are yours to give back."
 }
-
-type Hundredths = Decimal(2)
-type FewFrames = Int where 1 <= it <= 300
 
 // The hundredths of an hour that a note offers. If it speaks of giving any back, it has to say how
 // many.
@@ -80,12 +78,6 @@ fn offered_by(note: Str) -> Int {
   hundredths = Hundredths.read(figure.replace(",", ""))?.units else 0
   expect hundredths > 0
   hundredths
-}
-
-fn counts_with(shot: Shot, hundredths: Int) -> List<Int>? {
-  if hundredths == 0 { return none }
-  plan = try Plan.of(Shot { ..shot, farm: Farm { ..shot.farm, budget_ms: 36_000 * hundredths } })
-  plan.counts.map(it => it.samples)
 }
 
 // The budgets are near what the ceilings cost, where the reserve is most of what's left over.
@@ -105,65 +97,11 @@ test "giving back the hours that a note names changes no count, and a hundredth 
   plan = Plan.of(shot) else return
 
   counts = counts_with(shot, budget)
-  offered = offered_by(about(plan))
+  offered = offered_by(why_it_stops(plan))
   expect counts_with(shot, budget - offered) == counts
   if plan.is_saturated() and shot.passes.any(it => it.grain != :clean) {
     expect counts_with(shot, budget - offered - 1) != counts
   }
-}
-
-// The lopsided shot with the switch on, and these caps on its direct light, bounce light and fog.
-fn capped(caps: [Cap; 3], hours: Str = "21") -> Shot {
-  sheet = lopsided_shot(hours, moves_samples: true)
-  var shot = sheet.shot(Moment.epoch()) else panic("it has no gaps")
-  for i, cap in caps { shot.passes[i].cap = cap }
-  shot
-}
-
-// One sample leaves 4.97% of grain in the direct light, which keeps a cap of 6%.
-test "caps that don't fit are named only if they need more than one sample" {
-  expect shortfall(capped([:coarse, :uncapped, :trace]))
-    == "The cap on the fog doesn't fit. That would take 26.3 farm hours and a deadline 2 h 12 min after the start."
-  expect shortfall(capped([:medium, :as_tested, :uncapped], hours: "0.1"))
-    == "The caps on the direct light and the bounce light don't fit. That would take 10.8 farm hours."
-
-  one_each = "Not even one sample in each layer fits. That would take 0.8 farm hours."
-  expect shortfall(capped([:coarse, :uncapped, :uncapped], hours: "0.1")) == one_each
-  expect shortfall(capped([:coarse, :uncapped, :trace], hours: "0.1").switched()) == one_each
-}
-
-test "a cap that needs too many samples is named, and no hours are asked for" {
-  var shot = capped([:as_tested, :invisible, :invisible])
-  shot.passes[2].test_samples = 1000
-  expect shortfall(shot) == "The cap on the fog needs over 100,000 samples."
-  shot.passes[1].test_samples = 6251
-  shot.farm.deadline = shot.farm.start
-  expect shortfall(shot)
-    == "The deadline isn't after the start, so there's no time to render in. The caps on the bounce light and the fog each need over 100,000 samples."
-}
-
-// Six layers take 576,000 hours each, for a million frames, and nine tenths is kept in reserve.
-test "the most that caps can need is given exactly" {
-  var shot = capped([:invisible, :invisible, :invisible])
-  slowest = Pass { ..shot.passes[0], grain: :severe, test_samples: 1, test_ms: max_test_ms }
-  shot.passes = Layer.all.map(layer => Pass { ..slowest, layer })
-  shot.setup_ms = max_test_ms
-  shot.farm = Farm { ..shot.farm, frames: 1_000_000, machines: 1, reserve: 90 }
-  expect shortfall(shot)
-    .ends_with("34,570,000,000,000 farm hours and a deadline 34,570,000,000,000 h after the start.")
-}
-
-test "the hours that caps ask for are enough, and a hundredth less isn't" (
-  caps: [Cap; 3],
-  frames: FewFrames,
-  reserve: Reserve,
-) {
-  var shot = capped(caps)
-  shot.farm = Farm { ..shot.farm, frames, reserve, budget_ms: 1, deadline: shot.farm.start + 9999h }
-  said = shortfall(shot).words().list()
-  expect said[said.size - 2..].join(" ") == "farm hours."
-  asked = Hundredths.read(said[said.size - 3].replace(",", ""))?.units else 0
-  expect counts_with(shot, asked) is not none and counts_with(shot, asked - 1) is none
 }
 
 fn planned(shot: Shot) -> Plan { Plan.of(shot) else panic("the shot has a plan") }
@@ -173,11 +111,11 @@ test "the switch is suggested for exactly a tenth of the grain, and not for less
   minutes: u8,
 ) {
   plan = plan_for(answers, budget_ms: 6000 + 60_000 * Int(minutes)) else panic("one sample fits")
-  expect (suggest(plan, plan.grain() * 9.0 / 10.0) is not none) == (plan.grain() > 0.0)
-  expect suggest(plan, plan.grain() * 0.900_001) is none
+  expect (suggestion_for(plan, plan.grain() * 9.0 / 10.0) is not none) == (plan.grain() > 0.0)
+  expect suggestion_for(plan, plan.grain() * 0.900_001) is none
 
   moved = planned(plan.shot.switched())
-  if comment_on(plan).suggestion is some(said) {
+  if beside(plan).suggestion is some(said) {
     expect said == "Moving samples between layers would leave {words.percent(moved.grain())} grain."
     expect moved.grain() < 0.900_001 * plan.grain()
   } else {
@@ -186,24 +124,23 @@ test "the switch is suggested for exactly a tenth of the grain, and not for less
 }
 
 test "the suggestion goes by the caps that are remembered, and there's none if they don't fit" {
-  expect comment_on(
-    planned(capped([:as_tested, :uncapped, :uncapped], "21.3").switched())
-  ).suggestion == "Moving samples between layers would leave 3.5% grain."
-  expect comment_on(planned(capped([:uncapped, :uncapped, :trace]).switched())).suggestion is none
+  expect beside(planned(capped([:as_tested, :uncapped, :uncapped], "21.3").switched())).suggestion
+    == "Moving samples between layers would leave 3.5% grain."
+  expect beside(planned(capped([:uncapped, :uncapped, :trace]).switched())).suggestion is none
 }
 
 // With the switch off, the fog has 254 samples and the bounce light 318, which leave 1.505%.
 test "caps that make the frame worse are warned of, even if the figures look the same" {
   var shot = capped([:as_tested, :uncapped, :trace], "67.7")
   shot.farm.deadline += 9h
-  comment = comment_on(planned(shot))
-  expect comment.is_warning
-  expect comment.note.ends_with("grain slightly worse than the 1.5% with the switch off.")
+  said = beside(planned(shot))
+  expect said.is_warning
+  expect said.text.ends_with("grain slightly worse than the 1.5% with the switch off.")
 }
 
 // Outside a page, a date's text is made up at random.
 fn undated_summary(plan: Plan) -> Text {
-  text = summary(Worksheet {}, plan)
+  text = summary.copied_text(Worksheet {}, plan)
   text.cut_text("Expected to finish").0
 }
 
@@ -216,7 +153,7 @@ test "with the switch on, the note and what's copied say just what's true of the
   shot.farm.deadline += 99h
   plan = Plan.of(shot) else return
   off = planned(shot.switched())
-  Comment { note, is_warning, suggestion } = comment_on(plan)
+  Note { text: note, is_warning, suggestion } = beside(plan)
   expect suggestion is none and note.contains(words.percent(off.grain()))
   expect is_warning == (plan.grain() > off.grain() + 1e-9) and note.contains("worse") == is_warning
   expect not note.contains("are cut") and (plan.is_saturated() or not note.contains("give back"))
@@ -233,53 +170,4 @@ test "with the switch on, the note and what's copied say just what's true of the
 
   copied_off = undated_summary(off)
   expect not copied_off.contains("cap") and not copied_off.contains("lowered")
-}
-
-fn tenths_in(grain: F64) -> Int { (10.0 * grain).round().to_int() else panic("it's small") }
-fn in_words(tenths: Int) -> Text { "{tenths / 10}.{tenths % 10}%" }
-
-// The second and third layers are often alike, so that they tie.
-fn drawn_plan(seed: Int) -> Plan {
-  var rng = random.new(seed)
-  drawn = List.filled_by(
-    3,
-    _ => (Grain.all[rng.below(8)], 4 + rng.below(30), 5 + rng.below(60), Reach.all[rng.below(4)]),
-  )
-
-  layers = [(Layer.bounce, drawn[0]), (Layer.glass, drawn[1]), (Layer.fog, drawn[1 + rng.below(2)])]
-  var sheet = shot_of(
-    240,
-    ["40", "300", "3000"][rng.below(3)],
-    layers.map(((layer, it)) => (layer, it.0, it.1, it.2)),
-  )
-
-  for (layer, it) in layers { sheet.reaches[layer] = it.3 }
-  sheet.moves_samples = rng.below(2) == 0
-  planner.plan_for(sheet, Clock.now()) else panic("the test's settings fit")
-}
-
-// This raises every layer by sums of its own.
-test "the chart's sentence never offers fewer hours that leave a layer grainier, without naming it" {
-  set_time_limit(120s)
-  var named = 0, unnamed = 0
-  for seed in 0..600 {
-    plan = drawn_plan(seed)
-    said = against_even(plan, tradeoff.compare(plan)?.even_ms else continue)
-    factor = (plan.shot.grain() / plan.grain()).powi(2)
-    is_cheaper = factor * F64(plan.shot.test_ms()) < F64(plan.frame_ms())
-    var furthest = 0, expected = "to look this clean."
-    for count in plan.counts {
-      (even, own) =
-        (tenths_in(F64(count.pass.grain.percent) / factor.sqrt()), tenths_in(count.grain()))
-      if is_cheaper and even - own > furthest {
-        furthest = even - own
-        expected = "leave {count.pass.layer.noun} at {in_words(even)}, against {in_words(own)} in"
-      }
-    }
-
-    expect said.contains(expected) and said.contains("look this clean") == (furthest == 0)
-    if furthest > 0 { named += 1 } else { unnamed += 1 }
-  }
-
-  expect named > 50 and unnamed > 50
 }

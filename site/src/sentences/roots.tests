@@ -1,14 +1,14 @@
-import ./helpers { lopsided_shot }
-import ./rules/layers { Layer }
-import ./rules/planner
-import ./rules/worksheet { Worksheet }
+import ../helpers { lopsided_shot }
+import ../rules/layers { Layer }
+import ../rules/planner
+import ../rules/worksheet { Worksheet }
 
 const nine = Moment.from_seconds(1_803_891_600)
 
 // All that's said of the sheet's squared settings, apart from their figures.
 fn said_of(sheet: Worksheet) -> List<Text> {
   plan = planner.plan_for(sheet, nine) else panic("the shot has a plan")
-  given = Squares.of(plan) else return [shortfall(plan)]
+  given = Squares.of(plan) else return [why_no_settings(plan)]
   given.layers.map(line) + given.layers.filter_map(departure)
 }
 

@@ -1,11 +1,12 @@
 // What the page says to someone whose renderer squares its settings.
-import ./advice
-import ./rules/pass { max_samples }
-import ./rules/plan { Plan }
-import ./rules/shown
-import ./rules/squares { Square, Squares, least_frame_ms, least_root, most_root }
-import ./rules/worksheet { Worksheet }
-import ./words
+import ../rules/pass { max_samples }
+import ../rules/plan { Plan }
+import ../rules/shown
+import ../rules/squares { Square, Squares, least_frame_ms, least_root, most_root }
+import ../rules/worksheet { Worksheet }
+import ../words
+import ./shortfall { caps_on, needs_of }
+import ./summary { remedies }
 
 pub fn line(square: Square) -> Text { "{square.pass.layer.label}: {with_samples(square.root)}" }
 
@@ -28,12 +29,12 @@ pub fn warning(given: Squares) -> Text? {
 }
 
 // The passage as plain text, with any remedies for specks.
-pub fn summary(sheet: Worksheet, given: Squares) -> Text {
+pub fn copied_text(sheet: Worksheet, given: Squares) -> Text {
   claim result.starts_with(listed(given))
 
   var text = "Settings for a renderer that squares them\n"
   for square in given.layers { text.add("{line(square)}\n") }
-  var rest = advice.remedies(sheet) + figures(given).map(((name, figure)) => "{name}: {figure}")
+  var rest = remedies(sheet) + figures(given).map(((name, figure)) => "{name}: {figure}")
   if warning(given) is some(sentence) { rest.push(sentence) }
   text + rest.join("\n")
 }
@@ -59,8 +60,7 @@ pub fn departure(square: Square) -> Text? {
   "{square.pass.layer.label} is set to {square.root} and not {nearest}, {reason}."
 }
 
-// Why a plan has no squared settings.
-pub fn shortfall(plan: Plan) -> Text {
+pub fn why_no_settings(plan: Plan) -> Text {
   shot = plan.shot
   var reasons = List<Text>()
   for tested in shot.passes {
@@ -72,14 +72,12 @@ pub fn shortfall(plan: Plan) -> Text {
       "a layer gets no more than {max_samples.with_commas()} samples"
     }
 
-    reasons.push(
-      "{advice.caps_on([tested])} needs a setting of {with_samples(least)}, but {limit}."
-    )
+    reasons.push("{caps_on([tested])} needs a setting of {with_samples(least)}, but {limit}.")
   }
 
   if not reasons.is_empty() { return reasons.join(" ") }
   binding = shot.passes.filter(it => least_root(it, shot) > 1)
   frame_ms = least_frame_ms(plan) else panic("each layer can have the setting that its cap needs")
   verb = if binding.size == 1 { "doesn't" } else { "don't" }
-  "{advice.caps_on(binding)} {verb} fit with squared settings. That would take {advice.needs_of(shot.farm, frame_ms)}."
+  "{caps_on(binding)} {verb} fit with squared settings. That would take {needs_of(shot.farm, frame_ms)}."
 }
