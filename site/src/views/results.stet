@@ -1,6 +1,4 @@
 // The plan: its sample settings, its schedule and what to do about specks.
-import icons { Icon }
-import widgets/toasts
 import ../desk
 import ../rules/plan { Plan }
 import ../rules/shot { Shot }
@@ -9,6 +7,7 @@ import ../sentences/shortfall
 import ../sentences/summary
 import ../sentences/to_do
 import ../words
+import ./copy_button { CopyButton }
 import ./curve { Curve }
 import ./settings { Settings }
 import ./speck_check { Remedy }
@@ -19,9 +18,7 @@ pub view Results() {
     if desk.plan is some(plan) {
       <div class="row">
         <Note plan={plan}/>
-        <button class="primary end" on.click={copy_settings()}>
-          <Icon name={icons.clipboard}/>"Copy the settings"
-        </button>
+        <CopyButton what={:counts} class="primary end"/>
       </div>
       <Settings plan={plan}/>
       <SquareRoots plan={plan}/>
@@ -103,14 +100,4 @@ view Schedule(plan: Plan) {
       <span>"Due {words.day_and_time(@farm.deadline)}"</span>
     </div>
   </div>
-}
-
-action copy_settings() {
-  skip if running
-
-  if await desk.copy_plan() {
-    toasts.show("The settings are copied.", kind: :success)
-  } else {
-    toasts.show("This browser wouldn't copy them.", kind: :error)
-  }
 }

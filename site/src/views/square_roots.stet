@@ -1,10 +1,9 @@
 // The plan's counts as settings for a renderer that squares them, and what those lead to.
-import icons { Icon }
-import widgets/toasts
 import ../desk
 import ../rules/plan { Plan }
 import ../rules/squares { Squares }
 import ../sentences/roots
+import ./copy_button { CopyButton }
 
 pub view SquareRoots(plan: Plan) {
   live found = desk.squared_settings()
@@ -36,18 +35,6 @@ view Passage(given: Squares) {
         <div><dt>{name}</dt><dd>{figure}</dd></div>
       }
     </dl>
-    <button class="end" on.click={copy_roots()}>
-      <Icon name={icons.clipboard}/>"Copy the square roots"
-    </button>
+    <CopyButton what={:roots} class="end"/>
   </div>
-}
-
-action copy_roots() {
-  skip if running
-
-  if await desk.copy_squares() {
-    toasts.show("The square roots are copied.", kind: :success)
-  } else {
-    toasts.show("This browser wouldn't copy them.", kind: :error)
-  }
 }
