@@ -11,6 +11,7 @@ import ./rules/plan { Plan }
 import ./rules/planner
 import ./rules/specks { Amount, Motion, Sighting }
 import ./rules/squares { Squares }
+import ./rules/undo
 import ./rules/worksheet { DateAnswer, DateField, Worksheet }
 import ./sentences/roots
 import ./sentences/summary
@@ -72,10 +73,10 @@ task keep_time {
 
 fn next_minute() -> Moment { Clock.now().round_down(1m) + 1m }
 
+fn new_example() -> Worksheet { example.sheet(example_deadline()) }
+
 // The example is due at the first nine in the morning that's at least half a day away.
-fn new_example() -> Worksheet {
-  example.sheet(nine_on_day_of(Clock.now() + 27h) else Clock.now() + 24h)
-}
+fn example_deadline() -> Moment { nine_on_day_of(Clock.now() + 27h) else Clock.now() + 24h }
 
 fn nine_on_day_of(moment: Moment) -> Moment? {
   locale.moment_at(try locale.local_date(moment), try time.TimeOfDay.of(9, 0, 0))
@@ -84,8 +85,8 @@ fn nine_on_day_of(moment: Moment) -> Moment? {
 // Someone who comes back days later shouldn't find that the example is overdue.
 task renew_example {
   if not @saved.value.example.needs_renewal(@now) { return }
-  deadline = new_example().deadline
-  save(it => it.example.deadline = deadline)
+  deadline = example_deadline()
+  save(it => it.example.choose_deadline(deadline))
 }
 
 fn save(make_change: pure fn(edit Saved)) { @saved.change(it => make_change(edit it)) }
@@ -112,7 +113,7 @@ pub fn clear() -> Cleared? {
 }
 
 pub fn restore(cleared: Cleared) {
-  change_sheet(cleared.of_example, it => it = it.undone(cleared.before, cleared.fresh))
+  change_sheet(cleared.of_example, it => it = undo.undone(it, cleared.before, cleared.fresh))
 }
 
 pub fn set_has(layer: Layer, is_in_shot: Bool) { change(it => it.set_has(layer, is_in_shot)) }

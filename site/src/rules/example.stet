@@ -24,7 +24,8 @@ pub fn render(layer: Layer) -> Render {
 }
 
 pub fn sheet(deadline: Moment) -> Worksheet {
-  var sheet = Worksheet { ..worksheet.blank(), deadline }
+  var sheet = worksheet.blank()
+  sheet.choose_deadline(deadline)
   for layer in Layer.all {
     seen = render(layer)
     sheet.grains[layer] = seen.grain

@@ -8,13 +8,15 @@ import ./pass { Pass }
 import ./shot { Shot }
 import ./specks { Diagnosis, Sighting }
 
-// With no `start`, the render starts now, unless that's because it's half typed.
+// This is what the browser saves, so its fields have to stay as they are for old saves to open.
 pub data Worksheet {
   left_out: List<Layer> = [],
   grains: Map<Layer, Grain> = Map(),
   reaches: Map<Layer, Reach> = Map(),
   sightings: Map<Layer, Sighting> = Map(),
   typed: Map<Field, Text> = Map(),
+  // Each date is a `DateAnswer`, to be read by `date` and written by `set_date`. It's kept as a
+  // moment and a flag, since the moments were being saved before a date could be half typed.
   start: Moment? = none,
   deadline: Moment? = none,
   is_start_half_typed: Bool = false,
@@ -35,7 +37,7 @@ pub table DateField | label: Str {
   deadline          | "Deadline"
 }
 
-// A browser doesn't give out the parts of a date that's half typed.
+// A browser doesn't give out the parts of a date that's half typed. A blank start means now.
 pub type DateAnswer = blank | half_typed | at(Moment)
 
 pub fn Worksheet.has(self, layer: Layer) -> Bool { not @left_out.has(layer) }
@@ -92,9 +94,15 @@ pub fn Worksheet.set_date(edit self, field: DateField, answer: DateAnswer) {
   }
 }
 
+// Sets a deadline that's the page's own choice.
+pub fn Worksheet.choose_deadline(edit self, due: Moment) {
+  @set_date(:deadline, :at(due))
+  @is_deadline_typed = false
+}
+
 // Whether the deadline has passed, and is the page's to move.
 pub fn Worksheet.needs_renewal(self, now: Moment) -> Bool {
-  not @is_deadline_typed and @deadline is some(due) and due <= now
+  not @is_deadline_typed and @date(:deadline) is :at(due) and due <= now
 }
 
 pub fn Worksheet.set_has(edit self, layer: Layer, is_in_shot: Bool) {
@@ -104,70 +112,6 @@ pub fn Worksheet.set_has(edit self, layer: Layer, is_in_shot: Bool) {
 
   @left_out.retain(other => other != layer)
   if not is_in_shot { @left_out.push(layer) }
-}
-
-// Takes back a start over, which put `fresh` in place of `before`. An answer that has been changed
-// since then stays as it is.
-pub fn Worksheet.undone(self, before: Worksheet, fresh: Worksheet) -> Worksheet {
-  // The specks' amount and what they do are two answers, and neither depends on the other.
-  claim every layer, seen in @sightings {
-    is_undone(result.sighting(layer), seen, before.sighting(layer), fresh.sightings.get(layer))
-  }
-
-  var sheet = before
-  for layer in Layer.all {
-    if @has(layer) != fresh.has(layer) { sheet.set_has(layer, @has(layer)) }
-  }
-
-  for layer, grain in @grains {
-    if fresh.grain(layer) != grain { sheet.grains[layer] = grain }
-  }
-
-  for layer, reach in @reaches {
-    if fresh.reaches.get(layer) != reach { sheet.reaches[layer] = reach }
-  }
-
-  for layer, seen in @sightings {
-    invariant every other, its in @sightings {
-      if _rest.has(other) {
-        sheet.sighting(other) == before.sighting(other)
-      } else {
-        is_undone(sheet.sighting(other), its, before.sighting(other), fresh.sightings.get(other))
-      }
-    }
-
-    // The amount is asked first, so a layer that had no sighting has had that chosen, even as None.
-    if fresh.sightings.get(layer)?.amount != seen.amount {
-      sheet.sightings[layer] = Sighting { ..sheet.sighting(layer), amount: seen.amount }
-    }
-
-    if fresh.sighting(layer).motion != seen.motion {
-      sheet.sightings[layer] = Sighting { ..sheet.sighting(layer), motion: seen.motion }
-    }
-  }
-
-  if @moves_samples != fresh.moves_samples { sheet.moves_samples = @moves_samples }
-  for layer, cap in @caps {
-    if fresh.caps.get(layer) != cap { sheet.caps[layer] = cap }
-  }
-
-  for field, text in @typed {
-    if fresh.text(field) != text { sheet.typed[field] = text }
-  }
-
-  if @date(:start) != fresh.date(:start) { sheet.set_date(:start, @date(:start)) }
-  if @date(:deadline) != fresh.date(:deadline) or @is_deadline_typed != fresh.is_deadline_typed {
-    sheet.set_date(:deadline, @date(:deadline))
-    sheet.is_deadline_typed = @is_deadline_typed
-  }
-
-  sheet
-}
-
-spec fn is_undone(after: Sighting, since: Sighting, before: Sighting, fresh: Sighting?) -> Bool {
-  after.amount == (if since.amount == fresh?.amount { before.amount } else { since.amount })
-    and after.motion
-      == (if since.motion == (fresh?.motion else :unknown) { before.motion } else { since.motion })
 }
 
 // The layers that have been matched to a swatch so far.
@@ -319,14 +263,20 @@ fn Worksheet.pass(self, layer: Layer) -> Pass? {
 }
 
 fn Worksheet.farm(self, now: Moment) -> Farm? {
-  if @is_start_half_typed or @is_deadline_half_typed { return none }
+  :at(deadline) = @date(:deadline) else return none
+  start = match @date(:start) {
+    :blank => now
+    :half_typed => return none
+    :at(typed) => max(typed, now)
+  }
+
   Farm {
     frames: try @number(:frames),
     machines: try @number(:machines),
     budget_ms: try @number(:hours),
     reserve: try @number(:reserve),
-    start: max(@start else now, now),
-    deadline: try @deadline,
+    start,
+    deadline,
   }
 }
 

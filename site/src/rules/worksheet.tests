@@ -1,5 +1,4 @@
 import ./example
-import ./specks { Amount, Motion }
 
 const now = Moment.from_seconds(1_800_000_000)
 
@@ -64,118 +63,14 @@ test "there's a shot exactly when there are no gaps, and a worksheet can be save
   expect json.try_decode<Worksheet>(json.encode(sheet)) == sheet
 }
 
-test "undoing a start over, with nothing changed since, brings back just what was there" (
-  before: Worksheet,
-) {
-  for fresh in [blank(), full()] { expect fresh.undone(before, fresh) == before }
-}
-
-test "undoing a start over keeps a switch or a cap that was set since, and brings back the rest" {
-  var before = full(), since = blank()
-  before.caps[:fog] = :trace
-  before.caps[:skin] = :invisible
-  before.caps[:glass] = :as_tested
-  since.moves_samples = true
-  since.caps[:fog] = :uncapped
-  since.caps[:skin] = :mild
-  sheet = since.undone(before, blank())
-  expect sheet.moves_samples
-  expect [Layer.fog, :skin, :glass].map(it => sheet.cap(it)) == [:uncapped, :mild, :as_tested]
-}
-
-test "a stray key that was rubbed out doesn't keep its field from coming back" {
-  var sheet = blank()
-  sheet.typed[:frames] = ""
-  expect sheet.undone(full(), blank()) == full()
-}
-
-// One for each question that the page asks. Two layers are enough, and make answers overlap.
-type Asked = Layer where it == :glass or it == :fog
-
-type Answer =
-  | has(Asked, Bool)
-  | grain(Asked, Grain)
-  | reach(Asked, Reach)
-  | cap(Asked, Cap)
-  | amount(Asked, Amount)
-  | motion(Asked, Motion)
-  | samples(Asked, u8)
-  | frames(u8)
-  | switch(Bool)
-  | date(DateField, DateAnswer)
-
-fn give(edit sheet: Worksheet, answer: Answer) {
-  match answer {
-    :has(layer, is_in) => sheet.set_has(layer, is_in)
-    :grain(layer, grain) => sheet.grains[layer] = grain
-    :reach(layer, reach) => sheet.reaches[layer] = reach
-    :cap(layer, cap) => sheet.caps[layer] = cap
-    :amount(layer, amount) => sheet.sightings.get_or_insert(layer, Sighting {}).amount = amount
-
-    // The page asks this only of a layer that has specks.
-    :motion(layer, motion) => if sheet.sighting(layer).amount != :no_specks {
-      sheet.sightings[layer].motion = motion
-    }
-    :samples(layer, count) => sheet.typed[:samples(layer)] = "{count}"
-    :frames(count) => sheet.typed[:frames] = "{count}"
-    :switch(is_on) => sheet.moves_samples = is_on
-    :date(field, given) => sheet.set_date(field, given)
+test "dates are read from a save with or without their flags, and a flag outranks its moment" {
+  dates = `"start":"2027-01-15T08:00:00.000Z","deadline":null`
+  for (flags, start, deadline) in [
+    ("", DateAnswer.at(now), DateAnswer.blank),
+    (`,"is_start_half_typed":true`, :half_typed, :blank),
+    (`,"is_deadline_half_typed":true`, :at(now), :half_typed),
+  ] {
+    sheet = json.decode<Worksheet>("\{{dates}{flags}}")
+    expect sheet.date(:start) == start and sheet.date(:deadline) == deadline
   }
-}
-
-// What the page shows for each question.
-fn shown(sheet: Worksheet) -> List<Text> {
-  var answers: List<Text> = [sheet.text(:frames), "{sheet.moves_samples}"]
-  for field in DateField.all {
-    answers.push(match sheet.date(field) {
-      :blank => ""
-      :half_typed => "?"
-      :at(moment) => "{moment}"
-    })
-  }
-
-  for layer in [Layer.glass, :fog] {
-    answers.extend([
-      "{sheet.has(layer)}",
-      sheet.grain(layer)?.name else "",
-      sheet.reach(layer).name,
-      sheet.cap(layer).name,
-      sheet.sighting(layer).amount.name,
-      sheet.sighting(layer).motion.name,
-      sheet.text(:samples(layer)),
-    ])
-  }
-
-  answers
-}
-
-test "undoing a start over keeps each answer that was changed since, and brings back each other" (
-  earlier: List<Answer>,
-  later: List<Answer>,
-) {
-  for fresh in [blank(), full()] {
-    var before = full()
-    before.sightings[:fog] = Sighting { amount: :many, motion: :moving }
-    before.sightings[:glass] = Sighting { amount: :few, motion: :still }
-    for answer in earlier { give(edit before, answer) }
-
-    // This gives only answers that change something, and to other than what Start over left.
-    var since = copy fresh, expected = shown(before)
-    for answer in later {
-      var next = copy since
-      give(edit next, answer)
-      (was, is_now) = (shown(since), shown(next))
-      question = List.filled_by(was.size, i => was[i] != is_now[i]).find(true) else continue
-      if is_now[question] == shown(fresh)[question] { continue }
-      (since, expected[question]) = (next, is_now[question])
-    }
-
-    expect shown(since.undone(before, fresh)) == expected
-  }
-}
-
-test "specks that were said to be None since a start over stay so" {
-  var since = blank()
-  give(edit since, :amount(:glass, :no_specks))
-  expect since.undone(full(), blank()).diagnoses().is_empty()
 }

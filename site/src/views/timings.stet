@@ -67,7 +67,7 @@ view FarmForm() {
       />
       // The keys keep the parts of a half-typed date from showing in the other shot.
       <DateEntry field={:start} key={desk.is_example}>
-        if desk.sheet.start is some(start) and start < desk.now {
+        if desk.sheet.date(:start) is :at(start) and start < desk.now {
           "That has passed, so the plan starts now."
         } else {
           "Leave it blank to start now."
