@@ -1,12 +1,7 @@
 import random
+import ./helpers { counts, now, one_frame_of, plan_of, tested }
 import ./layers { Cap, Grain, Layer, Reach }
 import ./pass { hour_ms, max_samples, max_test_ms }
-
-const midnight = Moment.from_seconds(1_800_057_600)
-
-fn tested(layer: Layer, grain: Grain, test_samples: Int, seconds: Int) -> Pass {
-  Pass { layer, grain, reach: :all_over, test_samples, test_ms: seconds * 1000 }
-}
 
 // The test frame takes 50 s. With 100 frames, each farm hour gives a frame 36 s.
 fn shot_with(hours: Int, machines: Int = 10, window: Duration = 1000h, reserve: Int = 0) -> Shot {
@@ -21,21 +16,17 @@ fn shot_with(hours: Int, machines: Int = 10, window: Duration = 1000h, reserve: 
       machines,
       budget_ms: hours * hour_ms,
       reserve,
-      start: midnight,
-      deadline: midnight + window,
+      start: now,
+      deadline: now + window,
     },
   }
 }
 
-fn planned(shot: Shot) -> Plan { Plan.of(shot) else panic("the shot has a plan") }
-
-fn counts(shot: Shot) -> List<Int> { planned(shot).counts.map(it => it.samples) }
-
 test "the hours go to the grainy layers, and not to the clean one" {
-  plan = planned(shot_with(5))
+  plan = plan_of(shot_with(5))
   expect counts(plan.shot) == [10, 50, 100]
   expect plan.farm_ms() == 5 * hour_ms
-  expect plan.finish() == midnight + 30m
+  expect plan.finish() == now + 30m
   expect plan.shot.grain().is_near(8.944, 0.001) and plan.grain().is_near(3.098, 0.001)
   expect plan.shot.farm.limit() == :hours
 }
@@ -52,22 +43,18 @@ test "a deadline limits the plan, however many hours there are" {
 }
 
 test "a last round that leaves machines idle takes as long as any other" {
-  expect planned(shot_with(5, machines: 99)).finish() == midnight + 6m
-  expect planned(shot_with(5, machines: 5000)).finish() == midnight + 3m
+  expect plan_of(shot_with(5, machines: 99)).finish() == now + 6m
+  expect plan_of(shot_with(5, machines: 5000)).finish() == now + 3m
 }
 
 test "hours aren't spent on grain that can't be seen" {
-  plan = planned(shot_with(5000))
+  plan = plan_of(shot_with(5000))
   expect counts(plan.shot) == [10, 640, 2560]
   expect plan.is_saturated() and plan.farm_ms() < 90 * hour_ms
 }
 
 test "if the test's settings don't fit, the clean layer is cut first" {
   expect counts(shot_with(1)) == [3, 10, 10]
-}
-
-fn one_frame_of(passes: [Pass], frame_ms: Int) -> Shot {
-  Shot { passes, setup_ms: 0, farm: Farm { ..shot_with(1).farm, frames: 1, budget_ms: frame_ms } }
 }
 
 // Losing ten of the bounce light's samples leaves 12.4% of grain, and one of the fog's 17.2%.
@@ -85,12 +72,12 @@ test "a few cheap samples don't use up the time for a dear one that helps far mo
 // The frame has 205 s for samples of a second each.
 fn lopsided(direct: Cap = :uncapped, fog: Cap = :uncapped, frame_ms: Int = 205_000) -> Shot {
   passes = [
-    Pass { ..tested(:direct, :clean, 100, 100), cap: direct },
-    tested(:bounce, :faint, 100, 100),
-    Pass { ..tested(:fog, :heavy, 4, 4), cap: fog },
+    tested(:direct, :clean, 100, cap: direct),
+    tested(:bounce, :faint, 100),
+    tested(:fog, :heavy, 4, cap: fog),
   ]
 
-  one_frame_of(passes, frame_ms).switched()
+  one_frame_of(passes, frame_ms, moves_samples: true)
 }
 
 test "with the switch on, a clean layer pays for the fog, whether or not the test's settings fit" {
@@ -125,7 +112,7 @@ test "what a farm says that it needs is just enough" (given: Farm, frame_ms: u16
   if frame_ms == 0 { return }
   budget_ms = Int(given.budget_needed_ms(frame_ms))
   window = Duration.from_ms(Int(given.window_needed_ms(frame_ms)))
-  enough = Farm { ..given, budget_ms, start: midnight, deadline: midnight + window }
+  enough = Farm { ..given, budget_ms, start: now, deadline: now + window }
   expect enough.allowance_ms() == frame_ms
   expect Farm { ..enough, deadline: enough.deadline - 1ms }.allowance_ms() < frame_ms
   if budget_ms > 1 {
@@ -159,8 +146,8 @@ test "dealing the frames out to the machines finishes when the plan says" (
   if frames == 0 or machines == 0 { return }
   var shot = shot_with(20, machines: machines)
   shot.farm.frames = frames
-  plan = planned(shot)
-  var busy_until = List.filled(machines, midnight)
+  plan = plan_of(shot)
+  var busy_until = List.filled(machines, now)
   for frame in 0..Int(frames) {
     busy_until[frame % machines] += Duration.from_ms(plan.frame_ms())
   }
@@ -213,7 +200,7 @@ fn allowed(drawn: Drawn, is_cut: Bool, moves: Bool) -> (Int, Int) {
   (least, most)
 }
 
-fn plan_of(layers: [Drawn; 3], frame_ms: Int, moves: Bool) -> Plan? {
+fn drawn_plan(layers: [Drawn; 3], frame_ms: Int, moves: Bool) -> Plan? {
   passes = List.filled_by(3, i => Pass {
     layer: Layer.all[i],
     grain: layers[i].grain,
@@ -223,12 +210,12 @@ fn plan_of(layers: [Drawn; 3], frame_ms: Int, moves: Bool) -> Plan? {
     cap: layers[i].cap,
   })
 
-  Plan.of(Shot { ..one_frame_of(passes, frame_ms), moves_samples: moves })
+  Plan.of(one_frame_of(passes, frame_ms, moves_samples: moves))
 }
 
 // It's none only if the caps leave no plan to be found.
 fn noise_of(layers: [Drawn; 3], frame_ms: Int, moves: Bool) -> F64? {
-  plan = plan_of(layers, frame_ms, moves) else {
+  plan = drawn_plan(layers, frame_ms, moves) else {
     expect moves and least_noise(layers, frame_ms, moves) is none
     return none
   }
@@ -324,11 +311,11 @@ test "turning the switch on never adds grain, if the plan with it off keeps ever
   layers: [Drawn; 3],
   frame_ms: FrameMs,
 ) {
-  off = plan_of(layers, frame_ms, false) else panic("one sample each fits")
+  off = drawn_plan(layers, frame_ms, false) else panic("one sample each fits")
   var kept = copy layers
   for i, count in off.counts {
     if not plainly_keeps_cap(layers[i], count.samples) { kept[i].cap = :uncapped }
   }
 
-  expect plan_of(kept, frame_ms, true) is some(on) and on.grain() <= off.grain()
+  expect drawn_plan(kept, frame_ms, true) is some(on) and on.grain() <= off.grain()
 }

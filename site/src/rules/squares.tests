@@ -1,36 +1,10 @@
 import random
 import ./farm { Farm }
+import ./helpers { counts, now, one_frame_of, plan_of, tested }
 import ./layers { Cap, Grain, Layer, Reach }
 
-const midnight = Moment.from_seconds(1_800_057_600)
-
-// Its samples take a second each.
-fn tested(layer: Layer, grain: Grain, test_samples: Int, cap: Cap = :uncapped) -> Pass {
-  Pass { layer, grain, reach: :all_over, test_samples, test_ms: 1000 * test_samples, cap }
-}
-
-// The switch is on if any layer has a cap.
-fn one_frame_of(passes: [Pass], seconds: Int) -> Shot {
-  Shot {
-    passes,
-    setup_ms: 0,
-    farm: Farm {
-      frames: 1,
-      machines: 1,
-      budget_ms: 1000 * seconds,
-      reserve: 0,
-      start: midnight,
-      deadline: midnight + 1000h,
-    },
-    moves_samples: passes.any(it => it.cap != :uncapped),
-  }
-}
-
-fn planned(shot: Shot) -> Plan { Plan.of(shot) else panic("the shot has a plan") }
-fn counts(shot: Shot) -> List<Int> { planned(shot).counts.map(it => it.samples) }
-
 fn roots(shot: Shot) -> List<Int> {
-  squares = Squares.of(planned(shot)) else return []
+  squares = Squares.of(plan_of(shot)) else return []
   squares.layers.map(it => it.root)
 }
 
@@ -46,8 +20,8 @@ test "every count has its nearest root" {
 // The fog stops at 32 samples, and its nearest setting takes 36.
 test "a setting is rounded up only if the hours, the deadline and the reserve allow it" {
   fog = [tested(:fog, :trace, 8)]
-  expect counts(one_frame_of(fog, 35)) == [32]
-  expect roots(one_frame_of(fog, 36)) == [6] and roots(one_frame_of(fog, 35)) == [5]
+  expect counts(one_frame_of(fog, 35_000)) == [32]
+  expect roots(one_frame_of(fog, 36_000)) == [6] and roots(one_frame_of(fog, 35_000)) == [5]
   for (reserve, budget_ms, window, root) in [
     (0, 99_000, 36s, 6),
     (0, 99_000, 35s, 5),
@@ -55,8 +29,8 @@ test "a setting is rounded up only if the hours, the deadline and the reserve al
     (50, 71_999, 72s, 5),
     (50, 72_000, 71s, 5),
   ] {
-    var shot = one_frame_of(fog, 1)
-    shot.farm = Farm { ..shot.farm, reserve, budget_ms, deadline: midnight + window }
+    var shot = one_frame_of(fog, 1000)
+    shot.farm = Farm { ..shot.farm, reserve, budget_ms, deadline: now + window }
     expect roots(shot) == [root]
   }
 }
@@ -64,29 +38,29 @@ test "a setting is rounded up only if the hours, the deadline and the reserve al
 test "if there's time to round up only one layer, it's the one that helps more" {
   dim = Pass { ..tested(:glass, :trace, 8), reach: :tenth }
   bright = tested(:fog, :trace, 8)
-  expect counts(one_frame_of([dim, bright], 71)) == [32, 32]
-  expect roots(one_frame_of([dim, bright], 71)) == [5, 6]
-  expect roots(one_frame_of([bright, dim], 71)) == [6, 5]
-  expect roots(one_frame_of([dim, bright], 72)) == [6, 6]
+  expect counts(one_frame_of([dim, bright], 71_000)) == [32, 32]
+  expect roots(one_frame_of([dim, bright], 71_000)) == [5, 6]
+  expect roots(one_frame_of([bright, dim], 71_000)) == [6, 5]
+  expect roots(one_frame_of([dim, bright], 72_000)) == [6, 6]
 }
 
 test "a clean layer isn't rounded up past its test" {
-  expect roots(one_frame_of([tested(:direct, :clean, 80)], 999)) == [8]
-  expect roots(one_frame_of([tested(:direct, :clean, 81)], 999)) == [9]
+  expect roots(one_frame_of([tested(:direct, :clean, 80)], 999_000)) == [8]
+  expect roots(one_frame_of([tested(:direct, :clean, 81)], 999_000)) == [9]
 }
 
 // Mild needs 29 samples, which is nearest to a setting of 5.
 test "a layer is rounded up to keep its cap, even if another has to pay for it" {
   passes = [Pass { ..tested(:skin, :heavy, 4, cap: :mild), reach: :tenth }, tested(:fog, :heavy, 4)]
-  expect counts(one_frame_of(passes, 45)) == [29, 16]
-  expect roots(one_frame_of(passes, 45)) == [6, 3]
-  expect roots(one_frame_of(passes, 37)) == [6, 1]
-  expect roots(one_frame_of(passes, 36)).is_empty()
+  expect counts(one_frame_of(passes, 45_000, moves_samples: true)) == [29, 16]
+  expect roots(one_frame_of(passes, 45_000, moves_samples: true)) == [6, 3]
+  expect roots(one_frame_of(passes, 37_000, moves_samples: true)) == [6, 1]
+  expect roots(one_frame_of(passes, 36_000, moves_samples: true)).is_empty()
 }
 
 fn beside_skin(fog: Grain, cap: Cap, seconds: Int) -> Shot {
   passes = [tested(:bounce, :faint, 4), tested(:skin, :heavy, 4, cap: cap), tested(:fog, fog, 4)]
-  Shot { ..one_frame_of(passes, seconds), moves_samples: true }
+  one_frame_of(passes, 1000 * seconds, moves_samples: true)
 }
 
 // The only choice that fits is 1, 6 and 3, whose noise is 30.2, where these have 27.1.
@@ -109,17 +83,17 @@ test "if the two searches tie, the settings are those from stepping up" {
 
 test "there are no settings if a cap needs a square that its layer can't have" {
   for pass in [tested(:direct, :clean, 50), tested(:fog, :heavy, 99_857)] {
-    shot = one_frame_of([Pass { ..pass, cap: :as_tested }], 999_999)
+    shot = one_frame_of([Pass { ..pass, cap: :as_tested }], 999_999_000, moves_samples: true)
     expect roots(shot).is_empty() and roots(shot.switched()).size == 1
   }
 }
 
 test "settings that square to the plan's counts have the plan's figures" {
-  var shot = one_frame_of([tested(:direct, :clean, 9), tested(:fog, :heavy, 4)], 999_999)
+  var shot = one_frame_of([tested(:direct, :clean, 9), tested(:fog, :heavy, 4)], 999_999_000)
   shot.setup_ms = 1234
   shot.passes[1] = Pass { ..shot.passes[1], reach: :quarter, test_ms: 4321 }
   shot.farm = Farm { ..shot.farm, frames: 10, machines: 3 }
-  plan = planned(shot)
+  plan = plan_of(shot)
   squares = Squares.of(plan) else panic("it has no caps")
   expect squares.layers.map(it => it.samples()) == counts(shot)
   expect (squares.grain(), squares.farm_ms(), squares.finish())
@@ -142,7 +116,8 @@ fn is_allowed(shot: Shot, settings: [Int]) -> Bool {
   total_ms <= shot.farm.budget_ms
 }
 
-fn small_shot(seed: Int) -> Shot {
+// Three layers with few samples. The switch is on if any has a cap.
+fn drawn_shot(seed: Int) -> Shot {
   var rng = random.new(seed), passes = List<Pass>()
   for layer in Layer.all[..3] {
     test_samples = 1 + rng.below(12)
@@ -156,16 +131,17 @@ fn small_shot(seed: Int) -> Shot {
     })
   }
 
-  one_frame_of(passes, 3 + rng.below(78))
+  has_caps = passes.any(it => it.cap != :uncapped)
+  one_frame_of(passes, 1000 * (3 + rng.below(78)), moves_samples: has_caps)
 }
 
-// No small shot has time for a setting of 9.
+// No drawn shot has time for a setting of 9.
 test "the settings are the nearest if those are allowed, and there are none only if none are" {
   set_time_limit(120s)
   every_choice = List.filled_by(512, i => [1 + i % 8, 1 + i / 8 % 8, 1 + i / 64])
   var nearest_shots = 0, other_shots = 0, refused_shots = 0
   for seed in 0..2000 {
-    shot = small_shot(seed)
+    shot = drawn_shot(seed)
     if Plan.of(shot) is none { continue }
     (given, nearest) = (roots(shot), counts(shot).map(plain_nearest))
     if is_allowed(shot, nearest) {
@@ -215,7 +191,7 @@ test "no choice of settings near the roots is cleaner, with the switch on or off
   every_choice = List.filled_by(512, i => [1 + i % 8, 1 + i / 8 % 8, 1 + i / 64])
   var compared = 0, lowered = 0
   for seed in 0..2000 {
-    var shot = small_shot(seed)
+    var shot = drawn_shot(seed)
     shot.moves_samples = shot.moves_samples or seed % 2 == 0
     if Plan.of(shot) is none { continue }
     (given, planned_counts) = (roots(shot), counts(shot))

@@ -1,18 +1,16 @@
-import ./example
+import ./helpers { full_sheet }
 import ./layers { Cap, Grain, Reach }
 import ./specks { Amount, Motion }
 import ./worksheet { DateAnswer, DateField, blank }
 
-fn full() -> Worksheet { example.sheet(Moment.from_seconds(1_800_086_400)) }
-
 test "undoing a start over, with nothing changed since, brings back just what was there" (
   before: Worksheet,
 ) {
-  for fresh in [blank(), full()] { expect undone(fresh, before, fresh) == before }
+  for fresh in [blank(), full_sheet()] { expect undone(fresh, before, fresh) == before }
 }
 
 test "undoing a start over keeps a switch or a cap that was set since, and brings back the rest" {
-  var before = full(), since = blank()
+  var before = full_sheet(), since = blank()
   before.caps[:fog] = :trace
   before.caps[:skin] = :invisible
   before.caps[:glass] = :as_tested
@@ -27,7 +25,7 @@ test "undoing a start over keeps a switch or a cap that was set since, and bring
 test "a stray key that was rubbed out doesn't keep its field from coming back" {
   var sheet = blank()
   sheet.typed[:frames] = ""
-  expect undone(sheet, full(), blank()) == full()
+  expect undone(sheet, full_sheet(), blank()) == full_sheet()
 }
 
 // One for each question that the page asks. Two layers are enough, and make answers overlap.
@@ -94,8 +92,8 @@ test "undoing a start over keeps each answer that was changed since, and brings 
   earlier: List<Answer>,
   later: List<Answer>,
 ) {
-  for fresh in [blank(), full()] {
-    var before = full()
+  for fresh in [blank(), full_sheet()] {
+    var before = full_sheet()
     before.sightings[:fog] = Sighting { amount: :many, motion: :moving }
     before.sightings[:glass] = Sighting { amount: :few, motion: :still }
     for answer in earlier { give(edit before, answer) }
@@ -118,5 +116,5 @@ test "undoing a start over keeps each answer that was changed since, and brings 
 test "specks that were said to be None since a start over stay so" {
   var since = blank()
   give(edit since, :amount(:glass, :no_specks))
-  expect undone(since, full(), blank()).diagnoses().is_empty()
+  expect undone(since, full_sheet(), blank()).diagnoses().is_empty()
 }

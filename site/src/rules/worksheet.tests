@@ -1,11 +1,7 @@
-import ./example
-
-const now = Moment.from_seconds(1_800_000_000)
-
-fn full() -> Worksheet { example.sheet(now + 24h) }
+import ./helpers { full_sheet, now }
 
 test "a full worksheet is read into a shot" {
-  shot = full().shot(now) else panic("the example has no gaps")
+  shot = full_sheet().shot(now) else panic("the example has no gaps")
   expect shot.passes.last()
     == Pass { layer: :fog, grain: :heavy, reach: :all_over, test_samples: 4, test_ms: 12_000 }
   expect shot.test_ms() == 330_000
@@ -20,12 +16,12 @@ test "a full worksheet is read into a shot" {
 }
 
 test "a render can start later, but not in the past" {
-  expect Worksheet { ..full(), start: now + 1h }.farm(now)?.start == now + 1h
-  expect Worksheet { ..full(), start: now - 1h }.farm(now)?.start == now
+  expect Worksheet { ..full_sheet(), start: now + 1h }.farm(now)?.start == now + 1h
+  expect Worksheet { ..full_sheet(), start: now - 1h }.farm(now)?.start == now
 }
 
 test "a layer that's left out has no gaps, no blame, no specks and no time" {
-  var sheet = full()
+  var sheet = full_sheet()
   sheet.typed[:time(:glass)] = "soon"
   expect sheet.gaps() == [:entry(:time(:glass))] and sheet.diagnoses() == [(:glass, :firefly_swarm)]
   sheet.set_has(:glass, false)
@@ -45,7 +41,7 @@ type Slip =
 test "there's a shot exactly when there are no gaps, and a worksheet can be saved" (
   slips: List<Slip>,
 ) {
-  var sheet = full()
+  var sheet = full_sheet()
   for slip in slips {
     match slip {
       :leave_out(layer) => sheet.set_has(layer, false)

@@ -4,7 +4,7 @@ import ../rules/layers { Grain, Layer, Reach }
 import ../rules/planner
 
 fn tenths_in(grain: F64) -> Int { (10.0 * grain).round().to_int() else panic("it's small") }
-fn in_words(tenths: Int) -> Text { "{tenths / 10}.{tenths % 10}%" }
+fn as_percent(tenths: Int) -> Text { "{tenths / 10}.{tenths % 10}%" }
 
 // The second and third layers are often alike, so that they tie.
 fn drawn_plan(seed: Int) -> Plan {
@@ -41,7 +41,8 @@ test "the chart's sentence never offers fewer hours that leave a layer grainier,
         (tenths_in(F64(count.pass.grain.percent) / factor.sqrt()), tenths_in(count.grain()))
       if is_cheaper and even - own > furthest {
         furthest = even - own
-        expected = "leave {count.pass.layer.noun} at {in_words(even)}, against {in_words(own)} in"
+        expected =
+          "leave {count.pass.layer.noun} at {as_percent(even)}, against {as_percent(own)} in"
       }
     }
 

@@ -1,7 +1,7 @@
 import ../rules/farm { Farm, Reserve, max_farm_hours }
+import ../rules/helpers as rule_helpers { one_frame_of, plan_of, tested }
 import ../rules/layers { Cap, Grain, Layer, Reach }
 import ../rules/pass { Pass, hour_ms }
-import ../rules/shot { Shot }
 import ../rules/worksheet { Worksheet }
 import ./helpers { FewFrames, Hundredths, capped, counts_with }
 import ./summary
@@ -10,22 +10,13 @@ import ./summary
 type FewSamples = Int where 1 <= it <= 128
 type Answers = List<(Grain, Reach, FewSamples)> where 1 <= it.size <= 6
 
-// One frame, whose samples take a second each, with no deadline to speak of.
 fn plan_for(answers: Answers, budget_ms: Int = max_farm_hours * hour_ms) -> Plan? {
   var passes = List<Pass>()
   for i, (grain, reach, test_samples) in answers {
-    passes.push(Pass {
-      layer: Layer.all[i],
-      grain,
-      reach,
-      test_samples,
-      test_ms: 1000 * test_samples,
-    })
+    passes.push(Pass { ..tested(Layer.all[i], grain, test_samples), reach })
   }
 
-  start = Moment.from_seconds(1_800_057_600)
-  one_frame = Farm { frames: 1, machines: 1, budget_ms, reserve: 0, start, deadline: start + 1000h }
-  Plan.of(Shot { passes, setup_ms: 0, farm: one_frame })
+  Plan.of(one_frame_of(passes, budget_ms))
 }
 
 fn shown_grain(plan: Plan) -> F64 {
@@ -104,8 +95,6 @@ test "giving back the hours that a note names changes no count, and a hundredth 
   }
 }
 
-fn planned(shot: Shot) -> Plan { Plan.of(shot) else panic("the shot has a plan") }
-
 test "the switch is suggested for exactly a tenth of the grain, and not for less" (
   answers: Answers,
   minutes: u8,
@@ -114,7 +103,7 @@ test "the switch is suggested for exactly a tenth of the grain, and not for less
   expect (suggestion_for(plan, plan.grain() * 9.0 / 10.0) is not none) == (plan.grain() > 0.0)
   expect suggestion_for(plan, plan.grain() * 0.900_001) is none
 
-  moved = planned(plan.shot.switched())
+  moved = plan_of(plan.shot.switched())
   if beside(plan).suggestion is some(said) {
     expect said == "Moving samples between layers would leave {words.percent(moved.grain())} grain."
     expect moved.grain() < 0.900_001 * plan.grain()
@@ -124,16 +113,16 @@ test "the switch is suggested for exactly a tenth of the grain, and not for less
 }
 
 test "the suggestion goes by the caps that are remembered, and there's none if they don't fit" {
-  expect beside(planned(capped([:as_tested, :uncapped, :uncapped], "21.3").switched())).suggestion
+  expect beside(plan_of(capped([:as_tested, :uncapped, :uncapped], "21.3").switched())).suggestion
     == "Moving samples between layers would leave 3.5% grain."
-  expect beside(planned(capped([:uncapped, :uncapped, :trace]).switched())).suggestion is none
+  expect beside(plan_of(capped([:uncapped, :uncapped, :trace]).switched())).suggestion is none
 }
 
 // With the switch off, the fog has 254 samples and the bounce light 318, which leave 1.505%.
 test "caps that make the frame worse are warned of, even if the figures look the same" {
   var shot = capped([:as_tested, :uncapped, :trace], "67.7")
   shot.farm.deadline += 9h
-  said = beside(planned(shot))
+  said = beside(plan_of(shot))
   expect said.is_warning
   expect said.text.ends_with("grain slightly worse than the 1.5% with the switch off.")
 }
@@ -152,7 +141,7 @@ test "with the switch on, the note and what's copied say just what's true of the
   shot.farm.budget_ms = 360_000 * (8 + Int(tenths) % each(300, 3000))
   shot.farm.deadline += 99h
   plan = Plan.of(shot) else return
-  off = planned(shot.switched())
+  off = plan_of(shot.switched())
   Note { text: note, is_warning, suggestion } = beside(plan)
   expect suggestion is none and note.contains(words.percent(off.grain()))
   expect is_warning == (plan.grain() > off.grain() + 1e-9) and note.contains("worse") == is_warning
