@@ -2,7 +2,7 @@
 // random through the controls, and after each one reads back the whole page.
 import random
 import test_tabs { BrowserTab, css, open_tab, wait }
-import ./helpers { figures, inspect, open_with, small_shot }
+import ./helpers { copied, figures, inspect, nine, open_with, small_shot, switch }
 import ./words
 
 with test_tabs
@@ -22,8 +22,6 @@ type Step =
   | due_at(Pick)
   | switch_shot
   | reload
-
-const nine = Moment.from_seconds(1_803_891_600)
 
 // What's been said, kept apart from the page. `other` is the shot that isn't showing.
 data Model { said: Worksheet, other: Worksheet, shows_example: Bool = false }
@@ -103,7 +101,7 @@ fn take_step(tab: BrowserTab, edit model: Model, step: Step) {
       said.left_out = Layer.all.filter(it => if it == layer { was_in } else { not said.has(it) })
     }
     :flip_switch => {
-      tab.click("Move samples between layers")
+      tab.click(switch)
       said.moves_samples = not said.moves_samples
     }
     :cap(layer, cap) => if said.moves_samples and said.has(layer) {
@@ -128,7 +126,7 @@ fn expect_fields_show(tab: BrowserTab, said: Worksheet) {
     expect tab.value(words.field_name(field)) == said.text(field)
   }
 
-  expect tab.is_checked("Move samples between layers") == said.moves_samples
+  expect tab.is_checked(switch) == said.moves_samples
   expect tab.count(css(".caps select")) == if said.moves_samples { said.layers().size } else { 0 }
   for layer in said.layers() {
     expect not said.moves_samples or tab.value("{layer.label} cap") == said.cap(layer).name
@@ -224,8 +222,7 @@ fn expect_squares_show(tab: BrowserTab, said: Worksheet, plan: Plan) {
   expect warnings.size == if percent_in(grain) > percent_in(tested) { 1 } else { 0 }
   expect warnings.all(it => it.contains("the test frame's {tested}"))
 
-  tab.click("Copy the square roots")
-  text = tab.copied() else ""
+  text = copied(tab, "Copy the square roots")
   expect text.starts_with("Settings for a renderer that squares them\n{lines.join("\n")}\n")
   ending = warnings.map(it => "\n{it}").join("")
   expect text.ends_with("\nFrame's grain: {grain}\nFarm hours: {hours}\nFinishes: {finish}{ending}")
@@ -246,11 +243,10 @@ fn expect_page_shows(tab: BrowserTab, said: Worksheet) {
   expect_counts_keep_the_brief(said, counts, hours, finish)
   expect_squares_show(tab, said, planned)
 
-  tab.click("Copy the settings")
-  copied = (tab.copied() else "").lines().filter(line => line.starts_with("  "))
-  expect copied.size == counts.size
+  lines = copied(tab).lines().filter(line => line.starts_with("  "))
+  expect lines.size == counts.size
   for i, layer in said.layers() {
-    expect copied[i] == "  {layer.label}: {counts[i]} (was {tab.value("{layer.label} samples")})"
+    expect lines[i] == "  {layer.label}: {counts[i]} (was {tab.value("{layer.label} samples")})"
   }
 }
 

@@ -4,14 +4,19 @@ import ./desk { Saved }
 import ./rules/layers { Grain, Layer }
 import ./rules/worksheet { Worksheet }
 
+pub const switch = "Move samples between layers"
+
+// A test's clock starts just after this, which is 9:00 on March 1, 2027.
+pub const nine = Moment.from_seconds(1_803_891_600)
+
 // A shot that can be worked by hand. The test frame takes 50 s, of which 10 s is loading. Five farm
 // hours give each of the 100 frames 180 s, and the clean layer keeps its 20 s. That leaves 150 s
 // for samples of a second each, and the fog has twice the bounce light's grain, so they get 100
 // and 50.
 //
-// A test's clock starts at 9:00 on March 1, 2027, and the render starts at 10:00.
+// The render starts at 10:00.
 pub fn small_shot() -> Worksheet {
-  start = Moment.from_seconds(1_803_895_200)
+  start = nine + 1h
   var sheet = Worksheet { left_out: [:reflections, :glass, :skin], start, deadline: start + 2h }
   for (layer, grain, time) in [
     (Layer.direct, Grain.clean, "20"),
@@ -81,6 +86,14 @@ pub fn open_with(
 pub fn figures(tab: BrowserTab) -> List<Text> { tab.texts(css(".figures dd")) }
 pub fn planned(tab: BrowserTab) -> List<Text> { tab.texts(css(".samples")) }
 pub fn shares(tab: BrowserTab) -> List<Text> { tab.texts(css(".shares .amount")) }
+pub fn note(tab: BrowserTab) -> Text { tab.texts(css("#plan .note")).join("") }
+pub fn obstacle(tab: BrowserTab) -> Text { tab.texts(css("#plan .obstacle")).join("") }
+
+// Presses the button, and returns what it copied.
+pub fn copied(tab: BrowserTab, button: Str = "Copy the settings") -> Text {
+  tab.click(button)
+  tab.copied() else ""
+}
 
 // Moves the slider along until it says that it's at these hours.
 pub fn slide_to(tab: BrowserTab, hours: Str) {

@@ -1,9 +1,7 @@
-import ../helpers { lopsided_shot }
+import ../helpers { lopsided_shot, nine }
 import ../rules/layers { Layer }
 import ../rules/planner
 import ../rules/worksheet { Worksheet }
-
-const nine = Moment.from_seconds(1_803_891_600)
 
 // All that's said of the sheet's squared settings, apart from their figures.
 fn said_of(sheet: Worksheet) -> List<Text> {

@@ -1,11 +1,10 @@
 import test_tabs { BrowserTab, css, open_tab, role, wait }
-import ../helpers { figures, grain_in, open_with, planned, slide_to, small_shot }
+import ../helpers { copied, figures, grain_in, open_with, planned, slide_to, small_shot }
 
 with test_tabs
 
 fn copied_counts(tab: BrowserTab) -> List<Text> {
-  tab.click("Copy the settings")
-  (tab.copied() else "").lines().filter(line => line.starts_with("  ")).map(line => "{line.trim()}")
+  copied(tab).lines().filter(line => line.starts_with("  ")).map(line => "{line.trim()}")
 }
 
 fn is_trial(tab: BrowserTab) -> Bool { tab.count(css(".trial")) == 1 }

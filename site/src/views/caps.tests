@@ -1,14 +1,12 @@
-// The cases of the ticket that brought the switch and the caps.
+// Moving samples between layers, and the caps that limit it.
 import test_tabs { BrowserTab, css, open_blank_tab }
-import ../helpers { figures, inspect, lopsided_shot, open_with, planned, slide_to }
+import ../helpers {
+  copied, figures, inspect, lopsided_shot, note, obstacle, open_with, planned, slide_to, switch,
+}
 import ../rules/example
 
 with test_tabs
 
-const switch = "Move samples between layers"
-
-fn note(tab: BrowserTab) -> Text { tab.texts(css("#plan .note")).join("") }
-fn obstacle(tab: BrowserTab) -> Text { tab.texts(css("#plan .obstacle")).join("") }
 fn suggestion(tab: BrowserTab) -> Text { tab.texts(css("#plan .suggestion span")).join("") }
 fn is_warned(tab: BrowserTab) -> Bool { tab.count(css("#plan .note.warning")) == 1 }
 
@@ -16,13 +14,7 @@ fn has_no_plan(tab: BrowserTab) -> Bool {
   planned(tab).is_empty() and not tab.is_visible("Copy the settings")
 }
 
-// The counts, and then the frame's grain.
-fn outcome(tab: BrowserTab) -> List<Text> { planned(tab) + figures(tab)[..1] }
-
-fn copied(tab: BrowserTab) -> Text {
-  tab.click("Copy the settings")
-  tab.copied() else ""
-}
+fn counts_and_grain(tab: BrowserTab) -> List<Text> { planned(tab) + figures(tab)[..1] }
 
 fn open_switched_on() -> BrowserTab {
   tab = open_with(lopsided_shot())
@@ -32,12 +24,12 @@ fn open_switched_on() -> BrowserTab {
 
 test "the switch is suggested, and turning it on moves the clean layer's time to the fog" {
   tab = open_with(lopsided_shot(), example: example.sheet(Moment.from_seconds(1_804_000_000)))
-  expect outcome(tab) == ["100", "100", "5", "7.4%"] and not tab.is_visible("Fog cap")
+  expect counts_and_grain(tab) == ["100", "100", "5", "7.4%"] and not tab.is_visible("Fog cap")
   expect tab.texts(css(".suggestion span"))
     == List.filled(2, "Moving samples between layers would leave 2.8% grain.")
   tab.click(switch)
   for _ in 0..2 {
-    expect outcome(tab) == ["25", "100", "80", "2.8%"] and figures(tab)[4] == "11:45 AM"
+    expect counts_and_grain(tab) == ["25", "100", "80", "2.8%"] and figures(tab)[4] == "11:45 AM"
     expect note(tab)
       == "The farm hours are the limit, so a later deadline wouldn't help. With the switch off, the frame's grain would be 7.4%. Samples are lowered in the direct light (0.9% grain)."
     expect suggestion(tab) == "" and not is_warned(tab) and tab.is_checked(switch)
@@ -52,9 +44,9 @@ test "the switch is suggested, and turning it on moves the clean layer's time to
 
 test "samples are moved even where the test's settings don't fit" {
   tab = open_with(lopsided_shot("16.9"))
-  expect outcome(tab) == ["60", "100", "4", "8.3%"]
+  expect counts_and_grain(tab) == ["60", "100", "4", "8.3%"]
   tab.click(switch)
-  expect outcome(tab) == ["20", "80", "64", "3.2%"] and not is_warned(tab)
+  expect counts_and_grain(tab) == ["20", "80", "64", "3.2%"] and not is_warned(tab)
   expect note(tab)
     == "The test's own settings don't fit, and would take 20.9 farm hours. With the switch off, the frame's grain would be 8.3%. Samples are lowered in the direct light (1.0% grain) and the bounce light (2.2% grain)."
 }
@@ -62,10 +54,10 @@ test "samples are moved even where the test's settings don't fit" {
 test "a cap holds a layer up, is copied, and is remembered while the switch is off" {
   tab = open_switched_on()
   tab.type("Direct light cap", "Invisible (0.5%)")
-  expect outcome(tab) == ["50", "86", "69", "2.9%"]
+  expect counts_and_grain(tab) == ["50", "86", "69", "2.9%"]
   tab.type("Direct light cap", "As tested")
   tab.type("Farm hours", "21.3")
-  expect outcome(tab) == ["100", "60", "48", "3.5%"]
+  expect counts_and_grain(tab) == ["100", "60", "48", "3.5%"]
   expect copied(tab) == """
     Samples per pixel
       Direct light: 100 (was 100)
@@ -77,7 +69,7 @@ test "a cap holds a layer up, is copied, and is remembered while the switch is o
     Expected to finish Mar 1, 2027, 11:47 AM.
     """
   tab.click(switch)
-  expect outcome(tab) == ["100", "100", "8", "6.0%"] and not copied(tab).contains("cap")
+  expect counts_and_grain(tab) == ["100", "100", "8", "6.0%"] and not copied(tab).contains("cap")
   expect suggestion(tab) == "Moving samples between layers would leave 3.5% grain."
 }
 
@@ -89,7 +81,7 @@ test "a cap that doesn't fit asks for just enough, and then comes before the fra
       == "The cap on the fog doesn't fit. That would take 26.3 farm hours and a deadline 2 h 12 min after the start."
   tab.type("Farm hours", "26.3")
   tab.type("Deadline", "2027-03-01T12:12")
-  expect outcome(tab) == ["1", "1", "256", "20.6%"] and is_warned(tab)
+  expect counts_and_grain(tab) == ["1", "1", "256", "20.6%"] and is_warned(tab)
   expect note(tab)
     .contains("Your caps make the frame's grain worse than the 2.9% with the switch off.")
   tab.type("Farm hours", "26.29")
@@ -133,7 +125,7 @@ test "a cap that needs too many samples gives no plan, but only while its layer 
   expect has_no_plan(tab) and obstacle(tab) == "The cap on the fog needs over 100,000 samples."
   inspect(tab, :fog)
   tab.click("In this shot")
-  expect outcome(tab) == ["41", "164", "1.7%"]
+  expect counts_and_grain(tab) == ["41", "164", "1.7%"]
   expect not tab.is_visible("Fog cap") and not copied(tab).contains("cap")
   tab.click("In this shot")
   expect tab.value("Fog cap") == "invisible" and has_no_plan(tab)

@@ -1,5 +1,8 @@
 import test_tabs { BrowserTab, css, open_tab, wait }
-import ../helpers { figures, inspect, magnified_grain_in, open_with, planned, small_shot }
+import ../helpers {
+  copied, figures, inspect, magnified_grain_in, note, obstacle, open_with, planned, shot_of,
+  small_shot,
+}
 import ../rules/layers { Grain, Layer }
 import ../rules/specks { Sighting }
 import ../rules/worksheet { Worksheet }
@@ -10,27 +13,8 @@ fn column(tab: BrowserTab, number: Int) -> List<Text> {
   tab.texts(css(".settings tbody tr > :nth-child({number})"))
 }
 
-fn note(tab: BrowserTab) -> Text { tab.texts(css("#plan .note")).join("") }
-fn obstacle(tab: BrowserTab) -> Text { tab.texts(css("#plan .obstacle")).join("") }
-
 fn together(figure: Str, spare: Str) -> Text {
   "No layer has visible grain by itself, but together they leave {figure}. The plan stops there, and {spare} hours are yours to give back."
-}
-
-// A shot of these layers alone, which all light the whole frame.
-fn alike(layers: [Layer], grain: Grain, samples: Str, time: Str, window: Duration) -> Worksheet {
-  var sheet = worksheet.blank()
-  sheet.left_out = Layer.all.filter(it => not layers.has(it))
-  sheet.start = small_shot().start
-  sheet.deadline = sheet.start.map(it => it + window)
-  for layer in layers {
-    sheet.grains[layer] = grain
-    sheet.reaches[layer] = :all_over
-    sheet.typed[:samples(layer)] = samples
-    sheet.typed[:time(layer)] = time
-  }
-
-  sheet
 }
 
 test "the table has each layer's samples, grain and time" {
@@ -104,8 +88,7 @@ test "each layer with specks gets its own diagnosis, on the page and in what's c
     "Direct light: specks that are part of the scene. Sampling didn't make these. Look for a hot pixel in a texture or the sky map, a pinhole in a mesh, or a real glint.",
     "Fog: a swarm of fireflies. Look for a small lamp inside the fog, and give it a larger radius. Then clamp what's left at about 10.",
   ]
-  tab.click("Copy the settings")
-  expect (tab.copied() else "").contains("(was 10)\n{remedies.join("\n")}\n100 frames")
+  expect copied(tab).contains("(was 10)\n{remedies.join("\n")}\n100 frames")
 }
 
 test "a layer that's called clean loses its extra samples at once, even with specks" {
@@ -141,20 +124,16 @@ test "the example with hours to spare owns up to the grain that its layers leave
 }
 
 test "six faint layers leave more than a trace" {
-  var sheet = alike(Layer.all, :faint, samples: "16", time: "10", window: 48h)
-  sheet.typed[:frames] = "120"
-  sheet.typed[:machines] = "20"
-  sheet.typed[:hours] = "5000"
+  var sheet = shot_of(120, "5000", Layer.all.map(layer => (layer, Grain.faint, 16, 10)))
+  sheet.typed[:reserve] = "10"
   tab = open_with(sheet)
   expect planned(tab) == List.filled(6, "256")
   expect figures(tab)[0] == "1.2%" and note(tab) == together("1.2%", "4,964.44")
 }
 
 test "one layer with all the samples that it can use leaves no grain to see" {
-  var sheet = alike([:fog], :heavy, samples: "4", time: "12", window: 24h)
-  sheet.typed[:frames] = "10"
-  sheet.typed[:machines] = "10"
-  sheet.typed[:hours] = "100"
+  var sheet = shot_of(10, "100", [(:fog, :heavy, 4, 12)])
+  sheet.typed[:reserve] = "10"
   tab = open_with(sheet)
   expect planned(tab) == ["1,024"] and figures(tab)[0] == "0.5%"
   expect note(tab) == "No grain is left to see, so 90.51 hours are yours to give back."
@@ -215,8 +194,7 @@ test "the settings can be copied" {
   tab = open_with(small_shot())
   tab.click("A few")
   tab.click("They move")
-  tab.click("Copy the settings")
-  expect tab.copied() == """
+  expect copied(tab) == """
     Samples per pixel
       Direct light: 10 (was 10)
       Bounce light: 50 (was 10)

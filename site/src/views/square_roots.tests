@@ -1,28 +1,24 @@
-// The cases of the ticket that brought the square roots, and where they meet the older rules.
+// The passage for a renderer that squares its settings, and what its button copies.
 import test_tabs { BrowserTab, css, open_blank_tab, open_tab }
-import ../helpers { figures, inspect, lopsided_shot, open_with, planned, shot_of, slide_to }
+import ../helpers {
+  copied, figures, inspect, lopsided_shot, open_with, planned, shot_of, slide_to, switch,
+}
 import ../rules/layers { Grain, Layer }
 
 with test_tabs
 
 const heading = "If your renderer squares its settings"
 const button = "Copy the square roots"
-const switch = "Move samples between layers"
 
 fn lines(tab: BrowserTab) -> List<Text> { tab.texts(css(".square-roots li")) }
 fn settings(tab: BrowserTab) -> List<Text> { lines(tab).map(setting_in) }
-fn outcome(tab: BrowserTab) -> List<Text> { tab.texts(css(".square-roots dd")) }
+fn squared_figures(tab: BrowserTab) -> List<Text> { tab.texts(css(".square-roots dd")) }
 fn departures(tab: BrowserTab) -> Text { tab.texts(css(".departures")).join("") }
 fn warning(tab: BrowserTab) -> Text { tab.texts(css(".square-roots .warning")).join("") }
 
 fn setting_in(line: Str) -> Text {
   (_, some(rest)) = line.cut_text(": ") else panic("it names its layer")
   rest.cut(' ').0
-}
-
-fn copied(tab: BrowserTab, label: Str = button) -> Text {
-  tab.click(label)
-  tab.copied() else ""
 }
 
 fn was_copied(tab: BrowserTab) -> Bool {
@@ -34,14 +30,14 @@ fn set_deadline(tab: BrowserTab, deadline: Str) {
   tab.press("enter")
 }
 
-test "the passage replaces the advice to round down" {
+test "the passage has each setting and their figures, and nothing says to round down" {
   tab = open_with(lopsided_shot())
   expect planned(tab) == ["100", "100", "5"] and figures(tab)[0] == "7.4%"
   expect tab.is_visible(heading) and departures(tab) == ""
   expect lines(tab)
     == ["Direct light: 10 (100 samples)", "Bounce light: 10 (100 samples)", "Fog: 2 (4 samples)"]
   expect tab.texts(css(".square-roots dt")) == ["Frame's grain", "Farm hours", "Finishes"]
-  expect outcome(tab) == ["8.2%", "20.9", "Mar 1, 2027, 11:45 AM"]
+  expect squared_figures(tab) == ["8.2%", "20.9", "Mar 1, 2027, 11:45 AM"]
   expect tab.texts(css(".settings > small")) == ["Loading adds 5 s to each frame."]
   expect not tab.screen().contains("rounded down")
 }
@@ -51,10 +47,10 @@ test "80 samples become 81, and the layers keep their order however the table is
   tab.type("Farm hours", "16.9")
   tab.click(switch)
   expect planned(tab) == ["20", "80", "64"] and settings(tab) == ["4", "9", "8"]
-  expect outcome(tab) == ["3.2%", "16.6", "Mar 1, 2027, 11:23 AM"]
+  expect squared_figures(tab) == ["3.2%", "16.6", "Mar 1, 2027, 11:23 AM"]
   tab.click("Planned samples")
   expect planned(tab) == ["20", "64", "80"] and settings(tab) == ["4", "9", "8"]
-  expect copied(tab) == """
+  expect copied(tab, button) == """
     Settings for a renderer that squares them
     Direct light: 4 (16 samples)
     Bounce light: 9 (81 samples)
@@ -64,7 +60,7 @@ test "80 samples become 81, and the layers keep their order however the table is
     Finishes: Mar 1, 2027, 11:23 AM
     """
   expect tab.is_visible("The square roots are copied.")
-  expect copied(tab, "Copy the settings").lines()[1..4]
+  expect copied(tab).lines()[1..4]
     == ["  Direct light: 20 (was 100)", "  Bounce light: 80 (was 100)", "  Fog: 64 (was 4)"]
 }
 
@@ -73,13 +69,13 @@ test "21 samples give a setting of 5, and specks change only what's copied" {
   tab.type("Farm hours", "17.7")
   tab.click(switch)
   expect planned(tab) == ["21", "84", "67"] and settings(tab) == ["5", "9", "8"]
-  expect outcome(tab) == ["3.1%", "17.5", "Mar 1, 2027, 11:28 AM"]
+  expect squared_figures(tab) == ["3.1%", "17.5", "Mar 1, 2027, 11:28 AM"]
   before = tab.texts(css(".square-roots"))
   inspect(tab, :fog)
   tab.click("Many")
   expect tab.texts(css(".square-roots")) == before
   [remedy] = tab.texts(css(".specks p")) else panic("only the fog has specks")
-  expect copied(tab).lines()[3..6] == ["Fog: 8 (64 samples)", remedy, "Frame's grain: 3.1%"]
+  expect copied(tab, button).lines()[3..6] == ["Fog: 8 (64 samples)", remedy, "Frame's grain: 3.1%"]
 }
 
 test "counts that are squares already have the plan's own figures" {
@@ -87,9 +83,9 @@ test "counts that are squares already have the plan's own figures" {
   tab.type("Farm hours", "300")
   set_deadline(tab, "2027-03-03T10:00")
   expect planned(tab) == ["100", "1,600", "1,024"] and settings(tab) == ["10", "40", "32"]
-  expect outcome(tab) == ["0.7%", "272.9", "Mar 2, 2027, 8:45 AM"]
+  expect squared_figures(tab) == ["0.7%", "272.9", "Mar 2, 2027, 8:45 AM"]
   [grain, _, hours, _, time, day] = figures(tab) else panic("there are six figures")
-  expect outcome(tab) == [grain, hours, "{day}, {time}"]
+  expect squared_figures(tab) == [grain, hours, "{day}, {time}"]
 }
 
 test "there's no passage until there's a plan" {
@@ -100,22 +96,22 @@ test "there's no passage until there's a plan" {
   tab.type("Farm hours", "26.3")
   set_deadline(tab, "2027-03-01T12:12")
   expect settings(tab) == ["1", "1", "16"]
-  expect outcome(tab) == ["20.6%", "26.3", "Mar 1, 2027, 12:12 PM"]
-  expect copied(tab).lines()[1] == "Direct light: 1 (1 sample)"
+  expect squared_figures(tab) == ["20.6%", "26.3", "Mar 1, 2027, 12:12 PM"]
+  expect copied(tab, button).lines()[1] == "Direct light: 1 (1 sample)"
 }
 
 test "a trial doesn't reach the passage until its hours are mine" {
   tab = open_with(lopsided_shot())
   set_deadline(tab, "2027-03-01T18:00")
-  before = copied(tab)
+  before = copied(tab, button)
   slide_to(tab, "30")
   expect settings(tab) == ["10", "10", "2"]
-  expect copied(tab) == before and was_copied(tab)
-  expect outcome(tab) == ["8.2%", "20.9", "Mar 1, 2027, 11:45 AM"]
+  expect copied(tab, button) == before and was_copied(tab)
+  expect squared_figures(tab) == ["8.2%", "20.9", "Mar 1, 2027, 11:45 AM"]
   tab.click("Make these my hours")
   expect planned(tab) == ["100", "108", "87"] and settings(tab) == ["10", "10", "9"]
-  expect outcome(tab) == ["2.7%", "28.6", "Mar 1, 2027, 12:23 PM"]
-  expect copied(tab).lines()[3] == "Fog: 9 (81 samples)"
+  expect squared_figures(tab) == ["2.7%", "28.6", "Mar 1, 2027, 12:23 PM"]
+  expect copied(tab, button).lines()[3] == "Fog: 9 (81 samples)"
 }
 
 test "the most samples give a setting of 316, and layers that are left out get none" {
@@ -129,7 +125,7 @@ test "the most samples give a setting of 316, and layers that are left out get n
   tab.type("Farm hours", "300")
   set_deadline(tab, "2027-03-01T18:00")
   expect planned(tab) == ["100,000"] and lines(tab) == ["Fog: 316 (99,856 samples)"]
-  expect outcome(tab) == ["0.8%", "40.45", "Mar 1, 2027, 1:23 PM"]
+  expect squared_figures(tab) == ["0.8%", "40.45", "Mar 1, 2027, 1:23 PM"]
 }
 
 // Nine samples of fog take 21.4 hours, and end at 11:47.
@@ -138,7 +134,7 @@ test "a setting isn't rounded up past the budget or the deadline, and the passag
   tab = open_with(lopsided_shot(hours))
   set_deadline(tab, deadline)
   expect planned(tab) == ["100", "100", "7"] and settings(tab) == ["10", "10", "2"]
-  expect outcome(tab) == ["8.2%", "20.9", "Mar 1, 2027, 11:45 AM"]
+  expect squared_figures(tab) == ["8.2%", "20.9", "Mar 1, 2027, 11:45 AM"]
   expect departures(tab)
     == "Fog is set to 2 and not 3, so that the frames fit the farm hours and the deadline."
 }
@@ -147,16 +143,18 @@ test "the example has its own settings with the switch off and on" {
   tab = open_tab("/")
   expect planned(tab) == ["16", "104", "76", "8", "63", "171"]
   expect settings(tab) == ["4", "10", "9", "2", "8", "13"]
-    and outcome(tab)[..2] == ["2.1%", "105.92"]
+    and squared_figures(tab)[..2] == ["2.1%", "105.92"]
   tab.click(switch)
   expect planned(tab) == ["8", "110", "81", "3", "67", "180"]
   expect settings(tab) == ["3", "10", "9", "2", "8", "13"]
-    and outcome(tab)[..2] == ["2.1%", "103.15"]
+    and squared_figures(tab)[..2] == ["2.1%", "103.15"]
 }
 
 test "of two layers that are alike, the first gets the odd sample and the higher setting" {
   tab = open_with(shot_of(36, "0.41", [(:bounce, :medium, 4, 4), (:fog, :medium, 4, 4)]))
-  expect planned(tab) == ["21", "20"] and settings(tab) == ["5", "4"] and outcome(tab)[0] == "2.6%"
+  expect planned(tab) == ["21", "20"]
+    and settings(tab) == ["5", "4"]
+    and squared_figures(tab)[0] == "2.6%"
 }
 
 test "of two layers that are alike, the last is lowered to pay for another" {
@@ -164,7 +162,7 @@ test "of two layers that are alike, the last is lowered to pay for another" {
   tab = open_with(shot_of(36, "2.3", layers))
   tab.click(switch)
   expect planned(tab) == ["4", "7", "7"] and settings(tab) == ["2", "3", "2"]
-  expect outcome(tab)[..2] == ["18.8%", "2.18"]
+  expect squared_figures(tab)[..2] == ["18.8%", "2.18"]
   expect departures(tab)
     == "Fog is set to 2 and not 3, so that the frames fit the farm hours and the deadline."
 }
@@ -178,7 +176,7 @@ test "the example's clean glass isn't rounded up from 8 samples to 9" {
 test "if no squared settings keep a cap, the passage says what they would take" {
   tab = open_with(lopsided_shot("4.29", moves_samples: true))
   tab.type("Fog cap", "Mild (3%)")
-  expect not planned(tab).is_empty() and lines(tab).is_empty() and outcome(tab).is_empty()
+  expect not planned(tab).is_empty() and lines(tab).is_empty() and squared_figures(tab).is_empty()
   expect tab.texts(css(".square-roots > *")) == [
     heading,
     "The cap on the fog doesn't fit with squared settings. That would take 4.3 farm hours.",
@@ -231,14 +229,15 @@ test "six layers with nearly the most samples can pay for a cap" {
   sheet.typed[:frames] = "1"
   tab = open_with(sheet)
   expect planned(tab)[5] == "29"
-  expect settings(tab) == ["282", "282", "281", "281", "281", "6"] and outcome(tab)[1] == "0.21"
+  expect settings(tab) == ["282", "282", "281", "281", "281", "6"]
+    and squared_figures(tab)[1] == "0.21"
 }
 
 test "more hours don't trade the settings for far grainier ones" {
   tab = open_with(shot_of(36, "1.62", [(:bounce, :severe, 4, 120), (:fog, :severe, 4, 30)]))
   tab.click(switch)
   expect planned(tab) == ["3", "9"] and settings(tab) == ["2", "2"]
-  expect outcome(tab)[..2] == ["17.0%", "1.5"] and warning(tab) == ""
+  expect squared_figures(tab)[..2] == ["17.0%", "1.5"] and warning(tab) == ""
   expect departures(tab)
     == "Fog is set to 2 and not 3, so that the frames fit the farm hours and the deadline."
   tab.type("Farm hours", "1.51")
@@ -247,7 +246,9 @@ test "more hours don't trade the settings for far grainier ones" {
 
 test "with the switch off, no setting goes below its root rounded down to pay for another" {
   tab = open_with(shot_of(36, "1.2", [(:bounce, :trace, 16, 60), (:fog, :severe, 1, 20)]))
-  expect planned(tab) == ["16", "3"] and settings(tab) == ["4", "1"] and outcome(tab)[0] == "12.0%"
+  expect planned(tab) == ["16", "3"]
+    and settings(tab) == ["4", "1"]
+    and squared_figures(tab)[0] == "12.0%"
   expect warning(tab) == ""
 }
 
@@ -255,18 +256,19 @@ test "settings that are grainier than the test frame come with a warning, which 
   tab = open_with(shot_of(36, "0.6", [(:bounce, :medium, 8, 60)]))
   inspect(tab, :bounce)
   tab.click("A few")
-  expect planned(tab) == ["8"] and settings(tab) == ["2"] and outcome(tab)[0] == "5.7%"
+  expect planned(tab) == ["8"] and settings(tab) == ["2"] and squared_figures(tab)[0] == "5.7%"
   expect warning(tab) == "These settings are grainier than the test frame's 4.0%."
-  expect copied(tab).ends_with("\nFinishes: {outcome(tab)[2]}\n{warning(tab)}")
+  expect copied(tab, button).ends_with("\nFinishes: {squared_figures(tab)[2]}\n{warning(tab)}")
   tab.type("Farm hours", "0.68")
-  expect planned(tab) == ["9"] and settings(tab) == ["3"] and outcome(tab)[0] == "3.8%"
-  expect warning(tab) == "" and copied(tab).ends_with("\nFinishes: {outcome(tab)[2]}")
+  expect planned(tab) == ["9"] and settings(tab) == ["3"] and squared_figures(tab)[0] == "3.8%"
+  expect warning(tab) == ""
+    and copied(tab, button).ends_with("\nFinishes: {squared_figures(tab)[2]}")
 }
 
 // A setting of 10 leaves 4.04% after a test of 102 samples, and 4.06% after one of 103.
 test "the warning goes by the figures as they're shown" {
   (samples, figure, is_warned) = each((102, "4.0%", false), (103, "4.1%", true))
   tab = open_with(shot_of(36, "0.6", [(:bounce, :medium, samples, 60)]))
-  expect settings(tab) == ["10"] and outcome(tab)[0] == figure
+  expect settings(tab) == ["10"] and squared_figures(tab)[0] == figure
   expect (warning(tab) != "") == is_warned
 }

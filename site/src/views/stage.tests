@@ -2,10 +2,10 @@ import random
 import test_tabs { BrowserTab, becomes_true, css }
 import ../helpers { figures, inspect, open_with, small_shot }
 import ../pictures/helpers as picture_helpers {
-  brown, flat, grainy_grey, grey, with_grain, with_squares,
+  brown, flat, flawed, grainy_grey, grey, with_grain, with_squares,
 }
 import ../pictures/picture { Color }
-import ../pictures/simulate { Flaws }
+import ../pictures/simulate
 import ../rules/layers { Layer }
 import ../rules/worksheet
 
@@ -42,22 +42,22 @@ fn drop(tab: BrowserTab, name: Str, contents: [u8]) {
 
 fn has_reading(tab: BrowserTab) -> Bool { tab.count(css(".reading")) == 1 }
 
+// Opens the page on the worked shot, and then this picture for its first layer.
+fn open_with_picture(picture: Picture) -> BrowserTab {
+  tab = open_with(small_shot())
+  drop(tab, "layer.bmp", bmp(picture))
+  expect becomes_true(10s, () => has_reading(tab))
+  tab
+}
+
+fn reading_of(picture: Picture) -> Text {
+  open_with_picture(picture).texts(css(".reading")).join("")
+}
+
 test "a dropped picture is measured, belongs to one layer, and chooses nothing for the artist" {
   set_time_limit(120s)
-  tab = open_with(small_shot())
-  before = figures(tab)
-  drop(
-    tab,
-    "direct.bmp",
-    bmp(
-      simulate.swatch(
-        flat(brown, size: 64),
-        Flaws { grain: 6.0, specks: :few },
-        simulate.swatch_seed,
-      )
-    ),
-  )
-  expect becomes_true(10s, () => has_reading(tab))
+  before = figures(open_with(small_shot()))
+  tab = open_with_picture(flawed(:coarse, :few, simulate.swatch_seed))
   expect tab.has_text(css(".reading"), "nearest to Coarse, and 2 specks.")
   expect figures(tab) == before
   inspect(tab, :fog)
@@ -84,17 +84,12 @@ test "a picture isn't saved" {
 
 test "a picture with soft grain is given its whole grain, and no specks" {
   set_time_limit(120s)
-  tab = open_with(small_shot())
-  drop(tab, "soft.bmp", bmp(grainy_grey(8.0, :soft)))
-  expect becomes_true(10s, () => has_reading(tab))
-  expect tab.has_text(css(".reading"), "nearest to Heavy, and 0 specks.")
+  expect reading_of(grainy_grey(8.0, :soft)).contains("nearest to Heavy, and 0 specks.")
 }
 
 test "a file that won't do is explained, and leaves the last picture in place" {
   set_time_limit(120s)
-  tab = open_with(small_shot())
-  drop(tab, "black.bmp", bmp(Picture.black(64, 200)))
-  expect becomes_true(10s, () => has_reading(tab))
+  tab = open_with_picture(Picture.black(64, 200))
   drop(tab, "fog.exr", "not a picture")
   expect becomes_true(5s, () => tab.has_text(css(".toasts"), "That file couldn't be read."))
   drop(tab, "icon.bmp", bmp(flat(brown, size: 60)))
@@ -120,19 +115,8 @@ test "specks on black are counted, though it's too dark to measure grain" {
   set_time_limit(120s)
   var caustics = Picture.black(64, 64)
   for (x, y) in [(10, 12), (45, 20), (30, 50)] { caustics.set(x, y, grey(255.0)) }
-  tab = open_with(small_shot())
-  drop(tab, "caustics.bmp", bmp(caustics))
-  expect becomes_true(10s, () => has_reading(tab))
-  expect tab.texts(css(".reading")) == [
-    "It's too dark under the loupe to measure grain, but it has 3 specks. For the grain, drag it to a lit area.",
-  ]
-}
-
-fn reading_of(picture: Picture) -> Text {
-  tab = open_with(small_shot())
-  drop(tab, "layer.bmp", bmp(picture))
-  expect becomes_true(10s, () => has_reading(tab))
-  tab.texts(css(".reading")).join("")
+  expect reading_of(caustics)
+    == "It's too dark under the loupe to measure grain, but it has 3 specks. For the grain, drag it to a lit area."
 }
 
 const nine_in_the_dark = "It's too dark under the loupe to measure grain, but it has 9 specks. For the grain, drag it to a lit area."
