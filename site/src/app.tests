@@ -1,5 +1,6 @@
 import test_tabs { css, open_tab, role, wait }
-import ./helpers { figures, grain_in, inspect, open_with, shares, small_shot }
+import ./helpers { figures, grain_in, inspect, open_with, planned, shares, small_shot }
+import ./rules/layers { Layer }
 import ./rules/worksheet { Worksheet }
 
 with test_tabs
@@ -88,6 +89,34 @@ test "an artist takes a blank shot all the way to a plan" {
   // each.
   expect tab.texts(css(".samples")) == ["32", "160"]
   expect figures(tab) == ["1.3%", "from 8.0%", "9", "of 10", "11:30 PM", "Mar 1, 2027"]
+}
+
+test "the README's worked example gives its figures" {
+  set_time_limit(120s)
+  tab = open_tab("/")
+  tab.click("My shot")
+  for (layer, answer) in [
+    (Layer.direct, "Clean"), (:bounce, "Medium 4%"), (:fog, "Heavy 8%"),
+    (:reflections, "In this shot"), (:glass, "In this shot"), (:skin, "In this shot"),
+  ] {
+    inspect(tab, layer)
+    tab.click(answer)
+  }
+
+  for (field, text) in [
+    ("Direct light samples", "10"), ("Bounce light samples", "10"), ("Fog samples", "10"),
+    ("Direct light time", "20"), ("Bounce light time", "10"), ("Fog time", "10"),
+    ("Loading time", "10"), ("Frames", "100"), ("Machines", "10"), ("Farm hours", "5"),
+    ("Reserve", "0"), ("Deadline", "2027-03-02T09:00"),
+  ] {
+    tab.type(field, text)
+  }
+
+  expect planned(tab) == ["10", "50", "100"] and figures(tab)[..2] == ["3.1%", "from 8.9%"]
+  expect tab.is_visible("100 frames at 3 min each, on 10 machines: 5 farm hours.")
+  expect tab.texts(css(".square-roots li"))
+    == ["Direct light: 3 (9 samples)", "Bounce light: 7 (49 samples)", "Fog: 10 (100 samples)"]
+  expect tab.texts(css(".square-roots dd"))[..2] == ["3.1%", "4.92"]
 }
 
 test "the example and the artist's shot don't disturb each other" {
