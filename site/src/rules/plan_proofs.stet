@@ -24,7 +24,6 @@ pub proof fn giving_back_changes_no_count(plan: Plan, lowered: Shot) {
   prove fits(lowered.farm, plan.frame_ms())
 
   no_cheaper_than_the_test(lowered.passes, plan.counts)
-  prove lowered.least_ms() <= lowered.test_ms() <= plan.frame_ms()
   if lowered.moves_samples and lowered.at_caps() is some(least) {
     fewer_leave_room(least, plan.counts)
   }

@@ -170,7 +170,7 @@ pub fn Squares.of(plan: Plan) -> Squares? {
   Squares { shot, layers: stepped }
 }
 
-// A frame's time with the lowest settings that keep the caps. It's none if a layer can't have its.
+// A frame's time with the lowest settings that keep the caps. It's none if no settings do.
 pub fn least_frame_ms(plan: Plan) -> Int? { plan.shot.frame_ms(counts_of(try lowest_roots(plan))) }
 
 // Each layer at the lowest setting that keeps its cap. It's none if a layer can't have that.

@@ -38,8 +38,8 @@ fn cleanest_choice(plan: Plan, lowest: [Square]) -> List<Square>? {
     }
 
     counts = counts_of(choice)
-    if shot.frame_ms(counts) > allowance_ms { continue }
     proof counts_take_as_long(shot, choice)
+    if shot.frame_ms(counts) > allowance_ms { continue }
     prove every square in choice {
       least_root(square.pass, shot) <= square.root <= most_root(square.pass)
     }

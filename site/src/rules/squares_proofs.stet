@@ -45,9 +45,7 @@ proof fn lower_roots_leave_room(lower: [Square], higher: [Square]) {
     }
   }
 
-  lower_roots_are_fewer(lower, higher)
   fewer_leave_room(counts_of(lower), counts_of(higher))
-  prove every i, square in lower { higher[i].count().ms() - square.count().ms() <= saved_ms }
   prove every i, square in lower {
     if square.root < higher[i].root {
       Square { ..square, root: square.root + 1 }.count().ms() <= higher[i].count().ms()
@@ -93,7 +91,6 @@ proof fn nothing_is_cheaper_than_the_lowest(plan: Plan, lowest: [Square]) {
     }
   } by {
     if are_for(plan, other) and are_allowed(plan.shot, other) {
-      lower_roots_are_fewer(lowest, other)
       fewer_leave_room(counts_of(lowest), counts_of(other))
     }
   }
@@ -165,10 +162,6 @@ proof fn adding_a_layer_keeps_the_order(
     }
   } by {
     from = if at < found.size { at } else { at - found.size }
-    if is_mix(other, first, mix) {
-      prove mix == found[from] + [if at < found.size { first[last] } else { other_last }]
-      prove is_mix(other[..last], first[..last], found[from])
-      prove other == other[..last] + [other[last]]
-    }
+    if is_mix(other, first, mix) { prove is_mix(other[..last], first[..last], found[from]) }
   }
 }
