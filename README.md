@@ -13,7 +13,7 @@ It has no server. It's written in Stet, whose pages are experimental, and it has
 
 The page opens on an example shot. Choose **My shot** to plan your own, such as this one.
 
-1. **Inspect one layer at a time.** Match the direct light to the Clean swatch, the bounce light to Medium and the fog to Heavy, and untick **In this shot** for the other three. On a real shot, you'd also say how much of the frame each layer lights, and whether it has specks. If you open a picture of a layer, the loupe measures its grain and specks.
+1. **Inspect one layer at a time.** Match the direct light to the Clean swatch, the bounce light to Medium and the fog to Heavy, and turn off **In this shot** for the other three. On a real shot, you'd also say how much of the frame each layer lights, and whether it has specks. If you open a picture of a layer, the loupe measures its grain and specks.
 2. **Time a test frame.** Give each of the three layers 10 samples. For their times in seconds, give the direct light 20 and the others 10 each. Type 10 for Loading time, 100 for Frames, 10 for Machines, 5 for Farm hours and 0 for Reserve. Leave Start blank, and set Deadline to this time tomorrow.
 3. **Send it to the farm.** The plan gives the direct light 10 samples, the bounce light 50 and the fog 100. The frame's grain falls from 8.9% to 3.1%, and the 100 frames take 3 min each, which is all 5 farm hours. If your renderer squares its settings, the passage under the table gives 3, 7 and 10, with 3.1% and 4.92 hours.
 
