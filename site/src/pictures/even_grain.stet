@@ -52,7 +52,7 @@ fn estimate_among(patch: GreyPatch, spots: [Spot]) -> Estimate {
   // The pixels beside an edge or a speck are far steeper than most. Grain moves the slope
   // independently of the measures, so leaving those pixels out doesn't sway them.
   slopes = spots.map(spot => slope_squared(patch, spot))
-  steepest = 3.0 * quantile(slopes, 50)
+  steepest = 3.0 * quantile(copy slopes, 50)
   var smooth = List<Spot>()
   for i, spot in spots {
     if slopes[i] <= steepest { smooth.push(spot) }
